@@ -1,0 +1,15 @@
+// One time clock, and the rules for changing it.
+import server/store
+import ./tokens { TokenHash }
+
+pub type ClockName = Text where is_name(it), "must be 1 to 64 of a-z, 0-9 and -"
+
+fn is_name(text: Str) -> Bool {
+  1 <= text.size <= 64 and text.bytes.all(c => c is 'a'..='z' | '0'..='9' | '-')
+}
+
+pub type TimeClock { pub readonly token_hash: TokenHash }
+
+pub TimeClock is store.Row
+
+pub fn TimeClock.new(token_hash: TokenHash) -> TimeClock { TimeClock { token_hash } }

@@ -1,0 +1,139 @@
+// These tests run the real main on a simulated network, disk and clock.
+import json
+import server/scenarios { checkpoint, close, power_loss, send_sigterm, start, write_bytes }
+
+with scenarios
+
+// ## Helpers
+
+const clerk_token = "a-long-token-for-the-clerk"
+const welcome = `{"type":"welcome"}`
+
+// Starts the server, and signs a clerk in on the connection named "clerk".
+fn with_server(scenario: fn()) {
+  scenarios.run(
+    main,
+    settings: ["--listen", "127.0.0.1:8090", "CLERK_TOKENS=pat:{clerk_token}"],
+    () => {
+      expect sign_in_clerk("clerk") == welcome
+      scenario()
+    },
+  )
+}
+
+fn frame(message: Str) -> List<u8> { concat([u32(message.size).be_bytes(), message]) }
+
+// The messages in the whole frames that `bytes` begins with.
+fn messages_in(bytes: [u8]) -> List<Text> {
+  var messages = List<Text>(), at = 0
+  while bytes.be32(at) is some(size) and bytes.slice(at + 4, at + 4 + size) is some(contents) {
+    messages.push(contents.utf8_lossy())
+    at += 4 + size
+  }
+
+  messages
+}
+
+// Sends a message on the named connection, which stays open. Returns the reply, which is empty if
+// there wasn't one.
+fn send(connection: Str, message: Str) -> Text {
+  messages_in(write_bytes(connection, frame(message), 10s).bytes()).join("\n")
+}
+
+fn refused(reason: Str) -> Text { json.object().put("error", reason).finish() }
+
+// Drops the named connection, so that the next write opens a new one.
+fn hang_up(connection: Str) {
+  _ = write_bytes(connection, "", 1ms)  // `close` needs it to have been opened.
+  close(connection)
+}
+
+// Signs in on a new connection of that name.
+fn sign_in_clerk(connection: Str) -> Text {
+  hang_up(connection)
+  send(connection, json.object().put("type", "clerk").put("token", clerk_token).finish())
+}
+
+fn about_clock(kind: Str, clock: Str) -> Text {
+  json.object().put("type", kind).put("clock", clock).finish()
+}
+
+// Returns the clock's token.
+fn register(clock: Str) -> Text {
+  json.parse(send("clerk", about_clock("register", clock))).at("token").text()
+}
+
+fn restart_after_power_loss() {
+  power_loss()
+  start([])
+  expect sign_in_clerk("clerk") == welcome
+}
+
+// ## Frames
+
+test "frames may arrive in pieces, or several at once" {
+  with_server(() => {
+    request = frame(about_clock("register", "gate"))
+    expect write_bytes("clerk", request[..2], 1s).bytes().is_empty()
+    expect write_bytes("clerk", request[2..9], 1s).bytes().is_empty()
+
+    [first, second] = messages_in(write_bytes("clerk", request[9..] + request, 1s).bytes())
+      else panic("there should be two replies")
+    expect first.starts_with(`{"type":"token","clock":"gate","token":"`)
+    expect second == refused("name_taken")
+  })
+}
+
+test "a frame that's too long closes the connection" {
+  with_server(() => {
+    for (connection, size) in [("stranger", 1_025), ("clerk", 1_048_577)] {
+      reply = write_bytes(connection, u32(size).be_bytes(), 5s)
+      expect messages_in(reply.bytes()) == [refused("too_long")]
+      expect reply.is_closed()
+    }
+  })
+}
+
+test "a malformed request closes the connection, and the requests after it aren't run" {
+  with_server(() => {
+    bad = each("", "[]", `{"type":"dance"}`, `{"type":"register","clock":"No Spaces"}`)
+    reply = write_bytes("clerk", frame(bad) + frame(about_clock("register", "gate")), 1s)
+    [message] = messages_in(reply.bytes()) else panic("there should be one reply")
+    expect message.starts_with(`{"error":"malformed","detail":`)
+    expect reply.is_closed()
+
+    expect sign_in_clerk("clerk") == welcome
+    expect register("gate").size == 32
+  })
+}
+
+test "a shutdown doesn't wait for an idle client" {
+  with_server(() => {
+    since = checkpoint()
+    send_sigterm()
+    expect since.exit_codes() == [0]
+    expect checkpoint().at - since.at < 1000
+  })
+}
+
+// ## Signing in and registering
+
+test "a stranger can't act as a clerk" {
+  with_server(() => {
+    wrong = frame(`{"type":"clerk","token":"a-guess"}`)
+    reply = write_bytes("guesser", wrong + frame(about_clock("register", "gate")), 1s)
+    expect messages_in(reply.bytes()) == [refused("bad_token")]
+    expect reply.is_closed()
+
+    expect send("stranger", about_clock("register", "gate")).starts_with(`{"error":"malformed"`)
+    expect register("gate").size == 32
+  })
+}
+
+test "a registration survives a power failure" {
+  with_server(() => {
+    expect register("gate") != register("yard")
+    restart_after_power_loss()
+    expect send("clerk", about_clock("register", "gate")) == refused("name_taken")
+  })
+}

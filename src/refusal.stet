@@ -1,0 +1,14 @@
+// Why a request was refused. The client gets it as JSON, with the case's name in "error".
+import json { Json }
+
+pub type Refusal =
+  | malformed(Malformed)  // The frame isn't a request that this caller may make.
+  | too_long              // The frame's length is over the limit.
+  | bad_token             // The token is wrong.
+  | try_later             // The server can't answer now. It's safe to send the request again.
+  | name_taken            // A clock already has that name.
+  | too_many_clocks
+
+pub Refusal is Json { tag = :member("error") }
+
+pub data Malformed { detail: Text }

@@ -1,0 +1,81 @@
+// Handles one connection: a sign-in, and then one reply for each request, in order.
+import error
+import json
+import net
+import tasks
+import server/auth_throttle
+import server/config
+import server/listener
+import ./clerk_requests
+import ./frames
+import ./protocol { ClerkRequest, Reply, SignIn }
+import ./refusal { Refusal }
+
+const max_sign_in_size = 1 << 10  // A stranger can't make the server hold more than this.
+const max_request_size = 1 << 20
+
+pub const options: listener.Options = listener.Options {
+  idle_timeout: 5m,
+  request_read_timeout: 5m,  // A job site may have a slow link.
+  shutdown_timeout: 4s,
+  files_per_connection: 0,
+  memory_per_connection: 256 << 10,
+  limits: tasks.Limits { cpu: :per_slice(10s), memory: 64 << 20 },
+}
+
+type Caller = clerk(name: Text)
+
+pub fn handle_connection(edit connection: listener.Connection, clerks: config.Tokens) {
+  first_frame = frames.receive(edit connection, max_sign_in_size)
+  caller = sign_in(connection.socket, first_frame, clerks) catch refusal {
+    return connection.send(refusal_frame(refusal))
+  }
+
+  connection.send(reply_frame(:welcome))
+  loop {
+    frame = frames.receive(edit connection, max_request_size)
+    reply = answer(caller, frame) catch e {
+      refusal = match e {
+        Refusal(reason) => reason
+        error.Error(failure) => {
+          Log.line("can't use the store: {failure}")
+          Refusal.try_later
+        }
+      }
+
+      connection.send(refusal_frame(refusal))
+      if refusal is :malformed(_) { return }  // What follows may not be frames at all.
+      continue
+    }
+
+    connection.send(reply_frame(reply))
+  }
+}
+
+fn sign_in(socket: net.Conn, frame: [u8], clerks: config.Tokens) -> Caller {
+  match protocol.decode<SignIn>(frame) {
+    :clerk(given) => match auth_throttle.verify_token_text(socket, given.token, clerks) {
+      :valid(name) => :clerk(name)
+      :invalid => fail Refusal.bad_token
+      :try_later => fail Refusal.try_later
+    }
+  }
+}
+
+fn answer(caller: Caller, frame: [u8]) -> Reply {
+  match caller {
+    :clerk(_) => clerk_requests.answer(protocol.decode<ClerkRequest>(frame))
+  }
+}
+
+fn reply_frame(reply: Reply) -> List<u8> { frames.encode(json.encode(reply)) }
+fn refusal_frame(refusal: Refusal) -> List<u8> { frames.encode(json.encode(refusal)) }
+
+// The listener calls this whenever a connection ends, unless handle_connection returned normally.
+pub fn send_goodbye(socket: net.Conn, reason: listener.EndReason) {
+  match reason {
+    :full => _ = Net.write(socket, refusal_frame(:try_later))
+    :too_long => _ = Net.write(socket, refusal_frame(:too_long))
+    :draining | :idle | :stopped(_) | :closed | :aborted => {}
+  }
+}
