@@ -1,0 +1,56 @@
+// Which of a clock's punch numbers have arrived. They may come in any order.
+import server/store
+
+// These quotas keep one broken clock from filling the disk.
+pub const max_number = 10_000_000
+pub const max_gaps = 1_000
+
+// A clock numbers its punches from 1.
+pub type Number = Int where 1 <= it <= max_number
+
+// The number of a clock's last punch, or 0 if it has made none.
+pub type LastNumber = Int where 0 <= it <= max_number
+
+// A run of missing numbers, including both ends.
+data Gap { first: Number, last: Number } where first <= last
+
+fn Gap.has(self, number: Int) -> Bool { @first <= number <= @last }
+
+// What's left of the gap once `number` has arrived.
+fn Gap.without(self, number: Number) -> List<Gap> {
+  if not @has(number) { return [self] }
+  var parts = List<Gap>()
+  if @first < number { parts.push(Gap { first: @first, last: number - 1 }) }
+  if number < @last { parts.push(Gap { first: number + 1, last: @last }) }
+  parts
+}
+
+// Every number up to `highest`, apart from those in a gap.
+pub type Received { pub readonly highest: LastNumber = 0, gaps: List<Gap> = [] }
+
+pub Received is store.Row, Equal
+
+pub fn Received.new() -> Received { Received {} }
+
+pub fn Received.has(self, number: Int) -> Bool {
+  1 <= number <= @highest and not @gaps.any(gap => gap.has(number))
+}
+
+pub fn Received.add(edit self, number: Number) {
+  if number > @highest {
+    if number > @highest + 1 { @gaps.push(Gap { first: @highest + 1, last: number - 1 }) }
+    @highest = number
+  } else {
+    @gaps = @gaps.flat_map(gap => gap.without(number))
+  }
+}
+
+pub fn Received.has_too_many_gaps(self) -> Bool { @gaps.size > max_gaps }
+
+// The lowest number that hasn't arrived, of those from 1 to `last`.
+pub fn Received.first_missing(self, last: LastNumber) -> Number? {
+  var lowest = @highest + 1
+  for gap in @gaps { lowest = min(lowest, gap.first) }
+
+  if lowest <= last { lowest } else { none }
+}
