@@ -1,5 +1,6 @@
 // One time clock, and the rules for changing it.
 import server/store
+import ./numbers { Number, Received }
 import ./tokens { TokenHash }
 
 pub type ClockName = Text where is_name(it), "must be 1 to 64 of a-z, 0-9 and -"
@@ -8,8 +9,11 @@ fn is_name(text: Str) -> Bool {
   1 <= text.size <= 64 and text.bytes.all(c => c is 'a'..='z' | '0'..='9' | '-')
 }
 
-pub type TimeClock { pub readonly token_hash: TokenHash }
+pub type TimeClock { pub token_hash: TokenHash, pub readonly received: Received = Received.new() }
 
 pub TimeClock is store.Row
 
 pub fn TimeClock.new(token_hash: TokenHash) -> TimeClock { TimeClock { token_hash } }
+
+// The lowest number that the clock has skipped.
+pub fn TimeClock.first_missing(self) -> Number? { @received.first_missing(@received.highest) }

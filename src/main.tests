@@ -63,6 +63,23 @@ fn register(clock: Str) -> Text {
   json.parse(send("clerk", about_clock("register", clock))).at("token").text()
 }
 
+fn sign_in_clock(connection: Str, clock: Str, token: Str) -> Text {
+  hang_up(connection)
+  send(
+    connection,
+    json.object().put("type", "clock").put("clock", clock).put("token", token).finish(),
+  )
+}
+
+// Registers a clock, signs it in on a connection with its own name, and returns its token.
+fn add_clock(clock: Str) -> Text {
+  token = register(clock)
+  expect sign_in_clock(clock, clock, token) == welcome
+  token
+}
+
+fn status(connection: Str) -> Text { send(connection, `{"type":"status"}`) }
+
 fn restart_after_power_loss() {
   power_loss()
   start([])
@@ -132,8 +149,44 @@ test "a stranger can't act as a clerk" {
 
 test "a registration survives a power failure" {
   with_server(() => {
-    expect register("gate") != register("yard")
+    _ = register("yard")
+    token = register("gate")
     restart_after_power_loss()
+    expect sign_in_clock("gate", "gate", token) == welcome
+    expect send("clerk", `{"type":"clocks"}`)
+      == `{"type":"clocks","clocks":[{"clock":"gate","last_number":0},{"clock":"yard","last_number":0}]}`
     expect send("clerk", about_clock("register", "gate")) == refused("name_taken")
+  })
+}
+
+test "a token signs in only its own clock" {
+  with_server(() => {
+    (gate_token, _) = (register("gate"), register("yard"))
+    expect sign_in_clock("a", "yard", gate_token) == refused("bad_token")
+    expect sign_in_clock("b", "nowhere", gate_token) == refused("bad_token")
+    expect sign_in_clock("c", "gate", clerk_token) == refused("bad_token")
+    expect send("d", json.object().put("type", "clerk").put("token", gate_token).finish())
+      == refused("bad_token")
+  })
+}
+
+test "a clock can't make a clerk's requests, nor a clerk a clock's" {
+  with_server(() => {
+    _ = add_clock("gate")
+    expect send("gate", about_clock("register", "yard")).starts_with(`{"error":"malformed"`)
+    expect status("clerk").starts_with(`{"error":"malformed"`)
+  })
+}
+
+test "a new token ends the old one, even on a connection that's open" {
+  with_server(() => {
+    old_token = add_clock("gate")
+    expect status("gate") == `{"type":"status","clock":"gate","last_number":0}`
+
+    new_token = json.parse(send("clerk", about_clock("new_token", "gate"))).at("token").text()
+    expect status("gate") == refused("bad_token")
+    expect sign_in_clock("gate", "gate", old_token) == refused("bad_token")
+    expect sign_in_clock("gate", "gate", new_token) == welcome
+    expect send("clerk", about_clock("new_token", "yard")) == refused("unknown_clock")
   })
 }

@@ -1,17 +1,24 @@
 // The messages inside the frames. Each is a JSON object, whose "type" names its case here.
 import json { Json }
-import ./clocks { ClockName }
+import ./clocks { ClockName, TimeClock }
+import ./numbers { LastNumber, Number }
 import ./refusal { Malformed, Refusal }
 
 // ## Requests
 
 // The first message on a connection.
-pub type SignIn = clerk(ClerkSignIn)
+pub type SignIn = clerk(ClerkSignIn) | clock(ClockSignIn)
 pub SignIn is Json { tag = :member("type") }
 
 pub data ClerkSignIn { token: Text }
+pub data ClockSignIn { clock: ClockName, token: Text }
 
-pub type ClerkRequest = register(NamedClock)
+pub type ClockRequest = status(NoFields)
+pub ClockRequest is Json { tag = :member("type") }
+
+pub data NoFields {}
+
+pub type ClerkRequest = register(NamedClock) | new_token(NamedClock) | clocks
 pub ClerkRequest is Json { tag = :member("type") }
 
 pub data NamedClock { clock: ClockName }
@@ -23,7 +30,18 @@ pub fn decode<T: Json + Owned>(frame: [u8]) -> T {
 
 // ## Replies
 
-pub type Reply = welcome | token(IssuedToken)
+pub type Reply = welcome | token(IssuedToken) | status(ClockStatus) | clocks(ClockList)
 pub Reply is Json { tag = :member("type") }
 
 pub data IssuedToken { clock: ClockName, token: Text }
+pub data ClockList { clocks: List<ClockStatus> }
+
+pub data ClockStatus { clock: ClockName, last_number: LastNumber, first_missing: Number? }
+
+pub fn ClockStatus.of(name: ClockName, clock: TimeClock) -> ClockStatus {
+  ClockStatus {
+    clock: name,
+    last_number: clock.received.highest,
+    first_missing: clock.first_missing(),
+  }
+}

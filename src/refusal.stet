@@ -4,10 +4,11 @@ import json { Json }
 pub type Refusal =
   | malformed(Malformed)  // The frame isn't a request that this caller may make.
   | too_long              // The frame's length is over the limit.
-  | bad_token             // The token is wrong.
+  | bad_token             // The token is wrong, or has been replaced.
   | try_later             // The server can't answer now. It's safe to send the request again.
   | name_taken            // A clock already has that name.
   | too_many_clocks
+  | unknown_clock
 
 pub Refusal is Json { tag = :member("error") }
 

@@ -23,8 +23,24 @@ pub State is saved_state.Stored {
 
 // ## Clocks
 
+// What a clock signed in with.
+pub data Credentials { clock: ClockName, token_hash: TokenHash }
+
+// Every request by a clock begins here, since its token may be replaced while it's connected.
+pub fn State.clock_of(self, caller: Credentials) -> TimeClock {
+  clock = @clocks.get(caller.clock) else fail Refusal.bad_token
+  if not tokens.are_same(clock.token_hash, caller.token_hash) { fail Refusal.bad_token }
+  clock
+}
+
 pub fn State.register(edit self, name: ClockName, token_hash: TokenHash) {
   if @clocks.has(name) { fail Refusal.name_taken }
   if @clocks.size() >= max_clocks { fail Refusal.too_many_clocks }
   @clocks.insert(name, TimeClock(token_hash))
+}
+
+pub fn State.replace_token(edit self, name: ClockName, token_hash: TokenHash) {
+  var clock = @clocks.get(name) else fail Refusal.unknown_clock
+  clock.token_hash = token_hash
+  @clocks.put(name, clock)
 }

@@ -7,9 +7,12 @@ import server/auth_throttle
 import server/config
 import server/listener
 import ./clerk_requests
+import ./clock_requests
 import ./frames
-import ./protocol { ClerkRequest, Reply, SignIn }
+import ./protocol { ClerkRequest, ClockRequest, Reply, SignIn }
 import ./refusal { Refusal }
+import ./state { Credentials, database }
+import ./tokens
 
 const max_sign_in_size = 1 << 10  // A stranger can't make the server hold more than this.
 const max_request_size = 1 << 20
@@ -23,7 +26,7 @@ pub const options: listener.Options = listener.Options {
   limits: tasks.Limits { cpu: :per_slice(10s), memory: 64 << 20 },
 }
 
-type Caller = clerk(name: Text)
+type Caller = clerk(name: Text) | clock(Credentials)
 
 pub fn handle_connection(edit connection: listener.Connection, clerks: config.Tokens) {
   first_frame = frames.receive(edit connection, max_sign_in_size)
@@ -44,7 +47,9 @@ pub fn handle_connection(edit connection: listener.Connection, clerks: config.To
       }
 
       connection.send(refusal_frame(refusal))
-      if refusal is :malformed(_) { return }  // What follows may not be frames at all.
+
+      // After a malformed frame, what follows may not be frames at all.
+      if refusal is :malformed(_) | :bad_token { return }
       continue
     }
 
@@ -59,12 +64,18 @@ fn sign_in(socket: net.Conn, frame: [u8], clerks: config.Tokens) -> Caller {
       :invalid => fail Refusal.bad_token
       :try_later => fail Refusal.try_later
     }
+    :clock(given) => {
+      credentials = Credentials { clock: given.clock, token_hash: tokens.hash(given.token) }
+      _ = database.state().clock_of(credentials)
+      :clock(credentials)
+    }
   }
 }
 
 fn answer(caller: Caller, frame: [u8]) -> Reply {
   match caller {
     :clerk(_) => clerk_requests.answer(protocol.decode<ClerkRequest>(frame))
+    :clock(credentials) => clock_requests.answer(credentials, protocol.decode<ClockRequest>(frame))
   }
 }
 

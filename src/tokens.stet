@@ -8,3 +8,5 @@ pub type TokenHash = [u8; 32]
 pub fn generate() -> Text { codec.hex(Random.bytes(16)) }
 
 pub fn hash(token: Str) -> TokenHash { sha256.sha256(token) }
+
+pub fn are_same(a: TokenHash, b: TokenHash) -> Bool { sha256.constant_time_eq(a, b) }
