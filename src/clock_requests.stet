@@ -1,9 +1,15 @@
 // Carries out a time clock's requests.
-import ./protocol { ClockRequest, ClockStatus, Reply }
+import server/rules
+import ./protocol { Acknowledged, ClockRequest, ClockStatus, Reply }
 import ./state { Credentials, database }
 
 pub fn answer(caller: Credentials, request: ClockRequest) -> Reply {
   match request {
-    :status(_) => :status(ClockStatus.of(caller.clock, database.state().clock_of(caller)))
+    :upload(upload) => {
+      // The clock erases what's acknowledged, and this returns only once the punches are on disk.
+      database.change(rules.no_caller(), (state, _) => state.upload(caller, upload.punches))
+      :acknowledged(Acknowledged { numbers: upload.punches.map(punch => punch.number) })
+    }
+    :status => :status(ClockStatus.of(caller.clock, database.state().clock_of(caller)))
   }
 }

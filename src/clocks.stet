@@ -1,6 +1,7 @@
 // One time clock, and the rules for changing it.
 import server/store
 import ./numbers { Number, Received }
+import ./refusal { Refusal }
 import ./tokens { TokenHash }
 
 pub type ClockName = Text where is_name(it), "must be 1 to 64 of a-z, 0-9 and -"
@@ -17,3 +18,8 @@ pub fn TimeClock.new(token_hash: TokenHash) -> TimeClock { TimeClock { token_has
 
 // The lowest number that the clock has skipped.
 pub fn TimeClock.first_missing(self) -> Number? { @received.first_missing(@received.highest) }
+
+pub fn TimeClock.receive(edit self, number: Number) {
+  @received.add(number)
+  if @received.has_too_many_gaps() { fail Refusal.too_many_gaps }
+}

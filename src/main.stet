@@ -9,6 +9,7 @@ import tasks
 import server/config
 import server/listener
 import server/saved_state
+import server/saved_state_disk
 import ./state { database }
 import ./talk
 
@@ -36,7 +37,7 @@ fn main() {
   options = cli.read<Options>("punch-drain")
   clerks = config.tokens_from_env("CLERK_TOKENS")
   data: Path = options.data?.path() else "data"
-  with saved_state.Store = database.open_in(data) {
+  with saved_state.Store = saved_state_disk.open_in(database, data) {
     database.upkeep().run(() => serve(options.listen, clerks))
   }
 }

@@ -1,6 +1,9 @@
 // These tests run the real main on a simulated network, disk and clock.
 import json
-import server/scenarios { checkpoint, close, power_loss, send_sigterm, start, write_bytes }
+import tasks
+import server/scenarios {
+  checkpoint, close, power_loss, send_sigterm, set_disk_fault, start, wait, write_bytes,
+}
 
 with scenarios
 
@@ -79,6 +82,28 @@ fn add_clock(clock: Str) -> Text {
 }
 
 fn status(connection: Str) -> Text { send(connection, `{"type":"status"}`) }
+
+// The simulated date is later than every day of this month.
+fn day(number: Int) -> Text { "2020-01-{number.zero_pad(2)}T00:00:00.000Z" }
+
+fn punch(number: Int, at: Str, worker: Str = "ann") -> Text {
+  json.object()
+    .put("number", number)
+    .put("worker", worker)
+    .put("kind", "start")
+    .put("at", at)
+    .finish()
+}
+
+fn upload_message(punches: [Text]) -> Text {
+  `{"type":"upload","punches":[` + punches.join(",") + "]}"
+}
+
+fn upload(clock: Str, punches: [Text]) -> Text { send(clock, upload_message(punches)) }
+
+fn acknowledged(numbers: [Int]) -> Text {
+  json.object().put("type", "acknowledged").put("numbers", copy numbers).finish()
+}
 
 fn restart_after_power_loss() {
   power_loss()
@@ -188,5 +213,80 @@ test "a new token ends the old one, even on a connection that's open" {
     expect sign_in_clock("gate", "gate", old_token) == refused("bad_token")
     expect sign_in_clock("gate", "gate", new_token) == welcome
     expect send("clerk", about_clock("new_token", "yard")) == refused("unknown_clock")
+  })
+}
+
+// ## Uploading
+
+test "punches are acknowledged in any order, and again when they're resent" {
+  with_server(() => {
+    token = add_clock("gate")
+    expect upload("gate", []) == acknowledged([])
+    expect upload("gate", [punch(4, day(4)), punch(1, day(1))]) == acknowledged([4, 1])
+
+    restart_after_power_loss()
+    expect sign_in_clock("gate", "gate", token) == welcome
+    expect status("gate") == `{"type":"status","clock":"gate","last_number":4,"first_missing":2}`
+    expect upload("gate", [1, 2, 3, 3].map(n => punch(n, day(n)))) == acknowledged([1, 2, 3, 3])
+    expect status("gate") == `{"type":"status","clock":"gate","last_number":4}`
+  })
+}
+
+test "a batch that gives a number to a different punch isn't acknowledged, or saved" {
+  with_server(() => {
+    _ = add_clock("gate")
+    expect upload("gate", [punch(1, day(1))]) == acknowledged([1])
+
+    different =
+      each(punch(1, day(2)), punch(1, day(1), "bo"), punch(1, day(1)).replace("start", "stop"))
+    expect upload("gate", [punch(2, day(2)), different]) == `{"error":"conflict","number":1}`
+    expect status("gate").contains(`"last_number":1`)
+  })
+}
+
+test "a batch that disagrees with itself isn't acknowledged, or saved" {
+  with_server(() => {
+    _ = add_clock("gate")
+    expect upload("gate", [punch(1, day(1)), punch(1, day(2))]) == `{"error":"conflict","number":1}`
+    expect status("gate") == `{"type":"status","clock":"gate","last_number":0}`
+  })
+}
+
+test "a punch that's out of range is malformed" {
+  with_server(() => {
+    _ = add_clock("gate")
+    bad = each(
+      punch(0, day(1)),
+      punch(10_000_001, day(1)),
+      punch(1, day(32)),
+      punch(1, day(1), ""),
+      punch(1, day(1), "x".repeat(129)),
+    )
+    expect upload("gate", [bad]).starts_with(`{"error":"malformed"`)
+  })
+}
+
+test "a punch that can't be saved isn't acknowledged" {
+  with_server(() => {
+    _ = add_clock("gate")
+    set_disk_fault(:full)
+    expect upload("gate", [punch(1, day(1))]) == refused("try_later")
+
+    set_disk_fault(:ok)
+    wait(1m)
+    expect upload("gate", [punch(1, day(1))]) == acknowledged([1])
+  })
+}
+
+test "a resend isn't acknowledged while the first copy is still on its way to the disk" {
+  with_server(() => {
+    token = add_clock("gate")
+    expect sign_in_clock("gate-again", "gate", token) == welcome
+    set_disk_fault(:slow(3s))
+    message = frame(upload_message([punch(1, day(1))]))
+    expect write_bytes("gate", message, 500ms).bytes().is_empty()
+    expect write_bytes("gate-again", message, 500ms).bytes().is_empty()
+
+    expect messages_in(write_bytes("gate-again", "", 20s).bytes()) == [acknowledged([1])]
   })
 }

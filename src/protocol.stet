@@ -2,6 +2,7 @@
 import json { Json }
 import ./clocks { ClockName, TimeClock }
 import ./numbers { LastNumber, Number }
+import ./punches { Punch }
 import ./refusal { Malformed, Refusal }
 
 // ## Requests
@@ -13,10 +14,11 @@ pub SignIn is Json { tag = :member("type") }
 pub data ClerkSignIn { token: Text }
 pub data ClockSignIn { clock: ClockName, token: Text }
 
-pub type ClockRequest = status(NoFields)
+pub type ClockRequest = upload(Upload) | status
 pub ClockRequest is Json { tag = :member("type") }
 
-pub data NoFields {}
+pub type Batch = List<Punch> where it.size <= 1_000
+pub data Upload { punches: Batch }
 
 pub type ClerkRequest = register(NamedClock) | new_token(NamedClock) | clocks
 pub ClerkRequest is Json { tag = :member("type") }
@@ -30,10 +32,17 @@ pub fn decode<T: Json + Owned>(frame: [u8]) -> T {
 
 // ## Replies
 
-pub type Reply = welcome | token(IssuedToken) | status(ClockStatus) | clocks(ClockList)
+pub type Reply =
+  | welcome
+  | token(IssuedToken)
+  | status(ClockStatus)
+  | clocks(ClockList)
+  | acknowledged(Acknowledged)
+
 pub Reply is Json { tag = :member("type") }
 
 pub data IssuedToken { clock: ClockName, token: Text }
+pub data Acknowledged { numbers: List<Number> }
 pub data ClockList { clocks: List<ClockStatus> }
 
 pub data ClockStatus { clock: ClockName, last_number: LastNumber, first_missing: Number? }

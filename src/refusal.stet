@@ -1,5 +1,6 @@
 // Why a request was refused. The client gets it as JSON, with the case's name in "error".
 import json { Json }
+import ./numbers { Number }
 
 pub type Refusal =
   | malformed(Malformed)  // The frame isn't a request that this caller may make.
@@ -9,7 +10,10 @@ pub type Refusal =
   | name_taken            // A clock already has that name.
   | too_many_clocks
   | unknown_clock
+  | conflict(PunchNumber)  // That number belongs to a different punch.
+  | too_many_gaps          // The clock has skipped too many runs of numbers.
 
 pub Refusal is Json { tag = :member("error") }
 
 pub data Malformed { detail: Text }
+pub data PunchNumber { number: Number }

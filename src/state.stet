@@ -2,12 +2,19 @@
 import server/saved_state
 import server/store
 import ./clocks { ClockName, TimeClock }
-import ./refusal { Refusal }
+import ./numbers { Number }
+import ./punches { Punch, SavedPunch }
+import ./refusal { PunchNumber, Refusal }
 import ./tokens { TokenHash }
 
 const max_clocks = 10_000
 
-pub type State { pub readonly clocks: store.Table<ClockName, TimeClock> = store.Table() }
+pub type PunchId = (ClockName, Number)
+
+pub type State {
+  pub readonly clocks: store.Table<ClockName, TimeClock> = store.Table(),
+  punches: store.Table<PunchId, SavedPunch, store.OnDisk> = store.Table(),
+}
 
 pub State is store.Tables
 
@@ -18,6 +25,9 @@ pub State is saved_state.Stored {
   fn rules(before: State, after: State, edit tx: saved_state.Tx) {
     clocks_stay = after.clocks.all_changes(before.clocks, (_, _, clock) => clock is not none)
     tx.guard_rule("a clock is never forgotten", clocks_stay)
+
+    punches_are_fixed = after.punches.all_old_rows(before.punches, _ => false)
+    tx.guard_rule("a punch is never changed or removed", punches_are_fixed)
   }
 }
 
@@ -43,4 +53,30 @@ pub fn State.replace_token(edit self, name: ClockName, token_hash: TokenHash) {
   var clock = @clocks.get(name) else fail Refusal.unknown_clock
   clock.token_hash = token_hash
   @clocks.put(name, clock)
+}
+
+// ## Punches
+
+// Saves those of the punches that are new. If it fails, the change has to be discarded.
+pub fn State.upload(edit self, caller: Credentials, batch: [Punch]) {
+  var clock = @clock_of(caller)
+  for punch in batch {
+    @save_punch(caller.clock, punch)
+    clock.receive(punch.number)
+  }
+
+  @clocks.put(caller.clock, clock)
+}
+
+fn State.save_punch(edit self, name: ClockName, punch: Punch) {
+  if @punches.get((name, punch.number)) is some(saved) {
+    if not saved.matches(punch) { fail Refusal.conflict(PunchNumber { number: punch.number }) }
+    return
+  }
+
+  @punches.insert((name, punch.number), SavedPunch {
+    worker: punch.worker,
+    kind: punch.kind,
+    at: punch.at,
+  })
 }
