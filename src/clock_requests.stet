@@ -10,6 +10,13 @@ pub fn answer(caller: Credentials, request: ClockRequest) -> Reply {
       database.change(rules.no_caller(), (state, _) => state.upload(caller, upload.punches))
       :acknowledged(Acknowledged { numbers: upload.punches.map(punch => punch.number) })
     }
+    :confirm(confirmation) => {
+      database.change(rules.no_caller(), (state, tx) => {
+        state.confirm(caller, confirmation.through, confirmation.last_number, tx.now)
+      })
+
+      :confirmed(confirmation)
+    }
     :status => :status(ClockStatus.of(caller.clock, database.state().clock_of(caller)))
   }
 }

@@ -1,7 +1,7 @@
 // One time clock, and the rules for changing it.
 import server/store
-import ./numbers { Number, Received }
-import ./refusal { Refusal }
+import ./numbers { LastNumber, Number, Received }
+import ./refusal { PunchNumber, Refusal, ServerTime }
 import ./tokens { TokenHash }
 
 pub type ClockName = Text where is_name(it), "must be 1 to 64 of a-z, 0-9 and -"
@@ -10,7 +10,11 @@ fn is_name(text: Str) -> Bool {
   1 <= text.size <= 64 and text.bytes.all(c => c is 'a'..='z' | '0'..='9' | '-')
 }
 
-pub type TimeClock { pub token_hash: TokenHash, pub readonly received: Received = Received.new() }
+pub type TimeClock {
+  pub token_hash: TokenHash,
+  pub readonly received: Received = Received.new(),
+  pub readonly confirmed_through: Moment? = none,
+}
 
 pub TimeClock is store.Row
 
@@ -22,4 +26,23 @@ pub fn TimeClock.first_missing(self) -> Number? { @received.first_missing(@recei
 pub fn TimeClock.receive(edit self, number: Number) {
   @received.add(number)
   if @received.has_too_many_gaps() { fail Refusal.too_many_gaps }
+}
+
+// Records the clock's word that it has sent every punch up to and including `through`, and that its
+// last punch has this number.
+pub fn TimeClock.confirm(edit self, through: Moment, last_number: LastNumber, now: Moment) {
+  // A clock that could vouch for the future could then fall silent, and hold nothing up.
+  if through > now { fail Refusal.future(ServerTime { now }) }
+  if @received.first_missing(last_number) is some(number) {
+    fail Refusal.missing(PunchNumber { number })
+  }
+
+  // A clock that has forgotten its own punches can't vouch for them.
+  highest = @received.highest
+  if last_number < highest { fail Refusal.not_last(PunchNumber { number: highest }) }
+  if not @has_confirmed(through) { @confirmed_through = through }
+}
+
+pub fn TimeClock.has_confirmed(self, time: Moment) -> Bool {
+  @confirmed_through is some(through) and through >= time
 }

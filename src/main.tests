@@ -105,6 +105,20 @@ fn acknowledged(numbers: [Int]) -> Text {
   json.object().put("type", "acknowledged").put("numbers", copy numbers).finish()
 }
 
+fn confirm_message(through: Str, last_number: Int) -> Text {
+  json.object()
+    .put("type", "confirm")
+    .put("through", through)
+    .put("last_number", last_number)
+    .finish()
+}
+
+fn confirm(clock: Str, through: Str, last_number: Int) -> Text {
+  send(clock, confirm_message(through, last_number))
+}
+
+fn has_type(reply: Str, kind: Str) -> Bool { reply.starts_with(`{"type":` + json.quote(kind)) }
+
 fn restart_after_power_loss() {
   power_loss()
   start([])
@@ -288,5 +302,45 @@ test "a resend isn't acknowledged while the first copy is still on its way to th
     expect write_bytes("gate-again", message, 500ms).bytes().is_empty()
 
     expect messages_in(write_bytes("gate-again", "", 20s).bytes()) == [acknowledged([1])]
+  })
+}
+
+// ## Confirming
+
+test "a confirmation needs every number, and has to cite the last" {
+  with_server(() => {
+    _ = add_clock("gate")
+    expect has_type(confirm("gate", day(1), 0), "confirmed")
+    expect upload("gate", [punch(1, day(2)), punch(3, day(4))]) == acknowledged([1, 3])
+    expect confirm("gate", day(5), 3) == `{"error":"missing","number":2}`
+    expect confirm("gate", day(5), 1) == `{"error":"not_last","number":3}`
+
+    expect upload("gate", [punch(2, day(3))]) == acknowledged([2])
+    expect confirm("gate", day(5), 4) == `{"error":"missing","number":4}`
+    expect status("gate").contains(day(1))
+    expect confirm("gate", day(5), 3)
+      == `{"type":"confirmed","through":"2020-01-05T00:00:00.000Z","last_number":3}`
+    expect status("gate").contains(day(5))
+  })
+}
+
+test "an earlier confirmation doesn't take back a later one" {
+  with_server(() => {
+    _ = add_clock("gate")
+    for number in [5, 5, 2] {
+      expect has_type(confirm("gate", day(number), 0), "confirmed")
+    }
+
+    expect status("gate").contains(day(5))
+  })
+}
+
+test "a clock can't confirm the future, and is told the server's time" {
+  with_server(() => {
+    _ = add_clock("gate")
+    reply = json.parse(confirm("gate", "{Clock.now() + 1s}", 0))
+    expect reply.at("error").text() == "future"
+    expect not status("gate").contains("confirmed_through")
+    expect has_type(confirm("gate", reply.at("now").text(), 0), "confirmed")
   })
 }

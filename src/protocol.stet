@@ -14,11 +14,12 @@ pub SignIn is Json { tag = :member("type") }
 pub data ClerkSignIn { token: Text }
 pub data ClockSignIn { clock: ClockName, token: Text }
 
-pub type ClockRequest = upload(Upload) | status
+pub type ClockRequest = upload(Upload) | confirm(Confirmation) | status
 pub ClockRequest is Json { tag = :member("type") }
 
 pub type Batch = List<Punch> where it.size <= 1_000
 pub data Upload { punches: Batch }
+pub data Confirmation { through: Moment, last_number: LastNumber }
 
 pub type ClerkRequest = register(NamedClock) | new_token(NamedClock) | clocks
 pub ClerkRequest is Json { tag = :member("type") }
@@ -38,6 +39,7 @@ pub type Reply =
   | status(ClockStatus)
   | clocks(ClockList)
   | acknowledged(Acknowledged)
+  | confirmed(Confirmation)
 
 pub Reply is Json { tag = :member("type") }
 
@@ -45,12 +47,18 @@ pub data IssuedToken { clock: ClockName, token: Text }
 pub data Acknowledged { numbers: List<Number> }
 pub data ClockList { clocks: List<ClockStatus> }
 
-pub data ClockStatus { clock: ClockName, last_number: LastNumber, first_missing: Number? }
+pub data ClockStatus {
+  clock: ClockName,
+  last_number: LastNumber,
+  first_missing: Number?,
+  confirmed_through: Moment?,
+}
 
 pub fn ClockStatus.of(name: ClockName, clock: TimeClock) -> ClockStatus {
   ClockStatus {
     clock: name,
     last_number: clock.received.highest,
     first_missing: clock.first_missing(),
+    confirmed_through: clock.confirmed_through,
   }
 }

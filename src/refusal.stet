@@ -12,8 +12,12 @@ pub type Refusal =
   | unknown_clock
   | conflict(PunchNumber)  // That number belongs to a different punch.
   | too_many_gaps          // The clock has skipped too many runs of numbers.
+  | missing(PunchNumber)   // A confirmation covers this number, which hasn't arrived.
+  | not_last(PunchNumber)  // A confirmation cites a number below this one, which has arrived.
+  | future(ServerTime)     // That time hasn't come yet.
 
 pub Refusal is Json { tag = :member("error") }
 
 pub data Malformed { detail: Text }
 pub data PunchNumber { number: Number }
+pub data ServerTime { now: Moment }

@@ -2,7 +2,7 @@
 import server/saved_state
 import server/store
 import ./clocks { ClockName, TimeClock }
-import ./numbers { Number }
+import ./numbers { LastNumber, Number }
 import ./punches { Punch, SavedPunch }
 import ./refusal { PunchNumber, Refusal }
 import ./tokens { TokenHash }
@@ -25,6 +25,13 @@ pub State is saved_state.Stored {
   fn rules(before: State, after: State, edit tx: saved_state.Tx) {
     clocks_stay = after.clocks.all_changes(before.clocks, (_, _, clock) => clock is not none)
     tx.guard_rule("a clock is never forgotten", clocks_stay)
+
+    only_the_past = after.clocks.all_changes(before.clocks, (_, old_clock, clock) => {
+      through = clock?.confirmed_through
+      through == old_clock?.confirmed_through or (through is some(time) and time <= tx.now)
+    })
+
+    tx.guard_rule("a clock confirms only time that has passed", only_the_past)
 
     punches_are_fixed = after.punches.all_old_rows(before.punches, _ => false)
     tx.guard_rule("a punch is never changed or removed", punches_are_fixed)
@@ -53,6 +60,18 @@ pub fn State.replace_token(edit self, name: ClockName, token_hash: TokenHash) {
   var clock = @clocks.get(name) else fail Refusal.unknown_clock
   clock.token_hash = token_hash
   @clocks.put(name, clock)
+}
+
+pub fn State.confirm(
+  edit self,
+  caller: Credentials,
+  through: Moment,
+  last_number: LastNumber,
+  now: Moment,
+) {
+  var clock = @clock_of(caller)
+  clock.confirm(through, last_number, now)
+  @clocks.put(caller.clock, clock)
 }
 
 // ## Punches
