@@ -1,10 +1,14 @@
 // Carries out a payroll clerk's requests.
 import server/rules
-import ./protocol { ClerkRequest, ClockList, ClockStatus, IssuedToken, Reply }
+import ./protocol {
+  ClerkRequest, ClockList, ClockStatus, ClosedPeriod, IssuedToken, PeriodList, Reply,
+}
 import ./state { database }
 import ./tokens
 
-pub fn answer(request: ClerkRequest) -> Reply {
+const periods_per_page = 100
+
+pub fn answer(clerk: Str, request: ClerkRequest) -> Reply {
   match request {
     :register(named) => {
       token = tokens.generate()
@@ -21,6 +25,16 @@ pub fn answer(request: ClerkRequest) -> Reply {
     :clocks => {
       clocks = database.state().clocks.all().map(row => ClockStatus.of(row.key(), row.value()))
       :clocks(ClockList { clocks })
+    }
+    :close(close) => {
+      period =
+        database.change(rules.no_caller(), (state, tx) => state.close(close.cutoff, clerk, tx.now))
+      :closed(ClosedPeriod.of(close.cutoff, period))
+    }
+    :periods(list) => {
+      state = database.state()
+      page = state.periods.all().after(list.after).limit(periods_per_page)
+      :periods(PeriodList { periods: page.map(row => ClosedPeriod.of(row.key(), row.value())) })
     }
   }
 }

@@ -46,3 +46,13 @@ pub fn TimeClock.confirm(edit self, through: Moment, last_number: LastNumber, no
 pub fn TimeClock.has_confirmed(self, time: Moment) -> Bool {
   @confirmed_through is some(through) and through >= time
 }
+
+pub type HoldUp = missing | unconfirmed
+
+// Why the clock keeps a period from closing at this cutoff, if it does. A gap counts even if it
+// came after the confirmation, since nobody knows the date of a punch that hasn't arrived.
+pub fn TimeClock.hold_up(self, cutoff: Moment) -> HoldUp? {
+  if @first_missing() is not none { return :missing }
+  if not @has_confirmed(cutoff) { return :unconfirmed }
+  none
+}

@@ -2,7 +2,7 @@
 import json
 import tasks
 import server/scenarios {
-  checkpoint, close, power_loss, send_sigterm, set_disk_fault, start, wait, write_bytes,
+  checkpoint, close, move_clock, power_loss, send_sigterm, set_disk_fault, start, wait, write_bytes,
 }
 
 with scenarios
@@ -118,6 +118,20 @@ fn confirm(clock: Str, through: Str, last_number: Int) -> Text {
 }
 
 fn has_type(reply: Str, kind: Str) -> Bool { reply.starts_with(`{"type":` + json.quote(kind)) }
+
+fn close_message(cutoff: Str) -> Text {
+  json.object().put("type", "close").put("cutoff", cutoff).finish()
+}
+
+fn close_period(cutoff: Str) -> Text { send("clerk", close_message(cutoff)) }
+
+// The refusal that names these clocks, each with its reason.
+fn held_up(clocks: [(Str, Str)]) -> Text {
+  items = clocks.map(
+    ((clock, reason)) => json.object().put("clock", clock).put("reason", reason).finish()
+  )
+  `{"error":"held_up","clocks":[` + items.join(",") + "]}"
+}
 
 fn restart_after_power_loss() {
   power_loss()
@@ -342,5 +356,65 @@ test "a clock can't confirm the future, and is told the server's time" {
     expect reply.at("error").text() == "future"
     expect not status("gate").contains("confirmed_through")
     expect has_type(confirm("gate", reply.at("now").text(), 0), "confirmed")
+  })
+}
+
+// ## Closing
+
+test "a period closes only when every clock has confirmed, and a refusal names the rest" {
+  with_server(() => {
+    for clock in ["dock", "gate", "yard"] { _ = add_clock(clock) }
+    expect has_type(confirm("dock", day(8), 0), "confirmed")
+    expect has_type(confirm("gate", "2020-01-06T23:59:59.999999Z", 0), "confirmed")
+    expect upload("yard", [punch(1, day(9))]) == acknowledged([1])  // A later punch proves nothing.
+    expect close_period(day(7)) == held_up([("gate", "unconfirmed"), ("yard", "unconfirmed")])
+
+    expect has_type(confirm("gate", day(7), 0), "confirmed")
+    expect close_period(day(7)) == held_up([("yard", "unconfirmed")])
+    expect has_type(confirm("yard", day(7), 1), "confirmed")
+    expect has_type(close_period(day(7)), "closed")
+  })
+}
+
+test "a clock that stays silent holds a period up for good" {
+  with_server(() => {
+    _ = register("gate")
+    move_clock(24h * 3_650)
+    restart_after_power_loss()
+    expect close_period(day(7)) == held_up([("gate", "unconfirmed")])
+  })
+}
+
+test "a number that goes missing after a confirmation holds a period up" {
+  with_server(() => {
+    _ = add_clock("gate")
+    expect has_type(confirm("gate", day(7), 0), "confirmed")
+    expect upload("gate", [punch(2, day(8))]) == acknowledged([2])
+    expect close_period(day(7)) == held_up([("gate", "missing")])
+    expect upload("gate", [punch(1, day(6))]) == acknowledged([1])
+    expect has_type(close_period(day(7)), "closed")
+  })
+}
+
+test "periods close in order, never in the future, and only once" {
+  with_server(() => {
+    expect close_period("{Clock.now() + 1m}").starts_with(`{"error":"future"`)
+    first = close_period(day(7))
+    expect first.starts_with(
+      `{"type":"closed","cutoff":"2020-01-07T00:00:00.000Z","closed_by":"pat",`
+    )
+    expect json.parse(close_period(day(14))).at("after").text() == day(7)
+
+    _ = register("gate")
+    restart_after_power_loss()
+    expect close_period(day(7)) == first
+    expect close_period(day(10))
+      == `{"error":"already_closed","closed_through":"2020-01-14T00:00:00.000Z"}`
+
+    all = send("clerk", `{"type":"periods"}`)
+    expect json.parse(all).at("periods").items().map(it => it.at("cutoff").text())
+      == [day(7), day(14)]
+    expect send("clerk", `{"type":"periods","after":"2020-01-14T00:00:00Z"}`)
+      == `{"type":"periods","periods":[]}`
   })
 }

@@ -54,3 +54,5 @@ pub fn Received.first_missing(self, last: LastNumber) -> Number? {
 
   if lowest <= last { lowest } else { none }
 }
+
+pub fn Received.is_complete(self) -> Bool { @gaps.is_empty() }

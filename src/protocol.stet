@@ -4,6 +4,7 @@ import ./clocks { ClockName, TimeClock }
 import ./numbers { LastNumber, Number }
 import ./punches { Punch }
 import ./refusal { Malformed, Refusal }
+import ./state { Period }
 
 // ## Requests
 
@@ -21,10 +22,18 @@ pub type Batch = List<Punch> where it.size <= 1_000
 pub data Upload { punches: Batch }
 pub data Confirmation { through: Moment, last_number: LastNumber }
 
-pub type ClerkRequest = register(NamedClock) | new_token(NamedClock) | clocks
+pub type ClerkRequest =
+  | register(NamedClock)
+  | new_token(NamedClock)
+  | clocks
+  | close(Close)
+  | periods(ListPeriods)
+
 pub ClerkRequest is Json { tag = :member("type") }
 
 pub data NamedClock { clock: ClockName }
+pub data Close { cutoff: Moment }
+pub data ListPeriods { after: Moment? }
 
 // An unknown field is refused, since the server would acknowledge it without keeping it.
 pub fn decode<T: Json + Owned>(frame: [u8]) -> T {
@@ -40,6 +49,8 @@ pub type Reply =
   | clocks(ClockList)
   | acknowledged(Acknowledged)
   | confirmed(Confirmation)
+  | closed(ClosedPeriod)
+  | periods(PeriodList)
 
 pub Reply is Json { tag = :member("type") }
 
@@ -60,5 +71,18 @@ pub fn ClockStatus.of(name: ClockName, clock: TimeClock) -> ClockStatus {
     last_number: clock.received.highest,
     first_missing: clock.first_missing(),
     confirmed_through: clock.confirmed_through,
+  }
+}
+
+pub data PeriodList { periods: List<ClosedPeriod> }
+
+pub data ClosedPeriod { after: Moment?, cutoff: Moment, closed_by: Text, closed_at: Moment }
+
+pub fn ClosedPeriod.of(cutoff: Moment, period: Period) -> ClosedPeriod {
+  ClosedPeriod {
+    after: period.after,
+    cutoff,
+    closed_by: period.closed_by,
+    closed_at: period.closed_at,
   }
 }

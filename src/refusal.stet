@@ -1,5 +1,6 @@
 // Why a request was refused. The client gets it as JSON, with the case's name in "error".
 import json { Json }
+import ./clocks { ClockName, HoldUp }
 import ./numbers { Number }
 
 pub type Refusal =
@@ -10,14 +11,19 @@ pub type Refusal =
   | name_taken            // A clock already has that name.
   | too_many_clocks
   | unknown_clock
-  | conflict(PunchNumber)  // That number belongs to a different punch.
-  | too_many_gaps          // The clock has skipped too many runs of numbers.
-  | missing(PunchNumber)   // A confirmation covers this number, which hasn't arrived.
-  | not_last(PunchNumber)  // A confirmation cites a number below this one, which has arrived.
-  | future(ServerTime)     // That time hasn't come yet.
+  | conflict(PunchNumber)       // That number belongs to a different punch.
+  | too_many_gaps               // The clock has skipped too many runs of numbers.
+  | missing(PunchNumber)        // A confirmation covers this number, which hasn't arrived.
+  | not_last(PunchNumber)       // A confirmation cites a number below this one, which has arrived.
+  | future(ServerTime)          // That time hasn't come yet.
+  | held_up(Holdouts)           // The period can't close until these clocks catch up.
+  | already_closed(LastCutoff)  // The cutoff is inside a closed period.
 
 pub Refusal is Json { tag = :member("error") }
 
 pub data Malformed { detail: Text }
 pub data PunchNumber { number: Number }
 pub data ServerTime { now: Moment }
+pub data LastCutoff { closed_through: Moment }
+pub data Holdouts { clocks: List<Holdout> }
+pub data Holdout { clock: ClockName, reason: HoldUp }

@@ -4,16 +4,22 @@ import server/store
 import ./clocks { ClockName, TimeClock }
 import ./numbers { LastNumber, Number }
 import ./punches { Punch, SavedPunch }
-import ./refusal { PunchNumber, Refusal }
+import ./refusal { Holdout, Holdouts, LastCutoff, PunchNumber, Refusal, ServerTime }
 import ./tokens { TokenHash }
 
 const max_clocks = 10_000
 
 pub type PunchId = (ClockName, Number)
 
+// A closed period, which is saved under its cutoff. It runs from just after the previous cutoff, or
+// from the beginning of time, up to and including its own.
+pub data Period { after: Moment?, closed_by: Text, closed_at: Moment }
+
 pub type State {
   pub readonly clocks: store.Table<ClockName, TimeClock> = store.Table(),
   punches: store.Table<PunchId, SavedPunch, store.OnDisk> = store.Table(),
+  pub readonly periods: store.Table<Moment, Period> = store.Table(),
+  closed_through: Moment? = none,  // the last period's cutoff
 }
 
 pub State is store.Tables
@@ -35,7 +41,29 @@ pub State is saved_state.Stored {
 
     punches_are_fixed = after.punches.all_old_rows(before.punches, _ => false)
     tx.guard_rule("a punch is never changed or removed", punches_are_fixed)
+
+    periods_follow_on = after.periods.all_changes(before.periods, (cutoff, old_period, period) => {
+      old_period is none
+        and period is some(added)
+        and added.after == before.closed_through
+        and after.closed_through == cutoff
+    })
+
+    tx.guard_rule("a period begins where the last ended, and never changes", periods_follow_on)
+
+    if after.closed_through != before.closed_through {
+      tx.guard_rule("a period closes only when it's due", is_due_to_close(before, after, tx.now))
+    }
   }
+}
+
+// This calls nothing that `close` decides by, so that one mistake can't be in both.
+fn is_due_to_close(before: State, after: State, now: Moment) -> Bool {
+  cutoff = after.closed_through else return false
+  if before.closed_through is some(previous) and cutoff <= previous { return false }
+  cutoff <= now and after.periods.has(cutoff) and after.clocks.all().values().all(clock => {
+    clock.confirmed_through is some(through) and through >= cutoff and clock.received.is_complete()
+  })
 }
 
 // ## Clocks
@@ -98,4 +126,29 @@ fn State.save_punch(edit self, name: ClockName, punch: Punch) {
     kind: punch.kind,
     at: punch.at,
   })
+}
+
+// ## Periods
+
+// Closing a period again returns it as it was, so a clerk who got no reply can just ask again.
+pub fn State.close(edit self, cutoff: Moment, clerk: Str, now: Moment) -> Period {
+  if @periods.get(cutoff) is some(closed) { return closed }
+  if @closed_through is some(closed_through) and cutoff <= closed_through {
+    fail Refusal.already_closed(LastCutoff { closed_through })
+  }
+
+  if cutoff > now { fail Refusal.future(ServerTime { now }) }
+  holdouts = @holdouts(cutoff)
+  if not holdouts.is_empty() { fail Refusal.held_up(Holdouts { clocks: holdouts }) }
+
+  period = Period { after: @closed_through, closed_by: clerk, closed_at: now }
+  @periods.insert(cutoff, period)
+  @closed_through = cutoff
+  period
+}
+
+fn State.holdouts(self, cutoff: Moment) -> List<Holdout> {
+  @clocks.all()
+    .to_list()
+    .filter_map(((name, clock)) => { Holdout { clock: name, reason: try clock.hold_up(cutoff) } })
 }

@@ -74,7 +74,7 @@ fn sign_in(socket: net.Conn, frame: [u8], clerks: config.Tokens) -> Caller {
 
 fn answer(caller: Caller, frame: [u8]) -> Reply {
   match caller {
-    :clerk(_) => clerk_requests.answer(protocol.decode<ClerkRequest>(frame))
+    :clerk(name) => clerk_requests.answer(name, protocol.decode<ClerkRequest>(frame))
     :clock(credentials) => clock_requests.answer(credentials, protocol.decode<ClockRequest>(frame))
   }
 }
