@@ -1,12 +1,16 @@
 // Carries out a payroll clerk's requests.
 import server/rules
+import server/store
 import ./protocol {
-  ClerkRequest, ClockList, ClockStatus, ClosedPeriod, IssuedToken, PeriodList, Reply,
+  ClerkRequest, ClockList, ClockStatus, ClosedPeriod, FetchedPunch, IssuedToken, PeriodList,
+  PunchList, Reply,
 }
-import ./state { database }
+import ./punches { SavedPunch }
+import ./state { database, PunchId }
 import ./tokens
 
 const periods_per_page = 100
+const punches_per_page = 1_000
 
 pub fn answer(clerk: Str, request: ClerkRequest) -> Reply {
   match request {
@@ -36,5 +40,24 @@ pub fn answer(clerk: Str, request: ClerkRequest) -> Reply {
       page = state.periods.all().after(list.after).limit(periods_per_page)
       :periods(PeriodList { periods: page.map(row => ClosedPeriod.of(row.key(), row.value())) })
     }
+    :fetch(fetch) => {
+      after = fetch.after.map(last => (last.at, last.clock, last.number))
+      punch_list(
+        store.read_state(
+          database.state(),
+          state => state.period_punches(fetch.cutoff, after, punches_per_page),
+        )
+      )
+    }
+    :fetch_aside(fetch) => punch_list(
+      store.read_state(
+        database.state(),
+        state => state.aside_punches(fetch.after, punches_per_page),
+      )
+    )
   }
+}
+
+fn punch_list(rows: [(PunchId, SavedPunch)]) -> Reply {
+  :punches(PunchList { punches: rows.map(((id, saved)) => FetchedPunch.of(id, saved)) })
 }

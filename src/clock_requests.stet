@@ -7,7 +7,10 @@ pub fn answer(caller: Credentials, request: ClockRequest) -> Reply {
   match request {
     :upload(upload) => {
       // The clock erases what's acknowledged, and this returns only once the punches are on disk.
-      database.change(rules.no_caller(), (state, _) => state.upload(caller, upload.punches))
+      database.change(
+        rules.no_caller(),
+        (state, tx) => state.upload(caller, upload.punches, tx.now),
+      )
       :acknowledged(Acknowledged { numbers: upload.punches.map(punch => punch.number) })
     }
     :confirm(confirmation) => {

@@ -133,6 +133,33 @@ fn held_up(clocks: [(Str, Str)]) -> Text {
   `{"error":"held_up","clocks":[` + items.join(",") + "]}"
 }
 
+// Each item of the list of punches that a request gets, as JSON.
+fn punches_in_reply_to(request: Str) -> List<Text> {
+  json.parse(send("clerk", request)).at("punches").items().map(item => item.json())
+}
+
+fn fetch_page(cutoff: Str, after: Str = "null") -> List<Text> {
+  punches_in_reply_to(`{"type":"fetch","cutoff":` + json.quote(cutoff) + `,"after":` + after + "}")
+}
+
+fn fetch_aside(after: Int = 0) -> List<Text> {
+  punches_in_reply_to(json.object().put("type", "fetch_aside").put("after", after).finish())
+}
+
+// Shortens fetched punches, as in "gate 3", or "gate 4 closed_period" for one that's kept aside.
+fn labels(punches: [Text]) -> List<Text> {
+  punches.map(text => {
+    item = json.parse(text)
+    reason = item.at("aside").at("reason").as_text() else ""
+    "{item.at("clock").text()} {item.at("number").int()} {reason}".trim_end()
+  })
+}
+
+fn confirm_and_close(clock: Str, cutoff: Str, last_number: Int) {
+  expect has_type(confirm(clock, cutoff, last_number), "confirmed")
+  expect has_type(close_period(cutoff), "closed")
+}
+
 fn restart_after_power_loss() {
   power_loss()
   start([])
@@ -416,5 +443,110 @@ test "periods close in order, never in the future, and only once" {
       == [day(7), day(14)]
     expect send("clerk", `{"type":"periods","after":"2020-01-14T00:00:00Z"}`)
       == `{"type":"periods","periods":[]}`
+  })
+}
+
+// ## Fetching
+
+test "a period has the punches after the last cutoff, up to and including its own" {
+  with_server(() => {
+    _ = add_clock("gate")
+    times: List<Text> = [
+      day(14),
+      "2020-01-07T00:00:00.000001Z",
+      "2020-01-06T19:00:00-05:00",
+      day(1),
+      day(15),
+    ]
+    expect has_type(upload("gate", List.filled_by(5, i => punch(i + 1, times[i]))), "acknowledged")
+    expect send("clerk", `{"type":"fetch","cutoff":"2020-01-07T00:00:00Z"}`)
+      == refused("unknown_period")
+
+    confirm_and_close("gate", day(7), 5)
+    confirm_and_close("gate", day(14), 5)
+    first = fetch_page(day(7))
+    expect first[0]
+      == `{"clock":"gate","number":4,"worker":"ann","kind":"start","at":"2020-01-01T00:00:00.000Z"}`
+    expect labels(first) == ["gate 4", "gate 3"]
+    expect labels(fetch_page(day(14))) == ["gate 2", "gate 1"]
+
+    // A place in another period doesn't let that period's punches in.
+    expect labels(fetch_page(day(14), after: first[0])) == ["gate 2", "gate 1"]
+    expect fetch_page(day(7), after: fetch_page(day(14))[0]).is_empty()
+  })
+}
+
+test "a stray is kept aside once, and its period stays as it was" {
+  with_server(() => {
+    token = add_clock("gate")
+    expect upload("gate", [punch(1, day(1))]) == acknowledged([1])
+    confirm_and_close("gate", day(7), 1)
+    as_closed = fetch_page(day(7))
+
+    for _ in 0..2 {
+      expect upload("gate", [punch(1, day(1)), punch(3, day(7)), punch(2, day(2))])
+        == acknowledged([1, 3, 2])
+      restart_after_power_loss()
+      expect sign_in_clock("gate", "gate", token) == welcome
+    }
+
+    confirm_and_close("gate", day(14), 3)
+    expect fetch_page(day(7)) == as_closed and fetch_page(day(14)).is_empty()
+    expect labels(fetch_aside()) == ["gate 3 closed_period", "gate 2 closed_period"]
+    expect labels(fetch_aside(after: 1)) == ["gate 2 closed_period"]
+    expect fetch_aside(after: 2).is_empty()
+  })
+}
+
+test "a punch dated over a day ahead is kept aside, and isn't paid again when its day comes" {
+  with_server(() => {
+    _ = add_clock("gate")
+    now = Clock.now()
+    expect upload("gate", [punch(1, "{now + 23h}"), punch(2, "{now + 25h}")])
+      == acknowledged([1, 2])
+    move_clock(48h)
+    confirm_and_close("gate", "{now + 47h}", 2)
+    expect labels(fetch_page("{now + 47h}")) == ["gate 1"]
+    expect labels(fetch_aside()) == ["gate 2 future_date"]
+  })
+}
+
+test "the oddest times and names come back as they were sent" {
+  with_server(() => {
+    _ = add_clock("gate")
+    worker = "\"Zoë\"\n\\"
+    batch = [
+      punch(1, "0000-01-01T00:00:00+01:00", worker),
+      punch(2, "1969-12-31T23:59:59.999999999Z"),
+      punch(3, "9999-12-31T23:59:59-01:00"),
+    ]
+    for _ in 0..2 { expect upload("gate", batch) == acknowledged([1, 2, 3]) }
+    confirm_and_close("gate", day(7), 3)
+
+    page = fetch_page(day(7))
+    expect labels(page) == ["gate 1", "gate 2"]
+    expect json.parse(page[0]).at("worker").text() == worker
+    expect fetch_page(day(7), after: page[0]) == page[1..]
+    expect fetch_page(day(7), after: page[1]).is_empty()
+    expect labels(fetch_aside()) == ["gate 3 future_date"]
+    expect page[0].contains("-000001-12-31T23:00:00.000Z")
+    expect fetch_aside()[0].contains("+010000-01-01T00:59:59.000Z")
+  })
+}
+
+test "pages neither skip nor repeat punches that were made at the same moment" {
+  with_server(() => {
+    var expected = List<Text>()
+    for clock in ["gate", "gate-2"] {
+      _ = add_clock(clock)
+      expect has_type(upload(clock, List.filled_by(501, i => punch(i + 1, day(1)))), "acknowledged")
+      expect has_type(confirm(clock, day(7), 501), "confirmed")
+      expected.append(List.filled_by(501, i => "{clock} {i + 1}"))
+    }
+
+    expect has_type(close_period(day(7)), "closed")
+    first = fetch_page(day(7))
+    expect first.size == 1_000
+    expect labels(first + fetch_page(day(7), after: first[999])) == expected
   })
 }

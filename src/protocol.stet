@@ -2,9 +2,9 @@
 import json { Json }
 import ./clocks { ClockName, TimeClock }
 import ./numbers { LastNumber, Number }
-import ./punches { Punch }
+import ./punches { Aside, Kind, Punch, SavedPunch, Worker }
 import ./refusal { Malformed, Refusal }
-import ./state { Period }
+import ./state { Period, PunchId }
 
 // ## Requests
 
@@ -28,12 +28,19 @@ pub type ClerkRequest =
   | clocks
   | close(Close)
   | periods(ListPeriods)
+  | fetch(Fetch)
+  | fetch_aside(FetchAside)
 
 pub ClerkRequest is Json { tag = :member("type") }
 
 pub data NamedClock { clock: ClockName }
 pub data Close { cutoff: Moment }
 pub data ListPeriods { after: Moment? }
+
+// `after` is the last punch of the previous page. The store's own cursors aren't used, since a
+// damaged one starts again at the first page, and payroll would get those punches twice.
+pub data Fetch { cutoff: Moment, after: FetchedPunch? }
+pub data FetchAside { after: Size = 0 }
 
 // An unknown field is refused, since the server would acknowledge it without keeping it.
 pub fn decode<T: Json + Owned>(frame: [u8]) -> T {
@@ -51,6 +58,7 @@ pub type Reply =
   | confirmed(Confirmation)
   | closed(ClosedPeriod)
   | periods(PeriodList)
+  | punches(PunchList)
 
 pub Reply is Json { tag = :member("type") }
 
@@ -85,4 +93,20 @@ pub fn ClosedPeriod.of(cutoff: Moment, period: Period) -> ClosedPeriod {
     closed_by: period.closed_by,
     closed_at: period.closed_at,
   }
+}
+
+pub data PunchList { punches: List<FetchedPunch> }
+
+pub data FetchedPunch {
+  clock: ClockName,
+  number: Number,
+  worker: Worker,
+  kind: Kind,
+  at: Moment,
+  aside: Aside?,
+}
+
+pub fn FetchedPunch.of(id: PunchId, saved: SavedPunch) -> FetchedPunch {
+  SavedPunch { worker, kind, at, aside } = saved
+  FetchedPunch { clock: id.0, number: id.1, worker, kind, at, aside }
 }

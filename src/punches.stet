@@ -1,6 +1,9 @@
 // A punch, as a clock sends it and as it's saved.
 import ./numbers { Number }
 
+// A clock may run this fast. A day also covers one that's set to the wrong time zone.
+const max_lead = 24h
+
 // Any badge is accepted. It's for payroll to say who works here, and a punch that's refused would
 // leave a gap in its clock's numbers.
 pub type Worker = Text where 1 <= it.size <= 128
@@ -10,8 +13,21 @@ pub type Kind = start | stop
 pub data Punch { number: Number, worker: Worker, kind: Kind, at: Moment }
 
 // The clock and the number are in the row's key.
-pub data SavedPunch { worker: Worker, kind: Kind, at: Moment }
+pub data SavedPunch { worker: Worker, kind: Kind, at: Moment, aside: Aside? }
+
+// A punch that's kept aside is in no period. Positions count from 1, in the order of arrival.
+pub data Aside { position: Int, reason: AsideReason }
+
+pub type AsideReason = closed_period | future_date
 
 pub fn SavedPunch.matches(self, punch: Punch) -> Bool {
   @worker == punch.worker and @kind == punch.kind and @at == punch.at
+}
+
+// Why a new punch has to be kept aside for the clerk, if it does. One that's dated years ahead
+// would otherwise wait unseen for its period.
+pub fn aside_reason(at: Moment, closed_through: Moment?, now: Moment) -> AsideReason? {
+  if closed_through is some(cutoff) and at <= cutoff { return :closed_period }
+  if at > now + max_lead { return :future_date }
+  none
 }

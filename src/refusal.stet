@@ -11,6 +11,7 @@ pub type Refusal =
   | name_taken            // A clock already has that name.
   | too_many_clocks
   | unknown_clock
+  | unknown_period              // No period has been closed at that cutoff.
   | conflict(PunchNumber)       // That number belongs to a different punch.
   | too_many_gaps               // The clock has skipped too many runs of numbers.
   | missing(PunchNumber)        // A confirmation covers this number, which hasn't arrived.

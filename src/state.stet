@@ -3,7 +3,7 @@ import server/saved_state
 import server/store
 import ./clocks { ClockName, TimeClock }
 import ./numbers { LastNumber, Number }
-import ./punches { Punch, SavedPunch }
+import ./punches { Aside, Punch, SavedPunch }
 import ./refusal { Holdout, Holdouts, LastCutoff, PunchNumber, Refusal, ServerTime }
 import ./tokens { TokenHash }
 
@@ -11,15 +11,32 @@ const max_clocks = 10_000
 
 pub type PunchId = (ClockName, Number)
 
+// A punch's place in the order that payroll reads.
+pub type PayrollKey = (Moment, ClockName, Number)
+
+pub data PunchIndexes { payroll: store.Index<PayrollKey>, aside: store.Index<Int> }
+
+// Each punch is in just one of the two, so the clerk gets it just once.
+pub PunchIndexes is store.Indexes<PunchId, SavedPunch> {
+  fn add_keys(edit self, id: PunchId, punch: SavedPunch) {
+    if punch.aside is some(aside) {
+      @aside.add_unique(aside.position)
+    } else {
+      @payroll.add((punch.at, id.0, id.1))
+    }
+  }
+}
+
 // A closed period, which is saved under its cutoff. It runs from just after the previous cutoff, or
 // from the beginning of time, up to and including its own.
 pub data Period { after: Moment?, closed_by: Text, closed_at: Moment }
 
 pub type State {
   pub readonly clocks: store.Table<ClockName, TimeClock> = store.Table(),
-  punches: store.Table<PunchId, SavedPunch, store.OnDisk> = store.Table(),
+  punches: store.Table<PunchId, SavedPunch, store.OnDisk, PunchIndexes> = store.Table(),
   pub readonly periods: store.Table<Moment, Period> = store.Table(),
   closed_through: Moment? = none,  // the last period's cutoff
+  aside_count: Int = 0,
 }
 
 pub State is store.Tables
@@ -41,6 +58,15 @@ pub State is saved_state.Stored {
 
     punches_are_fixed = after.punches.all_old_rows(before.punches, _ => false)
     tx.guard_rule("a punch is never changed or removed", punches_are_fixed)
+
+    strays_are_aside = after.punches.all_changes(before.punches, (_, _, punch) => {
+      not (punch is some(added)
+        and added.aside is none
+        and before.closed_through is some(cutoff)
+        and added.at <= cutoff)
+    })
+
+    tx.guard_rule("no punch is added to a closed period", strays_are_aside)
 
     periods_follow_on = after.periods.all_changes(before.periods, (cutoff, old_period, period) => {
       old_period is none
@@ -105,26 +131,33 @@ pub fn State.confirm(
 // ## Punches
 
 // Saves those of the punches that are new. If it fails, the change has to be discarded.
-pub fn State.upload(edit self, caller: Credentials, batch: [Punch]) {
+pub fn State.upload(edit self, caller: Credentials, batch: [Punch], now: Moment) {
   var clock = @clock_of(caller)
   for punch in batch {
-    @save_punch(caller.clock, punch)
+    @save_punch(caller.clock, punch, now)
     clock.receive(punch.number)
   }
 
   @clocks.put(caller.clock, clock)
 }
 
-fn State.save_punch(edit self, name: ClockName, punch: Punch) {
+fn State.save_punch(edit self, name: ClockName, punch: Punch, now: Moment) {
   if @punches.get((name, punch.number)) is some(saved) {
     if not saved.matches(punch) { fail Refusal.conflict(PunchNumber { number: punch.number }) }
     return
+  }
+
+  var aside: Aside? = none
+  if punches.aside_reason(punch.at, @closed_through, now) is some(reason) {
+    @aside_count += 1
+    aside = Aside { position: @aside_count, reason }
   }
 
   @punches.insert((name, punch.number), SavedPunch {
     worker: punch.worker,
     kind: punch.kind,
     at: punch.at,
+    aside,
   })
 }
 
@@ -151,4 +184,23 @@ fn State.holdouts(self, cutoff: Moment) -> List<Holdout> {
   @clocks.all()
     .to_list()
     .filter_map(((name, clock)) => { Holdout { clock: name, reason: try clock.hold_up(cutoff) } })
+}
+
+// ## Fetching
+
+// The next punches of the period that closed at `cutoff`, in order of time.
+pub fn State.period_punches(
+  self,
+  cutoff: Moment,
+  after: PayrollKey?,
+  limit: Size,
+) -> List<(PunchId, SavedPunch)> {
+  period = @periods.get(cutoff) else fail Refusal.unknown_period
+  in_period = @punches.all_by(it => it.payroll).after(period.after).through(cutoff)
+  in_period.after(after).limit(limit).to_list()
+}
+
+// The next punches that were kept aside, in order of arrival.
+pub fn State.aside_punches(self, after_position: Int, limit: Size) -> List<(PunchId, SavedPunch)> {
+  @punches.all_by(it => it.aside).after(after_position).limit(limit).to_list()
 }
