@@ -1,16 +1,18 @@
 // Carries out a time clock's requests.
 import server/rules
 import ./protocol { Acknowledged, ClockRequest, ClockStatus, Reply }
+import ./refusal { PunchNumber, Refusal }
 import ./state { Credentials, database }
 
 pub fn answer(caller: Credentials, request: ClockRequest) -> Reply {
   match request {
     :upload(upload) => {
       // The clock erases what's acknowledged, and this returns only once the punches are on disk.
-      database.change(
+      outcome = database.change(
         rules.no_caller(),
         (state, tx) => state.upload(caller, upload.punches, tx.now),
       )
+      if outcome is :conflict(number) { fail Refusal.conflict(PunchNumber { number }) }
       :acknowledged(Acknowledged { numbers: upload.punches.map(punch => punch.number) })
     }
     :confirm(confirmation) => {

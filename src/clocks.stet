@@ -14,6 +14,10 @@ pub type TimeClock {
   pub token_hash: TokenHash,
   pub readonly received: Received = Received.new(),
   pub readonly confirmed_through: Moment? = none,
+
+  // A number that the clock gave to a second punch, as it does after a reset. Its numbers then no
+  // longer say what has been delivered, so nothing is taken from it until it resends the first.
+  pub conflict: Number? = none,
 }
 
 pub TimeClock is store.Row
@@ -31,6 +35,8 @@ pub fn TimeClock.receive(edit self, number: Number) {
 // Records the clock's word that it has sent every punch up to and including `through`, and that its
 // last punch has this number.
 pub fn TimeClock.confirm(edit self, through: Moment, last_number: LastNumber, now: Moment) {
+  if @conflict is some(number) { fail Refusal.conflict(PunchNumber { number }) }
+
   // A clock that could vouch for the future could then fall silent, and hold nothing up.
   if through > now { fail Refusal.future(ServerTime { now }) }
   if @received.first_missing(last_number) is some(number) {
@@ -47,11 +53,12 @@ pub fn TimeClock.has_confirmed(self, time: Moment) -> Bool {
   @confirmed_through is some(through) and through >= time
 }
 
-pub type HoldUp = missing | unconfirmed
+pub type HoldUp = conflict | missing | unconfirmed
 
 // Why the clock keeps a period from closing at this cutoff, if it does. A gap counts even if it
 // came after the confirmation, since nobody knows the date of a punch that hasn't arrived.
 pub fn TimeClock.hold_up(self, cutoff: Moment) -> HoldUp? {
+  if @conflict is not none { return :conflict }
   if @first_missing() is not none { return :missing }
   if not @has_confirmed(cutoff) { return :unconfirmed }
   none

@@ -446,6 +446,27 @@ test "periods close in order, never in the future, and only once" {
   })
 }
 
+test "a clock that was reset holds a period up, even if its numbers happen to add up" {
+  with_server(() => {
+    token = add_clock("gate")
+    expect upload("gate", [punch(1, day(1))]) == acknowledged([1])
+    expect has_type(confirm("gate", day(7), 1), "confirmed")
+
+    conflict = `{"error":"conflict","number":1}`
+    expect upload("gate", [punch(1, day(6))]) == conflict
+    restart_after_power_loss()
+    expect sign_in_clock("gate", "gate", token) == welcome
+    expect confirm("gate", day(8), 1) == conflict
+    expect upload("gate", [punch(2, day(9))]) == conflict
+    expect status("gate").contains(`"conflict":1`)
+    expect close_period(day(7)) == held_up([("gate", "conflict")])
+
+    // If it was only a garbled resend, sending the true punch puts things right.
+    expect upload("gate", [punch(1, day(1)), punch(2, day(9))]) == acknowledged([1, 2])
+    expect has_type(close_period(day(7)), "closed")
+  })
+}
+
 // ## Fetching
 
 test "a period has the punches after the last cutoff, up to and including its own" {

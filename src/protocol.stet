@@ -71,6 +71,7 @@ pub data ClockStatus {
   last_number: LastNumber,
   first_missing: Number?,
   confirmed_through: Moment?,
+  conflict: Number?,
 }
 
 pub fn ClockStatus.of(name: ClockName, clock: TimeClock) -> ClockStatus {
@@ -79,6 +80,7 @@ pub fn ClockStatus.of(name: ClockName, clock: TimeClock) -> ClockStatus {
     last_number: clock.received.highest,
     first_missing: clock.first_missing(),
     confirmed_through: clock.confirmed_through,
+    conflict: clock.conflict,
   }
 }
 

@@ -88,7 +88,10 @@ fn is_due_to_close(before: State, after: State, now: Moment) -> Bool {
   cutoff = after.closed_through else return false
   if before.closed_through is some(previous) and cutoff <= previous { return false }
   cutoff <= now and after.periods.has(cutoff) and after.clocks.all().values().all(clock => {
-    clock.confirmed_through is some(through) and through >= cutoff and clock.received.is_complete()
+    clock.confirmed_through is some(through)
+      and through >= cutoff
+      and clock.received.is_complete()
+      and clock.conflict is none
   })
 }
 
@@ -130,19 +133,46 @@ pub fn State.confirm(
 
 // ## Punches
 
-// Saves those of the punches that are new. If it fails, the change has to be discarded.
-pub fn State.upload(edit self, caller: Credentials, batch: [Punch], now: Moment) {
+// A conflict is a result and not a failure, because the clock's record of it has to be saved.
+pub type UploadOutcome = saved | conflict(Number)
+
+// Saves those of the punches that are new, or none of them if the clock has a conflict. If it
+// fails, the change has to be discarded.
+pub fn State.upload(edit self, caller: Credentials, batch: [Punch], now: Moment) -> UploadOutcome {
   var clock = @clock_of(caller)
+  if clock.conflict is some(number) and not batch.any(punch => punch.number == number) {
+    return :conflict(number)
+  }
+
+  if @first_conflict(caller.clock, batch) is some(number) {
+    if clock.conflict is none { clock.conflict = number }
+    @clocks.put(caller.clock, clock)
+    return :conflict(number)
+  }
+
   for punch in batch {
     @save_punch(caller.clock, punch, now)
     clock.receive(punch.number)
   }
 
+  clock.conflict = none
   @clocks.put(caller.clock, clock)
+  :saved
+}
+
+fn State.first_conflict(self, name: ClockName, batch: [Punch]) -> Number? {
+  for punch in batch {
+    if @punches.get((name, punch.number)) is some(saved) and not saved.matches(punch) {
+      return punch.number
+    }
+  }
+
+  none
 }
 
 fn State.save_punch(edit self, name: ClockName, punch: Punch, now: Moment) {
   if @punches.get((name, punch.number)) is some(saved) {
+    // They can only differ if the batch has both, since `upload` has looked at the earlier ones.
     if not saved.matches(punch) { fail Refusal.conflict(PunchNumber { number: punch.number }) }
     return
   }
