@@ -3,7 +3,7 @@
 ## Open questions
 SPEC.md leaves these to the builder. Each says what the server does today.
 
-- **May a clerk retire a clock that has gone silent?** Yes, or one broken clock would stop payroll for good. It's never automatic and never counts as a confirmation: the clerk gives a reason, and each period that closes without that clock's word names it.
+- **May a clerk retire a clock that has gone silent?** Yes, or one broken clock would stop payroll for good. It's never automatic and never counts as a confirmation: the clerk gives a reason, and a period that began before the retirement and closes without that clock's word names it.
 - **Does a number that went missing after a confirmation hold up the period?** Yes. The server can't know the date of a punch that it hasn't seen, so any known gap holds up a close.
 - **Which period has a punch made exactly at the cutoff?** The one that ends there, since "through the cutoff" includes it.
 - **How does a punch that was kept aside get paid?** The clerk reads it from the list of punches kept aside. The server never moves it into a period.

@@ -1,6 +1,7 @@
 // Carries out a payroll clerk's requests.
 import server/rules
 import server/store
+import ./clocks { Retirement }
 import ./protocol {
   ClerkRequest, ClockList, ClockStatus, ClosedPeriod, FetchedPunch, IssuedToken, PeriodList,
   PunchList, Reply,
@@ -9,7 +10,7 @@ import ./punches { SavedPunch }
 import ./state { database, PunchId }
 import ./tokens
 
-const periods_per_page = 100
+const periods_per_page = 20  // Each may name every clock.
 const punches_per_page = 1_000
 
 pub fn answer(clerk: Str, request: ClerkRequest) -> Reply {
@@ -25,6 +26,13 @@ pub fn answer(clerk: Str, request: ClerkRequest) -> Reply {
       hash = tokens.hash(token)
       database.change(rules.no_caller(), (state, _) => state.replace_token(named.clock, hash))
       :token(IssuedToken { clock: named.clock, token })
+    }
+    :retire(retire) => {
+      clock = database.change(rules.no_caller(), (state, tx) => {
+        state.retire(retire.clock, Retirement { by: clerk, at: tx.now, reason: retire.reason })
+      })
+
+      :status(ClockStatus.of(retire.clock, clock))
     }
     :clocks => {
       clocks = database.state().clocks.all().map(row => ClockStatus.of(row.key(), row.value()))

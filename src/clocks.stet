@@ -10,10 +10,16 @@ fn is_name(text: Str) -> Bool {
   1 <= text.size <= 64 and text.bytes.all(c => c is 'a'..='z' | '0'..='9' | '-')
 }
 
+pub type Remark = Text
+  where not it.is_blank() and it.size <= 200, "must be 1 to 200 bytes, and not blank"
+
+pub data Retirement { by: Text, at: Moment, reason: Remark }
+
 pub type TimeClock {
   pub token_hash: TokenHash,
   pub readonly received: Received = Received.new(),
   pub readonly confirmed_through: Moment? = none,
+  pub readonly retired: Retirement? = none,
 
   // A number that the clock gave to a second punch, as it does after a reset. Its numbers then no
   // longer say what has been delivered, so nothing is taken from it until it resends the first.
@@ -35,6 +41,7 @@ pub fn TimeClock.receive(edit self, number: Number) {
 // Records the clock's word that it has sent every punch up to and including `through`, and that its
 // last punch has this number.
 pub fn TimeClock.confirm(edit self, through: Moment, last_number: LastNumber, now: Moment) {
+  if @retired is not none { fail Refusal.retired }
   if @conflict is some(number) { fail Refusal.conflict(PunchNumber { number }) }
 
   // A clock that could vouch for the future could then fall silent, and hold nothing up.
@@ -53,9 +60,19 @@ pub fn TimeClock.has_confirmed(self, time: Moment) -> Bool {
   @confirmed_through is some(through) and through >= time
 }
 
+// Retiring a clock again keeps the first record.
+pub fn TimeClock.retire(edit self, retirement: Retirement) {
+  if @retired is none { @retired = retirement }
+}
+
+// Whether the clock was retired before or at this time. None stands for the beginning of time.
+pub fn TimeClock.was_retired_by(self, time: Moment?) -> Bool {
+  @retired is some(retirement) and time is some(then) and retirement.at <= then
+}
+
 pub type HoldUp = conflict | missing | unconfirmed
 
-// Why the clock keeps a period from closing at this cutoff, if it does. A gap counts even if it
+// Why the clock may still have punches from up to this cutoff, if it may. A gap counts even if it
 // came after the confirmation, since nobody knows the date of a punch that hasn't arrived.
 pub fn TimeClock.hold_up(self, cutoff: Moment) -> HoldUp? {
   if @conflict is not none { return :conflict }

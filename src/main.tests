@@ -160,6 +160,13 @@ fn confirm_and_close(clock: Str, cutoff: Str, last_number: Int) {
   expect has_type(close_period(cutoff), "closed")
 }
 
+fn retire(clock: Str, reason: Str = "crushed by a truck") -> Text {
+  send(
+    "clerk",
+    json.object().put("type", "retire").put("clock", clock).put("reason", reason).finish(),
+  )
+}
+
 fn restart_after_power_loss() {
   power_loss()
   start([])
@@ -569,5 +576,50 @@ test "pages neither skip nor repeat punches that were made at the same moment" {
     first = fetch_page(day(7))
     expect first.size == 1_000
     expect labels(first + fetch_page(day(7), after: first[999])) == expected
+  })
+}
+
+// ## Retiring
+
+test "a retired clock holds nothing up, and is named by the periods that went without its word" {
+  with_server(() => {
+    for clock in ["gate", "yard"] { _ = add_clock(clock) }
+    expect upload("gate", [punch(2, day(1))]) == acknowledged([2])
+    expect has_type(confirm("yard", day(7), 0), "confirmed")
+    expect close_period(day(7)) == held_up([("gate", "missing")])
+
+    for clock in ["gate", "yard"] { expect retire(clock).contains(`"retired":{"by":"pat",`) }
+    expect close_period(day(7)).ends_with(`"closed_without":["gate"]}`)
+    expect labels(fetch_page(day(7))) == ["gate 2"]
+
+    wait(2s)
+    expect close_period("{Clock.now() - 1s}").ends_with(`"closed_without":["gate","yard"]}`)
+    expect close_period("{Clock.now() - 1s}").ends_with(`"closed_without":[]}`)
+  })
+}
+
+test "a retired clock that turns up can't confirm, and its new punches are kept aside" {
+  with_server(() => {
+    _ = add_clock("gate")
+    expect upload("gate", [punch(1, day(1))]) == acknowledged([1])
+    _ = retire("gate")
+    expect upload("gate", [punch(1, day(1)), punch(2, day(2))]) == acknowledged([1, 2])
+    expect confirm("gate", day(7), 2) == refused("retired")
+
+    expect has_type(close_period(day(7)), "closed")
+    expect labels(fetch_page(day(7))) == ["gate 1"]
+    expect labels(fetch_aside()) == ["gate 2 retired_clock"]
+  })
+}
+
+test "retiring needs a reason, is final, and doesn't free the name" {
+  with_server(() => {
+    _ = register("gate")
+    first = retire("gate")
+    restart_after_power_loss()
+    expect retire("gate", "another reason") == first
+    expect send("clerk", about_clock("register", "gate")) == refused("name_taken")
+    expect retire("yard") == refused("unknown_clock")
+    expect retire("gate", " ").starts_with(`{"error":"malformed"`)
   })
 }

@@ -1,6 +1,6 @@
 // The messages inside the frames. Each is a JSON object, whose "type" names its case here.
 import json { Json }
-import ./clocks { ClockName, TimeClock }
+import ./clocks { ClockName, Remark, Retirement, TimeClock }
 import ./numbers { LastNumber, Number }
 import ./punches { Aside, Kind, Punch, SavedPunch, Worker }
 import ./refusal { Malformed, Refusal }
@@ -25,6 +25,7 @@ pub data Confirmation { through: Moment, last_number: LastNumber }
 pub type ClerkRequest =
   | register(NamedClock)
   | new_token(NamedClock)
+  | retire(Retire)
   | clocks
   | close(Close)
   | periods(ListPeriods)
@@ -34,6 +35,7 @@ pub type ClerkRequest =
 pub ClerkRequest is Json { tag = :member("type") }
 
 pub data NamedClock { clock: ClockName }
+pub data Retire { clock: ClockName, reason: Remark }
 pub data Close { cutoff: Moment }
 pub data ListPeriods { after: Moment? }
 
@@ -72,6 +74,7 @@ pub data ClockStatus {
   first_missing: Number?,
   confirmed_through: Moment?,
   conflict: Number?,
+  retired: Retirement?,
 }
 
 pub fn ClockStatus.of(name: ClockName, clock: TimeClock) -> ClockStatus {
@@ -81,12 +84,19 @@ pub fn ClockStatus.of(name: ClockName, clock: TimeClock) -> ClockStatus {
     first_missing: clock.first_missing(),
     confirmed_through: clock.confirmed_through,
     conflict: clock.conflict,
+    retired: clock.retired,
   }
 }
 
 pub data PeriodList { periods: List<ClosedPeriod> }
 
-pub data ClosedPeriod { after: Moment?, cutoff: Moment, closed_by: Text, closed_at: Moment }
+pub data ClosedPeriod {
+  after: Moment?,
+  cutoff: Moment,
+  closed_by: Text,
+  closed_at: Moment,
+  closed_without: List<ClockName>,
+}
 
 pub fn ClosedPeriod.of(cutoff: Moment, period: Period) -> ClosedPeriod {
   ClosedPeriod {
@@ -94,6 +104,7 @@ pub fn ClosedPeriod.of(cutoff: Moment, period: Period) -> ClosedPeriod {
     cutoff,
     closed_by: period.closed_by,
     closed_at: period.closed_at,
+    closed_without: period.closed_without,
   }
 }
 

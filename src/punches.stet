@@ -18,7 +18,7 @@ pub data SavedPunch { worker: Worker, kind: Kind, at: Moment, aside: Aside? }
 // A punch that's kept aside is in no period. Positions count from 1, in the order of arrival.
 pub data Aside { position: Int, reason: AsideReason }
 
-pub type AsideReason = closed_period | future_date
+pub type AsideReason = closed_period | future_date | retired_clock
 
 pub fn SavedPunch.matches(self, punch: Punch) -> Bool {
   @worker == punch.worker and @kind == punch.kind and @at == punch.at
@@ -26,8 +26,14 @@ pub fn SavedPunch.matches(self, punch: Punch) -> Bool {
 
 // Why a new punch has to be kept aside for the clerk, if it does. One that's dated years ahead
 // would otherwise wait unseen for its period.
-pub fn aside_reason(at: Moment, closed_through: Moment?, now: Moment) -> AsideReason? {
+pub fn aside_reason(
+  at: Moment,
+  is_retired: Bool,
+  closed_through: Moment?,
+  now: Moment,
+) -> AsideReason? {
   if closed_through is some(cutoff) and at <= cutoff { return :closed_period }
+  if is_retired { return :retired_clock }
   if at > now + max_lead { return :future_date }
   none
 }

@@ -4,13 +4,14 @@ import ./clocks { ClockName, HoldUp }
 import ./numbers { Number }
 
 pub type Refusal =
-  | malformed(Malformed)  // The frame isn't a request that this caller may make.
-  | too_long              // The frame's length is over the limit.
-  | bad_token             // The token is wrong, or has been replaced.
-  | try_later             // The server can't answer now. It's safe to send the request again.
-  | name_taken            // A clock already has that name.
-  | too_many_clocks
-  | unknown_clock
+  | malformed(Malformed)        // The frame isn't a request that this caller may make.
+  | too_long                    // The frame's length is over the limit.
+  | bad_token                   // The token is wrong, or has been replaced.
+  | try_later                   // The server can't answer now. It's safe to send the request again.
+  | name_taken                  // A clock already has that name.
+  | too_many_clocks             // The quota of clocks is used up.
+  | unknown_clock               // No clock has that name.
+  | retired                     // A retired clock can't confirm.
   | unknown_period              // No period has been closed at that cutoff.
   | conflict(PunchNumber)       // That number belongs to a different punch.
   | too_many_gaps               // The clock has skipped too many runs of numbers.

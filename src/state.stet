@@ -1,7 +1,7 @@
 // The saved data, and the rules that every change to it has to follow.
 import server/saved_state
 import server/store
-import ./clocks { ClockName, TimeClock }
+import ./clocks { ClockName, Retirement, TimeClock }
 import ./numbers { LastNumber, Number }
 import ./punches { Aside, Punch, SavedPunch }
 import ./refusal { Holdout, Holdouts, LastCutoff, PunchNumber, Refusal, ServerTime }
@@ -29,7 +29,15 @@ pub PunchIndexes is store.Indexes<PunchId, SavedPunch> {
 
 // A closed period, which is saved under its cutoff. It runs from just after the previous cutoff, or
 // from the beginning of time, up to and including its own.
-pub data Period { after: Moment?, closed_by: Text, closed_at: Moment }
+pub data Period {
+  after: Moment?,
+  closed_by: Text,
+  closed_at: Moment,
+
+  // The clocks that would have held the period up if they hadn't been retired, apart from those
+  // that were retired before it began.
+  closed_without: List<ClockName>,
+}
 
 pub type State {
   pub readonly clocks: store.Table<ClockName, TimeClock> = store.Table(),
@@ -88,6 +96,7 @@ fn is_due_to_close(before: State, after: State, now: Moment) -> Bool {
   cutoff = after.closed_through else return false
   if before.closed_through is some(previous) and cutoff <= previous { return false }
   cutoff <= now and after.periods.has(cutoff) and after.clocks.all().values().all(clock => {
+    if clock.retired is not none { return true }
     clock.confirmed_through is some(through)
       and through >= cutoff
       and clock.received.is_complete()
@@ -117,6 +126,13 @@ pub fn State.replace_token(edit self, name: ClockName, token_hash: TokenHash) {
   var clock = @clocks.get(name) else fail Refusal.unknown_clock
   clock.token_hash = token_hash
   @clocks.put(name, clock)
+}
+
+pub fn State.retire(edit self, name: ClockName, retirement: Retirement) -> TimeClock {
+  var clock = @clocks.get(name) else fail Refusal.unknown_clock
+  clock.retire(retirement)
+  @clocks.put(name, clock)
+  clock
 }
 
 pub fn State.confirm(
@@ -151,7 +167,7 @@ pub fn State.upload(edit self, caller: Credentials, batch: [Punch], now: Moment)
   }
 
   for punch in batch {
-    @save_punch(caller.clock, punch, now)
+    @save_punch(caller.clock, punch, clock.retired is not none, now)
     clock.receive(punch.number)
   }
 
@@ -170,7 +186,7 @@ fn State.first_conflict(self, name: ClockName, batch: [Punch]) -> Number? {
   none
 }
 
-fn State.save_punch(edit self, name: ClockName, punch: Punch, now: Moment) {
+fn State.save_punch(edit self, name: ClockName, punch: Punch, is_retired: Bool, now: Moment) {
   if @punches.get((name, punch.number)) is some(saved) {
     // They can only differ if the batch has both, since `upload` has looked at the earlier ones.
     if not saved.matches(punch) { fail Refusal.conflict(PunchNumber { number: punch.number }) }
@@ -178,7 +194,7 @@ fn State.save_punch(edit self, name: ClockName, punch: Punch, now: Moment) {
   }
 
   var aside: Aside? = none
-  if punches.aside_reason(punch.at, @closed_through, now) is some(reason) {
+  if punches.aside_reason(punch.at, is_retired, @closed_through, now) is some(reason) {
     @aside_count += 1
     aside = Aside { position: @aside_count, reason }
   }
@@ -204,16 +220,30 @@ pub fn State.close(edit self, cutoff: Moment, clerk: Str, now: Moment) -> Period
   holdouts = @holdouts(cutoff)
   if not holdouts.is_empty() { fail Refusal.held_up(Holdouts { clocks: holdouts }) }
 
-  period = Period { after: @closed_through, closed_by: clerk, closed_at: now }
+  period = Period {
+    after: @closed_through,
+    closed_by: clerk,
+    closed_at: now,
+    closed_without: @written_off(cutoff),
+  }
+
   @periods.insert(cutoff, period)
   @closed_through = cutoff
   period
 }
 
 fn State.holdouts(self, cutoff: Moment) -> List<Holdout> {
-  @clocks.all()
-    .to_list()
-    .filter_map(((name, clock)) => { Holdout { clock: name, reason: try clock.hold_up(cutoff) } })
+  @clocks.all().to_list().filter_map(((name, clock)) => {
+    if clock.retired is not none { return none }
+    Holdout { clock: name, reason: try clock.hold_up(cutoff) }
+  })
+}
+
+fn State.written_off(self, cutoff: Moment) -> List<ClockName> {
+  @clocks.all().to_list().filter_map(((name, clock)) => {
+    if clock.retired is none or clock.was_retired_by(@closed_through) { return none }
+    if clock.hold_up(cutoff) is none { none } else { name }
+  })
 }
 
 // ## Fetching
