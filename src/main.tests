@@ -623,3 +623,99 @@ test "retiring needs a reason, is final, and doesn't free the name" {
     expect retire("gate", " ").starts_with(`{"error":"malformed"`)
   })
 }
+
+// ## Races and faults
+
+test "a backlog sent on several connections at once reaches payroll once" {
+  with_server(() => {
+    token = add_clock("gate")
+    for i in 0..3 { expect sign_in_clock("gate-{i}", "gate", token) == welcome }
+    replies = simulate(only: [], () => tasks.map_index(3, i => {
+      upload("gate-{i}", [punch(i + 1, day(i + 1)), punch(i + 2, day(i + 2))])
+    }))
+
+    expect replies == [acknowledged([1, 2]), acknowledged([2, 3]), acknowledged([3, 4])]
+    confirm_and_close("gate", day(7), 4)
+    expect labels(fetch_page(day(7))) == ["gate 1", "gate 2", "gate 3", "gate 4"]
+  })
+}
+
+test "a punch that races a close is in the period from the first fetch, or else kept aside" {
+  with_server(() => {
+    _ = add_clock("gate")
+    expect has_type(confirm("gate", day(7), 0), "confirmed")
+    (_, as_closed) = simulate(
+      only: [],
+      () => tasks.all(
+        () => {
+          expect upload("gate", [punch(1, day(1))]) == acknowledged([1])
+        },
+        () => {
+          fetch = `{"type":"fetch","cutoff":"2020-01-07T00:00:00Z"}`
+          messages_in(
+            write_bytes("clerk", frame(close_message(day(7))) + frame(fetch), 10s).bytes()
+          )
+        },
+      ),
+    )
+
+    found = (labels(fetch_page(day(7))), labels(fetch_aside()))
+    expect found == (["gate 1"], []) or found == ([], ["gate 1 closed_period"])
+    expect as_closed[1].contains("gate") == (found.0.size == 1)
+  })
+}
+
+test "of two clerks who close at once, each gets a period that doesn't overlap the other's" {
+  with_server(() => {
+    _ = add_clock("gate")
+    expect upload("gate", [punch(1, day(1)), punch(2, day(8))]) == acknowledged([1, 2])
+    expect has_type(confirm("gate", day(14), 2), "confirmed")
+    for number in [7, 14] { expect sign_in_clerk("clerk-{number}") == welcome }
+    replies =
+      simulate(only: [], () => tasks.map([7, 14], n => send("clerk-{n}", close_message(day(n)))))
+
+    if has_type(replies[0], "closed") {
+      expect labels(fetch_page(day(7))) == ["gate 1"] and labels(fetch_page(day(14))) == ["gate 2"]
+    } else {
+      expect replies[0].starts_with(`{"error":"already_closed"`)
+      expect labels(fetch_page(day(14))) == ["gate 1", "gate 2"]
+    }
+  })
+}
+
+// These run many times, each with a different fault inside `simulate`: a crash, a power loss, a
+// full disk or a failed sync, at each write and sync in turn.
+test "whatever fails, a clock that erases only what's acknowledged loses and doubles nothing" {
+  with_server(() => {
+    token = add_clock("gate")
+    confirm_and_close("gate", day(1), 0)
+    backlog = [punch(1, day(1)), punch(2, day(2))]
+    reply = simulate(() => upload("gate", backlog))
+
+    restart_after_power_loss()
+    expect sign_in_clock("gate", "gate", token) == welcome
+    if reply != acknowledged([1, 2]) { expect upload("gate", backlog) == acknowledged([1, 2]) }
+    restart_after_power_loss()
+    expect sign_in_clock("gate", "gate", token) == welcome
+
+    confirm_and_close("gate", day(7), 2)
+    expect fetch_page(day(1)).is_empty() and labels(fetch_page(day(7))) == ["gate 2"]
+    expect labels(fetch_aside()) == ["gate 1 closed_period"]
+  })
+}
+
+test "whatever fails, a period that the clerk saw close stays closed" {
+  with_server(() => {
+    token = add_clock("gate")
+    expect upload("gate", [punch(1, day(1))]) == acknowledged([1])
+    expect has_type(confirm("gate", day(7), 1), "confirmed")
+    reply = simulate(() => close_period(day(7)))
+
+    restart_after_power_loss()
+    if not has_type(reply, "closed") { expect has_type(close_period(day(7)), "closed") }
+    expect sign_in_clock("gate", "gate", token) == welcome
+    expect upload("gate", [punch(2, day(2))]) == acknowledged([2])
+    expect labels(fetch_page(day(7))) == ["gate 1"]
+    expect labels(fetch_aside()) == ["gate 2 closed_period"]
+  })
+}
