@@ -719,3 +719,153 @@ test "whatever fails, a period that the clerk saw close stays closed" {
     expect labels(fetch_aside()) == ["gate 2 closed_period"]
   })
 }
+
+// ## A plain model
+
+type Site = gate | yard
+type Few = Int where 1 <= it <= 4  // With so few numbers and days, steps often collide.
+
+type Step =
+  | send(site: Site, number: Few, day: Few)
+  | confirm(site: Site, day: Few, last_number: Few)
+  // Both clocks resend, fill their gaps and confirm, so that a close can pass.
+  | catch_up(day: Few)
+  | close(day: Few)
+  | retire(site: Site)
+  | lose_power
+
+type Steps = List<Step> where it.size <= 20
+
+data ModelClock {
+  days: Map<Int, Int> = Map(),  // each acknowledged punch's day, by its number
+  confirmed_day: Int = 0,
+  conflict: Int? = none,
+  is_retired: Bool = false,
+}
+
+fn ModelClock.last_number(self) -> Int { @days.keys().max() else 0 }
+fn ModelClock.has_gap(self) -> Bool { @days.size < @last_number() }
+
+// Each method takes a step in the server too, and checks the reply.
+data Model {
+  clocks: List<ModelClock> = [ModelClock {}, ModelClock {}],
+  unpaid: List<(Int, Text)> = [],  // a day and a label for each punch that waits for its period
+  periods: Map<Int, List<Text>> = Map(),
+  aside: List<Text> = [],
+  closed_day: Int = 0,
+}
+
+fn Model.send(edit self, site: Site, number: Int, on_day: Int) {
+  reply = upload(site.name, [punch(number, day(on_day))])
+  edit clock = @clocks[Int(site)]
+  if clock.conflict is none and (clock.days.get(number) else on_day) != on_day {
+    clock.conflict = number
+  } else if clock.conflict == number and clock.days.get(number) == on_day {
+    clock.conflict = none
+  }
+
+  if clock.conflict is some(disputed) {
+    expect reply == json.object().put("error", "conflict").put("number", disputed).finish()
+    return
+  }
+
+  expect reply == acknowledged([number])
+  if clock.days.has(number) { return }
+  clock.days[number] = on_day
+  label = "{site.name} {number}"
+  if on_day <= @closed_day {
+    @aside.push("{label} closed_period")
+  } else if clock.is_retired {
+    @aside.push("{label} retired_clock")
+  } else {
+    @unpaid.push((on_day, label))
+  }
+}
+
+fn Model.confirm(edit self, site: Site, through_day: Int, last_number: Int) {
+  edit clock = @clocks[Int(site)]
+  counts = not clock.is_retired
+    and clock.conflict is none
+    and not clock.has_gap()
+    and last_number == clock.last_number()
+  expect has_type(confirm(site.name, day(through_day), last_number), "confirmed") == counts
+  if counts { clock.confirmed_day = max(clock.confirmed_day, through_day) }
+}
+
+fn Model.catch_up(edit self, site: Site, through_day: Int) {
+  clock = copy @clocks[Int(site)]
+  for number in 1..=clock.last_number() {
+    @send(site, number, clock.days.get(number) else through_day)
+  }
+
+  @confirm(site, through_day, clock.last_number())
+}
+
+fn Model.close(edit self, cutoff_day: Int) {
+  var holdouts = List<(Str, Str)>()
+  for site in Site.all {
+    clock = @clocks[Int(site)]
+    if clock.is_retired { continue }
+    if clock.conflict is not none {
+      holdouts.push((site.name, "conflict"))
+    } else if clock.has_gap() {
+      holdouts.push((site.name, "missing"))
+    } else if clock.confirmed_day < cutoff_day {
+      holdouts.push((site.name, "unconfirmed"))
+    }
+  }
+
+  reply = close_period(day(cutoff_day))
+  if @periods.has(cutoff_day) {
+    expect has_type(reply, "closed")
+  } else if cutoff_day < @closed_day {
+    expect reply.starts_with(`{"error":"already_closed"`)
+  } else if not holdouts.is_empty() {
+    expect reply == held_up(holdouts)
+  } else {
+    expect has_type(reply, "closed")
+    @periods[cutoff_day] = @unpaid.filter(it => it.0 <= cutoff_day).sorted().map(it => it.1)
+    @unpaid.retain(it => it.0 > cutoff_day)
+    @closed_day = cutoff_day
+  }
+}
+
+fn Model.check_what_payroll_gets(self) {
+  for cutoff_day, expected in @periods { expect labels(fetch_page(day(cutoff_day))) == expected }
+  expect labels(fetch_aside()) == @aside
+}
+
+test "the server agrees with a plain model" (steps: Steps) {
+  set_time_limit(120s)
+  with_server(() => {
+    clock_tokens = Site.all.map(site => add_clock(site.name))
+    var model = Model {}
+    for step in steps {
+      match step {
+        :send(site, number, on_day) => model.send(site, number, on_day)
+        :confirm(site, through_day, last_number) => model.confirm(site, through_day, last_number)
+        :catch_up(through_day) => for site in Site.all { model.catch_up(site, through_day) }
+        :close(cutoff_day) => model.close(cutoff_day)
+        :retire(site) => {
+          expect has_type(retire(site.name), "status")
+          model.clocks[Int(site)].is_retired = true
+        }
+        :lose_power => {
+          restart_after_power_loss()
+          for i, site in Site.all {
+            expect sign_in_clock(site.name, site.name, clock_tokens[i]) == welcome
+          }
+        }
+      }
+
+      model.check_what_payroll_gets()
+    }
+
+    // In the end, payroll has had every acknowledged punch.
+    for site in Site.all { model.catch_up(site, 5) }
+    model.close(5)
+    model.check_what_payroll_gets()
+    expect model.periods.values().sum(it => it.size) + model.aside.size
+      == model.clocks.sum(it => it.days.size)
+  })
+}
