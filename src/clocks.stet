@@ -41,6 +41,20 @@ pub fn TimeClock.receive(edit self, number: Number) {
 // Records the clock's word that it has sent every punch up to and including `through`, and that its
 // last punch has this number.
 pub fn TimeClock.confirm(edit self, through: Moment, last_number: LastNumber, now: Moment) {
+  // A confirmation counts exactly when it's about the past, cites the last number, and leaves none
+  // missing.
+  claim succeeds
+    == (old @retired is none
+      and old @conflict is none
+      and through <= now
+      and last_number == old @received.highest
+      and (old @received).has_all_through(last_number))
+  claim if succeeds {
+    @confirmed_through == max(old @confirmed_through else through, through)
+  }
+
+  claim if fails { @confirmed_through == old @confirmed_through }
+
   if @retired is not none { fail Refusal.retired }
   if @conflict is some(number) { fail Refusal.conflict(PunchNumber { number }) }
 
@@ -70,11 +84,20 @@ pub fn TimeClock.was_retired_by(self, time: Moment?) -> Bool {
   @retired is some(retirement) and time is some(then) and retirement.at <= then
 }
 
+pub spec fn TimeClock.has_delivered_through(self, cutoff: Moment) -> Bool {
+  @confirmed_through is some(through)
+    and through >= cutoff
+    and @received.has_all_through(@received.highest)
+    and @conflict is none
+}
+
 pub type HoldUp = conflict | missing | unconfirmed
 
 // Why the clock may still have punches from up to this cutoff, if it may. A gap counts even if it
 // came after the confirmation, since nobody knows the date of a punch that hasn't arrived.
 pub fn TimeClock.hold_up(self, cutoff: Moment) -> HoldUp? {
+  claim (result is none) == @has_delivered_through(cutoff)
+
   if @conflict is not none { return :conflict }
   if @first_missing() is not none { return :missing }
   if not @has_confirmed(cutoff) { return :unconfirmed }

@@ -18,6 +18,9 @@ fn Gap.has(self, number: Int) -> Bool { @first <= number <= @last }
 
 // What's left of the gap once `number` has arrived.
 fn Gap.without(self, number: Number) -> List<Gap> {
+  claim every n: Int { result.any(part => part.has(n)) == (@has(n) and n != number) }
+  claim every part in result { part.last <= @last }
+
   if not @has(number) { return [self] }
   var parts = List<Gap>()
   if @first < number { parts.push(Gap { first: @first, last: number - 1 }) }
@@ -27,6 +30,7 @@ fn Gap.without(self, number: Number) -> List<Gap> {
 
 // Every number up to `highest`, apart from those in a gap.
 pub type Received { pub readonly highest: LastNumber = 0, gaps: List<Gap> = [] }
+  claim every gap in @gaps { gap.last < @highest }
 
 pub Received is store.Row, Equal
 
@@ -36,7 +40,14 @@ pub fn Received.has(self, number: Int) -> Bool {
   1 <= number <= @highest and not @gaps.any(gap => gap.has(number))
 }
 
+pub spec fn Received.has_all_through(self, last: Int) -> Bool {
+  every n in 1..=last { @has(n) }
+}
+
 pub fn Received.add(edit self, number: Number) {
+  claim every n: Int { @has(n) == ((old self).has(n) or n == number) }
+  claim @highest == max(old @highest, number)
+
   if number > @highest {
     if number > @highest + 1 { @gaps.push(Gap { first: @highest + 1, last: number - 1 }) }
     @highest = number
@@ -49,10 +60,20 @@ pub fn Received.has_too_many_gaps(self) -> Bool { @gaps.size > max_gaps }
 
 // The lowest number that hasn't arrived, of those from 1 to `last`.
 pub fn Received.first_missing(self, last: LastNumber) -> Number? {
+  claim (result is none) == @has_all_through(last)
+  claim if result is some(number) {
+    number <= last and not @has(number) and @has_all_through(number - 1)
+  }
+
   var lowest = @highest + 1
   for gap in @gaps { lowest = min(lowest, gap.first) }
 
   if lowest <= last { lowest } else { none }
 }
 
-pub fn Received.is_complete(self) -> Bool { @gaps.is_empty() }
+pub fn Received.is_complete(self) -> Bool {
+  claim result == @has_all_through(@highest)
+
+  prove if @gaps.first() is some(gap) { not @has(gap.first) }
+  @gaps.is_empty()
+}
