@@ -55,17 +55,20 @@ pub State is saved_state.Stored {
   // This runs after every change, and nothing is saved if a rule is broken.
   fn rules(before: State, after: State, edit tx: saved_state.Tx) {
     clocks_stay = after.clocks.all_changes(before.clocks, (_, _, clock) => clock is not none)
-    tx.guard_rule("a clock is never forgotten", clocks_stay)
+    kept_clocks_stay = tx.keeps_rule("a clock is never forgotten", clocks_stay)
+    proved require kept_clocks_stay
 
     only_the_past = after.clocks.all_changes(before.clocks, (_, old_clock, clock) => {
       through = clock?.confirmed_through
       through == old_clock?.confirmed_through or (through is some(time) and time <= tx.now)
     })
 
-    tx.guard_rule("a clock confirms only time that has passed", only_the_past)
+    kept_only_the_past = tx.keeps_rule("a clock confirms only time that has passed", only_the_past)
+    proved require kept_only_the_past
 
     punches_are_fixed = after.punches.all_old_rows(before.punches, _ => false)
-    tx.guard_rule("a punch is never changed or removed", punches_are_fixed)
+    kept_punches_are_fixed = tx.keeps_rule("a punch is never changed or removed", punches_are_fixed)
+    proved require kept_punches_are_fixed
 
     strays_are_aside = after.punches.all_changes(before.punches, (_, _, punch) => {
       not (punch is some(added)
@@ -74,7 +77,8 @@ pub State is saved_state.Stored {
         and added.at <= cutoff)
     })
 
-    tx.guard_rule("no punch is added to a closed period", strays_are_aside)
+    kept_strays_are_aside = tx.keeps_rule("no punch is added to a closed period", strays_are_aside)
+    proved require kept_strays_are_aside
 
     periods_follow_on = after.periods.all_changes(before.periods, (cutoff, old_period, period) => {
       old_period is none
@@ -83,10 +87,14 @@ pub State is saved_state.Stored {
         and after.closed_through == cutoff
     })
 
-    tx.guard_rule("a period begins where the last ended, and never changes", periods_follow_on)
+    kept_periods_follow_on =
+      tx.keeps_rule("a period begins where the last ended, and never changes", periods_follow_on)
+    proved require kept_periods_follow_on
 
     if after.closed_through != before.closed_through {
-      tx.guard_rule("a period closes only when it's due", is_due_to_close(before, after, tx.now))
+      kept_is_due =
+        tx.keeps_rule("a period closes only when it's due", is_due_to_close(before, after, tx.now))
+      proved require kept_is_due
     }
   }
 }
@@ -149,12 +157,39 @@ pub fn State.confirm(
 
 // ## Punches
 
+// The punch is saved under its clock and its number, just as it was sent.
+spec fn State.holds(self, name: ClockName, punch: Punch) -> Bool {
+  @punches.row((name, punch.number)) is some(saved)
+    and saved.worker == punch.worker
+    and saved.kind == punch.kind
+    and saved.at == punch.at
+}
+
+// No punch has changed since `earlier`, and no new one has gone into a closed period.
+spec fn State.only_adds_to(self, earlier: State) -> Bool {
+  every id: PunchId {
+    if earlier.punches.row(id) is some(saved) {
+      @punches.row(id) == saved
+    } else if @punches.row(id) is some(added) and earlier.closed_through is some(cutoff) {
+      added.at > cutoff or added.aside is not none
+    } else {
+      true
+    }
+  }
+}
+
 // A conflict is a result and not a failure, because the clock's record of it has to be saved.
 pub type UploadOutcome = saved | conflict(Number)
 
 // Saves those of the punches that are new, or none of them if the clock has a conflict. If it
 // fails, the change has to be discarded.
 pub fn State.upload(edit self, caller: Credentials, batch: [Punch], now: Moment) -> UploadOutcome {
+  claim if succeeds and result is :saved {
+    every punch in batch { @holds(caller.clock, punch) }
+  }
+
+  claim @only_adds_to(old self)
+
   var clock = @clock_of(caller)
   if clock.conflict is some(number) and not batch.any(punch => punch.number == number) {
     return :conflict(number)
@@ -166,7 +201,10 @@ pub fn State.upload(edit self, caller: Credentials, batch: [Punch], now: Moment)
     return :conflict(number)
   }
 
-  for punch in batch {
+  for done, punch in batch {
+    invariant @only_adds_to(old self) and @closed_through == old @closed_through
+    invariant every earlier in batch[..done] { @holds(caller.clock, earlier) }
+
     @save_punch(caller.clock, punch, clock.retired is not none, now)
     clock.receive(punch.number)
   }
@@ -187,6 +225,9 @@ fn State.first_conflict(self, name: ClockName, batch: [Punch]) -> Number? {
 }
 
 fn State.save_punch(edit self, name: ClockName, punch: Punch, is_retired: Bool, now: Moment) {
+  claim if succeeds { @holds(name, punch) }
+  claim @only_adds_to(old self)
+
   if @punches.get((name, punch.number)) is some(saved) {
     // They can only differ if the batch has both, since `upload` has looked at the earlier ones.
     if not saved.matches(punch) { fail Refusal.conflict(PunchNumber { number: punch.number }) }
@@ -209,8 +250,31 @@ fn State.save_punch(edit self, name: ClockName, punch: Punch, is_retired: Bool, 
 
 // ## Periods
 
+spec fn State.is_held_up_by(self, name: ClockName, cutoff: Moment) -> Bool {
+  @clocks.row(name) is some(clock)
+    and clock.retired is none
+    and not clock.has_delivered_through(cutoff)
+}
+
 // Closing a period again returns it as it was, so a clerk who got no reply can just ask again.
 pub fn State.close(edit self, cutoff: Moment, clerk: Str, now: Moment) -> Period {
+  spec is_next = (old @periods).row(cutoff) is none
+    and cutoff <= now
+    and (old @closed_through is none or old @closed_through is some(previous) and previous < cutoff)
+
+  // The next period closes exactly when no clock holds it up, and a refusal names just those that
+  // do.
+  claim if is_next {
+    succeeds == every name: ClockName { not (old self).is_held_up_by(name, cutoff) }
+  }
+
+  claim if is_next and fails {
+    fails Refusal(:held_up(holdouts)) and every name: ClockName {
+      holdouts.clocks.any(holdout => holdout.clock == name)
+        == (old self).is_held_up_by(name, cutoff)
+    }
+  }
+
   if @periods.get(cutoff) is some(closed) { return closed }
   if @closed_through is some(closed_through) and cutoff <= closed_through {
     fail Refusal.already_closed(LastCutoff { closed_through })
@@ -233,6 +297,10 @@ pub fn State.close(edit self, cutoff: Moment, clerk: Str, now: Moment) -> Period
 }
 
 fn State.holdouts(self, cutoff: Moment) -> List<Holdout> {
+  claim every name: ClockName {
+    result.any(holdout => holdout.clock == name) == @is_held_up_by(name, cutoff)
+  }
+
   @clocks.all().to_list().filter_map(((name, clock)) => {
     if clock.retired is not none { return none }
     Holdout { clock: name, reason: try clock.hold_up(cutoff) }
