@@ -96,8 +96,38 @@ pub State is saved_state.Stored {
         tx.keeps_rule("a period closes only when it's due", is_due_to_close(before, after, tx.now))
       proved require kept_is_due
     }
+
+    if not tx.skips_proof {
+      proved require if before.is_valid() { after.is_valid() }
+    }
   }
 }
+
+// The rules above trust a clock's record of its numbers, and the last cutoff. This says that they
+// can.
+spec fn State.is_valid(self) -> Bool {
+  @has_every_received_punch() and @has_no_period_past_last_cutoff()
+}
+
+spec fn State.has_every_received_punch(self) -> Bool {
+  every name: ClockName {
+    if @clocks.row(name) is some(clock) { @has_punches_of(name, clock) }
+  }
+}
+
+spec fn State.has_punches_of(self, name: ClockName, clock: TimeClock) -> Bool {
+  every number: Number {
+    if clock.received.has(number) { @punches.row((name, number)) is not none }
+  }
+}
+
+spec fn State.has_no_period_past_last_cutoff(self) -> Bool {
+  every cutoff: Moment {
+    if @periods.row(cutoff) is not none { @closed_through is some(last) and cutoff <= last }
+  }
+}
+
+pub proof fn new_state_is_valid() { claim State {}.is_valid() }
 
 // This calls nothing that `close` decides by, so that one mistake can't be in both.
 fn is_due_to_close(before: State, after: State, now: Moment) -> Bool {
@@ -189,6 +219,7 @@ pub fn State.upload(edit self, caller: Credentials, batch: [Punch], now: Moment)
   }
 
   claim @only_adds_to(old self)
+  claim if succeeds and (old self).is_valid() { @is_valid() }
 
   var clock = @clock_of(caller)
   if clock.conflict is some(number) and not batch.any(punch => punch.number == number) {
@@ -204,6 +235,7 @@ pub fn State.upload(edit self, caller: Credentials, batch: [Punch], now: Moment)
   for done, punch in batch {
     invariant @only_adds_to(old self) and @closed_through == old @closed_through
     invariant every earlier in batch[..done] { @holds(caller.clock, earlier) }
+    invariant if (old self).is_valid() { @has_punches_of(caller.clock, clock) }
 
     @save_punch(caller.clock, punch, clock.retired is not none, now)
     clock.receive(punch.number)
@@ -226,6 +258,14 @@ fn State.first_conflict(self, name: ClockName, batch: [Punch]) -> Number? {
 
 fn State.save_punch(edit self, name: ClockName, punch: Punch, is_retired: Bool, now: Moment) {
   claim if succeeds { @holds(name, punch) }
+
+  // A new punch that's in time for its period isn't kept from it.
+  spec is_in_time = punch.at <= now
+    and (old @closed_through is none or old @closed_through is some(cutoff) and cutoff < punch.at)
+  claim if is_in_time and not is_retired and (old @punches).row((name, punch.number)) is none {
+    @punches.row((name, punch.number)) is some(added) and added.aside is none
+  }
+
   claim @only_adds_to(old self)
 
   if @punches.get((name, punch.number)) is some(saved) {
