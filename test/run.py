@@ -1,0 +1,183 @@
+#!/usr/bin/env python3
+"""Runs the built server, for what a simulation can't show: real sockets, a real kill, and the
+largest sizes that the limits allow. PROGRAM is the server's path, and PORT is a free port.
+PUNCHES, a multiple of 1,000, is how many punches each clock drains."""
+import json
+import os
+import socket
+import struct
+import subprocess
+import time
+from concurrent.futures import ThreadPoolExecutor
+from contextlib import contextmanager
+
+PORT = int(os.environ["PORT"])
+PUNCHES = int(os.environ.get("PUNCHES", 5_000))
+CLERK_TOKEN = os.urandom(16).hex()
+CUTOFF = "2020-02-01T00:00:00Z"
+
+
+class Server:
+    def __init__(self, data):
+        self.data = data
+        self.start()
+
+    def start(self):
+        self.process = subprocess.Popen(
+            [os.environ["PROGRAM"], "--listen", f"127.0.0.1:{PORT}", "--data", self.data],
+            env={**os.environ, "CLERK_TOKENS": f"pat:{CLERK_TOKEN}"},
+            stdout=subprocess.PIPE,
+        )
+        assert self.process.stdout.readline().startswith(b"listening on"), "it didn't start"
+
+    def kill(self):
+        self.process.kill()
+        self.process.wait()
+
+
+@contextmanager
+def running_server(data):
+    server, began = Server(data), time.monotonic()
+    try:
+        yield server
+        server.process.terminate()
+        assert server.process.wait(30) == 0, "it didn't stop cleanly"
+    finally:
+        server.kill()
+    print(f"{data}: {time.monotonic() - began:.1f} s")
+
+
+class Client:
+    def __init__(self, **sign_in):
+        self.socket = socket.create_connection(("127.0.0.1", PORT), timeout=120)
+        self.replies = self.socket.makefile("rb")
+        self.expect("welcome", **sign_in)
+
+    def read(self, size):
+        contents = self.replies.read(size)
+        if len(contents) < size:
+            raise ConnectionError("the server hung up")
+        return contents
+
+    def ask(self, pad_to=0, **request):
+        body = json.dumps(request).encode().ljust(pad_to)
+        self.socket.sendall(struct.pack(">I", len(body)) + body)
+        return json.loads(self.read(*struct.unpack(">I", self.read(4))))
+
+    def expect(self, reply_type, **request):
+        reply = self.ask(**request)
+        assert reply.get("type") == reply_type, reply
+        return reply
+
+
+def new_clerk():
+    return Client(type="clerk", token=CLERK_TOKEN)
+
+
+def register(clerk, name):
+    return clerk.expect("token", type="register", clock=name)["token"]
+
+
+def punch(number, worker="ann"):
+    at = f"2020-01-{1 + number % 31:02}T08:{number % 60:02}:00.000Z"
+    return {"number": number, "worker": worker, "kind": "start", "at": at}
+
+
+def fetch_period(clerk):
+    after = None
+    while page := clerk.expect("punches", type="fetch", cutoff=CUTOFF, after=after)["punches"]:
+        yield from page
+        after = page[-1]
+
+
+def drain(name, token):
+    """Plays a clock, which erases only what's acknowledged, and reconnects if it's cut off."""
+    backlog, deadline = range(1, PUNCHES + 1), time.monotonic() + 600
+    while time.monotonic() < deadline:
+        try:
+            clock = Client(type="clock", clock=name, token=token)
+            while batch := list(backlog[:1_000]):
+                reply = clock.expect("acknowledged", type="upload", punches=list(map(punch, batch)))
+                assert reply["numbers"] == batch
+                backlog = backlog[1_000:]
+            return clock.expect("confirmed", type="confirm", through=CUTOFF, last_number=PUNCHES)
+        except ConnectionError:
+            time.sleep(0.05)
+    raise TimeoutError(f"{name} couldn't drain")
+
+
+def clocks_drain_through_kills():
+    with running_server("kills") as server:
+        clerk = new_clerk()
+        tokens = {f"site-{i}": register(clerk, f"site-{i}") for i in range(20)}
+        with ThreadPoolExecutor(len(tokens)) as pool:
+            drains = [pool.submit(drain, name, token) for name, token in tokens.items()]
+            for quarter in [1, 2, 3]:
+                clerk = new_clerk()
+                while not all(each.done() for each in drains):
+                    clocks = clerk.expect("clocks", type="clocks")["clocks"]
+                    if sum(c["last_number"] for c in clocks) >= quarter * 5 * PUNCHES:
+                        break
+                server.kill()
+                server.start()
+            for each in drains:
+                each.result()
+
+        clerk = new_clerk()
+        clerk.expect("closed", type="close", cutoff=CUTOFF)
+        unpaid = {name: set(range(1, PUNCHES + 1)) for name in tokens}
+        for fetched in fetch_period(clerk):
+            unpaid[fetched["clock"]].remove(fetched["number"])  # This fails on a repeat.
+            assert fetched == {"clock": fetched["clock"], **punch(fetched["number"])}
+        assert not any(unpaid.values())
+        assert clerk.expect("punches", type="fetch_aside")["punches"] == []
+
+
+def largest_uploads():
+    with running_server("uploads"):
+        clerk, name = new_clerk(), "n" * 64
+        clock = Client(type="clock", clock=name, token=register(clerk, name))
+
+        # A full frame, with the most punches, the longest escapes and the most gaps.
+        batch = [punch(10_000 * i, "\x01" * 128) for i in range(1, 1_001)]
+        clock.expect("acknowledged", type="upload", punches=batch, pad_to=1 << 20)
+        assert clock.ask(type="upload", punches=[punch(5)]) == {"error": "too_many_gaps"}
+        assert clock.ask(type="upload", punches=batch + batch[:1])["error"] == "malformed"
+
+        clerk.expect("status", type="retire", clock=name, reason="it skips numbers")
+        clerk.expect("closed", type="close", cutoff=CUTOFF)
+        assert sorted(p["number"] for p in fetch_period(clerk)) == [p["number"] for p in batch]
+
+
+def most_clocks():
+    names = [f"{i:064}" for i in range(10_000)]
+
+    def for_each_clock(action):
+        def work(first):
+            clerk = new_clerk()
+            for name in names[first::50]:
+                action(clerk, name)
+
+        with ThreadPoolExecutor(50) as pool:
+            list(pool.map(work, range(50)))
+
+    with running_server("clocks"):
+        for_each_clock(register)
+        clerk = new_clerk()
+        assert clerk.ask(type="register", clock="one-more") == {"error": "too_many_clocks"}
+        assert [c["clock"] for c in clerk.ask(type="close", cutoff=CUTOFF)["clocks"]] == names
+
+        reason = "\x01" * 200
+        for_each_clock(lambda c, name: c.expect("status", type="retire", clock=name, reason=reason))
+        assert len(clerk.expect("clocks", type="clocks")["clocks"]) == len(names)
+        for day in range(1, 22):
+            closed = clerk.expect("closed", type="close", cutoff=f"2020-01-{day:02}T00:00:00Z")
+            assert closed["closed_without"] == names
+        page = clerk.expect("periods", type="periods")["periods"]
+        rest = clerk.expect("periods", type="periods", after=page[-1]["cutoff"])["periods"]
+        assert (len(page), len(rest)) == (20, 1)
+
+
+clocks_drain_through_kills()
+largest_uploads()
+most_clocks()
