@@ -15,3 +15,16 @@ SPEC.md leaves these to the builder. Each says what the server does today.
 4. **Silence isn't confirmation.** Only a clock's own word counts, and only for time that has already passed.
 5. **A closed period never changes.** A stray punch dated inside it is kept aside for the clerk.
 6. **Nobody speaks for someone else.** A clock delivers and confirms only its own punches, and only a clerk registers, retires, closes and fetches.
+
+## Other rules
+- An upload is all or nothing. A refused one acknowledges and saves none of its punches.
+- A clock with a conflict can neither upload nor confirm, until it uploads the disputed number with the punch that was first saved under it. If it was reset and can't, the clerk retires it and registers the device under a new name, to send its new punches from 1.
+- Punches are matched by clock name and number alone. So a device mustn't send, under a new name, a punch that may have been saved under its old one.
+- A batch that gives one number to two punches is refused with `conflict`, but the clock isn't marked for it.
+- Retiring is final, and the name stays taken. A retired clock can still sign in and upload, so that its workers get paid if it turns up. To shut out a stolen one, also give it a new token.
+- A clock holds up every period that's still open, even one whose cutoff is before it was registered. With no clock in service, nothing holds a period up.
+- A confirmation for an earlier time is accepted, and takes nothing back. A punch that's dated before its clock's confirmation still goes in its period, if that's open.
+- Closing at a cutoff that's already closed returns that period. The first period has no beginning.
+- Fetching removes nothing, and punches are kept for good. Only a closed period can be fetched.
+- A message with an unknown field is malformed.
+- Sizes and quotas: a sign-in frame is 1 KiB at most, any other request 1 MiB, and an upload 1,000 punches. A worker is 1 to 128 bytes, a reason for retiring 1 to 200, and a clock's name 1 to 64 of a-z, 0-9 and `-`. A clock has numbers up to 10,000,000, and up to 1,000 gaps in them. There may be 10,000 clocks, counting retired ones.
