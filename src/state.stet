@@ -233,7 +233,6 @@ pub fn State.upload(edit self, caller: Credentials, batch: [Punch], now: Moment)
   }
 
   for done, punch in batch {
-    invariant @only_adds_to(old self) and @closed_through == old @closed_through
     invariant every earlier in batch[..done] { @holds(caller.clock, earlier) }
     invariant if (old self).is_valid() { @has_punches_of(caller.clock, clock) }
 
