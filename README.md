@@ -68,6 +68,6 @@ These are proved of every change that the server can save, taking the storage li
 These are proved of the functions that decide:
 - When an upload is accepted, every punch in it is saved as it was sent. A new one isn't kept aside if its clock is in service and it's dated between the last cutoff and now.
 - A clock in service with no conflict can confirm a past time exactly when it cites its highest number and none is missing.
-- The next period closes exactly when no clock holds it up, and a refusal names just the clocks that do.
+- Once its cutoff has passed, the next period closes exactly when no clock holds it up, and a refusal names just the clocks that do.
 
 The rest is only tested. That includes the frames and signing in, that a good upload is accepted, that conflicts are noticed, that replies wait for the disk and survive crashes and power failures, that a fetch returns each of its punches once, and `closed_without`. The tests compare the server with a plain model, race its callers, fail its disk at each write, and kill the built program while clocks drain.

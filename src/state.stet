@@ -208,6 +208,17 @@ spec fn State.only_adds_to(self, earlier: State) -> Bool {
   }
 }
 
+// No punch that's new since `earlier`, and came in time for its period, has been kept from it.
+spec fn State.has_filed_timely_punches_since(self, earlier: State, now: Moment) -> Bool {
+  every id: PunchId {
+    if earlier.punches.row(id) is none
+        and @punches.row(id) is some(added)
+        and added.aside is not none {
+      added.at > now or (earlier.closed_through is some(cutoff) and added.at <= cutoff)
+    }
+  }
+}
+
 // A conflict is a result and not a failure, because the clock's record of it has to be saved.
 pub type UploadOutcome = saved | conflict(Number)
 
@@ -219,6 +230,10 @@ pub fn State.upload(edit self, caller: Credentials, batch: [Punch], now: Moment)
   }
 
   claim @only_adds_to(old self)
+  claim if (old @clocks).row(caller.clock) is some(sender) and sender.retired is none {
+    @has_filed_timely_punches_since(old self, now)
+  }
+
   claim if succeeds and (old self).is_valid() { @is_valid() }
 
   var clock = @clock_of(caller)
@@ -257,14 +272,7 @@ fn State.first_conflict(self, name: ClockName, batch: [Punch]) -> Number? {
 
 fn State.save_punch(edit self, name: ClockName, punch: Punch, is_retired: Bool, now: Moment) {
   claim if succeeds { @holds(name, punch) }
-
-  // A new punch that's in time for its period isn't kept from it.
-  spec is_in_time = punch.at <= now
-    and (old @closed_through is none or old @closed_through is some(cutoff) and cutoff < punch.at)
-  claim if is_in_time and not is_retired and (old @punches).row((name, punch.number)) is none {
-    @punches.row((name, punch.number)) is some(added) and added.aside is none
-  }
-
+  claim if not is_retired { @has_filed_timely_punches_since(old self, now) }
   claim @only_adds_to(old self)
 
   if @punches.get((name, punch.number)) is some(saved) {
