@@ -794,6 +794,12 @@ fn Model.confirm(edit self, site: Site, through_day: Int, last_number: Int) {
 
 fn Model.catch_up(edit self, site: Site, through_day: Int) {
   clock = copy @clocks[Int(site)]
+
+  // Nothing else is taken from the clock until its conflict is settled.
+  if clock.conflict is some(number) {
+    @send(site, number, clock.days.get(number) else panic("a conflict is with a saved punch"))
+  }
+
   for number in 1..=clock.last_number() {
     @send(site, number, clock.days.get(number) else through_day)
   }
@@ -837,6 +843,14 @@ fn Model.check_what_payroll_gets(self) {
 
 test "the server agrees with a plain model" (steps: Steps) {
   set_time_limit(120s)
+  compare_with_model(steps)
+}
+
+test "a clock with both a gap and a conflict can still catch up" {
+  compare_with_model([:send(:gate, 2, 2), :send(:gate, 2, 1)])
+}
+
+fn compare_with_model(steps: [Step]) {
   with_server(() => {
     clock_tokens = Site.all.map(site => add_clock(site.name))
     var model = Model {}
