@@ -1,0 +1,93 @@
+// The rules that every change to the saved data has to follow.
+part of state
+
+pub State is saved_state.Stored {
+  // This runs after every change, and nothing is saved if a rule is broken.
+  fn rules(before: State, after: State, edit tx: saved_state.Tx) {
+    clocks_stay = after.clocks.all_changes(before.clocks, (_, _, clock) => clock is not none)
+    kept_clocks_stay = tx.keeps_rule("a clock is never forgotten", clocks_stay)
+    proved require kept_clocks_stay
+
+    only_the_past = after.clocks.all_changes(before.clocks, (_, old_clock, clock) => {
+      through = clock?.confirmed_through
+      through == old_clock?.confirmed_through or (through is some(time) and time <= tx.now)
+    })
+
+    kept_only_the_past = tx.keeps_rule("a clock confirms only time that has passed", only_the_past)
+    proved require kept_only_the_past
+
+    punches_are_fixed = after.punches.all_old_rows(before.punches, _ => false)
+    kept_punches_are_fixed = tx.keeps_rule("a punch is never changed or removed", punches_are_fixed)
+    proved require kept_punches_are_fixed
+
+    strays_are_aside = after.punches.all_changes(before.punches, (_, _, punch) => {
+      not (punch is some(added)
+        and added.aside is none
+        and before.closed_through is some(cutoff)
+        and added.at <= cutoff)
+    })
+
+    kept_strays_are_aside = tx.keeps_rule("no punch is added to a closed period", strays_are_aside)
+    proved require kept_strays_are_aside
+
+    periods_follow_on = after.periods.all_changes(before.periods, (cutoff, old_period, period) => {
+      old_period is none
+        and period is some(added)
+        and added.after == before.closed_through
+        and after.closed_through == cutoff
+    })
+
+    kept_periods_follow_on =
+      tx.keeps_rule("a period begins where the last ended, and never changes", periods_follow_on)
+    proved require kept_periods_follow_on
+
+    if after.closed_through != before.closed_through {
+      kept_is_due =
+        tx.keeps_rule("a period closes only when it's due", is_due_to_close(before, after, tx.now))
+      proved require kept_is_due
+    }
+
+    if not tx.skips_proof {
+      proved require if before.is_valid() { after.is_valid() }
+    }
+  }
+}
+
+// The rules above trust a clock's record of its numbers, and the last cutoff. This says that they
+// can.
+spec fn State.is_valid(self) -> Bool {
+  @has_every_received_punch() and @has_no_period_past_last_cutoff()
+}
+
+spec fn State.has_every_received_punch(self) -> Bool {
+  every name: ClockName {
+    if @clocks.row(name) is some(clock) { @has_punches_of(name, clock) }
+  }
+}
+
+spec fn State.has_punches_of(self, name: ClockName, clock: TimeClock) -> Bool {
+  every number: Number {
+    if clock.received.has(number) { @punches.row((name, number)) is not none }
+  }
+}
+
+spec fn State.has_no_period_past_last_cutoff(self) -> Bool {
+  every cutoff: Moment {
+    if @periods.row(cutoff) is not none { @closed_through is some(last) and cutoff <= last }
+  }
+}
+
+pub proof fn new_state_is_valid() { claim State {}.is_valid() }
+
+// This calls nothing that `close` decides by, so that one mistake can't be in both.
+fn is_due_to_close(before: State, after: State, now: Moment) -> Bool {
+  cutoff = after.closed_through else return false
+  if before.closed_through is some(previous) and cutoff <= previous { return false }
+  cutoff <= now and after.periods.has(cutoff) and after.clocks.all().values().all(clock => {
+    if clock.retired is not none { return true }
+    clock.confirmed_through is some(through)
+      and through >= cutoff
+      and clock.received.is_complete()
+      and clock.conflict is none
+  })
+}

@@ -1,0 +1,110 @@
+// Saves the punches that a clock uploads.
+part of state
+
+// The punch is saved under its clock and its number, just as it was sent.
+spec fn State.holds(self, name: ClockName, punch: Punch) -> Bool {
+  @punches.row((name, punch.number)) is some(saved)
+    and saved.worker == punch.worker
+    and saved.kind == punch.kind
+    and saved.at == punch.at
+}
+
+// No punch has changed since `earlier`, and no new one has gone into a closed period.
+spec fn State.only_adds_to(self, earlier: State) -> Bool {
+  every id: PunchId {
+    if earlier.punches.row(id) is some(saved) {
+      @punches.row(id) == saved
+    } else if @punches.row(id) is some(added) and earlier.closed_through is some(cutoff) {
+      added.at > cutoff or added.aside is not none
+    } else {
+      true
+    }
+  }
+}
+
+// No punch that's new since `earlier`, and came in time for its period, has been kept from it.
+spec fn State.has_filed_timely_punches_since(self, earlier: State, now: Moment) -> Bool {
+  every id: PunchId {
+    if earlier.punches.row(id) is none
+        and @punches.row(id) is some(added)
+        and added.aside is not none {
+      added.at > now or (earlier.closed_through is some(cutoff) and added.at <= cutoff)
+    }
+  }
+}
+
+// A conflict is a result and not a failure, because the clock's record of it has to be saved.
+pub type UploadOutcome = saved | conflict(Number)
+
+// Saves those of the punches that are new, or none of them if the clock has a conflict. If it
+// fails, the change has to be discarded.
+pub fn State.upload(edit self, caller: Credentials, batch: [Punch], now: Moment) -> UploadOutcome {
+  claim if succeeds and result is :saved {
+    every punch in batch { @holds(caller.clock, punch) }
+  }
+
+  claim @only_adds_to(old self)
+  claim if (old @clocks).row(caller.clock) is some(sender) and sender.retired is none {
+    @has_filed_timely_punches_since(old self, now)
+  }
+
+  claim if succeeds and (old self).is_valid() { @is_valid() }
+
+  var clock = @clock_of(caller)
+  if clock.conflict is some(number) and not batch.any(punch => punch.number == number) {
+    return :conflict(number)
+  }
+
+  if @first_conflict(caller.clock, batch) is some(number) {
+    if clock.conflict is none { clock.conflict = number }
+    @clocks.put(caller.clock, clock)
+    return :conflict(number)
+  }
+
+  for done, punch in batch {
+    invariant every earlier in batch[..done] { @holds(caller.clock, earlier) }
+    invariant if (old self).is_valid() { @has_punches_of(caller.clock, clock) }
+
+    @save_punch(caller.clock, punch, clock.retired is not none, now)
+    clock.receive(punch.number)
+  }
+
+  clock.conflict = none
+  @clocks.put(caller.clock, clock)
+  :saved
+}
+
+fn State.first_conflict(self, name: ClockName, batch: [Punch]) -> Number? {
+  for punch in batch {
+    if @punches.get((name, punch.number)) is some(saved) and not saved.matches(punch) {
+      return punch.number
+    }
+  }
+
+  none
+}
+
+fn State.save_punch(edit self, name: ClockName, punch: Punch, is_retired: Bool, now: Moment) {
+  claim if succeeds { @holds(name, punch) }
+  claim if not is_retired { @has_filed_timely_punches_since(old self, now) }
+  claim @only_adds_to(old self)
+
+  if @punches.get((name, punch.number)) is some(saved) {
+    // They can only differ if the batch has both, since `upload` has looked at the earlier ones.
+    if not saved.matches(punch) { fail Refusal.conflict(PunchNumber { number: punch.number }) }
+    return
+  }
+
+  var aside: Aside? = none
+  if punches.aside_reason(punch.at, is_retired, @closed_through, now) is some(reason) {
+    @aside_count += 1
+    aside = Aside { position: @aside_count, reason }
+  }
+
+  @punches.insert((name, punch.number), SavedPunch {
+    worker: punch.worker,
+    kind: punch.kind,
+    at: punch.at,
+    aside,
+  })
+}
