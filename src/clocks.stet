@@ -33,10 +33,7 @@ pub fn TimeClock.new(token_hash: TokenHash) -> TimeClock { TimeClock { token_has
 // The lowest number that the clock has skipped.
 pub fn TimeClock.first_missing(self) -> Number? { @received.first_missing(@received.highest) }
 
-pub fn TimeClock.receive(edit self, number: Number) {
-  @received.add(number)
-  if @received.has_too_many_gaps() { fail Refusal.too_many_gaps }
-}
+pub fn TimeClock.receive(edit self, number: Number) { @received.add(number) }
 
 // Records the clock's word that it has sent every punch up to and including `through`, and that its
 // last punch has this number.

@@ -314,6 +314,18 @@ test "a batch that disagrees with itself isn't acknowledged, or saved" {
   })
 }
 
+test "the quota of gaps is about what a whole batch leaves, whatever its order" {
+  with_server(() => {
+    _ = add_clock("gate")
+    evens = List.filled_by(1_000, i => punch(2 * i + 2, day(1)))
+    expect has_type(upload("gate", evens), "acknowledged")
+    expect upload("gate", [punch(2_002, day(1))]) == refused("too_many_gaps")
+
+    numbers = each([2_001, 2_002], [2_002, 2_001], [2_002, 1])
+    expect upload("gate", numbers.map(n => punch(n, day(1)))) == acknowledged(numbers)
+  })
+}
+
 test "a punch that's out of range is malformed" {
   with_server(() => {
     _ = add_clock("gate")

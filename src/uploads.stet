@@ -69,6 +69,8 @@ pub fn State.upload(edit self, caller: Credentials, batch: [Punch], now: Moment)
     clock.receive(punch.number)
   }
 
+  // This comes after the loop, since a later punch may fill a gap that an earlier one left.
+  if clock.received.has_too_many_gaps() { fail Refusal.too_many_gaps }
   clock.conflict = none
   @clocks.put(caller.clock, clock)
   :saved
