@@ -58,8 +58,19 @@ pub const database = saved_state.Database<State>.new()
 // What a clock signed in with.
 pub data Credentials { clock: ClockName, token_hash: TokenHash }
 
+// The caller has the current token of the clock that it names.
+spec fn State.admits(self, caller: Credentials) -> Bool {
+  @clocks.row(caller.clock) is some(clock) and clock.token_hash == caller.token_hash
+}
+
 // Every request by a clock begins here, since its token may be replaced while it's connected.
 pub fn State.clock_of(self, caller: Credentials) -> TimeClock {
+  claim if @admits(caller) {
+    succeeds and identical(@clocks.row(caller.clock), some(result))
+  } else {
+    fails Refusal(:bad_token)
+  }
+
   clock = @clocks.get(caller.clock) else fail Refusal.bad_token
   if not tokens.are_same(clock.token_hash, caller.token_hash) { fail Refusal.bad_token }
   clock

@@ -33,6 +33,28 @@ spec fn State.has_filed_timely_punches_since(self, earlier: State, now: Moment) 
   }
 }
 
+// Every punch that's new since `earlier` is one of the batch, and is saved under this clock's name.
+spec fn State.adds_nothing_but(self, earlier: State, name: ClockName, batch: [Punch]) -> Bool {
+  every id: PunchId {
+    if earlier.punches.row(id) is none and @punches.row(id) is not none {
+      id.0 == name and any punch in batch { punch.number == id.1 and @holds(name, punch) }
+    }
+  }
+}
+
+// A different punch is saved under this one's number.
+spec fn State.disputes(self, name: ClockName, punch: Punch) -> Bool {
+  @punches.row((name, punch.number)) is not none and not @holds(name, punch)
+}
+
+// The batch contradicts nothing that's saved, and has the original of any punch that's in dispute.
+spec fn State.is_clear_of_conflict(self, name: ClockName, batch: [Punch]) -> Bool {
+  (every punch in batch { not @disputes(name, punch) })
+    and if @clocks.row(name)?.conflict is some(number) {
+      any punch in batch { punch.number == number }
+    }
+}
+
 // A conflict is a result and not a failure, because the clock's record of it has to be saved.
 pub type UploadOutcome = saved | conflict(Number)
 
@@ -44,8 +66,29 @@ pub fn State.upload(edit self, caller: Credentials, batch: [Punch], now: Moment)
   }
 
   claim @only_adds_to(old self)
+  claim @adds_nothing_but(old self, caller.clock, batch)
   claim if (old @clocks).row(caller.clock) is some(sender) and sender.retired is none {
     @has_filed_timely_punches_since(old self, now)
+  }
+
+  // Every conflict is noticed and recorded, and nothing is saved until it's settled.
+  claim if (old self).admits(caller) {
+    (succeeds and result is :conflict(_))
+      == not (old self).is_clear_of_conflict(caller.clock, batch)
+  }
+
+  claim if succeeds {
+    @clocks.row(caller.clock) is some(sender) and match result {
+      :saved => sender.conflict is none
+      :conflict(number) => {
+        earlier = (old @clocks).row(caller.clock)?.conflict
+        identical(@punches, old @punches)
+          and sender.conflict == (earlier else number)
+          and (earlier == number or any punch in batch {
+            punch.number == number and (old self).disputes(caller.clock, punch)
+          })
+      }
+    }
   }
 
   claim if succeeds and (old self).is_valid() { @is_valid() }
@@ -63,6 +106,7 @@ pub fn State.upload(edit self, caller: Credentials, batch: [Punch], now: Moment)
 
   for done, punch in batch {
     invariant every earlier in batch[..done] { @holds(caller.clock, earlier) }
+    invariant @adds_nothing_but(old self, caller.clock, batch)
     invariant if (old self).is_valid() { @has_punches_of(caller.clock, clock) }
 
     @save_punch(caller.clock, punch, clock.retired is not none, now)
@@ -77,6 +121,12 @@ pub fn State.upload(edit self, caller: Credentials, batch: [Punch], now: Moment)
 }
 
 fn State.first_conflict(self, name: ClockName, batch: [Punch]) -> Number? {
+  claim if result is some(number) {
+    any punch in batch { punch.number == number and @disputes(name, punch) }
+  } else {
+    every punch in batch { not @disputes(name, punch) }
+  }
+
   for punch in batch {
     if @punches.get((name, punch.number)) is some(saved) and not saved.matches(punch) {
       return punch.number
@@ -90,6 +140,8 @@ fn State.save_punch(edit self, name: ClockName, punch: Punch, is_retired: Bool, 
   claim if succeeds { @holds(name, punch) }
   claim if not is_retired { @has_filed_timely_punches_since(old self, now) }
   claim @only_adds_to(old self)
+  claim @punches.differs_only_at(old @punches, (name, punch.number))
+  claim fails == (old self).disputes(name, punch)
 
   if @punches.get((name, punch.number)) is some(saved) {
     // They can only differ if the batch has both, since `upload` has looked at the earlier ones.
