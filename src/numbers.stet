@@ -44,19 +44,72 @@ pub spec fn Received.has_all_through(self, last: Int) -> Bool {
   every n in 1..=last { @has(n) }
 }
 
+// The gaps are in order, and a number has arrived between each and the next. A claim on the type
+// would be tested whenever a row is read, so `State.is_valid` keeps track of this instead.
+pub spec fn Received.is_tidy(self) -> Bool { are_apart(@gaps) }
+
+spec fn are_apart(gaps: [Gap]) -> Bool {
+  every j in 0..gaps.size {
+    every i in 0..j { gaps[i].last + 1 < gaps[j].first }
+  }
+}
+
+// How many runs of numbers have been skipped, going by the numbers alone.
+pub spec fn Received.skipped_runs(self) -> Int {
+  range_list(1, max_number).count(n => not @has(n) and @has(n + 1))
+}
+
+proof fn filling_keeps_apart(gaps: [Gap], number: Number) {
+  require are_apart(gaps)
+  claim are_apart(gaps.flat_map(gap => gap.without(number)))
+}
+
+proof fn counts_gaps(gaps: [Gap]) {
+  require are_apart(gaps), every gap in gaps { gap.last < max_number }
+  claim range_list(1, max_number).count(n => gaps.any(gap => gap.last == n)) == gaps.size
+
+  if gaps.last() is some(last) {
+    rest = gaps[..gaps.size - 1]
+    counts_gaps(rest)
+    count_differs_at(
+      range_list(1, max_number),
+      last.last - 1,
+      n => gaps.any(gap => gap.last == n),
+      n => rest.any(gap => gap.last == n),
+    )
+  }
+}
+
 pub fn Received.add(edit self, number: Number) {
   claim every n: Int { @has(n) == ((old self).has(n) or n == number) }
   claim @highest == max(old @highest, number)
+  claim if (old self).is_tidy() { @is_tidy() }
 
   if number > @highest {
     if number > @highest + 1 { @gaps.push(Gap { first: @highest + 1, last: number - 1 }) }
     @highest = number
   } else {
+    proof if @is_tidy() { filling_keeps_apart(@gaps, number) }
     @gaps = @gaps.flat_map(gap => gap.without(number))
   }
 }
 
-pub fn Received.has_too_many_gaps(self) -> Bool { @gaps.size > max_gaps }
+pub fn Received.has_too_many_gaps(self) -> Bool {
+  claim if @is_tidy() { result == (@skipped_runs() > 1_000) } by {
+    counts_gaps(@gaps)
+    prove every n in 1..max_number {
+      (not @has(n) and @has(n + 1)) == @gaps.any(gap => gap.last == n)
+    }
+
+    count_same(
+      range_list(1, max_number),
+      n => not @has(n) and @has(n + 1),
+      n => @gaps.any(gap => gap.last == n),
+    )
+  }
+
+  @gaps.size > max_gaps
+}
 
 // The lowest number that hasn't arrived, of those from 1 to `last`.
 pub fn Received.first_missing(self, last: LastNumber) -> Number? {

@@ -4,7 +4,7 @@ part store_rules, uploads, periods, fetching
 import server/saved_state
 import server/store
 import ./clocks { ClockName, Retirement, TimeClock }
-import ./numbers { LastNumber, Number }
+import ./numbers { LastNumber, max_number, Number, Received }
 import ./punches { Aside, Punch, SavedPunch }
 import ./refusal { Holdout, Holdouts, LastCutoff, PunchNumber, Refusal, ServerTime }
 import ./tokens { TokenHash }

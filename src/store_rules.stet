@@ -56,18 +56,22 @@ pub State is saved_state.Stored {
 // The rules above trust a clock's record of its numbers, and the last cutoff. This says that they
 // can.
 spec fn State.is_valid(self) -> Bool {
-  @has_every_received_punch() and @has_no_period_past_last_cutoff()
+  @has_true_records_of_numbers() and @has_no_period_past_last_cutoff()
 }
 
-spec fn State.has_every_received_punch(self) -> Bool {
-  every name: ClockName {
-    if @clocks.row(name) is some(clock) { @has_punches_of(name, clock) }
-  }
+spec fn State.has_true_records_of_numbers(self) -> Bool {
+  (every name: ClockName {
+    if @clocks.row(name) is some(clock) { @is_true_record(name, clock.received) }
+  })
+    and every id: PunchId {
+      if @punches.row(id) is not none { @clocks.row(id.0) is not none }
+    }
 }
 
-spec fn State.has_punches_of(self, name: ClockName, clock: TimeClock) -> Bool {
-  every number: Number {
-    if clock.received.has(number) { @punches.row((name, number)) is not none }
+// A number counts as received exactly when a punch is saved under it.
+spec fn State.is_true_record(self, name: ClockName, received: Received) -> Bool {
+  received.is_tidy() and every number: Number {
+    received.has(number) == (@punches.row((name, number)) is not none)
   }
 }
 

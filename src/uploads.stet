@@ -55,6 +55,24 @@ spec fn State.is_clear_of_conflict(self, name: ClockName, batch: [Punch]) -> Boo
     }
 }
 
+spec fn agrees_with_itself(batch: [Punch]) -> Bool {
+  every a in batch {
+    every b in batch { a.number != b.number or a == b }
+  }
+}
+
+spec fn has_arrived(number: Int, received: Received, batch: [Punch]) -> Bool {
+  1 <= number <= max_number
+    and (received.has(number) or any punch in batch { punch.number == number })
+}
+
+// How many runs of numbers a clock will have skipped, once this batch is saved.
+spec fn skipped_runs_after(received: Received, batch: [Punch]) -> Int {
+  range_list(1, max_number).count(n => {
+    not has_arrived(n, received, batch) and has_arrived(n + 1, received, batch)
+  })
+}
+
 // A conflict is a result and not a failure, because the clock's record of it has to be saved.
 pub type UploadOutcome = saved | conflict(Number)
 
@@ -63,6 +81,16 @@ pub type UploadOutcome = saved | conflict(Number)
 pub fn State.upload(edit self, caller: Credentials, batch: [Punch], now: Moment) -> UploadOutcome {
   claim if succeeds and result is :saved {
     every punch in batch { @holds(caller.clock, punch) }
+  }
+
+  // With the right token and no conflict, only the quota of gaps can keep a batch out.
+  claim if (old self).is_valid() {
+    (succeeds and result is :saved)
+      == ((old @clocks).row(caller.clock) is some(sender)
+        and (old self).admits(caller)
+        and (old self).is_clear_of_conflict(caller.clock, batch)
+        and agrees_with_itself(batch)
+        and skipped_runs_after(sender.received, batch) <= 1_000)
   }
 
   claim @only_adds_to(old self)
@@ -104,14 +132,21 @@ pub fn State.upload(edit self, caller: Credentials, batch: [Punch], now: Moment)
     return :conflict(number)
   }
 
+  spec received_before = clock.received
   for done, punch in batch {
     invariant every earlier in batch[..done] { @holds(caller.clock, earlier) }
+    invariant if clock.retired is none { @has_filed_timely_punches_since(old self, now) }
     invariant @adds_nothing_but(old self, caller.clock, batch)
-    invariant if (old self).is_valid() { @has_punches_of(caller.clock, clock) }
+    invariant if (old self).is_valid() { @is_true_record(caller.clock, clock.received) }
+    invariant every n: Int {
+      clock.received.has(n) == has_arrived(n, received_before, batch[..done])
+    }
 
     @save_punch(caller.clock, punch, clock.retired is not none, now)
     clock.receive(punch.number)
   }
+
+  prove clock.received.skipped_runs() == skipped_runs_after(received_before, batch)
 
   // This comes after the loop, since a later punch may fill a gap that an earlier one left.
   if clock.received.has_too_many_gaps() { fail Refusal.too_many_gaps }
