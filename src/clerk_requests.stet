@@ -1,10 +1,10 @@
 // Carries out a payroll clerk's requests.
 import server/rules
 import server/store
+import ./callers { FromClerk }
 import ./clocks { Retirement }
 import ./protocol {
-  ClerkRequest, ClockList, ClockStatus, ClosedPeriod, FetchedPunch, IssuedToken, PeriodList,
-  PunchList, Reply,
+  ClockList, ClockStatus, ClosedPeriod, FetchedPunch, IssuedToken, PeriodList, PunchList, Reply,
 }
 import ./punches { SavedPunch }
 import ./state { database, PunchId }
@@ -13,8 +13,9 @@ import ./tokens
 const periods_per_page = 20  // Each may name every clock.
 const punches_per_page = 1_000
 
-pub fn answer(clerk: Str, request: ClerkRequest) -> Reply {
-  match request {
+pub fn answer(message: FromClerk) -> Reply {
+  clerk = message.clerk
+  match message.request {
     :register(named) => {
       token = tokens.generate()
       hash = tokens.hash(token)

@@ -1,11 +1,13 @@
 // Carries out a time clock's requests.
 import server/rules
-import ./protocol { Acknowledged, ClockRequest, ClockStatus, Reply }
+import ./callers { FromClock }
+import ./protocol { Acknowledged, ClockStatus, Reply }
 import ./refusal { PunchNumber, Refusal }
-import ./state { Credentials, database }
+import ./state { database }
 
-pub fn answer(caller: Credentials, request: ClockRequest) -> Reply {
-  match request {
+pub fn answer(message: FromClock) -> Reply {
+  caller = message.caller
+  match message.request {
     :upload(upload) => {
       // The clock erases what's acknowledged, and this returns only once the punches are on disk.
       outcome = database.change(

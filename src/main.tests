@@ -260,8 +260,20 @@ test "a token signs in only its own clock" {
 test "a clock can't make a clerk's requests, nor a clerk a clock's" {
   with_server(() => {
     _ = add_clock("gate")
-    expect send("gate", about_clock("register", "yard")).starts_with(`{"error":"malformed"`)
-    expect status("clerk").starts_with(`{"error":"malformed"`)
+    (connection, request) = each(
+      ("gate", about_clock("register", "yard")),
+      ("gate", about_clock("new_token", "gate")),
+      ("gate", `{"type":"retire","clock":"gate","reason":"tired"}`),
+      ("gate", `{"type":"clocks"}`),
+      ("gate", close_message(day(7))),
+      ("gate", `{"type":"periods"}`),
+      ("gate", `{"type":"fetch","cutoff":"2020-01-07T00:00:00Z"}`),
+      ("gate", `{"type":"fetch_aside"}`),
+      ("clerk", upload_message([punch(1, day(1))])),
+      ("clerk", confirm_message(day(7), 0)),
+      ("clerk", `{"type":"status"}`),
+    )
+    expect send(connection, request).starts_with(`{"error":"malformed"`)
   })
 }
 

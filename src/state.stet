@@ -3,6 +3,7 @@ part store_rules, uploads, periods, fetching
 
 import server/saved_state
 import server/store
+import ./callers { Credentials }
 import ./clocks { ClockName, Retirement, TimeClock }
 import ./numbers { LastNumber, max_number, Number, Received }
 import ./punches { Aside, Punch, SavedPunch }
@@ -54,9 +55,6 @@ pub State is store.Tables
 pub const database = saved_state.Database<State>.new()
 
 // ## Clocks
-
-// What a clock signed in with.
-pub data Credentials { clock: ClockName, token_hash: TokenHash }
 
 // The caller has the current token of the clock that it names.
 spec fn State.admits(self, caller: Credentials) -> Bool {

@@ -3,16 +3,14 @@ import error
 import json
 import net
 import tasks
-import server/auth_throttle
 import server/config
 import server/listener
+import ./callers { Caller }
 import ./clerk_requests
 import ./clock_requests
 import ./frames
-import ./protocol { ClerkRequest, ClockRequest, Reply, SignIn }
+import ./protocol { Reply }
 import ./refusal { Refusal }
-import ./state { Credentials, database }
-import ./tokens
 
 const max_sign_in_size = 1 << 10  // A stranger can't make the server hold more than this.
 const max_request_size = 1 << 20
@@ -26,11 +24,9 @@ pub const options: listener.Options = listener.Options {
   limits: tasks.Limits { cpu: :per_slice(10s), memory: 64 << 20 },
 }
 
-type Caller = clerk(name: Text) | clock(Credentials)
-
 pub fn handle_connection(edit connection: listener.Connection, clerks: config.Tokens) {
   first_frame = frames.receive(edit connection, max_sign_in_size)
-  caller = sign_in(connection.socket, first_frame, clerks) catch refusal {
+  caller = callers.sign_in(connection.socket, first_frame, clerks) catch refusal {
     return connection.send(refusal_frame(refusal))
   }
 
@@ -57,25 +53,10 @@ pub fn handle_connection(edit connection: listener.Connection, clerks: config.To
   }
 }
 
-fn sign_in(socket: net.Conn, frame: [u8], clerks: config.Tokens) -> Caller {
-  match protocol.decode<SignIn>(frame) {
-    :clerk(given) => match auth_throttle.verify_token_text(socket, given.token, clerks) {
-      :valid(name) => :clerk(name)
-      :invalid => fail Refusal.bad_token
-      :try_later => fail Refusal.try_later
-    }
-    :clock(given) => {
-      credentials = Credentials { clock: given.clock, token_hash: tokens.hash(given.token) }
-      _ = database.state().clock_of(credentials)
-      :clock(credentials)
-    }
-  }
-}
-
 fn answer(caller: Caller, frame: [u8]) -> Reply {
-  match caller {
-    :clerk(name) => clerk_requests.answer(name, protocol.decode<ClerkRequest>(frame))
-    :clock(credentials) => clock_requests.answer(credentials, protocol.decode<ClockRequest>(frame))
+  match caller.decode(frame) {
+    :from_clerk(message) => clerk_requests.answer(message)
+    :from_clock(message) => clock_requests.answer(message)
   }
 }
 

@@ -1,0 +1,63 @@
+// Who is calling, and what they asked for. Only this module can make a `Caller`, a `FromClerk` or a
+// `FromClock`, so other code can't put words in anyone's mouth.
+import net
+import server/auth_throttle
+import server/config
+import ./clocks { ClockName }
+import ./protocol { ClerkRequest, ClockRequest, SignIn }
+import ./refusal { Refusal }
+import ./state { database }
+import ./tokens { TokenHash }
+
+// What a clock signed in with.
+pub data Credentials { clock: ClockName, token_hash: TokenHash }
+
+type Identity = clerk(name: Text) | clock(Credentials)
+
+// Someone who has signed in.
+pub type Caller { identity: Identity }
+
+pub fn sign_in(socket: net.Conn, frame: [u8], clerks: config.Tokens) -> Caller {
+  // Nobody becomes a clerk without a clerk's token, or a clock without that clock's.
+  claim if succeeds {
+    match result.identity {
+      :clerk(name) => auth_throttle.verify_token_text(tokens: clerks) returned :valid(name)
+      :clock(credentials) => state.State.clock_of(caller: credentials) returned _
+    }
+  }
+
+  match protocol.decode<SignIn>(frame) {
+    :clerk(given) => match auth_throttle.verify_token_text(socket, given.token, clerks) {
+      :valid(name) => Caller { identity: :clerk(name) }
+      :invalid => fail Refusal.bad_token
+      :try_later => fail Refusal.try_later
+    }
+    :clock(given) => {
+      credentials = Credentials { clock: given.clock, token_hash: tokens.hash(given.token) }
+      _ = database.state().clock_of(credentials)
+      Caller { identity: :clock(credentials) }
+    }
+  }
+}
+
+// A request as it arrived, and who sent it.
+pub type Message = from_clerk(FromClerk) | from_clock(FromClock)
+
+pub type FromClerk { pub readonly clerk: Text, pub readonly request: ClerkRequest }
+pub type FromClock { pub readonly caller: Credentials, pub readonly request: ClockRequest }
+
+// Reads a frame that this caller sent.
+pub fn Caller.decode(self, frame: [u8]) -> Message {
+  claim if succeeds {
+    match result {
+      :from_clerk(message) => @identity == :clerk(message.clerk)
+      :from_clock(message) => @identity == :clock(message.caller)
+    }
+  }
+
+  match @identity {
+    :clerk(clerk) => :from_clerk(FromClerk { clerk, request: protocol.decode<ClerkRequest>(frame) })
+    :clock(caller) =>
+      :from_clock(FromClock { caller, request: protocol.decode<ClockRequest>(frame) })
+  }
+}
