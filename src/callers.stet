@@ -3,6 +3,7 @@
 import net
 import server/auth_throttle
 import server/config
+import server/store
 import ./clocks { ClockName }
 import ./protocol { ClerkRequest, ClockRequest, SignIn }
 import ./refusal { Refusal }
@@ -61,3 +62,24 @@ pub fn Caller.decode(self, frame: [u8]) -> Message {
       :from_clock(FromClock { caller, request: protocol.decode<ClockRequest>(frame) })
   }
 }
+
+// The message that the latest change was made for, so that the store's rules can see it. It's
+// numbered, so that a change which names no message can't pass as the previous sender's.
+pub type Cause { latest: store.Table<Int, Numbered, store.Unsaved> = store.Table() }
+
+data Numbered { number: Int, message: Message }
+
+pub Cause is store.Tables
+
+pub fn Cause.new() -> Cause { Cause {} }
+
+pub fn Cause.set(edit self, message: Message) {
+  @latest.put(0, Numbered { number: (@number() else 0) +% 1, message })
+}
+
+// The message that has been set since `earlier`, if one has.
+pub fn Cause.since(self, earlier: Cause) -> Message? {
+  if @number() == earlier.number() { none } else { @latest.get(0)?.message }
+}
+
+fn Cause.number(self) -> Int? { @latest.read(0, row => row.number) }

@@ -7,42 +7,20 @@ import ./protocol {
   ClockList, ClockStatus, ClosedPeriod, FetchedPunch, IssuedToken, PeriodList, PunchList, Reply,
 }
 import ./punches { SavedPunch }
-import ./state { database, PunchId }
+import ./state { database, PunchId, State }
 import ./tokens
 
 const periods_per_page = 20  // Each may name every clock.
 const punches_per_page = 1_000
 
 pub fn answer(message: FromClerk) -> Reply {
-  clerk = message.clerk
   match message.request {
-    :register(named) => {
-      token = tokens.generate()
-      hash = tokens.hash(token)
-      database.change(rules.no_caller(), (state, _) => state.register(named.clock, hash))
-      :token(IssuedToken { clock: named.clock, token })
-    }
-    :new_token(named) => {
-      token = tokens.generate()
-      hash = tokens.hash(token)
-      database.change(rules.no_caller(), (state, _) => state.replace_token(named.clock, hash))
-      :token(IssuedToken { clock: named.clock, token })
-    }
-    :retire(retire) => {
-      clock = database.change(rules.no_caller(), (state, tx) => {
-        state.retire(retire.clock, Retirement { by: clerk, at: tx.now, reason: retire.reason })
-      })
-
-      :status(ClockStatus.of(retire.clock, clock))
+    :register(_) | :new_token(_) | :retire(_) | :close(_) => {
+      database.change(rules.no_caller(), (state, tx) => carry_out(edit state, message, tx.now))
     }
     :clocks => {
       clocks = database.state().clocks.all().map(row => ClockStatus.of(row.key(), row.value()))
       :clocks(ClockList { clocks })
-    }
-    :close(close) => {
-      period =
-        database.change(rules.no_caller(), (state, tx) => state.close(close.cutoff, clerk, tx.now))
-      :closed(ClosedPeriod.of(close.cutoff, period))
     }
     :periods(list) => {
       state = database.state()
@@ -64,6 +42,31 @@ pub fn answer(message: FromClerk) -> Reply {
         state => state.aside_punches(fetch.after, punches_per_page),
       )
     )
+  }
+}
+
+// The request is taken apart inside the change, so that the rules' proofs know what was asked.
+fn carry_out(edit state: State, message: FromClerk, now: Moment) -> Reply {
+  state.cause.set(:from_clerk(message))
+  match message.request {
+    :register(named) => {
+      token = tokens.generate()
+      state.register(named.clock, tokens.hash(token))
+      :token(IssuedToken { clock: named.clock, token })
+    }
+    :new_token(named) => {
+      token = tokens.generate()
+      state.replace_token(named.clock, tokens.hash(token))
+      :token(IssuedToken { clock: named.clock, token })
+    }
+    :retire(retire) => {
+      retirement = Retirement { by: message.clerk, at: now, reason: retire.reason }
+      :status(ClockStatus.of(retire.clock, state.retire(retire.clock, retirement)))
+    }
+    :close(close) => {
+      :closed(ClosedPeriod.of(close.cutoff, state.close(close.cutoff, message.clerk, now)))
+    }
+    :clocks | :periods(_) | :fetch(_) | :fetch_aside(_) => panic("a read makes no change")
   }
 }
 

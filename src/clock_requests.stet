@@ -3,27 +3,38 @@ import server/rules
 import ./callers { FromClock }
 import ./protocol { Acknowledged, ClockStatus, Reply }
 import ./refusal { PunchNumber, Refusal }
-import ./state { database }
+import ./state { database, UploadOutcome }
 
 pub fn answer(message: FromClock) -> Reply {
-  caller = message.caller
   match message.request {
     :upload(upload) => {
-      // The clock erases what's acknowledged, and this returns only once the punches are on disk.
-      outcome = database.change(
-        rules.no_caller(),
-        (state, tx) => state.upload(caller, upload.punches, tx.now),
-      )
-      if outcome is :conflict(number) { fail Refusal.conflict(PunchNumber { number }) }
+      save(message)  // The clock erases what's acknowledged, so this has to come first.
       :acknowledged(Acknowledged { numbers: upload.punches.map(punch => punch.number) })
     }
     :confirm(confirmation) => {
-      database.change(rules.no_caller(), (state, tx) => {
-        state.confirm(caller, confirmation.through, confirmation.last_number, tx.now)
-      })
-
+      save(message)
       :confirmed(confirmation)
     }
-    :status => :status(ClockStatus.of(caller.clock, database.state().clock_of(caller)))
+    :status => {
+      :status(ClockStatus.of(message.caller.clock, database.state().clock_of(message.caller)))
+    }
   }
+}
+
+// Returns once the change is on disk. The request is taken apart inside the change, so that the
+// rules' proofs know what was asked.
+fn save(message: FromClock) {
+  outcome = database.change(rules.no_caller(), (state, tx) => {
+    state.cause.set(:from_clock(message))
+    match message.request {
+      :upload(upload) => state.upload(message.caller, upload.punches, tx.now)
+      :confirm(word) => {
+        state.confirm(message.caller, word.through, word.last_number, tx.now)
+        UploadOutcome.saved
+      }
+      :status => panic("a read makes no change")
+    }
+  })
+
+  if outcome is :conflict(number) { fail Refusal.conflict(PunchNumber { number }) }
 }

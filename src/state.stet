@@ -3,9 +3,10 @@ part store_rules, uploads, periods, fetching
 
 import server/saved_state
 import server/store
-import ./callers { Credentials }
+import ./callers { Cause, Credentials, Message }
 import ./clocks { ClockName, Retirement, TimeClock }
 import ./numbers { LastNumber, max_number, Number, Received }
+import ./protocol { ClockRequest }
 import ./punches { Aside, Punch, SavedPunch }
 import ./refusal { Holdout, Holdouts, LastCutoff, PunchNumber, Refusal, ServerTime }
 import ./tokens { TokenHash }
@@ -48,6 +49,7 @@ pub type State {
   pub readonly periods: store.Table<Moment, Period> = store.Table(),
   closed_through: Moment? = none,  // the last period's cutoff
   aside_count: Int = 0,
+  pub cause: Cause = Cause.new(),  // Each change sets this first. It isn't saved.
 }
 
 pub State is store.Tables

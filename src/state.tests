@@ -1,27 +1,62 @@
 // These tests break each rule in `State.rules` on purpose, which the requests never do.
+import ./callers { from_clerk, from_clock }
+import ./protocol { Close, Confirmation, Retire, Upload }
 
 const gate = Credentials { clock: "gate", token_hash: [0; 32] }
+const yard = Credentials { clock: "yard", token_hash: [1; 32] }
 const now = day(30)
 
 fn day(number: Int) -> Moment { Moment.epoch() + 24h * number }
+
+fn punch(number: Number, on_day: Int) -> Punch {
+  Punch { number, worker: "ann", kind: :start, at: day(on_day) }
+}
 
 fn saved_on(number: Int) -> SavedPunch {
   SavedPunch { worker: "ann", kind: :start, at: day(number), aside: none }
 }
 
-// The rule that this edit breaks, if any. It starts with one clock, which has delivered one punch
-// and confirmed day 14, and with a period closed on day 7.
-fn broken_by(make_edit: fn(edit State) fails Refusal) -> Text {
-  var before = State {}
-  before.register("gate", gate.token_hash)
-  _ = before.upload(gate, [Punch { number: 1, worker: "ann", kind: :start, at: day(1) }], now)
-  before.confirm(gate, day(14), 1, now)
-  _ = before.close(day(7), "pat", now)
+fn asks_to_upload(caller: Credentials, punches: [Punch]) -> Message {
+  from_clock(caller, :upload(Upload { punches: copy punches }))
+}
 
-  var after = copy before, tx = saved_state.fake_tx("", now)
+fn asks_to_confirm(caller: Credentials, through_day: Int, last_number: LastNumber = 1) -> Message {
+  from_clock(caller, :confirm(Confirmation { through: day(through_day), last_number }))
+}
+
+fn asks_to_retire(clock: ClockName, clerk: Str = "pat") -> Message {
+  from_clerk(clerk, :retire(Retire { clock, reason: "lost" }))
+}
+
+fn asks_to_close(cutoff_day: Int, clerk: Str = "pat") -> Message {
+  from_clerk(clerk, :close(Close { cutoff: day(cutoff_day) }))
+}
+
+const retirement = Retirement { by: "pat", at: now, reason: "lost" }
+
+// A period was closed on day 7. The gate has delivered one punch and confirmed day 14, and the yard
+// has just been retired without a word.
+fn sample_state() -> State {
+  var state = State {}
+  for clock in [gate, yard] { state.register(clock.clock, clock.token_hash) }
+  _ = state.upload(gate, [punch(1, 1)], now)
+  state.confirm(gate, day(14), 1, now)
+  _ = state.retire("yard", retirement)
+  _ = state.close(day(7), "pat", now)
+  state
+}
+
+// The rule that this edit breaks, if any, when it's made for this message.
+fn State.broken_by(self, message: Message?, make_edit: fn(edit State) fails Refusal) -> Text {
+  var after = copy self, tx = saved_state.fake_tx("", now)
+  if message is some(cause) { after.cause.set(cause) }
   make_edit(edit after)
-  saved_state.run_rules(before, after, edit tx)
+  saved_state.run_rules(self, after, edit tx)
   if tx.broken_rule is some(rule) { "{rule}" } else { "" }
+}
+
+fn broken_by(message: Message?, make_edit: fn(edit State) fails Refusal) -> Text {
+  sample_state().broken_by(message, make_edit)
 }
 
 // Closes a period without asking the clocks.
@@ -30,36 +65,45 @@ fn force_close(edit state: State, cutoff: Moment) {
     after: state.closed_through,
     closed_by: "pat",
     closed_at: now,
-    closed_without: [],
+    closed_without: ["yard"],
   })
 
   state.closed_through = cutoff
 }
 
 test "a clock can't be forgotten, or confirm the future" {
-  expect broken_by(state => state.clocks.remove("gate")) == "a clock is never forgotten"
-  expect broken_by(state => state.confirm(gate, day(30), 1, day(31))) == ""
-  expect broken_by(state => state.confirm(gate, day(31), 1, day(31)))
+  expect broken_by(none, state => state.clocks.remove("gate")) == "a clock is never forgotten"
+  expect broken_by(asks_to_confirm(gate, 30), state => state.confirm(gate, day(30), 1, day(31)))
+    == ""
+  expect broken_by(asks_to_confirm(gate, 31), state => state.confirm(gate, day(31), 1, day(31)))
     == "a clock confirms only time that has passed"
 }
 
 test "a punch can't be changed or removed" {
   rule = "a punch is never changed or removed"
-  expect broken_by(state => state.punches.put(("gate", 1), saved_on(8))) == rule
-  expect broken_by(state => state.punches.remove(("gate", 1))) == rule
+  expect broken_by(
+    asks_to_upload(gate, [punch(1, 8)]),
+    state => state.punches.put(("gate", 1), saved_on(8)),
+  ) == rule
+  expect broken_by(none, state => state.punches.remove(("gate", 1))) == rule
 }
 
 test "a closed period can't gain a punch" {
-  expect broken_by(state => state.punches.put(("gate", 2), saved_on(8))) == ""
-  expect broken_by(state => state.punches.put(("gate", 2), saved_on(7)))
-    == "no punch is added to a closed period"
+  expect broken_by(
+    asks_to_upload(gate, [punch(2, 8)]),
+    state => state.punches.put(("gate", 2), saved_on(8)),
+  ) == ""
+  expect broken_by(
+    asks_to_upload(gate, [punch(2, 7)]),
+    state => state.punches.put(("gate", 2), saved_on(7)),
+  ) == "no punch is added to a closed period"
 }
 
 test "a closed period can't be changed, removed or overlapped" {
   rule = "a period begins where the last ended, and never changes"
-  expect broken_by(state => state.periods.remove(day(7))) == rule
-  expect broken_by(state => force_close(edit state, day(7))) == rule
-  expect broken_by(state => {
+  expect broken_by(none, state => state.periods.remove(day(7))) == rule
+  expect broken_by(asks_to_close(7), state => force_close(edit state, day(7))) == rule
+  expect broken_by(asks_to_close(14), state => {
     state.closed_through = none
     force_close(edit state, day(14))
   }) == rule
@@ -67,12 +111,57 @@ test "a closed period can't be changed, removed or overlapped" {
 
 test "a period can't be reopened, or closed early" {
   rule = "a period closes only when it's due"
-  expect broken_by(state => force_close(edit state, day(14))) == ""
-  expect broken_by(state => force_close(edit state, day(15))) == rule
-  expect broken_by(state => force_close(edit state, day(6))) == rule
-  expect broken_by(state => { state.closed_through = none }) == rule
-  expect broken_by(state => {
-    _ = state.upload(gate, [Punch { number: 3, worker: "ann", kind: :stop, at: day(20) }], now)
+  expect broken_by(asks_to_close(14), state => force_close(edit state, day(14))) == ""
+  expect broken_by(asks_to_close(15), state => force_close(edit state, day(15))) == rule
+  expect broken_by(asks_to_close(6), state => force_close(edit state, day(6))) == rule
+  expect broken_by(none, state => { state.closed_through = none }) == rule
+  expect broken_by(asks_to_close(14), state => {
+    _ = state.upload(gate, [punch(3, 20)], now)
     force_close(edit state, day(14))
   }) == rule
+}
+
+test "a confirmed time moves only by that clock's own confirmation" {
+  rule = "only a clock's own word moves its confirmed time"
+  expect broken_by(asks_to_confirm(gate, 20), state => state.confirm(gate, day(20), 1, now)) == ""
+
+  message: Message? = each(
+    none,
+    asks_to_close(20),
+    asks_to_upload(gate, [punch(1, 1)]),
+    asks_to_confirm(yard, 20),
+    asks_to_confirm(Credentials { ..gate, token_hash: yard.token_hash }, 20),
+    asks_to_confirm(gate, 19),
+    asks_to_confirm(gate, 20, last_number: 2),
+  )
+  expect broken_by(message, state => state.confirm(gate, day(20), 1, now)) == rule
+}
+
+test "a change that names no message can't use the previous change's" {
+  var before = sample_state()
+  before.cause.set(asks_to_confirm(gate, 20))
+  expect before.broken_by(none, state => state.confirm(gate, day(20), 1, now))
+    == "only a clock's own word moves its confirmed time"
+}
+
+test "a clock is retired only when a clerk asks, and for good" {
+  rule = "only a clerk retires a clock, and that's final"
+  expect broken_by(asks_to_retire("gate"), state => _ = state.retire("gate", retirement)) == ""
+  expect broken_by(asks_to_retire("yard"), state => {
+    state.clocks.put("yard", TimeClock(yard.token_hash))
+  }) == rule
+
+  expect broken_by(asks_to_retire("yard", "sam"), state => {
+    state.clocks.put("yard", TimeClock(yard.token_hash))
+    _ = state.retire("yard", Retirement { ..retirement, by: "sam" })
+  }) == rule
+
+  message: Message? = each(
+    none,
+    asks_to_close(20),
+    asks_to_upload(gate, []),
+    asks_to_retire("yard"),
+    asks_to_retire("gate", "sam"),
+  )
+  expect broken_by(message, state => _ = state.retire("gate", retirement)) == rule
 }

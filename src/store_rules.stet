@@ -47,6 +47,19 @@ pub State is saved_state.Stored {
       proved require kept_is_due
     }
 
+    message = after.cause.since(before.cause)
+    kept_own_word = tx.keeps_rule(
+      "only a clock's own word moves its confirmed time",
+      are_confirmations_its_own(before, after, message),
+    )
+    proved require kept_own_word
+
+    kept_retirements = tx.keeps_rule(
+      "only a clerk retires a clock, and that's final",
+      are_retirements_by_clerk(before, after, message, tx.now),
+    )
+    proved require kept_retirements
+
     if not tx.skips_proof {
       proved require if before.is_valid() { after.is_valid() }
     }
@@ -93,5 +106,43 @@ fn is_due_to_close(before: State, after: State, now: Moment) -> Bool {
       and through >= cutoff
       and clock.received.is_complete()
       and clock.conflict is none
+  })
+}
+
+// What the clock of this name asked for, if the message came from it with its current token.
+fn State.request_by(self, name: ClockName, message: Message?) -> read ClockRequest? {
+  some(:from_clock(sent)) = message else return none
+  clock = try @clocks.get(name)
+  if sent.caller.clock == name and sent.caller.token_hash == clock.token_hash {
+    sent.request
+  } else {
+    none
+  }
+}
+
+// A confirmed time only moves forward, to the time that the clock gave in a confirmation.
+fn are_confirmations_its_own(before: State, after: State, message: Message?) -> Bool {
+  after.clocks.all_changes(before.clocks, (name, old_clock, clock) => {
+    if clock?.confirmed_through == old_clock?.confirmed_through { return true }
+    before.request_by(name, message) is some(:confirm(word))
+      and old_clock is some(was)
+      and clock?.confirmed_through == word.through
+      and (was.confirmed_through else word.through) <= word.through
+      and was.retired is none
+      and was.conflict is none
+      and was.received.is_complete()
+      and was.received.highest == word.last_number
+  })
+}
+
+// A clerk has to ask for just this, so nothing retires a silent clock as a side effect.
+fn are_retirements_by_clerk(before: State, after: State, message: Message?, now: Moment) -> Bool {
+  after.clocks.all_changes(before.clocks, (name, old_clock, clock) => {
+    if clock?.retired == old_clock?.retired { return true }
+    old_clock?.retired is none
+      and message is some(:from_clerk(sent))
+      and sent.request is :retire(asked)
+      and asked.clock == name
+      and clock?.retired == Retirement { by: sent.clerk, at: now, reason: asked.reason }
   })
 }
