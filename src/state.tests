@@ -1,6 +1,6 @@
 // These tests break each rule in `State.rules` on purpose, which the requests never do.
 import ./callers { from_clerk, from_clock }
-import ./protocol { Close, Confirmation, Retire, Upload }
+import ./protocol { Close, Confirmation, NamedClock, Retire, Upload }
 
 const gate = Credentials { clock: "gate", token_hash: [0; 32] }
 const yard = Credentials { clock: "yard", token_hash: [1; 32] }
@@ -164,4 +164,83 @@ test "a clock is retired only when a clerk asks, and for good" {
     asks_to_retire("gate", "sam"),
   )
   expect broken_by(message, state => _ = state.retire("gate", retirement)) == rule
+}
+
+test "a clock is registered, or gets a new token, only when a clerk asks" {
+  rule = "only a clerk registers a clock or replaces its token"
+  (dock_by_name, gate_by_name) = (NamedClock { clock: "dock" }, NamedClock { clock: "gate" })
+  expect broken_by(
+    from_clerk("pat", :register(dock_by_name)),
+    state => state.register("dock", [2; 32]),
+  ) == ""
+  expect broken_by(
+    from_clerk("pat", :new_token(gate_by_name)),
+    state => state.replace_token("gate", [2; 32]),
+  ) == ""
+
+  message: Message? = each(
+    none,
+    asks_to_upload(gate, []),
+    from_clerk("pat", :register(gate_by_name)),
+    from_clerk("pat", :new_token(dock_by_name)),
+  )
+  expect broken_by(message, state => state.register("dock", [2; 32])) == rule
+  expect broken_by(message, state => state.replace_token("gate", [2; 32])) == rule
+}
+
+test "a period closes only at the cutoff that a clerk asked for" {
+  message: Message? =
+    each(none, asks_to_confirm(gate, 14), asks_to_close(13), asks_to_close(14, "sam"))
+  expect broken_by(message, state => force_close(edit state, day(14)))
+    == "only a clerk closes a period"
+}
+
+test "a punch can't be made up, altered or filed under another clock" {
+  message: Message? = each(
+    none,
+    asks_to_close(14),
+    asks_to_confirm(gate, 14),
+    asks_to_upload(yard, [punch(2, 8)]),
+    asks_to_upload(gate, [punch(3, 8), punch(2, 9)]),
+    asks_to_upload(gate, [Punch { ..punch(2, 8), worker: "bo" }]),
+    asks_to_upload(gate, [Punch { ..punch(2, 8), kind: :stop }]),
+  )
+  expect broken_by(message, state => _ = state.upload(gate, [punch(2, 8)], now))
+    == "a punch is saved only as its own clock sent it"
+}
+
+const conflict_rule = "only a clock's own punch starts or settles its conflict"
+
+fn mark_gate(edit state: State, conflict: Number?) {
+  _ = state.clocks.update("gate", clock => { clock.conflict = conflict })
+}
+
+test "a conflict starts only with a second punch under a number" {
+  expect broken_by(asks_to_upload(gate, [punch(1, 2)]), state => mark_gate(edit state, 1)) == ""
+
+  message: Message? = each(
+    none,
+    asks_to_upload(gate, [punch(1, 1), punch(2, 2)]),
+    asks_to_upload(yard, [punch(1, 2)]),
+  )
+  expect broken_by(message, state => mark_gate(edit state, each(1, 2))) == conflict_rule
+}
+
+test "a conflict is settled only by the first punch under its number" {
+  var before = sample_state()
+  _ = before.upload(gate, [punch(2, 8)], now)
+  mark_gate(edit before, 1)
+  both = asks_to_upload(gate, [punch(1, 1), punch(2, 9)])
+  expect before.broken_by(both, state => mark_gate(edit state, 2)) == conflict_rule
+  expect before.broken_by(asks_to_upload(gate, [punch(1, 1)]), state => mark_gate(edit state, none))
+    == ""
+
+  message: Message? = each(
+    none,
+    asks_to_close(14),
+    asks_to_confirm(gate, 14, last_number: 2),
+    asks_to_upload(gate, [punch(1, 2), punch(2, 8)]),
+    asks_to_upload(yard, [punch(1, 1)]),
+  )
+  expect before.broken_by(message, state => mark_gate(edit state, none)) == conflict_rule
 }

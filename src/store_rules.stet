@@ -60,8 +60,33 @@ pub State is saved_state.Stored {
     )
     proved require kept_retirements
 
+    kept_tokens = tx.keeps_rule(
+      "only a clerk registers a clock or replaces its token",
+      are_tokens_from_clerk(before, after, message),
+    )
+    proved require kept_tokens
+
+    kept_closes = tx.keeps_rule(
+      "only a clerk closes a period",
+      are_closes_by_clerk(before, after, message, tx.now),
+    )
+    proved require kept_closes
+
+    kept_punches = tx.keeps_rule(
+      "a punch is saved only as its own clock sent it",
+      are_punches_as_sent(before, after, message),
+    )
+    proved require kept_punches
+
+    kept_conflicts = tx.keeps_rule(
+      "only a clock's own punch starts or settles its conflict",
+      are_conflicts_its_own(before, after, message),
+    )
+    proved require kept_conflicts
+
     if not tx.skips_proof {
       proved require if before.is_valid() { after.is_valid() }
+      proved require after.has_saved_or_disputed(message)
     }
   }
 }
@@ -145,4 +170,66 @@ fn are_retirements_by_clerk(before: State, after: State, message: Message?, now:
       and asked.clock == name
       and clock?.retired == Retirement { by: sent.clerk, at: now, reason: asked.reason }
   })
+}
+
+fn are_tokens_from_clerk(before: State, after: State, message: Message?) -> Bool {
+  after.clocks.all_changes(before.clocks, (name, old_clock, clock) => {
+    if clock?.token_hash == old_clock?.token_hash { return true }
+    some(:from_clerk(sent)) = message else return false
+    if old_clock is none {
+      sent.request is :register(asked) and asked.clock == name
+    } else {
+      sent.request is :new_token(asked) and asked.clock == name
+    }
+  })
+}
+
+fn are_closes_by_clerk(before: State, after: State, message: Message?, now: Moment) -> Bool {
+  after.periods.all_changes(before.periods, (cutoff, _, period) => {
+    message is some(:from_clerk(sent))
+      and sent.request is :close(asked)
+      and asked.cutoff == cutoff
+      and period?.closed_by == sent.clerk
+      and period?.closed_at == now
+  })
+}
+
+// The rules don't use `SavedPunch.matches`, since the upload decides by that.
+fn is_copy_of(saved: SavedPunch, punch: Punch) -> Bool {
+  punch == Punch { number: punch.number, worker: saved.worker, kind: saved.kind, at: saved.at }
+}
+
+fn are_punches_as_sent(before: State, after: State, message: Message?) -> Bool {
+  after.punches.all_changes(before.punches, (id, _, row) => {
+    row is some(saved)
+      and before.request_by(id.0, message) is some(:upload(upload))
+      and upload.punches.any(punch => punch.number == id.1 and is_copy_of(saved, punch))
+  })
+}
+
+// A conflict starts when the clock sends a second punch under a number, and stays until it sends
+// the first one again.
+fn are_conflicts_its_own(before: State, after: State, message: Message?) -> Bool {
+  after.clocks.all_changes(before.clocks, (name, old_clock, clock) => {
+    (number, is_settled) = match (old_clock?.conflict, clock?.conflict) {
+      (none, some(started)) => (started, false)
+      (some(settled), none) => (settled, true)
+      (old_conflict, conflict) => return old_conflict == conflict
+    }
+
+    after.punches.get((name, number)) is some(first)
+      and before.request_by(name, message) is some(:upload(upload))
+      and upload.punches.any(
+        punch => punch.number == number and is_copy_of(first, punch) == is_settled
+      )
+  })
+}
+
+// An upload leaves every one of its punches saved, or else its clock marked with a conflict.
+// Checking this at run time would read each punch again.
+spec fn State.has_saved_or_disputed(self, message: Message?) -> Bool {
+  if message is some(:from_clock(sent)) and sent.request is :upload(upload) {
+    @clocks.row(sent.caller.clock)?.conflict is not none
+      or every punch in upload.punches { @holds(sent.caller.clock, punch) }
+  }
 }
