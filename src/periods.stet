@@ -59,6 +59,12 @@ fn State.holdouts(self, cutoff: Moment) -> List<Holdout> {
 }
 
 fn State.written_off(self, cutoff: Moment) -> List<ClockName> {
+  claim if every name: ClockName { not @is_held_up_by(name, cutoff) } {
+    result == @clocks.entries()
+      .filter(row => is_absent(row.1, @closed_through, cutoff))
+      .map(row => row.0)
+  }
+
   @clocks.all().to_list().filter_map(((name, clock)) => {
     if clock.retired is none or clock.was_retired_by(@closed_through) { return none }
     if clock.hold_up(cutoff) is none { none } else { name }

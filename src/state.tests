@@ -60,12 +60,12 @@ fn broken_by(message: Message?, make_edit: fn(edit State) fails Refusal) -> Text
 }
 
 // Closes a period without asking the clocks.
-fn force_close(edit state: State, cutoff: Moment) {
+fn force_close(edit state: State, cutoff: Moment, without: List<ClockName> = ["yard"]) {
   state.periods.put(cutoff, Period {
     after: state.closed_through,
     closed_by: "pat",
     closed_at: now,
-    closed_without: ["yard"],
+    closed_without: without,
   })
 
   state.closed_through = cutoff
@@ -119,6 +119,22 @@ test "a period can't be reopened, or closed early" {
     _ = state.upload(gate, [punch(3, 20)], now)
     force_close(edit state, day(14))
   }) == rule
+}
+
+test "a period names just the clocks that gave no word for it" {
+  rule = "a period names the clocks that it closed without"
+  wrong: List<ClockName> = each([], ["gate"], ["gate", "yard"], ["yard", "yard"], ["dock", "yard"])
+  expect broken_by(asks_to_close(14), state => force_close(edit state, day(14), wrong)) == rule
+}
+
+test "a clock that was retired by the last cutoff isn't named again" {
+  (retired_at, named): (Moment, List<ClockName>) = each((day(7), []), (day(7) + 1us, ["dock"]))
+  var before = sample_state()
+  before.register("dock", [2; 32])
+  _ = before.retire("dock", Retirement { ..retirement, at: retired_at })
+  expect before.broken_by(asks_to_close(14), state => {
+    expect state.close(day(14), "pat", now).closed_without == named + ["yard"]
+  }) == ""
 }
 
 test "a confirmed time moves only by that clock's own confirmation" {

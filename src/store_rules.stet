@@ -45,6 +45,12 @@ pub State is saved_state.Stored {
       kept_is_due =
         tx.keeps_rule("a period closes only when it's due", is_due_to_close(before, after, tx.now))
       proved require kept_is_due
+
+      kept_absent = tx.keeps_rule(
+        "a period names the clocks that it closed without",
+        names_absent_clocks(after),
+      )
+      proved require kept_absent
     }
 
     message = after.cause.since(before.cause)
@@ -125,13 +131,38 @@ pub proof fn new_state_is_valid() { claim State {}.is_valid() }
 fn is_due_to_close(before: State, after: State, now: Moment) -> Bool {
   cutoff = after.closed_through else return false
   if before.closed_through is some(previous) and cutoff <= previous { return false }
-  cutoff <= now and after.periods.has(cutoff) and after.clocks.all().values().all(clock => {
-    if clock.retired is not none { return true }
-    clock.confirmed_through is some(through)
-      and through >= cutoff
-      and clock.received.is_complete()
-      and clock.conflict is none
-  })
+  cutoff <= now and after.periods.has(cutoff) and after.clocks.all()
+    .values()
+    .all(clock => { clock.retired is not none or has_vouched_for(clock, cutoff) })
+}
+
+fn has_vouched_for(clock: TimeClock, cutoff: Moment) -> Bool {
+  clock.confirmed_through is some(through)
+    and through >= cutoff
+    and clock.received.is_complete()
+    and clock.conflict is none
+}
+
+fn names_absent_clocks(after: State) -> Bool {
+  cutoff = after.closed_through else return false
+  period = after.periods.get(cutoff) else return false
+  period.closed_without == absent_clocks(after.clocks, period.after, cutoff)
+}
+
+// Every clock that hasn't vouched for a period, apart from those retired before it began.
+fn absent_clocks(
+  clocks: store.Table<ClockName, TimeClock>,
+  after: Moment?,
+  cutoff: Moment,
+) -> List<ClockName> {
+  claim result == clocks.entries().filter(row => is_absent(row.1, after, cutoff)).map(row => row.0)
+
+  clocks.all().to_list().filter(row => is_absent(row.1, after, cutoff)).map(row => row.0)
+}
+
+fn is_absent(clock: TimeClock, after: Moment?, cutoff: Moment) -> Bool {
+  was_gone = clock.retired is some(retirement) and after is some(start) and retirement.at <= start
+  not was_gone and not has_vouched_for(clock, cutoff)
 }
 
 // What the clock of this name asked for, if the message came from it with its current token.
