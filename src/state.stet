@@ -1,5 +1,5 @@
 // The saved data, and the changes to its clocks. The parts have the rest.
-part store_rules, uploads, periods, fetching
+part store_rules, validity, uploads, periods, fetching
 
 import server/saved_state
 import server/store

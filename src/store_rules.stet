@@ -92,40 +92,11 @@ pub State is saved_state.Stored {
 
     if not tx.skips_proof {
       proved require if before.is_valid() { after.is_valid() }
+      proved require if before.is_valid() { after.keeps_lists_of(before) }
       proved require after.has_saved_or_disputed(message)
     }
   }
 }
-
-// The rules above trust a clock's record of its numbers, and the last cutoff. This says that they
-// can.
-spec fn State.is_valid(self) -> Bool {
-  @has_true_records_of_numbers() and @has_no_period_past_last_cutoff()
-}
-
-spec fn State.has_true_records_of_numbers(self) -> Bool {
-  (every name: ClockName {
-    if @clocks.row(name) is some(clock) { @is_true_record(name, clock.received) }
-  })
-    and every id: PunchId {
-      if @punches.row(id) is not none { @clocks.row(id.0) is not none }
-    }
-}
-
-// A number counts as received exactly when a punch is saved under it.
-spec fn State.is_true_record(self, name: ClockName, received: Received) -> Bool {
-  received.is_tidy() and every number: Number {
-    received.has(number) == (@punches.row((name, number)) is not none)
-  }
-}
-
-spec fn State.has_no_period_past_last_cutoff(self) -> Bool {
-  every cutoff: Moment {
-    if @periods.row(cutoff) is not none { @closed_through is some(last) and cutoff <= last }
-  }
-}
-
-pub proof fn new_state_is_valid() { claim State {}.is_valid() }
 
 // This calls nothing that `close` decides by, so that one mistake can't be in both.
 fn is_due_to_close(before: State, after: State, now: Moment) -> Bool {

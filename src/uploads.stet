@@ -119,7 +119,7 @@ pub fn State.upload(edit self, caller: Credentials, batch: [Punch], now: Moment)
     }
   }
 
-  claim if succeeds and (old self).is_valid() { @is_valid() }
+  claim if succeeds and (old self).is_valid() { @is_valid() and @keeps_lists_of(old self) }
 
   var clock = @clock_of(caller)
   if clock.conflict is some(number) and not batch.any(punch => punch.number == number) {
@@ -136,6 +136,10 @@ pub fn State.upload(edit self, caller: Credentials, batch: [Punch], now: Moment)
   for done, punch in batch {
     invariant every earlier in batch[..done] { @holds(caller.clock, earlier) }
     invariant if clock.retired is none { @has_filed_timely_punches_since(old self, now) }
+    invariant if (old self).is_valid() {
+      @has_numbered_aside() and @keeps_lists_of(old self) and @aside_count >= old @aside_count
+    }
+
     invariant @adds_nothing_but(old self, caller.clock, batch)
     invariant if (old self).is_valid() { @is_true_record(caller.clock, clock.received) }
     invariant every n: Int {
@@ -176,6 +180,7 @@ fn State.save_punch(edit self, name: ClockName, punch: Punch, is_retired: Bool, 
   claim if not is_retired { @has_filed_timely_punches_since(old self, now) }
   claim @only_adds_to(old self)
   claim @punches.differs_only_at(old @punches, (name, punch.number))
+  claim if (old self).has_numbered_aside() { @has_numbered_aside() }
   claim fails == (old self).disputes(name, punch)
 
   if @punches.get((name, punch.number)) is some(saved) {

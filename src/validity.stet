@@ -1,0 +1,124 @@
+// What's true of the saved data as a whole. It's proved of a new store and after every change, and
+// nothing tests it at run time.
+part of state
+
+spec fn State.is_valid(self) -> Bool {
+  @has_true_records_of_numbers() and @has_periods_end_to_end() and @has_numbered_aside()
+}
+
+spec fn State.has_true_records_of_numbers(self) -> Bool {
+  (every name: ClockName {
+    if @clocks.row(name) is some(clock) { @is_true_record(name, clock.received) }
+  })
+    and every id: PunchId {
+      if @punches.row(id) is not none { @clocks.row(id.0) is not none }
+    }
+}
+
+// A number counts as received exactly when a punch is saved under it.
+spec fn State.is_true_record(self, name: ClockName, received: Received) -> Bool {
+  received.is_tidy() and every number: Number {
+    received.has(number) == (@punches.row((name, number)) is not none)
+  }
+}
+
+// The periods leave no time out and don't overlap, and the last one ends at `closed_through`.
+spec fn State.has_periods_end_to_end(self) -> Bool {
+  (if @closed_through is some(last) { @periods.row(last) is not none })
+    and (every cutoff: Moment {
+      if @periods.row(cutoff) is some(period) {
+        @closed_through is some(last)
+          and cutoff <= last
+          and if period.after is some(start) { start < cutoff and @periods.row(start) is not none }
+      }
+    })
+    and every cutoff: Moment {
+      every earlier: Moment {
+        if @periods.row(cutoff) is some(period)
+            and @periods.row(earlier) is not none
+            and earlier < cutoff {
+          period.after is some(start) and earlier <= start
+        }
+      }
+    }
+}
+
+// Each punch that's kept aside has a position of its own, from 1 to `aside_count`.
+spec fn State.has_numbered_aside(self) -> Bool {
+  @aside_count >= 0 and every id: PunchId {
+    if @aside_position(id) is some(position) {
+      1 <= position <= @aside_count
+        and every other: PunchId { other == id or @aside_position(other) != position }
+    }
+  }
+}
+
+pub proof fn new_state_is_valid() { claim State {}.is_valid() }
+
+// ## Where each punch is
+
+spec fn State.aside_position(self, id: PunchId) -> Int? { @punches.row(id)?.aside?.position }
+
+spec fn State.is_in_period(self, id: PunchId, cutoff: Moment) -> Bool {
+  @punches.row(id) is some(punch)
+    and @periods.row(cutoff) is some(period)
+    and period.has(cutoff, punch)
+}
+
+spec fn Period.has(self, cutoff: Moment, punch: SavedPunch) -> Bool {
+  punch.aside is none and punch.at <= cutoff and if @after is some(start) { start < punch.at }
+}
+
+// A saved punch is kept aside, or is in a closed period, or is dated after all of them and waits
+// for its own.
+pub proof fn no_punch_is_left_out(state: State, id: PunchId) {
+  require state.is_valid()
+  claim if state.punches.row(id) is some(punch)
+      and punch.aside is none
+      and state.closed_through is some(last)
+      and punch.at <= last {
+    any cutoff: Moment { state.is_in_period(id, cutoff) }
+  }
+
+  if state.closed_through is some(last) { is_in_this_period_or_earlier(state, id, last) }
+}
+
+proof fn is_in_this_period_or_earlier(state: State, id: PunchId, latest: Moment) {
+  require state.has_periods_end_to_end(), state.periods.row(latest) is not none
+  decreases latest.micros() - (state.punches.row(id)?.at else latest).micros()
+  claim if state.punches.row(id) is some(punch) and punch.aside is none and punch.at <= latest {
+    any cutoff: Moment { state.is_in_period(id, cutoff) }
+  }
+
+  if state.punches.row(id) is some(punch) and punch.aside is none and punch.at <= latest {
+    if state.periods.row(latest)?.after is some(start) and punch.at <= start {
+      is_in_this_period_or_earlier(state, id, start)
+    } else {
+      prove state.is_in_period(id, latest)
+    }
+  }
+}
+
+// A punch that's in a period is in no other, and isn't kept aside too.
+pub proof fn no_punch_is_in_two_places(state: State, id: PunchId, cutoff: Moment, other: Moment) {
+  require state.is_valid(), state.is_in_period(id, cutoff)
+  claim state.is_in_period(id, other) == (other == cutoff)
+  claim state.aside_position(id) is none
+}
+
+// A period that was closed has the same punches, and the list of those kept aside has only grown at
+// its end. So a change between two pages can't make a clerk skip or repeat a punch.
+spec fn State.keeps_lists_of(self, earlier: State) -> Bool {
+  (every cutoff: Moment {
+    every id: PunchId {
+      earlier.periods.row(cutoff) is none
+        or @is_in_period(id, cutoff) == earlier.is_in_period(id, cutoff)
+    }
+  })
+    and every id: PunchId {
+      @aside_position(id) == earlier.aside_position(id)
+        or (earlier.punches.row(id) is none
+          and @aside_position(id) is some(position)
+          and position > earlier.aside_count)
+    }
+}
