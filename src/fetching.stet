@@ -1,5 +1,19 @@
-// Reads the punches out for payroll, a page at a time.
+// Reads the punches out for payroll, a page at a time. A proof doesn't know which rows an index on
+// disk gives, so each page is checked before it's returned.
 part of state
+
+pub type PunchRow = (PunchId, SavedPunch)
+
+fn payroll_key(row: PunchRow) -> PayrollKey { (row.1.at, row.0.0, row.0.1) }
+
+// Each of the rows comes after the one before it, and all come after `after`. So no punch is on two
+// pages, or twice on one.
+spec fn follow_on(rows: [PunchRow], after: PayrollKey?) -> Bool {
+  every j, row in rows {
+    (if after is some(last) { last < payroll_key(row) })
+      and every i in 0..j { payroll_key(rows[i]) < payroll_key(row) }
+  }
+}
 
 // The next punches of the period that closed at `cutoff`, in order of time.
 pub fn State.period_punches(
@@ -7,13 +21,70 @@ pub fn State.period_punches(
   cutoff: Moment,
   after: PayrollKey?,
   limit: Size,
-) -> List<(PunchId, SavedPunch)> {
+) -> List<PunchRow> {
+  claim fails == (@periods.row(cutoff) is none)
+  claim if succeeds {
+    follow_on(result, after)
+      and every (id, punch) in result { @punches.row(id) == punch and @is_in_period(id, cutoff) }
+  }
+
   period = @periods.get(cutoff) else fail Refusal.unknown_period
-  in_period = @punches.all_by(it => it.payroll).after(period.after).through(cutoff)
-  in_period.after(after).limit(limit).to_list()
+  payroll_page(@punches, period, cutoff, after, limit)
+}
+
+fn payroll_page(
+  punches: store.Table<PunchId, SavedPunch, any store.Place<SavedPunch>, PunchIndexes>,
+  period: Period,
+  cutoff: Moment,
+  after: PayrollKey?,
+  limit: Size,
+) -> List<PunchRow> {
+  in_period = punches.all_by(it => it.payroll).after(period.after).through(cutoff)
+  page = in_period.after(after).limit(limit).to_list()
+  check_payroll_page(page, period, cutoff, after)
+  page
+}
+
+fn check_payroll_page(page: [PunchRow], period: Period, cutoff: Moment, after: PayrollKey?) {
+  claim follow_on(page, after) and every (_, punch) in page { period.has(cutoff, punch) }
+
+  for done, row in page {
+    invariant follow_on(page[..done], after)
+
+    previous = if done == 0 { after } else { some(payroll_key(page[done - 1])) }
+    if previous is some(key) and payroll_key(row) <= key { panic("a page would repeat a punch") }
+
+    (_, punch) = row
+    is_too_early = period.after is some(start) and punch.at <= start
+    if is_too_early or punch.at > cutoff or punch.aside is not none {
+      panic("a page would have a punch from outside its period")
+    }
+  }
 }
 
 // The next punches that were kept aside, in order of arrival.
-pub fn State.aside_punches(self, after_position: Int, limit: Size) -> List<(PunchId, SavedPunch)> {
-  @punches.all_by(it => it.aside).after(after_position).limit(limit).to_list()
+pub fn State.aside_punches(self, after_position: Size, limit: Size) -> List<PunchRow> {
+  claim every i, (id, punch) in result {
+    @punches.row(id) == punch and @aside_position(id) == after_position + 1 + i
+  }
+
+  // None is skipped, so a page is only empty at the end of the list.
+  claim if @is_valid() {
+    every id: PunchId {
+      if @aside_position(id) is some(position)
+          and after_position < position <= after_position + limit {
+        result.get(position - after_position - 1)?.0 == id
+      }
+    }
+  }
+
+  page = @punches.all_by(it => it.aside).after(after_position).limit(limit).to_list()
+  size = if @aside_count > after_position { min(limit, @aside_count - after_position) } else { 0 }
+  is_whole = page.size == size
+    and every i, (_, punch) in page { punch.aside?.position == after_position + 1 + i }
+  if not is_whole {
+    panic("a page would skip or repeat a punch that was kept aside")
+  }
+
+  page
 }

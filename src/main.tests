@@ -603,6 +603,67 @@ test "pages neither skip nor repeat punches that were made at the same moment" {
   })
 }
 
+test "pages neither skip nor repeat punches that were kept aside, while more arrive" {
+  with_server(() => {
+    _ = add_clock("gate")
+    confirm_and_close("gate", day(7), 0)
+    strays = List.filled_by(1_002, i => punch(i + 1, day(7 - i % 7)))
+    for batch in strays[..1_001].chunks(600) {
+      expect has_type(upload("gate", batch), "acknowledged")
+    }
+
+    first = fetch_aside()
+    expect upload("gate", strays[1_001..]) == acknowledged([1_002])
+    expect first.size == 1_000
+    expect labels(first + fetch_aside(after: 1_000))
+      == List.filled_by(1_002, i => "gate {i + 1} closed_period")
+    for after in [1_002, 1_003, 1 << 50] { expect fetch_aside(after).is_empty() }
+  })
+}
+
+type ClockIndex = Int where 0 <= it <= 2
+type Micros = Int where -2 <= it <= 3
+type TinyBacklog = List<(ClockIndex, Micros)> where it.size <= 10
+
+// No proof can follow an index on disk, so this tries it on the keys that are hardest to order:
+// times a microsecond apart on both sides of 1970, and names that begin with each other.
+test "from any punch, a fetch gives just the rest of its period" (backlog: TinyBacklog) {
+  set_time_limit(120s)
+  names: List<Text> = ["a", "a-", "a0"]
+  with_server(() => {
+    for name in names { _ = add_clock(name) }
+    var keys = List<(Int, Text, Int)>()
+    for (index, micros) in backlog {
+      name = names[index]
+      number = keys.count(key => key.1 == name) + 1
+      expect upload(name, [punch(number, near_1970(micros))]) == acknowledged([number])
+      keys.push((micros, name, number))
+    }
+
+    for name in names {
+      expect has_type(confirm(name, day(1), keys.count(key => key.1 == name)), "confirmed")
+    }
+
+    for (first, cutoff) in [(-2, -1), (0, 0), (1, 2)] {
+      expect has_type(close_period(near_1970(cutoff)), "closed")
+      page = fetch_page(near_1970(cutoff))
+      expected = keys.filter(key => first <= key.0 <= cutoff).sorted()
+      expect labels(page) == expected.map(key => "{key.1} {key.2}")
+      for i, last in page {
+        expect fetch_page(near_1970(cutoff), after: last) == page[i + 1..]
+      }
+    }
+  })
+}
+
+fn near_1970(micros: Int) -> Text {
+  if micros < 0 {
+    "1969-12-31T23:59:59.{1_000_000 + micros}Z"
+  } else {
+    "1970-01-01T00:00:00.{micros.zero_pad(6)}Z"
+  }
+}
+
 // ## Retiring
 
 test "a retired clock holds nothing up, and is named by the periods that went without its word" {

@@ -43,14 +43,18 @@ spec fn State.has_periods_end_to_end(self) -> Bool {
     }
 }
 
-// Each punch that's kept aside has a position of its own, from 1 to `aside_count`.
+// The punches that are kept aside have the positions from 1 to `aside_count`, one each.
 spec fn State.has_numbered_aside(self) -> Bool {
-  @aside_count >= 0 and every id: PunchId {
-    if @aside_position(id) is some(position) {
-      1 <= position <= @aside_count
-        and every other: PunchId { other == id or @aside_position(other) != position }
+  @aside_count >= 0
+    and (every position in 1..=@aside_count {
+      any id: PunchId { @aside_position(id) == position }
+    })
+    and every id: PunchId {
+      if @aside_position(id) is some(position) {
+        1 <= position <= @aside_count
+          and every other: PunchId { other == id or @aside_position(other) != position }
+      }
     }
-  }
 }
 
 pub proof fn new_state_is_valid() { claim State {}.is_valid() }
