@@ -6,8 +6,7 @@ import ./clocks { Retirement }
 import ./protocol {
   ClockList, ClockStatus, ClosedPeriod, FetchedPunch, IssuedToken, PeriodList, PunchList, Reply,
 }
-import ./punches { SavedPunch }
-import ./state { database, PunchId, State }
+import ./state { database, PunchRow, State }
 import ./tokens
 
 const periods_per_page = 20  // Each may name every clock.
@@ -28,7 +27,7 @@ pub fn answer(message: FromClerk) -> Reply {
       :periods(PeriodList { periods: page.map(row => ClosedPeriod.of(row.key(), row.value())) })
     }
     :fetch(fetch) => {
-      after = fetch.after.map(last => (last.at, last.clock, last.number))
+      after = fetch.after.map(last => last.payroll_key())
       punch_list(
         store.read_state(
           database.state(),
@@ -70,6 +69,6 @@ fn carry_out(edit state: State, message: FromClerk, now: Moment) -> Reply {
   }
 }
 
-fn punch_list(rows: [(PunchId, SavedPunch)]) -> Reply {
+fn punch_list(rows: [PunchRow]) -> Reply {
   :punches(PunchList { punches: rows.map(((id, saved)) => FetchedPunch.of(id, saved)) })
 }

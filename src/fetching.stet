@@ -6,12 +6,15 @@ pub type PunchRow = (PunchId, SavedPunch)
 
 fn payroll_key(row: PunchRow) -> PayrollKey { (row.1.at, row.0.0, row.0.1) }
 
+spec fn is_after(row: PunchRow, cursor: PayrollKey?) -> Bool {
+  if cursor is some(last) { last < payroll_key(row) }
+}
+
 // Each of the rows comes after the one before it, and all come after `after`. So no punch is on two
 // pages, or twice on one.
 spec fn follow_on(rows: [PunchRow], after: PayrollKey?) -> Bool {
   every j, row in rows {
-    (if after is some(last) { last < payroll_key(row) })
-      and every i in 0..j { payroll_key(rows[i]) < payroll_key(row) }
+    is_after(row, after) and every i in 0..j { payroll_key(rows[i]) < payroll_key(row) }
   }
 }
 
@@ -29,9 +32,12 @@ pub fn State.period_punches(
   }
 
   period = @periods.get(cutoff) else fail Refusal.unknown_period
-  payroll_page(@punches, period, cutoff, after, limit)
+  page = payroll_page(@punches, period, cutoff, after, limit)
+  check_payroll_page(page, period, cutoff, after)
+  page
 }
 
+// This takes a table in memory too, for paging_proof.stet.
 fn payroll_page(
   punches: store.Table<PunchId, SavedPunch, any store.Place<SavedPunch>, PunchIndexes>,
   period: Period,
@@ -40,9 +46,7 @@ fn payroll_page(
   limit: Size,
 ) -> List<PunchRow> {
   in_period = punches.all_by(it => it.payroll).after(period.after).through(cutoff)
-  page = in_period.after(after).limit(limit).to_list()
-  check_payroll_page(page, period, cutoff, after)
-  page
+  in_period.after(after).limit(limit).to_list()
 }
 
 fn check_payroll_page(page: [PunchRow], period: Period, cutoff: Moment, after: PayrollKey?) {

@@ -4,7 +4,7 @@ import ./clocks { ClockName, Remark, Retirement, TimeClock }
 import ./numbers { LastNumber, Number }
 import ./punches { Aside, Kind, Punch, SavedPunch, Worker }
 import ./refusal { Malformed, Refusal }
-import ./state { Period, PunchId }
+import ./state { PayrollKey, Period, PunchId }
 
 // ## Requests
 
@@ -120,6 +120,12 @@ pub data FetchedPunch {
 }
 
 pub fn FetchedPunch.of(id: PunchId, saved: SavedPunch) -> FetchedPunch {
+  claim (result.clock, result.number) == id
+  claim saved
+    == SavedPunch { worker: result.worker, kind: result.kind, at: result.at, aside: result.aside }
+
   SavedPunch { worker, kind, at, aside } = saved
   FetchedPunch { clock: id.0, number: id.1, worker, kind, at, aside }
 }
+
+pub fn FetchedPunch.payroll_key(self) -> PayrollKey { (@at, @clock, @number) }

@@ -1,12 +1,12 @@
 // The saved data, and the changes to its clocks. The parts have the rest.
-part store_rules, validity, uploads, periods, fetching
+part store_rules, validity, uploads, periods, fetching, paging_proof
 
 import server/saved_state
 import server/store
 import ./callers { Cause, Credentials, Message }
 import ./clocks { ClockName, Retirement, TimeClock }
 import ./numbers { LastNumber, max_number, Number, Received }
-import ./protocol { ClockRequest }
+import ./protocol { ClockRequest, FetchedPunch }
 import ./punches { Aside, Punch, SavedPunch }
 import ./refusal { Holdout, Holdouts, LastCutoff, PunchNumber, Refusal, ServerTime }
 import ./tokens { TokenHash }
