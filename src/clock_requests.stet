@@ -1,11 +1,19 @@
 // Carries out a time clock's requests.
 import server/rules
+import server/saved_state
 import ./callers { FromClock }
 import ./protocol { Acknowledged, ClockStatus, Reply }
 import ./refusal { PunchNumber, Refusal }
-import ./state { database, UploadOutcome }
+import ./state { database, State, UploadOutcome }
 
 pub fn answer(message: FromClock) -> Reply {
+  // A clock is told to erase just the punches that it sent, and only once the store has saved them.
+  claim if succeeds and result is :acknowledged(reply) {
+    message.request is :upload(upload)
+      and reply.numbers == upload.punches.map(punch => punch.number)
+      and saved_state.Database<State>.change<UploadOutcome> returned :saved
+  }
+
   match message.request {
     :upload(upload) => {
       save(message)  // The clock erases what's acknowledged, so this has to come first.
@@ -25,6 +33,10 @@ pub fn answer(message: FromClock) -> Reply {
 // rules' proofs know what was asked.
 fn save(message: FromClock) {
   outcome = database.change(rules.no_caller(), (state, tx) => {
+    claim if succeeds and result is :saved and message.request is :upload(upload) {
+      every punch in upload.punches { state.holds(message.caller.clock, punch) }
+    }
+
     state.cause.set(:from_clock(message))
     match message.request {
       :upload(upload) => state.upload(message.caller, upload.punches, tx.now)

@@ -2,7 +2,7 @@
 part of state
 
 // The punch is saved under its clock and its number, just as it was sent.
-spec fn State.holds(self, name: ClockName, punch: Punch) -> Bool {
+pub spec fn State.holds(self, name: ClockName, punch: Punch) -> Bool {
   @punches.row((name, punch.number)) is some(saved)
     and saved.worker == punch.worker
     and saved.kind == punch.kind
