@@ -2,7 +2,7 @@
 import server/rules
 import server/saved_state
 import ./callers { FromClock }
-import ./protocol { Acknowledged, ClockStatus, Reply }
+import ./protocol { Acknowledged, Reply }
 import ./refusal { PunchNumber, Refusal }
 import ./state { database, State, UploadOutcome }
 
@@ -23,9 +23,7 @@ pub fn answer(message: FromClock) -> Reply {
       save(message)
       :confirmed(confirmation)
     }
-    :status => {
-      :status(ClockStatus.of(message.caller.clock, database.state().clock_of(message.caller)))
-    }
+    :status => :status(database.state().status_for(message.caller))
   }
 }
 

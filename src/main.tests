@@ -277,6 +277,34 @@ test "a clock can't make a clerk's requests, nor a clerk a clock's" {
   })
 }
 
+test "a stranger or a clock gets the same replies, whatever another clock has done" {
+  with_server(() => {
+    _ = add_clock("gate")
+    if each(false, true) {
+      _ = add_clock("yard")
+      expect upload("yard", [punch(1, day(2), "bo"), punch(3, "9999-01-01T00:00:00Z")])
+        == acknowledged([1, 3])
+      expect upload("yard", [punch(1, day(3), "bo")]) == `{"error":"conflict","number":1}`
+    }
+
+    expect sign_in_clock("stranger", "yard", "a-guess") == refused("bad_token")
+    expect upload("gate", [punch(1, day(1))]) == acknowledged([1])
+    expect confirm("gate", day(7), 3) == `{"error":"missing","number":2}`
+    expect status("gate") == `{"type":"status","clock":"gate","last_number":1}`
+  })
+}
+
+test "a token that has been replaced can't upload or confirm on a connection that's open" {
+  with_server(() => {
+    _ = add_clock("gate")
+    expect has_type(send("clerk", about_clock("new_token", "gate")), "token")
+    request = each(upload_message([punch(1, day(1))]), confirm_message(day(7), 0))
+    expect send("gate", request) == refused("bad_token")
+    expect send("clerk", `{"type":"clocks"}`)
+      == `{"type":"clocks","clocks":[{"clock":"gate","last_number":0}]}`
+  })
+}
+
 test "a new token ends the old one, even on a connection that's open" {
   with_server(() => {
     old_token = add_clock("gate")

@@ -1,12 +1,12 @@
 // The saved data, and the changes to its clocks. The parts have the rest.
-part store_rules, validity, uploads, periods, fetching, paging_proof
+part store_rules, validity, uploads, periods, fetching, paging_proof, privacy_proof
 
 import server/saved_state
 import server/store
 import ./callers { Cause, Credentials, Message }
 import ./clocks { ClockName, Retirement, TimeClock }
 import ./numbers { LastNumber, max_number, Number, Received }
-import ./protocol { ClockRequest, FetchedPunch }
+import ./protocol { ClockRequest, ClockStatus, FetchedPunch }
 import ./punches { Aside, Punch, SavedPunch }
 import ./refusal { Holdout, Holdouts, LastCutoff, PunchNumber, Refusal, ServerTime }
 import ./tokens { TokenHash }
@@ -74,6 +74,10 @@ pub fn State.clock_of(self, caller: Credentials) -> TimeClock {
   clock = @clocks.get(caller.clock) else fail Refusal.bad_token
   if not tokens.are_same(clock.token_hash, caller.token_hash) { fail Refusal.bad_token }
   clock
+}
+
+pub fn State.status_for(self, caller: Credentials) -> ClockStatus {
+  ClockStatus.of(caller.clock, @clock_of(caller))
 }
 
 pub fn State.register(edit self, name: ClockName, token_hash: TokenHash) {
