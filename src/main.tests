@@ -796,6 +796,27 @@ test "of two clerks who close at once, each gets a period that doesn't overlap t
   })
 }
 
+test "a confirmation that races a retirement counts, or else the period names its clock" {
+  with_server(() => {
+    for clock in ["gate", "yard"] { _ = add_clock(clock) }
+    (gate_reply, yard_reply, retire_reply) = simulate(
+      only: [],
+      () => tasks.all(
+        () => confirm("gate", day(7), 0),
+        () => confirm("yard", day(7), 0),
+        () => retire("gate"),
+      ),
+    )
+
+    counted = has_type(gate_reply, "confirmed")
+    expect counted or gate_reply == refused("retired")
+    expect has_type(yard_reply, "confirmed") and has_type(retire_reply, "status")
+    expect retire_reply.contains("confirmed_through") == counted
+    expect close_period(day(7))
+      .ends_with(if counted { `"closed_without":[]}` } else { `"closed_without":["gate"]}` })
+  })
+}
+
 // These run many times, each with a different fault inside `simulate`: a crash, a power loss, a
 // full disk or a failed sync, at each write and sync in turn.
 test "whatever fails, a clock that erases only what's acknowledged loses and doubles nothing" {
@@ -838,8 +859,11 @@ test "whatever fails, a period that the clerk saw close stays closed" {
 type Site = gate | yard
 type Few = Int where 1 <= it <= 4  // With so few numbers and days, steps often collide.
 
+type FewPunches = List<(Few, Few)> where it.size <= 3  // each one's number and day
+
 type Step =
   | send(site: Site, number: Few, day: Few)
+  | send_batch(site: Site, FewPunches)
   | confirm(site: Site, day: Few, last_number: Few)
   // Both clocks resend, fill their gaps and confirm, so that a close can pass.
   | catch_up(day: Few)
@@ -859,6 +883,12 @@ data ModelClock {
 fn ModelClock.last_number(self) -> Int { @days.keys().max() else 0 }
 fn ModelClock.has_gap(self) -> Bool { @days.size < @last_number() }
 
+fn ModelClock.hold_up(self, cutoff_day: Int) -> Literal? {
+  if @conflict is not none { return "conflict" }
+  if @has_gap() { return "missing" }
+  if @confirmed_day < cutoff_day { "unconfirmed" } else { none }
+}
+
 // Each method takes a step in the server too, and checks the reply.
 data Model {
   clocks: List<ModelClock> = [ModelClock {}, ModelClock {}],
@@ -869,30 +899,45 @@ data Model {
 }
 
 fn Model.send(edit self, site: Site, number: Int, on_day: Int) {
-  reply = upload(site.name, [punch(number, day(on_day))])
-  edit clock = @clocks[Int(site)]
-  if clock.conflict is none and (clock.days.get(number) else on_day) != on_day {
-    clock.conflict = number
-  } else if clock.conflict == number and clock.days.get(number) == on_day {
-    clock.conflict = none
-  }
+  @send_batch(site, [(number, on_day)])
+}
 
-  if clock.conflict is some(disputed) {
-    expect reply == json.object().put("error", "conflict").put("number", disputed).finish()
+fn Model.send_batch(edit self, site: Site, batch: [(Int, Int)]) {
+  reply = upload(site.name, batch.map(((number, on_day)) => punch(number, day(on_day))))
+  edit clock = @clocks[Int(site)]
+  clash = batch.first_where(((number, on_day)) => (clock.days.get(number) else on_day) != on_day)?.0
+  unsettled = if batch.any(it => it.0 == clock.conflict) { none } else { clock.conflict }
+  if (unsettled else clash) is some(disputed) {
+    expect reply == conflict_over(disputed)
+    clock.conflict = clock.conflict else disputed
     return
   }
 
-  expect reply == acknowledged([number])
-  if clock.days.has(number) { return }
-  clock.days[number] = on_day
-  label = "{site.name} {number}"
-  if on_day <= @closed_day {
-    @aside.push("{label} closed_period")
-  } else if clock.is_retired {
-    @aside.push("{label} retired_clock")
-  } else {
-    @unpaid.push((on_day, label))
+  for i, (number, on_day) in batch {
+    if batch[..i].any(earlier => earlier.0 == number and earlier.1 != on_day) {
+      expect reply == conflict_over(number)
+      return
+    }
   }
+
+  expect reply == acknowledged(batch.map(it => it.0))
+  clock.conflict = none
+  for (number, on_day) in batch {
+    if clock.days.has(number) { continue }
+    clock.days[number] = on_day
+    label = "{site.name} {number}"
+    if on_day <= @closed_day {
+      @aside.push("{label} closed_period")
+    } else if clock.is_retired {
+      @aside.push("{label} retired_clock")
+    } else {
+      @unpaid.push((on_day, label))
+    }
+  }
+}
+
+fn conflict_over(number: Int) -> Text {
+  json.object().put("error", "conflict").put("number", number).finish()
 }
 
 fn Model.confirm(edit self, site: Site, through_day: Int, last_number: Int) {
@@ -921,17 +966,11 @@ fn Model.catch_up(edit self, site: Site, through_day: Int) {
 }
 
 fn Model.close(edit self, cutoff_day: Int) {
-  var holdouts = List<(Str, Str)>()
+  var holdouts = List<(Str, Str)>(), without = List<Text>()
   for site in Site.all {
     clock = @clocks[Int(site)]
-    if clock.is_retired { continue }
-    if clock.conflict is not none {
-      holdouts.push((site.name, "conflict"))
-    } else if clock.has_gap() {
-      holdouts.push((site.name, "missing"))
-    } else if clock.confirmed_day < cutoff_day {
-      holdouts.push((site.name, "unconfirmed"))
-    }
+    reason = clock.hold_up(cutoff_day) else continue
+    if clock.is_retired { without.push(site.name) } else { holdouts.push((site.name, reason)) }
   }
 
   reply = close_period(day(cutoff_day))
@@ -943,6 +982,7 @@ fn Model.close(edit self, cutoff_day: Int) {
     expect reply == held_up(holdouts)
   } else {
     expect has_type(reply, "closed")
+    expect json.parse(reply).at("closed_without").items().map(it => it.text()) == without
     @periods[cutoff_day] = @unpaid.filter(it => it.0 <= cutoff_day).sorted().map(it => it.1)
     @unpaid.retain(it => it.0 > cutoff_day)
     @closed_day = cutoff_day
@@ -954,6 +994,17 @@ fn Model.check_what_payroll_gets(self) {
   expect labels(fetch_aside()) == @aside
 }
 
+fn Model.check_clocks(self) {
+  reply = json.parse(send("clerk", `{"type":"clocks"}`))
+  listed = reply.at("clocks").items().list()
+  for i, clock in @clocks {
+    expect listed[i].at("last_number").int() == clock.last_number()
+    expect (listed[i].at("confirmed_through").as_text() else day(0)) == day(clock.confirmed_day)
+    expect listed[i].at("conflict").as_int() == clock.conflict
+    expect (listed[i].at("retired").at("by").as_text() is not none) == clock.is_retired
+  }
+}
+
 test "the server agrees with a plain model" (steps: Steps) {
   set_time_limit(120s)
   compare_with_model(steps)
@@ -963,6 +1014,17 @@ test "a clock with both a gap and a conflict can still catch up" {
   compare_with_model([:send(:gate, 2, 2), :send(:gate, 2, 1)])
 }
 
+test "a conflict stays, under its first number, until a batch has that punch and no other clash" {
+  compare_with_model([
+    :send_batch(:gate, [(1, 1), (2, 2)]),
+    :send_batch(:gate, [(3, 3), (2, 4), (1, 4)]),
+    :send_batch(:gate, []),
+    :send_batch(:gate, [(2, 2), (1, 4)]),
+    :send_batch(:gate, [(2, 2), (3, 3), (3, 4)]),
+    :send_batch(:gate, [(3, 3), (2, 2)]),
+  ])
+}
+
 fn compare_with_model(steps: [Step]) {
   with_server(() => {
     clock_tokens = Site.all.map(site => add_clock(site.name))
@@ -970,6 +1032,7 @@ fn compare_with_model(steps: [Step]) {
     for step in steps {
       match step {
         :send(site, number, on_day) => model.send(site, number, on_day)
+        :send_batch(site, batch) => model.send_batch(site, batch.map(it => (Int(it.0), Int(it.1))))
         :confirm(site, through_day, last_number) => model.confirm(site, through_day, last_number)
         :catch_up(through_day) => for site in Site.all { model.catch_up(site, through_day) }
         :close(cutoff_day) => model.close(cutoff_day)
@@ -985,6 +1048,7 @@ fn compare_with_model(steps: [Step]) {
         }
       }
 
+      model.check_clocks()
       model.check_what_payroll_gets()
     }
 
