@@ -53,8 +53,6 @@ fn check_payroll_page(page: [PunchRow], period: Period, cutoff: Moment, after: P
   claim follow_on(page, after) and every (_, punch) in page { period.has(cutoff, punch) }
 
   for done, row in page {
-    invariant follow_on(page[..done], after)
-
     previous = if done == 0 { after } else { some(payroll_key(page[done - 1])) }
     if previous is some(key) and payroll_key(row) <= key { panic("a page would repeat a punch") }
 

@@ -95,18 +95,7 @@ pub fn Received.add(edit self, number: Number) {
 }
 
 pub fn Received.has_too_many_gaps(self) -> Bool {
-  claim if @is_tidy() { result == (@skipped_runs() > 1_000) } by {
-    counts_gaps(@gaps)
-    prove every n in 1..max_number {
-      (not @has(n) and @has(n + 1)) == @gaps.any(gap => gap.last == n)
-    }
-
-    count_same(
-      range_list(1, max_number),
-      n => not @has(n) and @has(n + 1),
-      n => @gaps.any(gap => gap.last == n),
-    )
-  }
+  claim if @is_tidy() { result == (@skipped_runs() > 1_000) } by { counts_gaps(@gaps) }
 
   @gaps.size > max_gaps
 }

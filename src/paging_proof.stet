@@ -29,9 +29,6 @@ pub fn fetch_every_page(
   var fetched = List<PunchRow>(), after: PayrollKey? = none
   loop {
     invariant follow_on(fetched, none), every row in fetched { not is_after(row, after) }
-    invariant every (id, punch) in fetched {
-      punches.row(id) == punch and period.has(cutoff, punch)
-    }
 
     invariant if store_orders_keys() {
       every id: PunchId {

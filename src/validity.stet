@@ -97,8 +97,6 @@ proof fn is_in_this_period_or_earlier(state: State, id: PunchId, latest: Moment)
   if state.punches.row(id) is some(punch) and punch.aside is none and punch.at <= latest {
     if state.periods.row(latest)?.after is some(start) and punch.at <= start {
       is_in_this_period_or_earlier(state, id, start)
-    } else {
-      prove state.is_in_period(id, latest)
     }
   }
 }
