@@ -53,6 +53,8 @@ pub State is saved_state.Stored {
       proved require kept_absent
     }
 
+    // The next rules say who may make each kind of edit. A change that names no message may make
+    // none.
     message = after.cause.since(before.cause)
     kept_own_word = tx.keeps_rule(
       "only a clock's own word moves its confirmed time",
@@ -90,6 +92,7 @@ pub State is saved_state.Stored {
     )
     proved require kept_conflicts
 
+    // These are proved, and never run.
     if not tx.skips_proof {
       proved require if before.is_valid() { after.is_valid() }
       proved require if before.is_valid() { after.keeps_lists_of(before) }

@@ -83,7 +83,8 @@ pub fn State.upload(edit self, caller: Credentials, batch: [Punch], now: Moment)
     every punch in batch { @holds(caller.clock, punch) }
   }
 
-  // With the right token and no conflict, only the quota of gaps can keep a batch out.
+  // With the right token and no conflict, even within the batch, only the quota of gaps keeps it
+  // out.
   claim if (old self).is_valid() {
     (succeeds and result is :saved)
       == ((old @clocks).row(caller.clock) is some(sender)
@@ -181,6 +182,8 @@ fn State.save_punch(edit self, name: ClockName, punch: Punch, is_retired: Bool, 
   claim @only_adds_to(old self)
   claim @punches.differs_only_at(old @punches, (name, punch.number))
   claim if (old self).has_numbered_aside() { @has_numbered_aside() }
+  claim if (old self).has_periods_end_to_end() { @keeps_lists_of(old self) }
+  claim @aside_count >= old @aside_count
   claim fails == (old self).disputes(name, punch)
 
   if @punches.get((name, punch.number)) is some(saved) {
