@@ -20,6 +20,7 @@ SPEC.md leaves these to the builder. Each says what the server does today.
 - An upload is all or nothing. A refused one acknowledges and saves none of its punches.
 - A clock with a conflict can neither upload nor confirm, until it uploads the disputed number with the punch that was first saved under it. If it was reset and can't, the clerk retires it and registers the device under a new name, to send its new punches from 1.
 - Punches are matched by clock name and number alone. So a device mustn't send, under a new name, a punch that may have been saved under its old one.
+- A clock has one conflict at a time: the first that's found. Any other is found when the clock sends that punch again.
 - A batch that gives one number to two punches is refused with `conflict`, but the clock isn't marked for it.
 - Retiring is final, and the name stays taken. A retired clock can still sign in and upload, so that its workers get paid if it turns up. To shut out a stolen one, also give it a new token.
 - A clock holds up every period that's still open, even one whose cutoff is before it was registered. With no clock in service, nothing holds a period up.
@@ -27,4 +28,4 @@ SPEC.md leaves these to the builder. Each says what the server does today.
 - Closing at a cutoff that's already closed returns that period. The first period has no beginning.
 - Fetching removes nothing, and punches are kept for good. Only a closed period can be fetched.
 - A message with an unknown field is malformed.
-- Sizes and quotas: a sign-in frame is 1 KiB at most, any other request 1 MiB, and an upload 1,000 punches. A worker is 1 to 128 bytes, a reason for retiring 1 to 200, and a clock's name 1 to 64 of a-z, 0-9 and `-`. A clock has numbers up to 10,000,000, and up to 1,000 gaps in them. There may be 10,000 clocks, counting retired ones.
+- Sizes and quotas: a sign-in frame is 1 KiB at most, any other request 1 MiB, and an upload 1,000 punches. A worker is 1 to 128 bytes, a reason for retiring 1 to 200, and a clock's name 1 to 64 of a-z, 0-9 and `-`. A clock has numbers up to 10,000,000, and up to 1,000 gaps in them, counted once a whole upload is in. There may be 10,000 clocks, counting retired ones.

@@ -59,15 +59,30 @@ A clock numbers its punches from 1, and may send them in any order, any number o
 
 ## What's proved
 
-These are proved of every change that the server can save, taking the storage library's word for how its tables work:
-- A saved punch is never changed or removed, and each clock has one punch at most under each number.
-- A new punch that's dated inside a closed period is marked as kept aside. A period's own record never changes, and each begins where the last one ended.
-- A period closes only if its cutoff has passed, and every clock that isn't retired has confirmed through it, with no conflict and no number missing. A number counts as received only if a punch is saved under it.
-- No clock is recorded as confirming a time that hasn't come yet.
+The proofs take the storage library's word for how its tables work.
 
-These are proved of the functions that decide:
-- When an upload is accepted, every punch in it is saved as it was sent. A new one isn't kept aside if its clock is in service and it's dated between the last cutoff and now.
+**Of every change that the server can save,** including any that's added later. These are checked at run time too (src/store_rules.stet):
+- A punch is saved only by its own clock's upload, just as it was sent. It's never changed or removed, and each clock has one at most under each number.
+- A clock's confirmed time moves only when that clock confirms, with its current token. It moves forward, to the time that the clock gave, which has passed.
+- A clock is registered, given a new token or retired, and a period is closed, only when a clerk asks for just that. Retiring is final, and no clock is forgotten.
+- A conflict starts only when the clock sends a second punch under a number, and ends only when it sends the first again.
+- A period closes only if its cutoff has passed, and every clock that isn't retired has confirmed through it, with no conflict and no number missing. `closed_without` names just the clocks that haven't, apart from those retired before the period began.
+- A period's record never changes, and each begins where the last one ended. A new punch that's dated inside one is kept aside.
+
+**Of the saved data as a whole,** starting from an empty store. Nothing checks these at run time (src/validity.stet):
+- Each saved punch is in just one closed period, or is kept aside, or is dated after the last cutoff and waits for its period.
+- No change alters which punches a closed period has, and the list of those kept aside only grows at its end.
+- A number counts as received exactly when a punch is saved under it.
+
+**Of the functions that decide:**
+- An upload is accepted exactly when the clock's token is current, the batch contradicts neither itself nor a saved punch, it has the first punch of any conflict, and it leaves 1,000 gaps at most. One with a current token that contradicts a saved punch leaves its clock marked with a conflict, and saves no punch.
+- An acknowledgment lists just the batch's numbers, and is only made once the store has reported a change that saved them all. A new punch isn't kept aside if its clock is in service and it's dated between the last cutoff and now.
 - A clock in service with no conflict can confirm a past time exactly when it cites its highest number and none is missing.
 - Once its cutoff has passed, the next period closes exactly when no clock holds it up, and a refusal names just the clocks that do.
+- A caller's status, or its refusal, doesn't depend on any clock whose token it doesn't have, and no status depends on a token. That says nothing of timing, or of other replies.
 
-The rest is only tested. That includes the frames and signing in, that a good upload is accepted, that conflicts are noticed, that replies wait for the disk and survive crashes and power failures, that a fetch returns each of its punches once, and `closed_without`. The tests compare the server with a plain model, race its callers, fail its disk at each write, and kill the built program while clocks drain.
+**Fetching** goes through indexes on disk, which no proof can follow, so it's only partly proved:
+- Each page is checked on every call, and the server hangs up instead of sending one that fails. The checks are proved to be enough to show that a period's page has only that period's punches, as they were saved, each later than the one before and than `after`, and that a page of punches kept aside neither skips nor repeats one.
+- That a period's pages leave no punch out is proved of the same code on a table in memory, and on condition that the store orders keys as Stet does (src/paging_proof.stet). That condition, and that the table on disk acts alike, are only tested.
+
+The rest is only tested. That includes the frames and their JSON, that a sign-in checks the token that was sent, that only a clerk can fetch or list, passing a fetch's request and its page through the handler, the reason that's given for a hold-up or for keeping a punch aside, and that what the store reports as saved survives crashes and power failures. The tests compare the server with a plain model, race its callers, fail its disk at each write, and kill the built program while clocks drain.
