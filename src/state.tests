@@ -1,6 +1,8 @@
-// These tests break each rule in `State.rules` on purpose, which the requests never do.
+// Most of these tests break a rule in `State.rules` on purpose, which the requests never do.
+import tasks
 import ./callers { from_clerk, from_clock }
 import ./protocol { Close, Confirmation, NamedClock, Retire, Upload }
+import ./talk
 
 const gate = Credentials { clock: "gate", token_hash: [0; 32] }
 const yard = Credentials { clock: "yard", token_hash: [1; 32] }
@@ -259,4 +261,38 @@ test "a conflict is settled only by the first punch under its number" {
     asks_to_upload(yard, [punch(1, 1)]),
   )
   expect before.broken_by(message, state => mark_gate(edit state, none)) == conflict_rule
+}
+
+// ## The most that the quotas allow
+
+// Every clock that there's room for, each with as many gaps as it may have.
+fn fullest_state(retired: Retirement?) -> State {
+  var clock = TimeClock(gate.token_hash)
+  for gap in 1..=numbers.max_gaps { clock.receive(2 * gap) }
+  if retired is some(record) { clock.retire(record) }
+
+  var state = State {}
+  for i in 0..max_clocks { state.clocks.put("site-{i}", clock) }
+  state
+}
+
+// A test's State is copied in full, unlike the store's, so these run just the parts of a close that
+// read every clock.
+test "a connection has enough memory to hear of every clock that holds a period up" {
+  state = fullest_state(none)
+  holdouts = tasks.isolated(limits: talk.options.limits, () => state.holdouts(day(7)))
+  expect holdouts.size == max_clocks
+}
+
+test "a connection has enough memory to close a period once those clocks are retired" {
+  before = fullest_state(retirement)
+  without = tasks.isolated(limits: talk.options.limits, () => before.written_off(day(7)))
+  expect without.size == max_clocks
+
+  var after = copy before
+  force_close(edit after, day(7), without)
+  expect tasks.isolated(
+    limits: talk.options.limits,
+    () => is_due_to_close(before, after, now) and names_absent_clocks(after),
+  )
 }
