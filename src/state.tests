@@ -277,7 +277,7 @@ fn fullest_state(retired: Retirement?) -> State {
 }
 
 // A test's State is copied in full, unlike the store's, so these run just the parts of a close that
-// read every clock.
+// read every clock. slow/fullest.py makes the whole request.
 test "a connection has enough memory to hear of every clock that holds a period up" {
   state = fullest_state(none)
   holdouts = tasks.isolated(limits: talk.options.limits, () => state.holdouts(day(7)))

@@ -178,6 +178,7 @@ def most_clocks():
         assert (len(page), len(rest)) == (20, 1)
 
 
-clocks_drain_through_kills()
-largest_uploads()
-most_clocks()
+if __name__ == "__main__":
+    clocks_drain_through_kills()
+    largest_uploads()
+    most_clocks()

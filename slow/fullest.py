@@ -1,0 +1,63 @@
+#!/usr/bin/env python3
+"""Fills the built server to its quotas of clocks and of gaps at once, and checks that it still
+answers every kind of request. It takes a few minutes:
+
+    stet build && PROGRAM=tmp/main PORT=7000 slow/fullest.py"""
+import sys
+import tempfile
+from concurrent.futures import ThreadPoolExecutor
+from itertools import islice
+from pathlib import Path
+
+sys.dont_write_bytecode = True
+sys.path.insert(0, str(Path(__file__).parent.parent / "test"))
+from run import CUTOFF, Client, fetch_period, new_clerk, punch, register, running_server
+
+NAMES = [f"{i:064}" for i in range(10_000)]
+EVENS = [punch(2 * i) for i in range(1, 1_001)]  # These leave 1,000 gaps.
+
+
+def add_clock(name):
+    clock = Client(type="clock", clock=name, token=register(new_clerk(), name))
+    clock.expect("acknowledged", type="upload", punches=EVENS)
+
+
+def retire(name):
+    new_clerk().expect("status", type="retire", clock=name, reason="\x01" * 200)
+
+
+def for_each_clock(action):
+    with ThreadPoolExecutor(8) as pool:
+        list(pool.map(action, NAMES))
+
+
+with tempfile.TemporaryDirectory() as data, running_server(data) as server:
+    for_each_clock(add_clock)
+    clerk, first = new_clerk(), NAMES[0]
+    assert clerk.ask(type="register", clock="one-more") == {"error": "too_many_clocks"}
+    holdouts = [{"clock": name, "reason": "missing"} for name in NAMES]
+    assert clerk.ask(type="close", cutoff=CUTOFF) == {"error": "held_up", "clocks": holdouts}
+
+    token = clerk.expect("token", type="new_token", clock=first)["token"]
+    clock = Client(type="clock", clock=first, token=token)
+    clock.expect("acknowledged", type="upload", punches=EVENS)
+    assert clock.expect("status", type="status")["first_missing"] == 1
+    assert clock.ask(type="confirm", through=CUTOFF, last_number=2_000)["error"] == "missing"
+
+    for_each_clock(retire)
+    server.kill()
+    server.start()
+    clerk = new_clerk()
+    assert [c["clock"] for c in clerk.expect("clocks", type="clocks")["clocks"]] == NAMES
+    assert clerk.expect("closed", type="close", cutoff=CUTOFF)["closed_without"] == NAMES
+    assert len(clerk.expect("periods", type="periods")["periods"]) == 1
+
+    # Every clock has the same punches, so the earliest comes once from each.
+    earliest = min(EVENS, key=lambda each: each["at"])
+    ties = [each for each in EVENS if each["at"] == earliest["at"]]
+    expected = [{"clock": name, **each} for name in NAMES for each in ties]
+    assert list(islice(fetch_period(clerk), len(expected))) == expected
+
+    clock = Client(type="clock", clock=first, token=token)
+    clock.expect("acknowledged", type="upload", punches=[punch(1)])
+    assert [p["number"] for p in clerk.expect("punches", type="fetch_aside")["punches"]] == [1]
