@@ -52,10 +52,21 @@ fn State.holdouts(self, cutoff: Moment) -> List<Holdout> {
     result.any(holdout => holdout.clock == name) == @is_held_up_by(name, cutoff)
   }
 
-  @clocks.all().to_list().filter_map(((name, clock)) => {
-    if clock.retired is not none { return none }
-    Holdout { clock: name, reason: try clock.hold_up(cutoff) }
-  })
+  var found = List<Holdout>()
+  names = @clocks.all().keys()
+  for done, name in names {
+    invariant every other: ClockName {
+      found.any(holdout => holdout.clock == other)
+        == (names[..done].has(other) and @is_held_up_by(other, cutoff))
+    }
+
+    clock = @registered_clock(name)
+    if clock.retired is none and clock.hold_up(cutoff) is some(reason) {
+      found.push(Holdout { clock: name, reason })
+    }
+  }
+
+  found
 }
 
 fn State.written_off(self, cutoff: Moment) -> List<ClockName> {
@@ -65,8 +76,10 @@ fn State.written_off(self, cutoff: Moment) -> List<ClockName> {
       .map(row => row.0)
   }
 
-  @clocks.all().to_list().filter_map(((name, clock)) => {
-    if clock.retired is none or clock.was_retired_by(@closed_through) { return none }
-    if clock.hold_up(cutoff) is none { none } else { name }
+  @clocks.all().keys().filter(name => {
+    clock = @registered_clock(name)
+    clock.retired is not none
+      and not clock.was_retired_by(@closed_through)
+      and clock.hold_up(cutoff) is not none
   })
 }

@@ -76,6 +76,14 @@ pub fn State.clock_of(self, caller: Credentials) -> TimeClock {
   clock
 }
 
+// To go through the clocks, list their names and read each with this. With their gaps, copies of
+// them all would take more memory than a connection may use.
+fn State.registered_clock(self, name: ClockName) -> TimeClock {
+  claim identical(@clocks.row(name), some(result))
+
+  @clocks.get(name) else panic("the name came from the table")
+}
+
 pub fn State.status_for(self, caller: Credentials) -> ClockStatus {
   ClockStatus.of(caller.clock, @clock_of(caller))
 }

@@ -105,9 +105,10 @@ pub State is saved_state.Stored {
 fn is_due_to_close(before: State, after: State, now: Moment) -> Bool {
   cutoff = after.closed_through else return false
   if before.closed_through is some(previous) and cutoff <= previous { return false }
-  cutoff <= now and after.periods.has(cutoff) and after.clocks.all()
-    .values()
-    .all(clock => { clock.retired is not none or has_vouched_for(clock, cutoff) })
+  cutoff <= now and after.periods.has(cutoff) and after.clocks.all().keys().all(name => {
+    clock = after.registered_clock(name)
+    clock.retired is not none or has_vouched_for(clock, cutoff)
+  })
 }
 
 fn has_vouched_for(clock: TimeClock, cutoff: Moment) -> Bool {
@@ -120,18 +121,14 @@ fn has_vouched_for(clock: TimeClock, cutoff: Moment) -> Bool {
 fn names_absent_clocks(after: State) -> Bool {
   cutoff = after.closed_through else return false
   period = after.periods.get(cutoff) else return false
-  period.closed_without == absent_clocks(after.clocks, period.after, cutoff)
+  period.closed_without == after.absent_clocks(period.after, cutoff)
 }
 
 // Every clock that hasn't vouched for a period, apart from those retired before it began.
-fn absent_clocks(
-  clocks: store.Table<ClockName, TimeClock>,
-  after: Moment?,
-  cutoff: Moment,
-) -> List<ClockName> {
-  claim result == clocks.entries().filter(row => is_absent(row.1, after, cutoff)).map(row => row.0)
+fn State.absent_clocks(self, after: Moment?, cutoff: Moment) -> List<ClockName> {
+  claim result == @clocks.entries().filter(row => is_absent(row.1, after, cutoff)).map(row => row.0)
 
-  clocks.all().to_list().filter(row => is_absent(row.1, after, cutoff)).map(row => row.0)
+  @clocks.all().keys().filter(name => is_absent(@registered_clock(name), after, cutoff))
 }
 
 fn is_absent(clock: TimeClock, after: Moment?, cutoff: Moment) -> Bool {
