@@ -4,12 +4,13 @@ largest sizes that the limits allow. PROGRAM is the server's path, and PORT is a
 PUNCHES, a multiple of 1,000, is how many punches each clock drains."""
 import json
 import os
+import resource
 import socket
 import struct
 import subprocess
 import time
 from concurrent.futures import ThreadPoolExecutor
-from contextlib import contextmanager
+from contextlib import ExitStack, contextmanager
 
 PORT = int(os.environ["PORT"])
 PUNCHES = int(os.environ.get("PUNCHES", 5_000))
@@ -18,15 +19,19 @@ CUTOFF = "2020-02-01T00:00:00Z"
 
 
 class Server:
-    def __init__(self, data):
-        self.data = data
+    def __init__(self, data, max_files):
+        self.data, self.max_files = data, max_files
         self.start()
+
+    def limit_files(self):
+        resource.setrlimit(resource.RLIMIT_NOFILE, (self.max_files, self.max_files))
 
     def start(self):
         self.process = subprocess.Popen(
             [os.environ["PROGRAM"], "--listen", f"127.0.0.1:{PORT}", "--data", self.data],
             env={**os.environ, "CLERK_TOKENS": f"pat:{CLERK_TOKEN}"},
             stdout=subprocess.PIPE,
+            preexec_fn=self.limit_files if self.max_files else None,
         )
         assert self.process.stdout.readline().startswith(b"listening on"), "it didn't start"
 
@@ -36,8 +41,8 @@ class Server:
 
 
 @contextmanager
-def running_server(data):
-    server, began = Server(data), time.monotonic()
+def running_server(data, max_files=None):
+    server, began = Server(data, max_files), time.monotonic()
     try:
         yield server
         server.process.terminate()
@@ -45,6 +50,11 @@ def running_server(data):
     finally:
         server.kill()
     print(f"{data}: {time.monotonic() - began:.1f} s")
+
+
+def frame(message, pad_to=0):
+    body = json.dumps(message).encode().ljust(pad_to)
+    return struct.pack(">I", len(body)) + body
 
 
 class Client:
@@ -60,8 +70,7 @@ class Client:
         return contents
 
     def ask(self, pad_to=0, **request):
-        body = json.dumps(request).encode().ljust(pad_to)
-        self.socket.sendall(struct.pack(">I", len(body)) + body)
+        self.socket.sendall(frame(request, pad_to))
         return json.loads(self.read(*struct.unpack(">I", self.read(4))))
 
     def expect(self, reply_type, **request):
@@ -178,7 +187,23 @@ def most_clocks():
         assert (len(page), len(rest)) == (20, 1)
 
 
+def strangers_keep_nobody_out():
+    max_files = 400  # The server has room for fewer connections than this.
+    sign_in = frame({"type": "clerk", "token": "a-guess"})
+    with running_server("strangers", max_files):
+        clerk = new_clerk()
+        token = register(clerk, "gate")
+        with ExitStack() as strangers:
+            for _ in range(max_files):
+                stranger = strangers.enter_context(socket.create_connection(("127.0.0.1", PORT)))
+                stranger.sendall(sign_in[:4])
+            time.sleep(6)  # The listener gives each of them five seconds.
+            Client(type="clock", clock="gate", token=token).expect("status", type="status")
+            clerk.expect("clocks", type="clocks")
+
+
 if __name__ == "__main__":
     clocks_drain_through_kills()
     largest_uploads()
     most_clocks()
+    strangers_keep_nobody_out()
