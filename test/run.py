@@ -202,8 +202,47 @@ def strangers_keep_nobody_out():
             clerk.expect("clocks", type="clocks")
 
 
+def is_hung_up(connection):
+    connection.settimeout(2)
+    try:
+        while connection.recv(1 << 10):
+            pass
+    except ConnectionResetError:
+        pass
+    except TimeoutError:
+        return False
+    return True
+
+
+def only_those_signed_in_keep_their_places():
+    max_files = 400
+    sign_in = frame({"type": "clerk", "token": "a-guess"})
+    openings = [sign_in[:size] for size in range(len(sign_in) + 1)]
+    openings += [frame({}, pad_to=1 << 10)[:-1], frame({}, pad_to=(1 << 10) + 1)[:-1]]
+    with running_server("places", max_files), ExitStack() as stack:
+        strangers = {}
+        for opening in openings:
+            strangers[opening] = stack.enter_context(socket.create_connection(("127.0.0.1", PORT)))
+            strangers[opening].sendall(opening)
+        time.sleep(6)
+
+        clerks = []
+        try:
+            while len(clerks) < max_files:
+                clerks.append(new_clerk())
+        except AssertionError as refusal:
+            assert refusal.args == ({"error": "try_later"},)
+
+        assert len(openings) < len(clerks) < max_files
+        for opening, stranger in strangers.items():
+            assert is_hung_up(stranger), f"a stranger kept its place by sending {opening}"
+        for clerk in clerks:
+            clerk.expect("clocks", type="clocks")
+
+
 if __name__ == "__main__":
     clocks_drain_through_kills()
     largest_uploads()
     most_clocks()
     strangers_keep_nobody_out()
+    only_those_signed_in_keep_their_places()
