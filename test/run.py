@@ -187,17 +187,20 @@ def most_clocks():
         assert (len(page), len(rest)) == (20, 1)
 
 
+FEW_FILES = 400  # With this limit, the server has room for fewer connections than that.
+SIGN_IN_GRACE = 6  # A full listener may evict a stranger after five seconds.
+WRONG_SIGN_IN = frame({"type": "clerk", "token": "a-guess"})
+
+
 def strangers_keep_nobody_out():
-    max_files = 400  # The server has room for fewer connections than this.
-    sign_in = frame({"type": "clerk", "token": "a-guess"})
-    with running_server("strangers", max_files):
+    with running_server("strangers", FEW_FILES):
         clerk = new_clerk()
         token = register(clerk, "gate")
         with ExitStack() as strangers:
-            for _ in range(max_files):
+            for _ in range(FEW_FILES):
                 stranger = strangers.enter_context(socket.create_connection(("127.0.0.1", PORT)))
-                stranger.sendall(sign_in[:4])
-            time.sleep(6)  # The listener gives each of them five seconds.
+                stranger.sendall(WRONG_SIGN_IN[:4])
+            time.sleep(SIGN_IN_GRACE)
             Client(type="clock", clock="gate", token=token).expect("status", type="status")
             clerk.expect("clocks", type="clocks")
 
@@ -215,25 +218,23 @@ def is_hung_up(connection):
 
 
 def only_those_signed_in_keep_their_places():
-    max_files = 400
-    sign_in = frame({"type": "clerk", "token": "a-guess"})
-    openings = [sign_in[:size] for size in range(len(sign_in) + 1)]
+    openings = [WRONG_SIGN_IN[:size] for size in range(len(WRONG_SIGN_IN) + 1)]
     openings += [frame({}, pad_to=1 << 10)[:-1], frame({}, pad_to=(1 << 10) + 1)[:-1]]
-    with running_server("places", max_files), ExitStack() as stack:
+    with running_server("places", FEW_FILES), ExitStack() as stack:
         strangers = {}
         for opening in openings:
             strangers[opening] = stack.enter_context(socket.create_connection(("127.0.0.1", PORT)))
             strangers[opening].sendall(opening)
-        time.sleep(6)
+        time.sleep(SIGN_IN_GRACE)
 
         clerks = []
         try:
-            while len(clerks) < max_files:
+            while len(clerks) < FEW_FILES:
                 clerks.append(new_clerk())
         except AssertionError as refusal:
             assert refusal.args == ({"error": "try_later"},)
 
-        assert len(openings) < len(clerks) < max_files
+        assert len(openings) < len(clerks) < FEW_FILES
         for opening, stranger in strangers.items():
             assert is_hung_up(stranger), f"a stranger kept its place by sending {opening}"
         for clerk in clerks:
