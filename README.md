@@ -7,7 +7,7 @@ A TCP server that collects stored punches from time clocks exactly once, and clo
     stet build
     CLERK_TOKENS=pat:replace-with-a-random-token tmp/main --listen 127.0.0.1:7000 --data data
 
-`CLERK_TOKENS` lists the clerks, as comma-separated `name:token` pairs. Everything is saved in the `--data` folder. The server doesn't encrypt, so reach it from a job site through a VPN or a TLS tunnel.
+`CLERK_TOKENS` lists the clerks, as comma-separated `name:token` pairs. Everything is saved in the `--data` folder. After the first run, set `DATA_THERE=1`, so that a wrong folder stops the server instead of starting it empty. The server doesn't encrypt, so reach it from a job site through a VPN or a TLS tunnel.
 
 client.py sends messages by hand. In another shell:
 
@@ -51,22 +51,22 @@ A clock numbers its punches from 1, and may send them in any order, any number o
 | `fetch_aside {after?}` | `punches {punches}`, the next 1,000 that were kept aside, each with `aside {position, reason}`. `after` is the last one's position | |
 
 - A period runs from just after the previous cutoff, up to and including its own. To read a list, ask until a page is empty.
-- A clock holds a period up because it's `unconfirmed`, has a number `missing`, or has a `conflict`: it gave one number to two different punches.
+- A clock holds a period up because it's `unconfirmed`, has a number `missing` below the highest that it has uploaded, or has a `conflict`: it gave a saved punch's number to a different punch.
 - A punch is kept aside if it's dated in a `closed_period`, has a `future_date` over a day ahead, or comes from a `retired_clock`.
 - A retired clock holds nothing up. `closed_without` names those that would have.
 - After `try_later`, or no reply, a request may or may not have been saved, and it's safe to send it again. If a repeated `register` gets `name_taken`, ask for a `new_token`.
-- The server hangs up after `malformed {detail}`, `too_long` and `bad_token`, and after five idle minutes.
+- The server hangs up after `malformed {detail}`, `too_long` and `bad_token`, and after five idle minutes. When it's full, it also hangs up on callers that haven't signed in, to make room.
 
 ## What's proved
 
-The proofs take the storage library's word for how its tables work.
+The proofs take the storage library's word for how its tables work. They don't show that a request has the memory, time or disk to finish, which is only tested.
 
 **Of every change that the server can save,** including any that's added later. These are checked at run time too (src/store_rules.stet):
 - A punch is saved only by its own clock's upload, just as it was sent. It's never changed or removed, and each clock has one at most under each number.
 - A clock's confirmed time moves only when that clock confirms, with its current token. It moves forward, to the time that the clock gave, which has passed.
 - A clock is registered, given a new token or retired, and a period is closed, only when a clerk asks for just that. Retiring is final, and no clock is forgotten.
-- A conflict starts only when the clock sends a second punch under a number, and ends only when it sends the first again.
-- A period closes only if its cutoff has passed, and every clock that isn't retired has confirmed through it, with no conflict and no number missing. `closed_without` names just the clocks that haven't, apart from those retired before the period began.
+- A conflict starts only when the clock sends a second punch under a number, and ends only when it sends the first again. A clock has one at a time, so other clashes may be forgotten (NOTES.md).
+- A period closes only if its cutoff has passed, and every clock that isn't retired has confirmed through it, with no conflict and no number missing below its highest. `closed_without` names just the clocks that haven't, apart from those retired before the period began.
 - A period's record never changes, and each begins where the last one ended. A new punch that's dated inside one is kept aside.
 
 **Of the saved data as a whole,** starting from an empty store. Nothing checks these at run time (src/validity.stet):
@@ -85,4 +85,4 @@ The proofs take the storage library's word for how its tables work.
 - Each page is checked on every call, and the server hangs up instead of sending one that fails. The checks are proved to be enough to show that a period's page has only that period's punches, as they were saved, each later than the one before and than `after`, and that a page of punches kept aside neither skips nor repeats one.
 - That a period's pages leave no punch out is proved of the same code on a table in memory, and on condition that the store orders keys as Stet does (src/paging_proof.stet). That condition, and that the table on disk acts alike, are only tested.
 
-The rest is only tested. That includes the frames and their JSON, that a sign-in checks the token that was sent, that only a clerk can fetch or list, passing a fetch's request and its page through the handler, the reason that's given for a hold-up or for keeping a punch aside, and that what the store reports as saved survives crashes and power failures. The tests compare the server with a plain model, race its callers, fail its disk at each write, and kill the built program while clocks drain.
+The rest is only tested. That includes the frames and their JSON, that a sign-in checks the token that was sent, that only a clerk can fetch or list, passing a fetch's request and its page through the handler, the reason that's given for a hold-up or for keeping a punch aside, and that what the store reports as saved survives crashes and power failures. The tests compare the server with a plain model, race its callers, fail its disk at each write, kill the built program while clocks drain, and fill it with strangers. slow/fullest.py, which is run by hand, makes every request with the most clocks and gaps that the quotas allow.
