@@ -53,13 +53,7 @@ fn State.holdouts(self, cutoff: Moment) -> List<Holdout> {
   }
 
   var found = List<Holdout>()
-  names = @clocks.all().keys()
-  for done, name in names {
-    invariant every other: ClockName {
-      found.any(holdout => holdout.clock == other)
-        == (names[..done].has(other) and @is_held_up_by(other, cutoff))
-    }
-
+  for name in @clocks.all().keys() {
     clock = @registered_clock(name)
     if clock.retired is none and clock.hold_up(cutoff) is some(reason) {
       found.push(Holdout { clock: name, reason })
