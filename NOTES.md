@@ -3,14 +3,10 @@
 ## Open questions
 SPEC.md leaves these to the builder. Each says what the server does today.
 
-- **May a clerk retire a clock that has gone silent?** Yes, or one broken clock would stop payroll for good. It's never automatic and never counts as a confirmation: the clerk gives a reason, and a period that began before the retirement and closes without that clock's word names it.
 - **Does a number that went missing after a confirmation hold up the period?** Yes, if the clock has uploaded a higher one, since the server can't know the date of a punch that it hasn't seen. But a number that the clock has only cited, in a confirmation that was refused as `missing`, isn't remembered, so a period that it had confirmed earlier still closes. Remembering it would be stricter, but one garbled number would then block the clock until it's retired.
-- **Which period has a punch made exactly at the cutoff?** The one that ends there, since "through the cutoff" includes it.
-- **How does a punch that was kept aside get paid?** The clerk reads it from the list of punches kept aside. The server never moves it into a period.
 - **What becomes of a second punch under one number?** It's refused and isn't kept, so it stays on the clock. The clock ends the conflict by resending the first punch. If it then confirms without delivering the second, the period closes without that punch, and no trace of the conflict is left. The alternative is to keep the second punch aside, or to let only a clerk end a conflict.
 - **Should every clash hold up a period?** Two kinds are refused but not remembered: one that comes while the clock already has a conflict, and one between two new punches in a batch. So they hold nothing up, and the clock can confirm without settling them. The alternative is to remember each until it's settled.
 - **Should the server notice a punch that's sent again under a new clock name?** It doesn't, so a device that's registered again and resends a saved punch gets it paid twice. The alternative is to keep aside a punch with the same worker, kind and time as another clock's.
-- **What should happen to a punch that can't be read,** such as one with an empty badge or an impossible date? Its whole batch is `malformed`, and the clock holds up every period until it sends a valid punch under that number, or is retired. The alternative is to acknowledge it and keep it aside.
 
 ## Rules that must always hold
 1. **No punch is lost.** Once my punch is acknowledged, payroll can get it as it was sent, whatever crashes afterward.
@@ -26,9 +22,13 @@ SPEC.md leaves these to the builder. Each says what the server does today.
 - Punches are matched by clock name and number alone. So a device mustn't send, under a new name, a punch that may have been saved under its old one.
 - A clock has one conflict at a time: the first that's found. Any other is found when the clock sends that punch again.
 - A batch that gives one number to two punches is refused with `conflict`, but the clock isn't marked for it.
+- A clerk may retire a clock that has gone silent. It's never automatic and never counts as a confirmation: the clerk gives a reason, and a period that began before the retirement and closes without that clock's word names it.
 - Retiring is final, and the name stays taken. A retired clock can still sign in and upload, so that its workers get paid if it turns up, though a conflict still blocks that. To shut out a stolen one, also give it a new token.
 - A clock holds up every period that's still open, even one whose cutoff is before it was registered. With no clock in service, nothing holds a period up.
 - A confirmation for an earlier time is accepted, and takes nothing back. A punch that's dated before its clock's confirmation still goes in its period, if that's open.
+- A punch made exactly at a cutoff is in the period that ends there.
+- The clerk pays a punch that was kept aside from the list of those. The server never moves it into a period.
+- A punch that can't be read makes its whole batch `malformed`. The clock can't confirm its number until it sends a readable punch under it.
 - Closing at a cutoff that's already closed returns that period. The first period has no beginning.
 - Fetching removes nothing, and punches are kept for good. Only a closed period can be fetched.
 - A message with an unknown field is malformed.

@@ -39,6 +39,8 @@ The first frame signs in, with `clerk {token}` or `clock {clock, token}`, and ge
 
 A clock numbers its punches from 1, and may send them in any order, any number of times. `kind` is `start` or `stop`. To confirm, it cites the number of the last punch that it has made, or 0, and a time that isn't ahead of the server's.
 
+If you make a clock: a punch that can't be read, such as one with an empty badge or an impossible date, makes its whole batch `malformed`. Send a readable stand-in under its number, such as one for the worker `unreadable`, or the clock can never confirm past it.
+
 | A clerk sends | It gets | Or is refused with |
 |-|-|-|
 | `register {clock}` | `token {clock, token}` | `name_taken`, `too_many_clocks` |
