@@ -737,6 +737,55 @@ test "retiring needs a reason, is final, and doesn't free the name" {
   })
 }
 
+// ## Duplicates
+
+// Three punches in January 2026, and the times to confirm and to close that month.
+fn by_ann(number: Int) -> Text { punch(number, "2026-01-12T08:00:00.000Z", "ann") }
+fn by_bo(number: Int) -> Text { punch(number, "2026-01-13T08:00:00.000Z", "bo") }
+
+const february = "2026-02-01T00:00:00.000Z"
+const january = "2026-01-31T00:00:00.000Z"
+
+fn aside_positions() -> List<Int> {
+  fetch_aside().map(text => json.parse(text).at("aside").at("position").int())
+}
+
+test "a punch that's resent under a new clock name is paid once" {
+  with_server(() => {
+    _ = add_clock("gate")
+    expect upload("gate", [by_ann(1)]) == acknowledged([1])
+    _ = retire("gate")
+    _ = add_clock("gate-2")
+    for _ in 0..2 {
+      expect upload("gate-2", [punch(1, "2026-01-12T09:00:00+01:00"), by_bo(2)])
+        == acknowledged([1, 2])
+    }
+
+    expect has_type(confirm("gate-2", february, 2), "confirmed")
+    expect has_type(close_period(january), "closed")
+    expect labels(fetch_page(january)) == ["gate 1", "gate-2 2"]
+    expect labels(fetch_aside()) == ["gate-2 1 duplicate"] and aside_positions() == [1]
+  })
+}
+
+test "a punch is a duplicate of another clock's, wherever that is, and not of its own clock's" {
+  with_server(() => {
+    _ = add_clock("gate")
+    expect upload("gate", [by_ann(1), by_ann(2)]) == acknowledged([1, 2])
+    expect has_type(confirm("gate", february, 2), "confirmed")
+    expect has_type(close_period(january), "closed")
+    as_closed = fetch_page(january)
+    expect labels(as_closed) == ["gate 1", "gate 2"]
+
+    expect upload("gate", [by_bo(3)]) == acknowledged([3])
+    _ = add_clock("yard")
+    expect upload("yard", [by_bo(1), by_ann(2)]) == acknowledged([1, 2])
+    expect labels(fetch_aside()) == ["gate 3 closed_period", "yard 1 duplicate", "yard 2 duplicate"]
+    expect aside_positions() == [1, 2, 3]
+    expect fetch_page(january) == as_closed
+  })
+}
+
 // ## Races and faults
 
 test "a backlog sent on several connections at once reaches payroll once" {
