@@ -14,12 +14,16 @@ sys.path.insert(0, str(Path(__file__).parent.parent / "test"))
 from run import CUTOFF, Client, fetch_period, new_clerk, punch, register, running_server
 
 NAMES = [f"{i:064}" for i in range(10_000)]
-EVENS = [punch(2 * i) for i in range(1, 1_001)]  # These leave 1,000 gaps.
+
+
+def evens(name):
+    """These leave 1,000 gaps. Each clock has its own worker, so none is a duplicate."""
+    return [punch(2 * i, worker=str(int(name))) for i in range(1, 1_001)]
 
 
 def add_clock(name):
     clock = Client(type="clock", clock=name, token=register(new_clerk(), name))
-    clock.expect("acknowledged", type="upload", punches=EVENS)
+    clock.expect("acknowledged", type="upload", punches=evens(name))
 
 
 def retire(name):
@@ -40,7 +44,7 @@ with tempfile.TemporaryDirectory() as data, running_server(data) as server:
 
     token = clerk.expect("token", type="new_token", clock=first)["token"]
     clock = Client(type="clock", clock=first, token=token)
-    clock.expect("acknowledged", type="upload", punches=EVENS)
+    clock.expect("acknowledged", type="upload", punches=evens(first))
     assert clock.expect("status", type="status")["first_missing"] == 1
     assert clock.ask(type="confirm", through=CUTOFF, last_number=2_000)["error"] == "missing"
 
@@ -52,10 +56,9 @@ with tempfile.TemporaryDirectory() as data, running_server(data) as server:
     assert clerk.expect("closed", type="close", cutoff=CUTOFF)["closed_without"] == NAMES
     assert len(clerk.expect("periods", type="periods")["periods"]) == 1
 
-    # Every clock has the same punches, so the earliest comes once from each.
-    earliest = min(EVENS, key=lambda each: each["at"])
-    ties = [each for each in EVENS if each["at"] == earliest["at"]]
-    expected = [{"clock": name, **each} for name in NAMES for each in ties]
+    # Every clock has punches at the same times, so the earliest comes from each.
+    earliest = min(each["at"] for each in evens(first))
+    expected = [{"clock": n, **each} for n in NAMES for each in evens(n) if each["at"] == earliest]
     assert list(islice(fetch_period(clerk), len(expected))) == expected
 
     clock = Client(type="clock", clock=first, token=token)

@@ -619,7 +619,8 @@ test "pages neither skip nor repeat punches that were made at the same moment" {
     var expected = List<Text>()
     for clock in ["gate", "gate-2"] {
       _ = add_clock(clock)
-      expect has_type(upload(clock, List.filled_by(501, i => punch(i + 1, day(1)))), "acknowledged")
+      batch = List.filled_by(501, i => punch(i + 1, day(1), "worker at {clock}"))
+      expect has_type(upload(clock, batch), "acknowledged")
       expect has_type(confirm(clock, day(7), 501), "confirmed")
       expected.append(List.filled_by(501, i => "{clock} {i + 1}"))
     }
@@ -664,7 +665,8 @@ test "from any punch, a fetch gives just the rest of its period" (backlog: TinyB
     for (index, micros) in backlog {
       name = names[index]
       number = keys.count(key => key.1 == name) + 1
-      expect upload(name, [punch(number, near_1970(micros))]) == acknowledged([number])
+      expect upload(name, [punch(number, near_1970(micros), "worker at {name}")])
+        == acknowledged([number])
       keys.push((micros, name, number))
     }
 
@@ -786,7 +788,59 @@ test "a punch is a duplicate of another clock's, wherever that is, and not of it
   })
 }
 
+type Choice = Int where 0 <= it <= 2
+data Delivery { clock: Choice, worker: Choice, is_stop: Bool, time: Choice }
+type Deliveries = List<Delivery> where it.size <= 24
+
+// The names, the workers and the first two times are as nearly alike as they can be.
+test "payroll gets each punch from the first clock to deliver it" (deliveries: Deliveries) {
+  set_time_limit(120s)
+  names: List<Text> = ["a", "a-", "a0"]
+  workers: List<Text> = ["ann", "ann\0", "Ann"]
+  times = [day(1), "2020-01-01T00:00:00.000001Z", "2999-01-01T00:00:00Z"]
+  with_server(() => {
+    for name in names { _ = add_clock(name) }
+    var paid = List<Text>(), aside = List<Text>()
+    for i, sent in deliveries {
+      number = deliveries[..i].count(earlier => earlier.clock == sent.clock) + 1
+      start = punch(number, times[sent.time], workers[sent.worker])
+      message = if sent.is_stop { start.replace("start", "stop") } else { start }
+      expect upload(names[sent.clock], [message]) == acknowledged([number])
+
+      label = "{names[sent.clock]} {number}"
+      if deliveries[..i].any(
+        it => it.clock != sent.clock and it == Delivery { ..sent, clock: it.clock }
+      ) {
+        aside.push("{label} duplicate")
+      } else if sent.time == 2 {
+        aside.push("{label} future_date")
+      } else {
+        paid.push(label)
+      }
+    }
+
+    for name in names { _ = retire(name) }
+    expect has_type(close_period(day(7)), "closed")
+    expect labels(fetch_page(day(7))).sorted() == paid.sorted()
+    expect labels(fetch_aside()) == aside
+  })
+}
+
 // ## Races and faults
+
+test "a punch that several clocks deliver at once is paid once" {
+  with_server(() => {
+    names: List<Text> = ["dock", "gate", "yard"]
+    for name in names { _ = add_clock(name) }
+    replies = simulate(only: [], () => tasks.map(names, name => upload(name, [by_ann(1)])))
+    expect replies.all(reply => reply == acknowledged([1]))
+
+    for name in names { expect has_type(confirm(name, february, 1), "confirmed") }
+    expect has_type(close_period(january), "closed")
+    expect fetch_page(january).size == 1
+    expect labels(fetch_aside()).map(label => label.ends_with(" duplicate")) == [true, true]
+  })
+}
 
 test "a backlog sent on several connections at once reaches payroll once" {
   with_server(() => {
@@ -887,6 +941,22 @@ test "whatever fails, a clock that erases only what's acknowledged loses and dou
   })
 }
 
+test "whatever fails, a punch that's resent under a new name is paid once" {
+  with_server(() => {
+    _ = add_clock("gate")
+    reply = simulate(() => upload("gate", [by_ann(1)]))
+
+    restart_after_power_loss()
+    was_saved = retire("gate").contains(`"last_number":1`)
+    expect was_saved or reply != acknowledged([1])
+    _ = add_clock("gate-2")
+    expect upload("gate-2", [by_ann(1)]) == acknowledged([1])
+    confirm_and_close("gate-2", january, 1)
+    expect (labels(fetch_page(january)), labels(fetch_aside()))
+      == if was_saved { (["gate 1"], ["gate-2 1 duplicate"]) } else { (["gate-2 1"], []) }
+  })
+}
+
 test "whatever fails, a period that the clerk saw close stays closed" {
   with_server(() => {
     token = add_clock("gate")
@@ -953,6 +1023,7 @@ fn Model.send(edit self, site: Site, number: Int, on_day: Int) {
 
 fn Model.send_batch(edit self, site: Site, batch: [(Int, Int)]) {
   reply = upload(site.name, batch.map(((number, on_day)) => punch(number, day(on_day))))
+  others_days = @clocks[1 - Int(site)].days.values()  // Punches here differ only by their days.
   edit clock = @clocks[Int(site)]
   clash = batch.first_where(((number, on_day)) => (clock.days.get(number) else on_day) != on_day)?.0
   unsettled = if batch.any(it => it.0 == clock.conflict) { none } else { clock.conflict }
@@ -975,7 +1046,9 @@ fn Model.send_batch(edit self, site: Site, batch: [(Int, Int)]) {
     if clock.days.has(number) { continue }
     clock.days[number] = on_day
     label = "{site.name} {number}"
-    if on_day <= @closed_day {
+    if others_days.has(on_day) {
+      @aside.push("{label} duplicate")
+    } else if on_day <= @closed_day {
       @aside.push("{label} closed_period")
     } else if clock.is_retired {
       @aside.push("{label} retired_clock")

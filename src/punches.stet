@@ -20,6 +20,12 @@ pub data Aside { position: Int, reason: AsideReason }
 
 pub type AsideReason = closed_period | future_date | retired_clock
 
+// What a punch records, whichever clock sends it and under whatever number. The last part is the
+// kind's name.
+pub type Event = (Moment, Worker, Text)
+
+pub fn SavedPunch.event(self) -> Event { (@at, @worker, @kind.name) }
+
 pub fn SavedPunch.matches(self, punch: Punch) -> Bool {
   @worker == punch.worker and @kind == punch.kind and @at == punch.at
 }

@@ -7,7 +7,7 @@ import ./callers { Cause, Credentials, Message }
 import ./clocks { ClockName, Retirement, TimeClock }
 import ./numbers { LastNumber, max_number, Number, Received }
 import ./protocol { ClockRequest, ClockStatus, FetchedPunch }
-import ./punches { Aside, Punch, SavedPunch }
+import ./punches { Aside, Event, Punch, SavedPunch }
 import ./refusal { Holdout, Holdouts, LastCutoff, PunchNumber, Refusal, ServerTime }
 import ./tokens { TokenHash }
 
@@ -18,11 +18,16 @@ pub type PunchId = (ClockName, Number)
 // A punch's place in the order that payroll reads.
 pub type PayrollKey = (Moment, ClockName, Number)
 
-pub data PunchIndexes { payroll: store.Index<PayrollKey>, aside: store.Index<Int> }
+pub data PunchIndexes {
+  payroll: store.Index<PayrollKey>,
+  aside: store.Index<Int>,
+  event: store.Index<Event>,
+}
 
-// Each punch is in just one of the two, so the clerk gets it just once.
+// Each punch is in just one of `payroll` and `aside`, so the clerk gets it just once.
 pub PunchIndexes is store.Indexes<PunchId, SavedPunch> {
   fn add_keys(edit self, id: PunchId, punch: SavedPunch) {
+    @event.add(punch.event())
     if punch.aside is some(aside) {
       @aside.add_unique(aside.position)
     } else {

@@ -101,6 +101,19 @@ test "a closed period can't gain a punch" {
   ) == "no punch is added to a closed period"
 }
 
+test "a punch that another clock has delivered can't be saved for a period" {
+  var before = sample_state()
+  _ = before.upload(gate, [punch(2, 8)], now)
+  expect before.broken_by(
+    asks_to_upload(gate, [punch(3, 8)]),
+    state => state.punches.put(("gate", 3), saved_on(8)),
+  ) == ""
+  expect before.broken_by(
+    asks_to_upload(yard, [punch(1, 8)]),
+    state => state.punches.put(("yard", 1), saved_on(8)),
+  ) == "a punch that another clock has delivered is kept aside"
+}
+
 test "a closed period can't be changed, removed or overlapped" {
   rule = "a period begins where the last ended, and never changes"
   expect broken_by(none, state => state.periods.remove(day(7))) == rule

@@ -30,6 +30,12 @@ pub State is saved_state.Stored {
     kept_strays_are_aside = tx.keeps_rule("no punch is added to a closed period", strays_are_aside)
     proved require kept_strays_are_aside
 
+    // This one goes by an index on disk, so it can't be proved.
+    tx.guard_rule(
+      "a punch that another clock has delivered is kept aside",
+      are_duplicates_aside(before, after),
+    )
+
     periods_follow_on = after.periods.all_changes(before.periods, (cutoff, old_period, period) => {
       old_period is none
         and period is some(added)
@@ -99,6 +105,17 @@ pub State is saved_state.Stored {
       proved require after.has_saved_or_disputed(message)
     }
   }
+}
+
+// A punch goes toward a period only if all those like it came from its own clock.
+fn are_duplicates_aside(before: State, after: State) -> Bool {
+  after.punches.all_changes(before.punches, (id, _, row) => {
+    punch = row else return true
+    if punch.aside is not none { return true }
+    event = punch.event()
+    alike = before.punches.count_by(it => it.event, event)
+    alike == 0 or alike == before.punches.all_with_key(it => it.event, event).under(id.0).count()
+  })
 }
 
 // This calls nothing that `close` decides by, so that one mistake can't be in both.

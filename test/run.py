@@ -106,7 +106,8 @@ def drain(name, token):
         try:
             clock = Client(type="clock", clock=name, token=token)
             while batch := list(backlog[:1_000]):
-                reply = clock.expect("acknowledged", type="upload", punches=list(map(punch, batch)))
+                punches = [punch(number, worker=name) for number in batch]
+                reply = clock.expect("acknowledged", type="upload", punches=punches)
                 assert reply["numbers"] == batch
                 backlog = backlog[1_000:]
             return clock.expect("confirmed", type="confirm", through=CUTOFF, last_number=PUNCHES)
@@ -136,8 +137,9 @@ def clocks_drain_through_kills():
         clerk.expect("closed", type="close", cutoff=CUTOFF)
         unpaid = {name: set(range(1, PUNCHES + 1)) for name in tokens}
         for fetched in fetch_period(clerk):
-            unpaid[fetched["clock"]].remove(fetched["number"])  # This fails on a repeat.
-            assert fetched == {"clock": fetched["clock"], **punch(fetched["number"])}
+            name, number = fetched["clock"], fetched["number"]
+            unpaid[name].remove(number)  # This fails on a repeat.
+            assert fetched == {"clock": name, **punch(number, worker=name)}
         assert not any(unpaid.values())
         assert clerk.expect("punches", type="fetch_aside")["punches"] == []
 
