@@ -9,6 +9,8 @@ A TCP server that collects stored punches from time clocks exactly once, and clo
 
 `CLERK_TOKENS` lists the clerks, as comma-separated `name:token` pairs. Everything is saved in the `--data` folder. After the first run, set `DATA_THERE=1`, so that a wrong folder stops the server instead of starting it empty. The server doesn't encrypt, so reach it from a job site through a VPN or a TLS tunnel.
 
+The first start on data from a build that didn't look for duplicates indexes every punch, and requests wait for that.
+
 client.py sends messages by hand. In another shell:
 
     send() { ./client.py 127.0.0.1:7000 "$@"; }
@@ -54,7 +56,8 @@ If you make a clock: a punch that can't be read, such as one with an empty badge
 
 - A period runs from just after the previous cutoff, up to and including its own. To read a list, ask until a page is empty.
 - A clock holds a period up because it's `unconfirmed`, has a number `missing` below the highest that it has uploaded, or has a `conflict`: it gave a saved punch's number to a different punch.
-- A punch is kept aside if it's dated in a `closed_period`, has a `future_date` over a day ahead, or comes from a `retired_clock`.
+- A punch is kept aside if it's a `duplicate`, is dated in a `closed_period`, comes from a `retired_clock`, or has a `future_date` over a day ahead. The reason is the first of those that applies.
+- A `duplicate` has the same worker, kind and instant as a punch that's already saved from another clock, as when a device is registered again under a new name and resends it. The server can't tell that from a worker who punched two clocks at the same instant, so that second punch is kept aside too.
 - A retired clock holds nothing up. `closed_without` names those that would have.
 - After `try_later`, or no reply, a request may or may not have been saved, and it's safe to send it again. If a repeated `register` gets `name_taken`, ask for a `new_token`.
 - The server hangs up after `malformed {detail}`, `too_long` and `bad_token`, and after five idle minutes. When it's full, it also hangs up on callers that haven't signed in, to make room.
@@ -78,7 +81,7 @@ The proofs take the storage library's word for how its tables work. They don't s
 
 **Of the functions that decide:**
 - An upload is accepted exactly when the clock's token is current, the batch contradicts neither itself nor a saved punch, it has the first punch of any conflict, and it leaves 1,000 gaps at most. One with a current token that contradicts a saved punch leaves its clock marked with a conflict, and saves no punch.
-- An acknowledgment lists just the batch's numbers, and is only made once the store has reported a change that saved them all. A new punch isn't kept aside if its clock is in service and it's dated between the last cutoff and now.
+- An acknowledgment lists just the batch's numbers, and is only made once the store has reported a change that saved them all. A new punch isn't kept aside if its clock is in service and it's dated between the last cutoff and now, unless another clock has delivered one like it.
 - A clock in service with no conflict can confirm a past time exactly when it cites its highest number and none is missing.
 - Once its cutoff has passed, the next period closes exactly when no clock holds it up, and a refusal names just the clocks that do.
 - A caller's status, or its refusal, doesn't depend on any clock whose token it doesn't have, and no status depends on a token. That says nothing of timing, or of other replies.
@@ -86,5 +89,7 @@ The proofs take the storage library's word for how its tables work. They don't s
 **Fetching** goes through indexes on disk, which no proof can follow, so it's only partly proved:
 - Each page is checked on every call, and the server hangs up instead of sending one that fails. The checks are proved to be enough to show that a period's page has only that period's punches, as they were saved, each later than the one before and than `after`, and that a page of punches kept aside neither skips nor repeats one.
 - That a period's pages leave no punch out is proved of the same code on a table in memory, and on condition that the store orders keys as Stet does (src/paging_proof.stet). That condition, and that the table on disk acts alike, are only tested.
+
+**That a duplicate never goes into a period** isn't proved, since finding one takes such an index too. It's checked on every change, by a second lookup in that index, and the change is refused if it fails. That the index misses none is only tested.
 
 The rest is only tested. That includes the frames and their JSON, that a sign-in checks the token that was sent, that only a clerk can fetch or list, passing a fetch's request and its page through the handler, the reason that's given for a hold-up or for keeping a punch aside, and that what the store reports as saved survives crashes and power failures. The tests compare the server with a plain model, race its callers, fail its disk at each write, kill the built program while clocks drain, and fill it with strangers. slow/fullest.py, which is run by hand, makes every request with the most clocks and gaps that the quotas allow.

@@ -18,7 +18,7 @@ pub data SavedPunch { worker: Worker, kind: Kind, at: Moment, aside: Aside? }
 // A punch that's kept aside is in no period. Positions count from 1, in the order of arrival.
 pub data Aside { position: Int, reason: AsideReason }
 
-pub type AsideReason = closed_period | future_date | retired_clock
+pub type AsideReason = closed_period | future_date | retired_clock | duplicate
 
 // What a punch records, whichever clock sends it and under whatever number. The last part is the
 // kind's name.
@@ -34,10 +34,12 @@ pub fn SavedPunch.matches(self, punch: Punch) -> Bool {
 // would otherwise wait unseen for its period.
 pub fn aside_reason(
   at: Moment,
+  is_duplicate: Bool,
   is_retired: Bool,
   closed_through: Moment?,
   now: Moment,
 ) -> AsideReason? {
+  if is_duplicate { return :duplicate }
   if closed_through is some(cutoff) and at <= cutoff { return :closed_period }
   if is_retired { return :retired_clock }
   if at > now + max_lead { return :future_date }

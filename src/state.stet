@@ -1,5 +1,5 @@
 // The saved data, and the changes to its clocks. The parts have the rest.
-part store_rules, validity, uploads, periods, fetching, paging_proof, privacy_proof
+part store_rules, validity, uploads, duplicates, periods, fetching, paging_proof, privacy_proof
 
 import server/saved_state
 import server/store

@@ -22,13 +22,16 @@ spec fn State.only_adds_to(self, earlier: State) -> Bool {
   }
 }
 
-// No punch that's new since `earlier`, and came in time for its period, has been kept from it.
+// No punch that's new since `earlier`, and came in time for its period, has been kept from it,
+// unless another clock has delivered it.
 spec fn State.has_filed_timely_punches_since(self, earlier: State, now: Moment) -> Bool {
   every id: PunchId {
     if earlier.punches.row(id) is none
         and @punches.row(id) is some(added)
         and added.aside is not none {
-      added.at > now or (earlier.closed_through is some(cutoff) and added.at <= cutoff)
+      added.at > now
+        or (earlier.closed_through is some(cutoff) and added.at <= cutoff)
+        or @has_twin(id.0, added)
     }
   }
 }
@@ -192,16 +195,13 @@ fn State.save_punch(edit self, name: ClockName, punch: Punch, is_retired: Bool, 
     return
   }
 
-  var aside: Aside? = none
-  if punches.aside_reason(punch.at, is_retired, @closed_through, now) is some(reason) {
+  var new = SavedPunch { worker: punch.worker, kind: punch.kind, at: punch.at, aside: none }
+  is_duplicate = @is_duplicate(name, new)
+  if punches.aside_reason(punch.at, is_duplicate, is_retired, @closed_through, now)
+      is some(reason) {
     @aside_count += 1
-    aside = Aside { position: @aside_count, reason }
+    new.aside = Aside { position: @aside_count, reason }
   }
 
-  @punches.insert((name, punch.number), SavedPunch {
-    worker: punch.worker,
-    kind: punch.kind,
-    at: punch.at,
-    aside,
-  })
+  @punches.insert((name, punch.number), new)
 }

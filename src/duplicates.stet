@@ -1,0 +1,25 @@
+// Finds a punch that another clock has already delivered, as when a device that missed an
+// acknowledgment is registered again under a new name.
+part of state
+
+// A punch with the same worker, kind and instant is saved from a clock of another name.
+spec fn State.has_twin(self, name: ClockName, punch: SavedPunch) -> Bool {
+  any id: PunchId {
+    id.0 != name
+      and @punches.row(id) is some(other)
+      and other.worker == punch.worker
+      and other.kind == punch.kind
+      and other.at == punch.at
+  }
+}
+
+fn State.is_duplicate(self, name: ClockName, punch: SavedPunch) -> Bool {
+  // A proof doesn't know which rows an index on disk gives, so the converse is only tested.
+  claim if result { @has_twin(name, punch) }
+
+  // The clock may have millions of like punches of its own, but the index keeps those together.
+  event = punch.event()
+  [first] = @punches.all_with_key(it => it.event, event).limit(1).to_list() else return false
+  next = @punches.all_with_key(it => it.event, event).after(name).limit(1).to_list()
+  ([first] + next).any(((id, other)) => id.0 != name and other.event() == event)
+}
