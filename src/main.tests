@@ -744,6 +744,7 @@ test "retiring needs a reason, is final, and doesn't free the name" {
 // Three punches in January 2026, and the times to confirm and to close that month.
 fn by_ann(number: Int) -> Text { punch(number, "2026-01-12T08:00:00.000Z", "ann") }
 fn by_bo(number: Int) -> Text { punch(number, "2026-01-13T08:00:00.000Z", "bo") }
+fn by_cy(number: Int) -> Text { punch(number, "2026-01-14T08:00:00.000Z", "cy") }
 
 const february = "2026-02-01T00:00:00.000Z"
 const january = "2026-01-31T00:00:00.000Z"
@@ -823,6 +824,73 @@ test "payroll gets each punch from the first clock to deliver it" (deliveries: D
     expect has_type(close_period(day(7)), "closed")
     expect labels(fetch_page(day(7))).sorted() == paid.sorted()
     expect labels(fetch_aside()) == aside
+  })
+}
+
+// ## Conflicts
+
+fn end_conflict_message(clock: Str, number: Int) -> Text {
+  json.object().put("type", "end_conflict").put("clock", clock).put("number", number).finish()
+}
+
+fn end_conflict(clock: Str, number: Int) -> Text {
+  send("clerk", end_conflict_message(clock, number))
+}
+
+test "a conflict lasts until a clerk ends it, though the clock resends the first punch" {
+  with_server(() => {
+    token = add_clock("gate")
+    expect upload("gate", [by_ann(1)]) == acknowledged([1])
+    expect upload("gate", [by_bo(1)]) == conflict_over(1)
+    restart_after_power_loss()
+    expect sign_in_clock("gate", "gate", token) == welcome
+    expect upload("gate", [by_ann(1)]) == conflict_over(1)
+    expect confirm("gate", february, 1) == conflict_over(1)
+
+    in_conflict =
+      `{"type":"status","clock":"gate","last_number":1,"conflict":1,"disputed":` + by_bo(1) + "}"
+    expect status("gate") == in_conflict
+    expect close_period(january) == held_up([("gate", "conflict")])
+    expect end_conflict("gate", 2) == in_conflict
+    for _ in 0..2 {
+      expect end_conflict("gate", 1) == `{"type":"status","clock":"gate","last_number":1}`
+    }
+
+    expect close_period(january) == held_up([("gate", "unconfirmed")])
+    expect has_type(confirm("gate", february, 1), "confirmed")
+    expect has_type(close_period(january), "closed")
+    expect fetch_page(january) == [by_ann(1).replace("\{", `{"clock":"gate",`)]
+    expect fetch_aside().is_empty()
+  })
+}
+
+test "a clash between two new punches in a batch holds a period up" {
+  with_server(() => {
+    _ = add_clock("gate")
+    expect has_type(confirm("gate", february, 0), "confirmed")
+    expect upload("gate", [by_ann(1), by_bo(1)]) == conflict_over(1)
+    expect close_period(january) == held_up([("gate", "conflict")])
+    expect status("gate").contains(`"last_number":0,`)
+    expect status("gate").ends_with(`"conflict":1,"disputed":` + by_bo(1) + "}")
+  })
+}
+
+test "a conflict keeps its first number, even on a retired clock, and a later clash begins another" {
+  with_server(() => {
+    _ = add_clock("gate")
+    expect upload("gate", [by_ann(1), by_bo(2)]) == acknowledged([1, 2])
+    for number in [1, 2] { expect upload("gate", [by_cy(number)]) == conflict_over(1) }
+    expect status("gate").ends_with(`"conflict":1,"disputed":` + by_cy(1) + "}")
+
+    _ = retire("gate")
+    expect upload("gate", [by_cy(3)]) == conflict_over(1)
+    expect has_type(end_conflict("gate", 1), "status")
+    expect upload("gate", [by_cy(3)]) == acknowledged([3])
+    expect labels(fetch_aside()) == ["gate 3 retired_clock"]
+    expect upload("gate", [by_cy(2)]) == conflict_over(2)
+
+    expect end_conflict("nowhere", 1) == refused("unknown_clock")
+    expect send("gate", end_conflict_message("gate", 2)).starts_with(`{"error":"malformed"`)
   })
 }
 
