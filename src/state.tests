@@ -240,40 +240,43 @@ test "a punch can't be made up, altered or filed under another clock" {
     == "a punch is saved only as its own clock sent it"
 }
 
-const conflict_rule = "only a clock's own punch starts or settles its conflict"
-
 fn mark_gate(edit state: State, conflict: Number?) {
   _ = state.clocks.update("gate", clock => { clock.conflict = conflict })
 }
 
-test "a conflict starts only with a second punch under a number" {
+test "a conflict begins only with a second punch under a number" {
   expect broken_by(asks_to_upload(gate, [punch(1, 2)]), state => mark_gate(edit state, 1)) == ""
+  expect broken_by(
+    asks_to_upload(gate, [punch(2, 1), punch(2, 2)]),
+    state => mark_gate(edit state, 2),
+  ) == ""
 
   message: Message? = each(
     none,
     asks_to_upload(gate, [punch(1, 1), punch(2, 2)]),
+    asks_to_upload(gate, [punch(2, 2), punch(2, 2)]),
     asks_to_upload(yard, [punch(1, 2)]),
   )
-  expect broken_by(message, state => mark_gate(edit state, each(1, 2))) == conflict_rule
+  expect broken_by(message, state => mark_gate(edit state, each(1, 2)))
+    == "only a clock's own punch begins its conflict"
 }
 
-test "a conflict is settled only by the first punch under its number" {
+test "a conflict stays as it began, until a clerk ends it" {
+  rule = "only a clerk ends a conflict"
   var before = sample_state()
   _ = before.upload(gate, [punch(2, 8)], now)
   mark_gate(edit before, 1)
   both = asks_to_upload(gate, [punch(1, 1), punch(2, 9)])
-  expect before.broken_by(both, state => mark_gate(edit state, 2)) == conflict_rule
-  expect before.broken_by(asks_to_upload(gate, [punch(1, 1)]), state => mark_gate(edit state, none))
-    == ""
+  expect before.broken_by(both, state => mark_gate(edit state, 2)) == rule
 
   message: Message? = each(
     none,
-    asks_to_close(14),
     asks_to_confirm(gate, 14, last_number: 2),
+    asks_to_upload(gate, [punch(1, 1)]),
     asks_to_upload(gate, [punch(1, 2), punch(2, 8)]),
     asks_to_upload(yard, [punch(1, 1)]),
   )
-  expect before.broken_by(message, state => mark_gate(edit state, none)) == conflict_rule
+  expect before.broken_by(message, state => mark_gate(edit state, none)) == rule
 }
 
 // ## The most that the quotas allow

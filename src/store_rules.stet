@@ -93,10 +93,16 @@ pub State is saved_state.Stored {
     proved require kept_punches
 
     kept_conflicts = tx.keeps_rule(
-      "only a clock's own punch starts or settles its conflict",
+      "only a clock's own punch begins its conflict",
       are_conflicts_its_own(before, after, message),
     )
     proved require kept_conflicts
+
+    kept_endings = tx.keeps_rule(
+      "only a clerk ends a conflict",
+      are_conflicts_ended_by_clerk(before, after, message),
+    )
+    proved require kept_endings
 
     // These are proved, and never run.
     if not tx.skips_proof {
@@ -226,21 +232,25 @@ fn are_punches_as_sent(before: State, after: State, message: Message?) -> Bool {
   })
 }
 
-// A conflict starts when the clock sends a second punch under a number, and stays until it sends
-// the first one again.
+// A conflict begins when the clock sends a second punch under a number.
 fn are_conflicts_its_own(before: State, after: State, message: Message?) -> Bool {
   after.clocks.all_changes(before.clocks, (name, old_clock, clock) => {
-    (number, is_settled) = match (old_clock?.conflict, clock?.conflict) {
-      (none, some(started)) => (started, false)
-      (some(settled), none) => (settled, true)
-      (old_conflict, conflict) => return old_conflict == conflict
-    }
+    if old_clock?.conflict is not none { return true }
+    number = clock?.conflict else return true
+    some(:upload(upload)) = before.request_by(name, message) else return false
+    upload.punches.any(
+      punch => punch.number == number
+        and ((before.punches.get((name, number)) is some(first) and not is_copy_of(first, punch))
+          or upload.punches.any(other => other.number == number and other != punch))
+    )
+  })
+}
 
-    after.punches.get((name, number)) is some(first)
-      and before.request_by(name, message) is some(:upload(upload))
-      and upload.punches.any(
-        punch => punch.number == number and is_copy_of(first, punch) == is_settled
-      )
+// A conflict stays just as it began, until a clerk ends it.
+fn are_conflicts_ended_by_clerk(before: State, after: State, message: Message?) -> Bool {
+  after.clocks.all_changes(before.clocks, (_, old_clock, clock) => {
+    number = old_clock?.conflict else return true
+    clock?.conflict == number or (clock?.conflict is none and message is some(:from_clerk(_)))
   })
 }
 

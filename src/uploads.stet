@@ -50,12 +50,11 @@ spec fn State.disputes(self, name: ClockName, punch: Punch) -> Bool {
   @punches.row((name, punch.number)) is not none and not @holds(name, punch)
 }
 
-// The batch contradicts nothing that's saved, and has the original of any punch that's in dispute.
+// The clock has no conflict, and the batch contradicts neither itself nor a saved punch.
 spec fn State.is_clear_of_conflict(self, name: ClockName, batch: [Punch]) -> Bool {
-  (every punch in batch { not @disputes(name, punch) })
-    and if @clocks.row(name)?.conflict is some(number) {
-      any punch in batch { punch.number == number }
-    }
+  @clocks.row(name)?.conflict is none
+    and agrees_with_itself(batch)
+    and every punch in batch { not @disputes(name, punch) }
 }
 
 spec fn agrees_with_itself(batch: [Punch]) -> Bool {
@@ -86,14 +85,12 @@ pub fn State.upload(edit self, caller: Credentials, batch: [Punch], now: Moment)
     every punch in batch { @holds(caller.clock, punch) }
   }
 
-  // With the right token and no conflict, even within the batch, only the quota of gaps keeps it
-  // out.
+  // With the right token and no conflict, only the quota of gaps keeps it out.
   claim if (old self).is_valid() {
     (succeeds and result is :saved)
       == ((old @clocks).row(caller.clock) is some(sender)
         and (old self).admits(caller)
         and (old self).is_clear_of_conflict(caller.clock, batch)
-        and agrees_with_itself(batch)
         and skipped_runs_after(sender.received, batch) <= 1_000)
   }
 
@@ -107,6 +104,13 @@ pub fn State.upload(edit self, caller: Credentials, batch: [Punch], now: Moment)
   claim if (old self).admits(caller) {
     (succeeds and result is :conflict(_))
       == not (old self).is_clear_of_conflict(caller.clock, batch)
+  }
+
+  // A clock in service that has given one number to two punches holds up every period.
+  claim if (old self).admits(caller)
+      and (old @clocks).row(caller.clock)?.retired is none
+      and not (old self).is_clear_of_conflict(caller.clock, batch) {
+    succeeds and every cutoff: Moment { @is_held_up_by(caller.clock, cutoff) }
   }
 
   claim if succeeds {
