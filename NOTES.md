@@ -4,24 +4,24 @@
 SPEC.md leaves these to the builder. Each says what the server does today.
 
 - **Does a number that went missing after a confirmation hold up the period?** Yes, if the clock has uploaded a higher one, since the server can't know the date of a punch that it hasn't seen. But a number that the clock has only cited, in a confirmation that was refused as `missing`, isn't remembered, so a period that it had confirmed earlier still closes. Remembering it would be stricter, but one garbled number would then block the clock until it's retired.
-- **What becomes of a second punch under one number?** It's refused and isn't kept, so it stays on the clock. The clock ends the conflict by resending the first punch. If it then confirms without delivering the second, the period closes without that punch, and no trace of the conflict is left. The alternative is to keep the second punch aside, or to let only a clerk end a conflict.
-- **Should every clash hold up a period?** Two kinds are refused but not remembered: one that comes while the clock already has a conflict, and one between two new punches in a batch. So they hold nothing up, and the clock can confirm without settling them. The alternative is to remember each until it's settled.
 
 ## Rules that must always hold
 1. **No punch is lost.** Once my punch is acknowledged, payroll can get it as it was sent, whatever crashes afterward.
 2. **No punch is paid twice.** However often a clock resends it, a punch is in one period or is kept aside, and only once. A punch that another clock has already delivered never goes into a period.
 3. **No period closes early.** Every clock in service has confirmed delivery through the cutoff, with no numbers missing, and a refusal names each clock that hasn't.
-4. **Silence isn't confirmation.** Only a clock's own word counts, and only for time that has already passed.
-5. **A closed period never changes.** A stray punch dated inside it is kept aside for the clerk.
-6. **Nobody speaks for someone else.** A clock delivers and confirms only its own punches, and only a clerk registers, retires, closes and fetches.
+4. **No clash goes unheard.** Once a clock in service gives one number to two punches, no period closes until a clerk ends the conflict or retires the clock, even across a restart.
+5. **Silence isn't confirmation.** Only a clock's own word counts, and only for time that has already passed.
+6. **A closed period never changes.** A stray punch dated inside it is kept aside for the clerk.
+7. **Nobody speaks for someone else.** A clock delivers and confirms only its own punches, and only a clerk registers, retires, ends a conflict, closes and fetches.
 
 ## Other rules
 - An upload is all or nothing. A refused one acknowledges and saves none of its punches.
-- A clock with a conflict can neither upload nor confirm, until it uploads the disputed number with the punch that was first saved under it. If it was reset and can't, the clerk retires it and registers the device under a new name, to send its new punches from 1.
+- If a clock with a conflict was reset, the clerk retires it and registers the device under a new name, to send its new punches from 1.
 - A duplicate is acknowledged, and its number counts as received. The first copy may be anywhere, even kept aside as a duplicate itself, and `duplicate` comes before every other reason. Like punches from one clock aren't duplicates of each other.
 - No saved punch moves, so two copies that were both saved before the server looked for duplicates are both still paid.
-- A clock has one conflict at a time: the first that's found. Any other is found when the clock sends that punch again.
-- A batch that gives one number to two punches is refused with `conflict`, but the clock isn't marked for it.
+- A clock has one conflict at a time. Any other clash begins a new one if the clock sends it again after that has ended.
+- If a batch has several clashes, the first with a saved punch begins the conflict. Failing that, it's the first punch that contradicts an earlier one in the batch.
+- `end_conflict` with a number that no punch could have, such as 0, is `malformed`.
 - A clerk may retire a clock that has gone silent. It's never automatic and never counts as a confirmation: the clerk gives a reason, and a period that began before the retirement and closes without that clock's word names it.
 - Retiring is final, and the name stays taken. A retired clock can still sign in and upload, so that its workers get paid if it turns up, though a conflict still blocks that. To shut out a stolen one, also give it a new token.
 - A clock holds up every period that's still open, even one whose cutoff is before it was registered. With no clock in service, nothing holds a period up.

@@ -37,7 +37,7 @@ The first frame signs in, with `clerk {token}` or `clock {clock, token}`, and ge
 |-|-|-|
 | `upload {punches: [{number, worker, kind, at}]}` | `acknowledged {numbers}`, once they're all on disk. It may then erase them | `conflict {number}`, `too_many_gaps` |
 | `confirm {through, last_number}` | `confirmed {through, last_number}` | `missing {number}`, `not_last {number}`, `future {now}`, `conflict {number}`, `retired` |
-| `status` | `status {clock, last_number, first_missing?, confirmed_through?, conflict?, retired?}` | |
+| `status` | `status {clock, last_number, first_missing?, confirmed_through?, conflict?, disputed?, retired?}` | |
 
 A clock numbers its punches from 1, and may send them in any order, any number of times. `kind` is `start` or `stop`. To confirm, it cites the number of the last punch that it has made, or 0, and a time that isn't ahead of the server's.
 
@@ -48,6 +48,7 @@ If you make a clock: a punch that can't be read, such as one with an empty badge
 | `register {clock}` | `token {clock, token}` | `name_taken`, `too_many_clocks` |
 | `new_token {clock}` | `token {clock, token}`. The old one stops working | `unknown_clock` |
 | `retire {clock, reason}` | its `status` | `unknown_clock` |
+| `end_conflict {clock, number}` | its `status` | `unknown_clock` |
 | `clocks` | `clocks {clocks}`, a status for each | |
 | `close {cutoff}` | `closed {after?, cutoff, closed_by, closed_at, closed_without}` | `held_up {clocks: [{clock, reason}]}`, `already_closed {closed_through}`, `future {now}` |
 | `periods {after?}` | `periods {periods}`, the next 20. `after` is the last one's cutoff | |
@@ -55,7 +56,9 @@ If you make a clock: a punch that can't be read, such as one with an empty badge
 | `fetch_aside {after?}` | `punches {punches}`, the next 1,000 that were kept aside, each with `aside {position, reason}`. `after` is the last one's position | |
 
 - A period runs from just after the previous cutoff, up to and including its own. To read a list, ask until a page is empty.
-- A clock holds a period up because it's `unconfirmed`, has a number `missing` below the highest that it has uploaded, or has a `conflict`: it gave a saved punch's number to a different punch.
+- A clock holds a period up because it's `unconfirmed`, has a number `missing` below the highest that it has uploaded, or has a `conflict`: it gave one number to two punches.
+- Any upload that's refused as `conflict` saves no punch, and leaves its clock with a conflict. Until a clerk ends that, the clock can't confirm, and every upload is refused with the number that began it. `disputed {number, worker, kind, at}` is the refused punch that began it, or the later in the batch of two new ones. A conflict that an older build saved has no `disputed`.
+- `end_conflict` ends the clock's conflict if it has that number, even on a retired clock, and otherwise changes nothing. It neither saves nor confirms any punch, so note `disputed` first.
 - A punch is kept aside if it's a `duplicate`, is dated in a `closed_period`, comes from a `retired_clock`, or has a `future_date` over a day ahead. The reason is the first of those that applies.
 - A `duplicate` has the same worker, kind and instant as a punch that's already saved from another clock, as when a device is registered again under a new name and resends it. The server can't tell that from a worker who punched two clocks at the same instant, so that second punch is kept aside too.
 - A retired clock holds nothing up. `closed_without` names those that would have.
@@ -70,7 +73,7 @@ The proofs take the storage library's word for how its tables work. They don't s
 - A punch is saved only by its own clock's upload, just as it was sent. It's never changed or removed, and each clock has one at most under each number.
 - A clock's confirmed time moves only when that clock confirms, with its current token. It moves forward, to the time that the clock gave, which has passed.
 - A clock is registered, given a new token or retired, and a period is closed, only when a clerk asks for just that. Retiring is final, and no clock is forgotten.
-- A conflict starts only when the clock sends a second punch under a number, and ends only when it sends the first again. A clock has one at a time, so other clashes may be forgotten (NOTES.md).
+- A conflict begins only when the clock sends a second punch under a number, and records a punch that it sent there. It stays as it began until a clerk asks to end it, by its number.
 - A period closes only if its cutoff has passed, and every clock that isn't retired has confirmed through it, with no conflict and no number missing below its highest. `closed_without` names just the clocks that haven't, apart from those retired before the period began.
 - A period's record never changes, and each begins where the last one ended. A new punch that's dated inside one is kept aside.
 
@@ -80,7 +83,7 @@ The proofs take the storage library's word for how its tables work. They don't s
 - A number counts as received exactly when a punch is saved under it.
 
 **Of the functions that decide:**
-- An upload is accepted exactly when the clock's token is current, the batch contradicts neither itself nor a saved punch, it has the first punch of any conflict, and it leaves 1,000 gaps at most. One with a current token that contradicts a saved punch leaves its clock marked with a conflict, and saves no punch.
+- An upload is accepted exactly when the clock's token is current, it has no conflict, the batch contradicts neither itself nor a saved punch, and it leaves 1,000 gaps at most. One with a current token that contradicts either leaves its clock with a conflict, and saves no punch. A clock in service then holds up every period.
 - An acknowledgment lists just the batch's numbers, and is only made once the store has reported a change that saved them all. A new punch isn't kept aside if its clock is in service and it's dated between the last cutoff and now, unless another clock has delivered one like it.
 - A clock in service with no conflict can confirm a past time exactly when it cites its highest number and none is missing.
 - Once its cutoff has passed, the next period closes exactly when no clock holds it up, and a refusal names just the clocks that do.

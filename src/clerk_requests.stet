@@ -14,7 +14,7 @@ const punches_per_page = 1_000
 
 pub fn answer(message: FromClerk) -> Reply {
   match message.request {
-    :register(_) | :new_token(_) | :retire(_) | :close(_) => {
+    :register(_) | :new_token(_) | :retire(_) | :end_conflict(_) | :close(_) => {
       database.change(rules.no_caller(), (state, tx) => carry_out(edit state, message, tx.now))
     }
     :clocks => {
@@ -61,6 +61,9 @@ fn carry_out(edit state: State, message: FromClerk, now: Moment) -> Reply {
     :retire(retire) => {
       retirement = Retirement { by: message.clerk, at: now, reason: retire.reason }
       :status(ClockStatus.of(retire.clock, state.retire(retire.clock, retirement)))
+    }
+    :end_conflict(ending) => {
+      :status(ClockStatus.of(ending.clock, state.end_conflict(ending.clock, ending.number)))
     }
     :close(close) => {
       :closed(ClosedPeriod.of(close.cutoff, state.close(close.cutoff, message.clerk, now)))

@@ -1,6 +1,7 @@
 // One time clock, and the rules for changing it.
 import server/store
 import ./numbers { LastNumber, Number, Received }
+import ./punches { Punch }
 import ./refusal { PunchNumber, Refusal, ServerTime }
 import ./tokens { TokenHash }
 
@@ -22,8 +23,12 @@ pub type TimeClock {
   pub readonly retired: Retirement? = none,
 
   // A number that the clock gave to a second punch, as it does after a reset. Its numbers then no
-  // longer say what has been delivered, so nothing is taken from it until it resends the first.
-  pub conflict: Number? = none,
+  // longer say what has been delivered, so nothing is taken from it until a clerk ends the
+  // conflict.
+  pub readonly conflict: Number? = none,
+
+  // That second punch. A conflict that was saved before these were kept has none.
+  pub readonly disputed: Punch? = none,
 }
 
 pub TimeClock is store.Row
@@ -34,6 +39,18 @@ pub fn TimeClock.new(token_hash: TokenHash) -> TimeClock { TimeClock { token_has
 pub fn TimeClock.first_missing(self) -> Number? { @received.first_missing(@received.highest) }
 
 pub fn TimeClock.receive(edit self, number: Number) { @received.add(number) }
+
+pub fn TimeClock.begin_conflict(edit self, disputed: Punch) {
+  @conflict = disputed.number
+  @disputed = disputed
+}
+
+pub fn TimeClock.end_conflict(edit self, number: Number) {
+  if @conflict == number {
+    @conflict = none
+    @disputed = none
+  }
+}
 
 // Records the clock's word that it has sent every punch up to and including `through`, and that its
 // last punch has this number.

@@ -264,6 +264,7 @@ test "a clock can't make a clerk's requests, nor a clerk a clock's" {
       ("gate", about_clock("register", "yard")),
       ("gate", about_clock("new_token", "gate")),
       ("gate", `{"type":"retire","clock":"gate","reason":"tired"}`),
+      ("gate", end_conflict_message("gate", 1)),
       ("gate", `{"type":"clocks"}`),
       ("gate", close_message(day(7))),
       ("gate", `{"type":"periods"}`),
@@ -350,7 +351,10 @@ test "a batch that disagrees with itself isn't acknowledged, or saved" {
   with_server(() => {
     _ = add_clock("gate")
     expect upload("gate", [punch(1, day(1)), punch(1, day(2))]) == `{"error":"conflict","number":1}`
-    expect status("gate") == `{"type":"status","clock":"gate","last_number":0}`
+    expect status("gate")
+      == `{"type":"status","clock":"gate","last_number":0,"conflict":1,"disputed":`
+        + punch(1, day(2))
+        + "}"
   })
 }
 
@@ -520,7 +524,8 @@ test "a clock that was reset holds a period up, even if its numbers happen to ad
     expect status("gate").contains(`"conflict":1`)
     expect close_period(day(7)) == held_up([("gate", "conflict")])
 
-    // If it was only a garbled resend, sending the true punch puts things right.
+    // If it was only a garbled resend, the clerk can put things right.
+    expect has_type(end_conflict("gate", 1), "status")
     expect upload("gate", [punch(1, day(1)), punch(2, day(9))]) == acknowledged([1, 2])
     expect has_type(close_period(day(7)), "closed")
   })
@@ -988,6 +993,26 @@ test "a confirmation that races a retirement counts, or else the period names it
   })
 }
 
+test "a clash that races the end of a conflict is refused under the old number, or begins a new one" {
+  with_server(() => {
+    _ = add_clock("gate")
+    expect upload("gate", [by_ann(1), by_bo(2)]) == acknowledged([1, 2])
+    expect upload("gate", [by_cy(1)]) == conflict_over(1)
+    (reply, ended) = simulate(
+      only: [],
+      () => tasks.all(() => upload("gate", [by_cy(2)]), () => end_conflict("gate", 1)),
+    )
+
+    expect ended == `{"type":"status","clock":"gate","last_number":2}`
+    if reply == conflict_over(1) {
+      expect status("gate") == ended
+    } else {
+      expect reply == conflict_over(2)
+      expect status("gate").ends_with(`"conflict":2,"disputed":` + by_cy(2) + "}")
+    }
+  })
+}
+
 // These run many times, each with a different fault inside `simulate`: a crash, a power loss, a
 // full disk or a failed sync, at each write and sync in turn.
 test "whatever fails, a clock that erases only what's acknowledged loses and doubles nothing" {
@@ -1025,6 +1050,21 @@ test "whatever fails, a punch that's resent under a new name is paid once" {
   })
 }
 
+test "whatever fails, a conflict that the clock was told of holds a period up" {
+  with_server(() => {
+    _ = add_clock("gate")
+    expect has_type(confirm("gate", february, 0), "confirmed")
+    reply = simulate(() => upload("gate", [by_ann(1), by_bo(1)]))
+
+    restart_after_power_loss()
+    if reply == conflict_over(1) {
+      expect close_period(january) == held_up([("gate", "conflict")])
+    }
+
+    expect send("clerk", `{"type":"clocks"}`).contains(`"last_number":0,`)
+  })
+}
+
 test "whatever fails, a period that the clerk saw close stays closed" {
   with_server(() => {
     token = add_clock("gate")
@@ -1052,7 +1092,9 @@ type Step =
   | send(site: Site, number: Few, day: Few)
   | send_batch(site: Site, FewPunches)
   | confirm(site: Site, day: Few, last_number: Few)
-  // Both clocks resend, fill their gaps and confirm, so that a close can pass.
+  | end_conflict(site: Site, number: Few)
+  // The clerk ends any conflicts, and both clocks resend, fill their gaps and confirm, so that a
+  // close can pass.
   | catch_up(day: Few)
   | close(day: Few)
   | retire(site: Site)
@@ -1063,7 +1105,7 @@ type Steps = List<Step> where it.size <= 20
 data ModelClock {
   days: Map<Int, Int> = Map(),  // each acknowledged punch's day, by its number
   confirmed_day: Int = 0,
-  conflict: Int? = none,
+  disputed: (Int, Int)? = none,  // the number and day of the punch that began its conflict
   is_retired: Bool = false,
 }
 
@@ -1071,7 +1113,7 @@ fn ModelClock.last_number(self) -> Int { @days.keys().max() else 0 }
 fn ModelClock.has_gap(self) -> Bool { @days.size < @last_number() }
 
 fn ModelClock.hold_up(self, cutoff_day: Int) -> Literal? {
-  if @conflict is not none { return "conflict" }
+  if @disputed is not none { return "conflict" }
   if @has_gap() { return "missing" }
   if @confirmed_day < cutoff_day { "unconfirmed" } else { none }
 }
@@ -1093,23 +1135,20 @@ fn Model.send_batch(edit self, site: Site, batch: [(Int, Int)]) {
   reply = upload(site.name, batch.map(((number, on_day)) => punch(number, day(on_day))))
   others_days = @clocks[1 - Int(site)].days.values()  // Punches here differ only by their days.
   edit clock = @clocks[Int(site)]
-  clash = batch.first_where(((number, on_day)) => (clock.days.get(number) else on_day) != on_day)?.0
-  unsettled = if batch.any(it => it.0 == clock.conflict) { none } else { clock.conflict }
-  if (unsettled else clash) is some(disputed) {
-    expect reply == conflict_over(disputed)
-    clock.conflict = clock.conflict else disputed
-    return
-  }
-
+  clash = batch.first_where(((number, on_day)) => (clock.days.get(number) else on_day) != on_day)
+  clock.disputed = clock.disputed else clash
   for i, (number, on_day) in batch {
     if batch[..i].any(earlier => earlier.0 == number and earlier.1 != on_day) {
-      expect reply == conflict_over(number)
-      return
+      clock.disputed = clock.disputed else (number, on_day)
     }
   }
 
+  if clock.disputed is some((number, _)) {
+    expect reply == conflict_over(number)
+    return
+  }
+
   expect reply == acknowledged(batch.map(it => it.0))
-  clock.conflict = none
   for (number, on_day) in batch {
     if clock.days.has(number) { continue }
     clock.days[number] = on_day
@@ -1133,21 +1172,22 @@ fn conflict_over(number: Int) -> Text {
 fn Model.confirm(edit self, site: Site, through_day: Int, last_number: Int) {
   edit clock = @clocks[Int(site)]
   counts = not clock.is_retired
-    and clock.conflict is none
+    and clock.disputed is none
     and not clock.has_gap()
     and last_number == clock.last_number()
   expect has_type(confirm(site.name, day(through_day), last_number), "confirmed") == counts
   if counts { clock.confirmed_day = max(clock.confirmed_day, through_day) }
 }
 
+fn Model.end_conflict(edit self, site: Site, number: Int) {
+  expect has_type(end_conflict(site.name, number), "status")
+  edit clock = @clocks[Int(site)]
+  if clock.disputed?.0 == number { clock.disputed = none }
+}
+
 fn Model.catch_up(edit self, site: Site, through_day: Int) {
   clock = copy @clocks[Int(site)]
-
-  // Nothing else is taken from the clock until its conflict is settled.
-  if clock.conflict is some(number) {
-    @send(site, number, clock.days.get(number) else panic("a conflict is with a saved punch"))
-  }
-
+  if clock.disputed is some((number, _)) { @end_conflict(site, number) }
   for number in 1..=clock.last_number() {
     @send(site, number, clock.days.get(number) else through_day)
   }
@@ -1190,7 +1230,9 @@ fn Model.check_clocks(self) {
   for i, clock in @clocks {
     expect listed[i].at("last_number").int() == clock.last_number()
     expect (listed[i].at("confirmed_through").as_text() else day(0)) == day(clock.confirmed_day)
-    expect listed[i].at("conflict").as_int() == clock.conflict
+    expect listed[i].at("conflict").as_int() == clock.disputed?.0
+    expect listed[i].at("disputed").at("number").as_int() == clock.disputed?.0
+    expect listed[i].at("disputed").at("at").as_text() == clock.disputed.map(it => day(it.1))
     expect (listed[i].at("retired").at("by").as_text() is not none) == clock.is_retired
   }
 }
@@ -1204,7 +1246,7 @@ test "a clock with both a gap and a conflict can still catch up" {
   compare_with_model([:send(:gate, 2, 2), :send(:gate, 2, 1)])
 }
 
-test "a conflict stays, under its first number, until a batch has that punch and no other clash" {
+test "a conflict stays, under its first number, until a clerk ends it" {
   compare_with_model([
     :send_batch(:gate, [(1, 1), (2, 2)]),
     :send_batch(:gate, [(3, 3), (2, 4), (1, 4)]),
@@ -1212,6 +1254,11 @@ test "a conflict stays, under its first number, until a batch has that punch and
     :send_batch(:gate, [(2, 2), (1, 4)]),
     :send_batch(:gate, [(2, 2), (3, 3), (3, 4)]),
     :send_batch(:gate, [(3, 3), (2, 2)]),
+    :end_conflict(:gate, 1),
+    :end_conflict(:gate, 2),
+    :send_batch(:gate, [(3, 3), (3, 4), (1, 4)]),
+    :end_conflict(:gate, 1),
+    :send_batch(:gate, [(3, 1), (3, 2), (3, 3)]),
   ])
 }
 
@@ -1224,6 +1271,7 @@ fn compare_with_model(steps: [Step]) {
         :send(site, number, on_day) => model.send(site, number, on_day)
         :send_batch(site, batch) => model.send_batch(site, batch.map(it => (Int(it.0), Int(it.1))))
         :confirm(site, through_day, last_number) => model.confirm(site, through_day, last_number)
+        :end_conflict(site, number) => model.end_conflict(site, number)
         :catch_up(through_day) => for site in Site.all { model.catch_up(site, through_day) }
         :close(cutoff_day) => model.close(cutoff_day)
         :retire(site) => {

@@ -26,6 +26,7 @@ pub type ClerkRequest =
   | register(NamedClock)
   | new_token(NamedClock)
   | retire(Retire)
+  | end_conflict(EndConflict)
   | clocks
   | close(Close)
   | periods(ListPeriods)
@@ -36,6 +37,7 @@ pub ClerkRequest is Json { tag = :member("type") }
 
 pub data NamedClock { clock: ClockName }
 pub data Retire { clock: ClockName, reason: Remark }
+pub data EndConflict { clock: ClockName, number: Number }
 pub data Close { cutoff: Moment }
 pub data ListPeriods { after: Moment? }
 
@@ -74,6 +76,7 @@ pub data ClockStatus {
   first_missing: Number?,
   confirmed_through: Moment?,
   conflict: Number?,
+  disputed: Punch?,
   retired: Retirement?,
 }
 
@@ -84,6 +87,7 @@ pub fn ClockStatus.of(name: ClockName, clock: TimeClock) -> ClockStatus {
     first_missing: clock.first_missing(),
     confirmed_through: clock.confirmed_through,
     conflict: clock.conflict,
+    disputed: clock.disputed,
     retired: clock.retired,
   }
 }

@@ -112,6 +112,13 @@ pub fn State.retire(edit self, name: ClockName, retirement: Retirement) -> TimeC
   clock
 }
 
+pub fn State.end_conflict(edit self, name: ClockName, number: Number) -> TimeClock {
+  var clock = @clocks.get(name) else fail Refusal.unknown_clock
+  clock.end_conflict(number)
+  @clocks.put(name, clock)
+  clock
+}
+
 pub fn State.confirm(
   edit self,
   caller: Credentials,

@@ -1,7 +1,7 @@
 // Most of these tests break a rule in `State.rules` on purpose, which the requests never do.
 import tasks
 import ./callers { from_clerk, from_clock }
-import ./protocol { Close, Confirmation, NamedClock, Retire, Upload }
+import ./protocol { Close, Confirmation, EndConflict, NamedClock, Retire, Upload }
 import ./talk
 
 const gate = Credentials { clock: "gate", token_hash: [0; 32] }
@@ -240,24 +240,28 @@ test "a punch can't be made up, altered or filed under another clock" {
     == "a punch is saved only as its own clock sent it"
 }
 
-fn mark_gate(edit state: State, conflict: Number?) {
-  _ = state.clocks.update("gate", clock => { clock.conflict = conflict })
+fn mark_gate(edit state: State, disputed: Punch) {
+  _ = state.clocks.update("gate", clock => clock.begin_conflict(disputed))
+}
+
+fn asks_to_end_conflict(clock: ClockName, number: Number) -> Message {
+  from_clerk("pat", :end_conflict(EndConflict { clock, number }))
 }
 
 test "a conflict begins only with a second punch under a number" {
-  expect broken_by(asks_to_upload(gate, [punch(1, 2)]), state => mark_gate(edit state, 1)) == ""
-  expect broken_by(
-    asks_to_upload(gate, [punch(2, 1), punch(2, 2)]),
-    state => mark_gate(edit state, 2),
-  ) == ""
+  clashing = asks_to_upload(gate, [punch(1, 2), punch(2, 1), punch(2, 2)])
+  for number in [1, 2] {
+    expect broken_by(clashing, state => mark_gate(edit state, punch(number, 2))) == ""
+  }
 
   message: Message? = each(
     none,
     asks_to_upload(gate, [punch(1, 1), punch(2, 2)]),
     asks_to_upload(gate, [punch(2, 2), punch(2, 2)]),
+    asks_to_upload(gate, [punch(1, 3)]),
     asks_to_upload(yard, [punch(1, 2)]),
   )
-  expect broken_by(message, state => mark_gate(edit state, each(1, 2)))
+  expect broken_by(message, state => mark_gate(edit state, punch(each(1, 2), 2)))
     == "only a clock's own punch begins its conflict"
 }
 
@@ -265,18 +269,30 @@ test "a conflict stays as it began, until a clerk ends it" {
   rule = "only a clerk ends a conflict"
   var before = sample_state()
   _ = before.upload(gate, [punch(2, 8)], now)
-  mark_gate(edit before, 1)
-  both = asks_to_upload(gate, [punch(1, 1), punch(2, 9)])
-  expect before.broken_by(both, state => mark_gate(edit state, 2)) == rule
+  mark_gate(edit before, punch(1, 2))
+  clashes = [punch(1, 3), punch(2, 9)]
+  for clash in clashes {
+    expect before.broken_by(asks_to_upload(gate, clashes), state => mark_gate(edit state, clash))
+      == rule
+  }
+
+  expect before.broken_by(
+    asks_to_end_conflict("gate", 1),
+    state => _ = state.end_conflict("gate", 1),
+  ) == ""
 
   message: Message? = each(
     none,
+    asks_to_close(14),
+    asks_to_retire("gate"),
+    asks_to_end_conflict("gate", 2),
+    asks_to_end_conflict("yard", 1),
     asks_to_confirm(gate, 14, last_number: 2),
     asks_to_upload(gate, [punch(1, 1)]),
     asks_to_upload(gate, [punch(1, 2), punch(2, 8)]),
     asks_to_upload(yard, [punch(1, 1)]),
   )
-  expect before.broken_by(message, state => mark_gate(edit state, none)) == rule
+  expect before.broken_by(message, state => _ = state.end_conflict("gate", 1)) == rule
 }
 
 // ## The most that the quotas allow

@@ -232,25 +232,32 @@ fn are_punches_as_sent(before: State, after: State, message: Message?) -> Bool {
   })
 }
 
-// A conflict begins when the clock sends a second punch under a number.
+fn has_same_conflict(old_clock: TimeClock?, clock: TimeClock?) -> Bool {
+  clock?.conflict == old_clock?.conflict and clock?.disputed == old_clock?.disputed
+}
+
+// A conflict begins when the clock sends a second punch under a number, and records that punch.
 fn are_conflicts_its_own(before: State, after: State, message: Message?) -> Bool {
   after.clocks.all_changes(before.clocks, (name, old_clock, clock) => {
-    if old_clock?.conflict is not none { return true }
-    number = clock?.conflict else return true
+    if old_clock?.conflict is not none or has_same_conflict(old_clock, clock) { return true }
+    punch = clock?.disputed else return false
     some(:upload(upload)) = before.request_by(name, message) else return false
-    upload.punches.any(
-      punch => punch.number == number
-        and ((before.punches.get((name, number)) is some(first) and not is_copy_of(first, punch))
-          or upload.punches.any(other => other.number == number and other != punch))
-    )
+    clashes = upload.punches.any(other => other.number == punch.number and other != punch)
+      or (before.punches.get((name, punch.number)) is some(first) and not is_copy_of(first, punch))
+    clock?.conflict == punch.number and upload.punches.has(punch) and clashes
   })
 }
 
-// A conflict stays just as it began, until a clerk ends it.
+// A conflict stays just as it began, until a clerk asks to end that very one.
 fn are_conflicts_ended_by_clerk(before: State, after: State, message: Message?) -> Bool {
-  after.clocks.all_changes(before.clocks, (_, old_clock, clock) => {
-    number = old_clock?.conflict else return true
-    clock?.conflict == number or (clock?.conflict is none and message is some(:from_clerk(_)))
+  after.clocks.all_changes(before.clocks, (name, old_clock, clock) => {
+    if old_clock?.conflict is none or has_same_conflict(old_clock, clock) { return true }
+    message is some(:from_clerk(sent))
+      and sent.request is :end_conflict(asked)
+      and asked.clock == name
+      and asked.number == old_clock?.conflict
+      and clock?.conflict is none
+      and clock?.disputed is none
   })
 }
 

@@ -63,6 +63,17 @@ spec fn agrees_with_itself(batch: [Punch]) -> Bool {
   }
 }
 
+// The batch has this punch, and a different one is saved under its number or comes before it there.
+spec fn State.is_second_punch(self, name: ClockName, punch: Punch, batch: [Punch]) -> Bool {
+  (batch.has(punch) and @disputes(name, punch)) or follows_another(punch, batch)
+}
+
+spec fn follows_another(punch: Punch, batch: [Punch]) -> Bool {
+  any j in 0..batch.size {
+    batch[j] == punch and any i in 0..j { batch[i].number == punch.number and batch[i] != punch }
+  }
+}
+
 spec fn has_arrived(number: Int, received: Received, batch: [Punch]) -> Bool {
   1 <= number <= max_number
     and (received.has(number) or any punch in batch { punch.number == number })
@@ -100,7 +111,7 @@ pub fn State.upload(edit self, caller: Credentials, batch: [Punch], now: Moment)
     @has_filed_timely_punches_since(old self, now)
   }
 
-  // Every conflict is noticed and recorded, and nothing is saved until it's settled.
+  // Every conflict is noticed and recorded, and nothing is saved until a clerk ends it.
   claim if (old self).admits(caller) {
     (succeeds and result is :conflict(_))
       == not (old self).is_clear_of_conflict(caller.clock, batch)
@@ -113,16 +124,21 @@ pub fn State.upload(edit self, caller: Credentials, batch: [Punch], now: Moment)
     succeeds and every cutoff: Moment { @is_held_up_by(caller.clock, cutoff) }
   }
 
+  // A refusal gives the number that began the conflict.
   claim if succeeds {
     @clocks.row(caller.clock) is some(sender) and match result {
       :saved => sender.conflict is none
       :conflict(number) => {
         earlier = (old @clocks).row(caller.clock)?.conflict
         identical(@punches, old @punches)
-          and sender.conflict == (earlier else number)
-          and (earlier == number or any punch in batch {
-            punch.number == number and (old self).disputes(caller.clock, punch)
-          })
+          and sender.conflict == number
+          and if earlier is not none {
+            earlier == number
+          } else {
+            sender.disputed is some(punch)
+              and punch.number == number
+              and (old self).is_second_punch(caller.clock, punch, batch)
+          }
       }
     }
   }
@@ -130,19 +146,17 @@ pub fn State.upload(edit self, caller: Credentials, batch: [Punch], now: Moment)
   claim if succeeds and (old self).is_valid() { @is_valid() and @keeps_lists_of(old self) }
 
   var clock = @clock_of(caller)
-  if clock.conflict is some(number) and not batch.any(punch => punch.number == number) {
-    return :conflict(number)
-  }
-
-  if @first_conflict(caller.clock, batch) is some(number) {
-    if clock.conflict is none { clock.conflict = number }
+  if clock.conflict is some(number) { return :conflict(number) }
+  if (@first_clash_with_saved(caller.clock, batch) else first_clash_within(batch)) is some(punch) {
+    clock.begin_conflict(punch)
     @clocks.put(caller.clock, clock)
-    return :conflict(number)
+    return :conflict(punch.number)
   }
 
   spec received_before = clock.received
   for done, punch in batch {
     invariant every earlier in batch[..done] { @holds(caller.clock, earlier) }
+    invariant every other in batch { not @disputes(caller.clock, other) }
     invariant if clock.retired is none { @has_filed_timely_punches_since(old self, now) }
     invariant if (old self).is_valid() {
       @has_numbered_aside() and @keeps_lists_of(old self) and @aside_count >= old @aside_count
@@ -162,21 +176,36 @@ pub fn State.upload(edit self, caller: Credentials, batch: [Punch], now: Moment)
 
   // This comes after the loop, since a later punch may fill a gap that an earlier one left.
   if clock.received.has_too_many_gaps() { fail Refusal.too_many_gaps }
-  clock.conflict = none
   @clocks.put(caller.clock, clock)
   :saved
 }
 
-fn State.first_conflict(self, name: ClockName, batch: [Punch]) -> Number? {
-  claim if result is some(number) {
-    any punch in batch { punch.number == number and @disputes(name, punch) }
+fn State.first_clash_with_saved(self, name: ClockName, batch: [Punch]) -> Punch? {
+  claim if result is some(punch) {
+    batch.has(punch) and @disputes(name, punch)
   } else {
     every punch in batch { not @disputes(name, punch) }
   }
 
   for punch in batch {
     if @punches.get((name, punch.number)) is some(saved) and not saved.matches(punch) {
-      return punch.number
+      return punch
+    }
+  }
+
+  none
+}
+
+// The first punch that has the number of a different one before it.
+fn first_clash_within(batch: [Punch]) -> Punch? {
+  claim (result is none) == agrees_with_itself(batch)
+  claim if result is some(punch) { follows_another(punch, batch) }
+
+  for done, punch in batch {
+    invariant agrees_with_itself(batch[..done])
+
+    if batch[..done].any(earlier => earlier.number == punch.number and earlier != punch) {
+      return punch
     }
   }
 
@@ -184,20 +213,16 @@ fn State.first_conflict(self, name: ClockName, batch: [Punch]) -> Number? {
 }
 
 fn State.save_punch(edit self, name: ClockName, punch: Punch, is_retired: Bool, now: Moment) {
-  claim if succeeds { @holds(name, punch) }
+  proved require not @disputes(name, punch)
+  claim @holds(name, punch)
   claim if not is_retired { @has_filed_timely_punches_since(old self, now) }
   claim @only_adds_to(old self)
   claim @punches.differs_only_at(old @punches, (name, punch.number))
   claim if (old self).has_numbered_aside() { @has_numbered_aside() }
   claim if (old self).has_periods_end_to_end() { @keeps_lists_of(old self) }
   claim @aside_count >= old @aside_count
-  claim fails == (old self).disputes(name, punch)
 
-  if @punches.get((name, punch.number)) is some(saved) {
-    // They can only differ if the batch has both, since `upload` has looked at the earlier ones.
-    if not saved.matches(punch) { fail Refusal.conflict(PunchNumber { number: punch.number }) }
-    return
-  }
+  if @punches.has((name, punch.number)) { return }
 
   var new = SavedPunch { worker: punch.worker, kind: punch.kind, at: punch.at, aside: none }
   is_duplicate = @is_duplicate(name, new)
