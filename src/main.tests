@@ -899,6 +899,47 @@ test "a conflict keeps its first number, even on a retired clock, and a later cl
   })
 }
 
+// ## Numbers that were only cited
+
+fn missing(number: Int) -> Text {
+  json.object().put("error", "missing").put("number", number).finish()
+}
+
+test "a number that a refused confirmation cited holds a period up until it arrives" {
+  with_server(() => {
+    token = add_clock("gate")
+    expect has_type(confirm("gate", february, 0), "confirmed")
+    expect confirm("gate", february, 2) == missing(1)
+    restart_after_power_loss()
+    expect sign_in_clock("gate", "gate", token) == welcome
+    expect close_period(january) == held_up([("gate", "missing")])
+    expect status("gate").contains(`"last_number":0,"first_missing":1,`)
+
+    expect upload("gate", [by_ann(1)]) == acknowledged([1])
+    expect status("gate").contains(`"last_number":1,"first_missing":2,`)
+    expect close_period(january) == held_up([("gate", "missing")])
+
+    expect upload("gate", [by_bo(2)]) == acknowledged([2])
+    expect has_type(close_period(january), "closed")
+    expect labels(fetch_page(january)) == ["gate 1", "gate 2"]
+  })
+}
+
+test "a garbled number holds a period up only until the next confirmation that's accepted" {
+  with_server(() => {
+    _ = add_clock("gate")
+    expect has_type(confirm("gate", february, 0), "confirmed")
+    expect confirm("gate", february, 9_000_000) == missing(1)
+    expect confirm("gate", "2999-01-01T00:00:00Z", 0).starts_with(`{"error":"future"`)
+    expect close_period(january) == held_up([("gate", "missing")])
+
+    expect has_type(confirm("gate", february, 0), "confirmed")
+    expect not status("gate").contains("first_missing")
+    expect has_type(close_period(january), "closed")
+    expect fetch_page(january).is_empty()
+  })
+}
+
 // ## Races and faults
 
 test "a punch that several clocks deliver at once is paid once" {
