@@ -1146,16 +1146,21 @@ type Steps = List<Step> where it.size <= 20
 data ModelClock {
   days: Map<Int, Int> = Map(),  // each acknowledged punch's day, by its number
   confirmed_day: Int = 0,
+  cited: Int = 0,  // in its last confirmation that was accepted, or refused as missing
   disputed: (Int, Int)? = none,  // the number and day of the punch that began its conflict
   is_retired: Bool = false,
 }
 
 fn ModelClock.last_number(self) -> Int { @days.keys().max() else 0 }
-fn ModelClock.has_gap(self) -> Bool { @days.size < @last_number() }
+fn ModelClock.last_known(self) -> Int { max(@last_number(), @cited) }
+
+fn ModelClock.first_missing(self, last: Int) -> Int? {
+  List.filled_by(last, i => i + 1).first_where(number => not @days.has(number))
+}
 
 fn ModelClock.hold_up(self, cutoff_day: Int) -> Literal? {
   if @disputed is not none { return "conflict" }
-  if @has_gap() { return "missing" }
+  if @first_missing(@last_known()) is not none { return "missing" }
   if @confirmed_day < cutoff_day { "unconfirmed" } else { none }
 }
 
@@ -1212,12 +1217,21 @@ fn conflict_over(number: Int) -> Text {
 
 fn Model.confirm(edit self, site: Site, through_day: Int, last_number: Int) {
   edit clock = @clocks[Int(site)]
-  counts = not clock.is_retired
-    and clock.disputed is none
-    and not clock.has_gap()
-    and last_number == clock.last_number()
-  expect has_type(confirm(site.name, day(through_day), last_number), "confirmed") == counts
-  if counts { clock.confirmed_day = max(clock.confirmed_day, through_day) }
+  reply = confirm(site.name, day(through_day), last_number)
+  if clock.is_retired {
+    expect reply == refused("retired")
+  } else if clock.disputed is some((number, _)) {
+    expect reply == conflict_over(number)
+  } else if clock.first_missing(last_number) is some(number) {
+    expect reply == missing(number)
+    clock.cited = last_number
+  } else if last_number < clock.last_number() {
+    expect reply.starts_with(`{"error":"not_last"`)
+  } else {
+    expect has_type(reply, "confirmed")
+    clock.cited = last_number
+    clock.confirmed_day = max(clock.confirmed_day, through_day)
+  }
 }
 
 fn Model.end_conflict(edit self, site: Site, number: Int) {
@@ -1270,6 +1284,7 @@ fn Model.check_clocks(self) {
   listed = reply.at("clocks").items().list()
   for i, clock in @clocks {
     expect listed[i].at("last_number").int() == clock.last_number()
+    expect listed[i].at("first_missing").as_int() == clock.first_missing(clock.last_known())
     expect (listed[i].at("confirmed_through").as_text() else day(0)) == day(clock.confirmed_day)
     expect listed[i].at("conflict").as_int() == clock.disputed?.0
     expect listed[i].at("disputed").at("number").as_int() == clock.disputed?.0
@@ -1300,6 +1315,25 @@ test "a conflict stays, under its first number, until a clerk ends it" {
     :send_batch(:gate, [(3, 3), (3, 4), (1, 4)]),
     :end_conflict(:gate, 1),
     :send_batch(:gate, [(3, 1), (3, 2), (3, 3)]),
+  ])
+}
+
+test "a cited number is replaced by a lower one that's missing, and outlasts other refusals" {
+  compare_with_model([
+    :send_batch(:gate, [(1, 1), (2, 2)]),
+    :confirm(:gate, 1, 2),
+    :confirm(:gate, 2, 4),
+    :confirm(:gate, 2, 1),
+    :send(:gate, 1, 2),
+    :confirm(:gate, 2, 2),
+    :end_conflict(:gate, 1),
+    :confirm(:gate, 2, 3),
+    :send(:gate, 3, 3),
+    :confirm(:gate, 2, 4),
+    :retire(:gate),
+    :confirm(:gate, 2, 3),
+    :retire(:yard),
+    :close(1),
   ])
 }
 

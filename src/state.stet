@@ -126,6 +126,17 @@ pub fn State.confirm(
   last_number: LastNumber,
   now: Moment,
 ) {
+  // A clock that tells of a punch that hasn't arrived holds up every period, whatever it had
+  // confirmed before. A change that fails saves nothing, so this one mustn't.
+  claim if (old self).admits(caller)
+      and (old @clocks).row(caller.clock) is some(sender)
+      and sender.retired is none
+      and through <= now
+      and sender.conflict is none
+      and not sender.received.has_all_through(last_number) {
+    succeeds and every cutoff: Moment { @is_held_up_by(caller.clock, cutoff) }
+  }
+
   var clock = @clock_of(caller)
   clock.confirm(through, last_number, now)
   @clocks.put(caller.clock, clock)
