@@ -1,14 +1,15 @@
 # Notes
 
 ## Open questions
-SPEC.md leaves these to the builder. Each says what the server does today.
+Each says what the server does today.
 
-- **Does a number that went missing after a confirmation hold up the period?** Yes, if the clock has uploaded a higher one, since the server can't know the date of a punch that it hasn't seen. But a number that the clock has only cited, in a confirmation that was refused as `missing`, isn't remembered, so a period that it had confirmed earlier still closes. Remembering it would be stricter, but one garbled number would then block the clock until it's retired.
+- **Should a number that was only in a refused upload count as missing?** It doesn't. If a clock gives a number to two new punches in one batch, neither is saved, and once the clerk ends the conflict, a period that the clock had already confirmed can close before it resends either. The clerk has seen only the later one, as `disputed`.
+- **Should `end_conflict` tell two conflicts over one number apart?** It goes by the number alone. So a clerk who repeats it after getting no reply also ends a new conflict over that number, if one began in between.
 
 ## Rules that must always hold
 1. **No punch is lost.** Once my punch is acknowledged, payroll can get it as it was sent, whatever crashes afterward.
 2. **No punch is paid twice.** However often a clock resends it, a punch is in one period or is kept aside, and only once. A punch that another clock has already delivered never goes into a period.
-3. **No period closes early.** Every clock in service has confirmed delivery through the cutoff, with no numbers missing, and a refusal names each clock that hasn't.
+3. **No period closes early.** Every clock in service has confirmed delivery through the cutoff, with no numbers missing, and a refusal names each clock that hasn't. No period closes while a clock in service has a number known to be missing.
 4. **No clash goes unheard.** Once a clock in service gives one number to two punches, no period closes until a clerk ends the conflict or retires the clock, even across a restart.
 5. **Silence isn't confirmation.** Only a clock's own word counts, and only for time that has already passed.
 6. **A closed period never changes.** A stray punch dated inside it is kept aside for the clerk.
@@ -32,4 +33,4 @@ SPEC.md leaves these to the builder. Each says what the server does today.
 - Closing at a cutoff that's already closed returns that period. The first period has no beginning.
 - Fetching removes nothing, and punches are kept for good. Only a closed period can be fetched.
 - A message with an unknown field is malformed.
-- Sizes and quotas: a sign-in frame is 1 KiB at most, any other request 1 MiB, and an upload 1,000 punches. A worker is 1 to 128 bytes, a reason for retiring 1 to 200, and a clock's name 1 to 64 of a-z, 0-9 and `-`. A clock has numbers up to 10,000,000, and up to 1,000 gaps in them, counted once a whole upload is in. There may be 10,000 clocks, counting retired ones.
+- Sizes and quotas: a sign-in frame is 1 KiB at most, any other request 1 MiB, and an upload 1,000 punches. A worker is 1 to 128 bytes, a reason for retiring 1 to 200, and a clock's name 1 to 64 of a-z, 0-9 and `-`. A clock has numbers up to 10,000,000, and up to 1,000 gaps in them, counted from its uploads alone, once a whole one is in. There may be 10,000 clocks, counting retired ones.

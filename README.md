@@ -56,13 +56,14 @@ If you make a clock: a punch that can't be read, such as one with an empty badge
 | `fetch_aside {after?}` | `punches {punches}`, the next 1,000 that were kept aside, each with `aside {position, reason}`. `after` is the last one's position | |
 
 - A period runs from just after the previous cutoff, up to and including its own. To read a list, ask until a page is empty.
-- A clock holds a period up because it's `unconfirmed`, has a number `missing` below the highest that it has uploaded, or has a `conflict`: it gave one number to two punches.
+- A clock holds a period up because it's `unconfirmed`, has a number `missing`, or has a `conflict`: it gave one number to two punches.
+- A number is missing if it hasn't arrived, and the clock has uploaded a higher one, or has cited it or a higher one. `first_missing` is the lowest, and `last_number` is the highest uploaded. The number that counts as cited is the one in the clock's last confirmation that was accepted or refused as `missing`, so a garbled one blocks nothing for good. A refused confirmation never moves the confirmed time.
 - Any upload that's refused as `conflict` saves no punch, and leaves its clock with a conflict. Until a clerk ends that, the clock can't confirm, and every upload is refused with the number that began it. `disputed {number, worker, kind, at}` is the refused punch that began it, or the later in the batch of two new ones. A conflict that an older build saved has no `disputed`.
 - `end_conflict` ends the clock's conflict if it has that number, even on a retired clock, and otherwise changes nothing. It neither saves nor confirms any punch, so note `disputed` first.
 - A punch is kept aside if it's a `duplicate`, is dated in a `closed_period`, comes from a `retired_clock`, or has a `future_date` over a day ahead. The reason is the first of those that applies.
 - A `duplicate` has the same worker, kind and instant as a punch that's already saved from another clock, as when a device is registered again under a new name and resends it. The server can't tell that from a worker who punched two clocks at the same instant, so that second punch is kept aside too.
 - A retired clock holds nothing up. `closed_without` names those that would have.
-- After `try_later`, or no reply, a request may or may not have been saved, and it's safe to send it again. If a repeated `register` gets `name_taken`, ask for a `new_token`.
+- After `try_later`, or no reply, a request may or may not have been saved, and it's safe to send it again. If a repeated `register` gets `name_taken`, ask for a `new_token`. Before you repeat an `end_conflict`, check in `clocks` that `disputed` is the same.
 - The server hangs up after `malformed {detail}`, `too_long` and `bad_token`, and after five idle minutes. When it's full, it also hangs up on callers that haven't signed in, to make room.
 
 ## What's proved
@@ -72,9 +73,10 @@ The proofs take the storage library's word for how its tables work. They don't s
 **Of every change that the server can save,** including any that's added later. These are checked at run time too (src/store_rules.stet):
 - A punch is saved only by its own clock's upload, just as it was sent. It's never changed or removed, and each clock has one at most under each number.
 - A clock's confirmed time moves only when that clock confirms, with its current token. It moves forward, to the time that the clock gave, which has passed.
+- The number that a clock has cited is replaced only by the one in its own confirmation.
 - A clock is registered, given a new token or retired, and a period is closed, only when a clerk asks for just that. Retiring is final, and no clock is forgotten.
 - A conflict begins only when the clock sends a second punch under a number, and records a punch that it sent there. It stays as it began until a clerk asks to end it, by its number.
-- A period closes only if its cutoff has passed, and every clock that isn't retired has confirmed through it, with no conflict and no number missing below its highest. `closed_without` names just the clocks that haven't, apart from those retired before the period began.
+- A period closes only if its cutoff has passed, and every clock that isn't retired has confirmed through it, with no conflict and no number missing up to the highest that it has uploaded or the one that it has cited. `closed_without` names just the clocks that haven't, apart from those retired before the period began.
 - A period's record never changes, and each begins where the last one ended. A new punch that's dated inside one is kept aside.
 
 **Of the saved data as a whole,** starting from an empty store. Nothing checks these at run time (src/validity.stet):
@@ -85,7 +87,7 @@ The proofs take the storage library's word for how its tables work. They don't s
 **Of the functions that decide:**
 - An upload is accepted exactly when the clock's token is current, it has no conflict, the batch contradicts neither itself nor a saved punch, and it leaves 1,000 gaps at most. One with a current token that contradicts either leaves its clock with a conflict, and saves no punch. A clock in service then holds up every period.
 - An acknowledgment lists just the batch's numbers, and is only made once the store has reported a change that saved them all. A new punch isn't kept aside if its clock is in service and it's dated between the last cutoff and now, unless another clock has delivered one like it.
-- A clock in service with no conflict can confirm a past time exactly when it cites its highest number and none is missing.
+- A clock in service with no conflict can confirm a past time exactly when it cites its highest number and none is missing. If one is missing up to the number that it cites, that number is recorded, its confirmed time stays, and it holds up every period. No other refusal replaces the number.
 - Once its cutoff has passed, the next period closes exactly when no clock holds it up, and a refusal names just the clocks that do.
 - A caller's status, or its refusal, doesn't depend on any clock whose token it doesn't have, and no status depends on a token. That says nothing of timing, or of other replies.
 

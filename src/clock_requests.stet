@@ -4,14 +4,14 @@ import server/saved_state
 import ./callers { FromClock }
 import ./protocol { Acknowledged, Reply }
 import ./refusal { PunchNumber, Refusal }
-import ./state { database, State, UploadOutcome }
+import ./state { database, State, Outcome }
 
 pub fn answer(message: FromClock) -> Reply {
   // A clock is told to erase just the punches that it sent, and only once the store has saved them.
   claim if succeeds and result is :acknowledged(reply) {
     message.request is :upload(upload)
       and reply.numbers == upload.punches.map(punch => punch.number)
-      and saved_state.Database<State>.change<UploadOutcome> returned :saved
+      and saved_state.Database<State>.change<Outcome> returned :saved
   }
 
   match message.request {
@@ -38,13 +38,14 @@ fn save(message: FromClock) {
     state.cause.set(:from_clock(message))
     match message.request {
       :upload(upload) => state.upload(message.caller, upload.punches, tx.now)
-      :confirm(word) => {
-        state.confirm(message.caller, word.through, word.last_number, tx.now)
-        UploadOutcome.saved
-      }
+      :confirm(word) => state.confirm(message.caller, word.through, word.last_number, tx.now)
       :status => panic("a read makes no change")
     }
   })
 
-  if outcome is :conflict(number) { fail Refusal.conflict(PunchNumber { number }) }
+  match outcome {
+    :saved => {}
+    :conflict(number) => fail Refusal.conflict(PunchNumber { number })
+    :missing(number) => fail Refusal.missing(PunchNumber { number })
+  }
 }

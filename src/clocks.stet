@@ -22,6 +22,9 @@ pub type TimeClock {
   pub readonly confirmed_through: Moment? = none,
   pub readonly retired: Retirement? = none,
 
+  // The number in its last confirmation that was accepted, or refused as `missing`.
+  pub readonly cited: LastNumber = 0,
+
   // A number that the clock gave to a second punch, as it does after a reset. Its numbers then no
   // longer say what has been delivered, so nothing is taken from it until a clerk ends the
   // conflict.
@@ -35,8 +38,10 @@ pub TimeClock is store.Row
 
 pub fn TimeClock.new(token_hash: TokenHash) -> TimeClock { TimeClock { token_hash } }
 
-// The lowest number that the clock has skipped.
-pub fn TimeClock.first_missing(self) -> Number? { @received.first_missing(@received.highest) }
+// The lowest number that the clock has skipped, or has cited and not sent.
+pub fn TimeClock.first_missing(self) -> Number? {
+  @received.first_missing(max(@received.highest, @cited))
+}
 
 pub fn TimeClock.receive(edit self, number: Number) { @received.add(number) }
 
@@ -53,21 +58,30 @@ pub fn TimeClock.end_conflict(edit self, number: Number) {
 }
 
 // Records the clock's word that it has sent every punch up to and including `through`, and that its
-// last punch has this number.
-pub fn TimeClock.confirm(edit self, through: Moment, last_number: LastNumber, now: Moment) {
+// last punch has this number. If a number up to that one is missing, it records only that the clock
+// has cited it, and returns the lowest that's missing.
+pub fn TimeClock.confirm(
+  edit self,
+  through: Moment,
+  last_number: LastNumber,
+  now: Moment,
+) -> Number? {
+  spec is_heard = old @retired is none and old @conflict is none and through <= now
+  spec is_whole = (old @received).has_all_through(last_number)
+
   // A confirmation counts exactly when it's about the past, cites the last number, and leaves none
   // missing.
-  claim succeeds
-    == (old @retired is none
-      and old @conflict is none
-      and through <= now
-      and last_number == old @received.highest
-      and (old @received).has_all_through(last_number))
-  claim if succeeds {
-    @confirmed_through == max(old @confirmed_through else through, through)
-  }
+  claim (succeeds and result is none)
+    == (is_heard and is_whole and last_number == old @received.highest)
+  claim (succeeds and result is not none) == (is_heard and not is_whole)
+  claim @confirmed_through
+    == if succeeds and result is none {
+      some(max(old @confirmed_through else through, through))
+    } else {
+      old @confirmed_through
+    }
 
-  claim if fails { @confirmed_through == old @confirmed_through }
+  claim @cited == if succeeds { last_number } else { old @cited }
 
   if @retired is not none { fail Refusal.retired }
   if @conflict is some(number) { fail Refusal.conflict(PunchNumber { number }) }
@@ -75,13 +89,16 @@ pub fn TimeClock.confirm(edit self, through: Moment, last_number: LastNumber, no
   // A clock that could vouch for the future could then fall silent, and hold nothing up.
   if through > now { fail Refusal.future(ServerTime { now }) }
   if @received.first_missing(last_number) is some(number) {
-    fail Refusal.missing(PunchNumber { number })
+    @cited = last_number
+    return number
   }
 
   // A clock that has forgotten its own punches can't vouch for them.
   highest = @received.highest
   if last_number < highest { fail Refusal.not_last(PunchNumber { number: highest }) }
+  @cited = last_number
   if not @has_confirmed(through) { @confirmed_through = through }
+  none
 }
 
 pub fn TimeClock.has_confirmed(self, time: Moment) -> Bool {
@@ -102,6 +119,7 @@ pub spec fn TimeClock.has_delivered_through(self, cutoff: Moment) -> Bool {
   @confirmed_through is some(through)
     and through >= cutoff
     and @received.has_all_through(@received.highest)
+    and @received.has_all_through(@cited)
     and @conflict is none
 }
 

@@ -291,7 +291,7 @@ test "a stranger or a clock gets the same replies, whatever another clock has do
     expect sign_in_clock("stranger", "yard", "a-guess") == refused("bad_token")
     expect upload("gate", [punch(1, day(1))]) == acknowledged([1])
     expect confirm("gate", day(7), 3) == `{"error":"missing","number":2}`
-    expect status("gate") == `{"type":"status","clock":"gate","last_number":1}`
+    expect status("gate") == `{"type":"status","clock":"gate","last_number":1,"first_missing":2}`
   })
 }
 
@@ -940,6 +940,15 @@ test "a garbled number holds a period up only until the next confirmation that's
   })
 }
 
+test "a number that's only cited doesn't count toward the quota of gaps" {
+  with_server(() => {
+    _ = add_clock("gate")
+    expect confirm("gate", february, 10_000_000) == missing(1)
+    evens = List.filled_by(1_000, i => punch(2 * i + 2, day(1)))
+    expect has_type(upload("gate", evens), "acknowledged")
+  })
+}
+
 // ## Races and faults
 
 test "a punch that several clocks deliver at once is paid once" {
@@ -1091,15 +1100,19 @@ test "whatever fails, a punch that's resent under a new name is paid once" {
   })
 }
 
-test "whatever fails, a conflict that the clock was told of holds a period up" {
+test "whatever fails, a conflict or a gap that the clock was told of holds a period up" {
   with_server(() => {
     _ = add_clock("gate")
     expect has_type(confirm("gate", february, 0), "confirmed")
-    reply = simulate(() => upload("gate", [by_ann(1), by_bo(1)]))
+    (request, reason) = each(
+      (upload_message([by_ann(1), by_bo(1)]), "conflict"),
+      (confirm_message(february, 1), "missing"),
+    )
+    reply = simulate(() => send("gate", request))
 
     restart_after_power_loss()
-    if reply == conflict_over(1) {
-      expect close_period(january) == held_up([("gate", "conflict")])
+    if reply == json.object().put("error", reason).put("number", 1).finish() {
+      expect close_period(january) == held_up([("gate", reason)])
     }
 
     expect send("clerk", `{"type":"clocks"}`).contains(`"last_number":0,`)

@@ -63,6 +63,10 @@ pub const database = saved_state.Database<State>.new()
 
 // ## Clocks
 
+// How a clock's upload or confirmation ended. These two refusals are results and not failures,
+// because the clock's record of them has to be saved.
+pub type Outcome = saved | conflict(Number) | missing(Number)
+
 // The caller has the current token of the clock that it names.
 spec fn State.admits(self, caller: Credentials) -> Bool {
   @clocks.row(caller.clock) is some(clock) and clock.token_hash == caller.token_hash
@@ -125,7 +129,7 @@ pub fn State.confirm(
   through: Moment,
   last_number: LastNumber,
   now: Moment,
-) {
+) -> Outcome {
   // A clock that tells of a punch that hasn't arrived holds up every period, whatever it had
   // confirmed before. A change that fails saves nothing, so this one mustn't.
   claim if (old self).admits(caller)
@@ -134,10 +138,13 @@ pub fn State.confirm(
       and through <= now
       and sender.conflict is none
       and not sender.received.has_all_through(last_number) {
-    succeeds and every cutoff: Moment { @is_held_up_by(caller.clock, cutoff) }
+    succeeds
+      and result is :missing(_)
+      and every cutoff: Moment { @is_held_up_by(caller.clock, cutoff) }
   }
 
   var clock = @clock_of(caller)
-  clock.confirm(through, last_number, now)
+  missing = clock.confirm(through, last_number, now)
   @clocks.put(caller.clock, clock)
+  if missing is some(number) { :missing(number) } else { :saved }
 }

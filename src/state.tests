@@ -42,7 +42,7 @@ fn sample_state() -> State {
   var state = State {}
   for clock in [gate, yard] { state.register(clock.clock, clock.token_hash) }
   _ = state.upload(gate, [punch(1, 1)], now)
-  state.confirm(gate, day(14), 1, now)
+  _ = state.confirm(gate, day(14), 1, now)
   _ = state.retire("yard", retirement)
   _ = state.close(day(7), "pat", now)
   state
@@ -75,9 +75,9 @@ fn force_close(edit state: State, cutoff: Moment, without: List<ClockName> = ["y
 
 test "a clock can't be forgotten, or confirm the future" {
   expect broken_by(none, state => state.clocks.remove("gate")) == "a clock is never forgotten"
-  expect broken_by(asks_to_confirm(gate, 30), state => state.confirm(gate, day(30), 1, day(31)))
+  expect broken_by(asks_to_confirm(gate, 30), state => _ = state.confirm(gate, day(30), 1, day(31)))
     == ""
-  expect broken_by(asks_to_confirm(gate, 31), state => state.confirm(gate, day(31), 1, day(31)))
+  expect broken_by(asks_to_confirm(gate, 31), state => _ = state.confirm(gate, day(31), 1, day(31)))
     == "a clock confirms only time that has passed"
 }
 
@@ -134,6 +134,11 @@ test "a period can't be reopened, or closed early" {
     _ = state.upload(gate, [punch(3, 20)], now)
     force_close(edit state, day(14))
   }) == rule
+
+  expect broken_by(asks_to_close(14), state => {
+    _ = state.confirm(gate, day(14), 2, now)
+    force_close(edit state, day(14))
+  }) == rule
 }
 
 test "a period names just the clocks that gave no word for it" {
@@ -154,7 +159,8 @@ test "a clock that was retired by the last cutoff isn't named again" {
 
 test "a confirmed time moves only by that clock's own confirmation" {
   rule = "only a clock's own word moves its confirmed time"
-  expect broken_by(asks_to_confirm(gate, 20), state => state.confirm(gate, day(20), 1, now)) == ""
+  expect broken_by(asks_to_confirm(gate, 20), state => _ = state.confirm(gate, day(20), 1, now))
+    == ""
 
   message: Message? = each(
     none,
@@ -165,13 +171,32 @@ test "a confirmed time moves only by that clock's own confirmation" {
     asks_to_confirm(gate, 19),
     asks_to_confirm(gate, 20, last_number: 2),
   )
-  expect broken_by(message, state => state.confirm(gate, day(20), 1, now)) == rule
+  expect broken_by(message, state => _ = state.confirm(gate, day(20), 1, now)) == rule
+}
+
+test "a cited number is replaced only by that clock's own confirmation" {
+  var before = sample_state()
+  expect before.confirm(gate, day(14), 3, now) == :missing(2)
+  expect before.broken_by(
+    asks_to_confirm(gate, 14),
+    state => _ = state.confirm(gate, day(14), 1, now),
+  ) == ""
+
+  message: Message? = each(
+    none,
+    asks_to_close(14),
+    asks_to_upload(gate, [punch(1, 1)]),
+    asks_to_confirm(yard, 14),
+    asks_to_confirm(gate, 14, last_number: 2),
+  )
+  expect before.broken_by(message, state => _ = state.confirm(gate, day(14), 1, now))
+    == "only a clock's own confirmation replaces the number that it cited"
 }
 
 test "a change that names no message can't use the previous change's" {
   var before = sample_state()
   before.cause.set(asks_to_confirm(gate, 20))
-  expect before.broken_by(none, state => state.confirm(gate, day(20), 1, now))
+  expect before.broken_by(none, state => _ = state.confirm(gate, day(20), 1, now))
     == "only a clock's own word moves its confirmed time"
 }
 

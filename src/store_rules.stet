@@ -68,6 +68,12 @@ pub State is saved_state.Stored {
     )
     proved require kept_own_word
 
+    kept_citations = tx.keeps_rule(
+      "only a clock's own confirmation replaces the number that it cited",
+      are_citations_its_own(before, after, message),
+    )
+    proved require kept_citations
+
     kept_retirements = tx.keeps_rule(
       "only a clerk retires a clock, and that's final",
       are_retirements_by_clerk(before, after, message, tx.now),
@@ -138,6 +144,7 @@ fn has_vouched_for(clock: TimeClock, cutoff: Moment) -> Bool {
   clock.confirmed_through is some(through)
     and through >= cutoff
     and clock.received.is_complete()
+    and clock.cited <= clock.received.highest
     and clock.conflict is none
 }
 
@@ -182,6 +189,14 @@ fn are_confirmations_its_own(before: State, after: State, message: Message?) -> 
       and was.conflict is none
       and was.received.is_complete()
       and was.received.highest == word.last_number
+  })
+}
+
+// So nothing else, such as an upload or a new token, makes the server forget a missing number.
+fn are_citations_its_own(before: State, after: State, message: Message?) -> Bool {
+  after.clocks.all_changes(before.clocks, (name, old_clock, clock) => {
+    if clock?.cited == (old_clock?.cited else 0) { return true }
+    before.request_by(name, message) is some(:confirm(word)) and clock?.cited == word.last_number
   })
 }
 
