@@ -160,6 +160,25 @@ def largest_uploads():
         assert sorted(p["number"] for p in fetch_period(clerk)) == [p["number"] for p in batch]
 
 
+def largest_duplicates():
+    with running_server("duplicates"):
+        clerk = new_clerk()
+        gate, yard = (Client(type="clock", clock=n, token=register(clerk, n)) for n in ["gate", "yard"])
+
+        # The search for another clock's punch has to get past any number of a clock's own.
+        alike = [{**punch(1, "\x01" * 128), "number": n} for n in range(1, 10 * PUNCHES + 1)]
+        for first in range(0, len(alike), 1_000):
+            gate.expect("acknowledged", type="upload", punches=alike[first : first + 1_000])
+        assert clerk.expect("punches", type="fetch_aside")["punches"] == []
+
+        clashing = alike[:999] + [punch(999)]
+        assert yard.ask(type="upload", punches=clashing) == {"error": "conflict", "number": 999}
+        clerk.expect("status", type="end_conflict", clock="yard", number=999)
+        yard.expect("acknowledged", type="upload", punches=alike[:1_000], pad_to=1 << 20)
+        aside = clerk.expect("punches", type="fetch_aside")["punches"]
+        assert [p["aside"]["reason"] for p in aside] == ["duplicate"] * 1_000
+
+
 def most_clocks():
     names = [f"{i:064}" for i in range(10_000)]
 
@@ -172,15 +191,25 @@ def most_clocks():
         with ThreadPoolExecutor(50) as pool:
             list(pool.map(work, range(50)))
 
+    # With the longest escapes here and in the reason below, each status is as long as it can be.
+    disputed = {**punch(10_000_000, "\x01" * 128), "at": "2020-01-01T08:00:00.000001Z"}
+
+    def add_clock_in_conflict(clerk, name):
+        clock = Client(type="clock", clock=name, token=register(clerk, name))
+        clock.expect("confirmed", type="confirm", through=CUTOFF, last_number=0)
+        assert clock.ask(type="confirm", through=CUTOFF, last_number=1)["error"] == "missing"
+        assert clock.ask(type="upload", punches=[punch(10_000_000), disputed])["error"] == "conflict"
+
     with running_server("clocks"):
-        for_each_clock(register)
+        for_each_clock(add_clock_in_conflict)
         clerk = new_clerk()
         assert clerk.ask(type="register", clock="one-more") == {"error": "too_many_clocks"}
         assert [c["clock"] for c in clerk.ask(type="close", cutoff=CUTOFF)["clocks"]] == names
 
         reason = "\x01" * 200
         for_each_clock(lambda c, name: c.expect("status", type="retire", clock=name, reason=reason))
-        assert len(clerk.expect("clocks", type="clocks")["clocks"]) == len(names)
+        listed = clerk.expect("clocks", type="clocks")["clocks"]
+        assert [(c["clock"], c["disputed"]) for c in listed] == [(name, disputed) for name in names]
         for day in range(1, 22):
             closed = clerk.expect("closed", type="close", cutoff=f"2020-01-{day:02}T00:00:00Z")
             assert closed["closed_without"] == names
@@ -246,6 +275,7 @@ def only_those_signed_in_keep_their_places():
 if __name__ == "__main__":
     clocks_drain_through_kills()
     largest_uploads()
+    largest_duplicates()
     most_clocks()
     strangers_keep_nobody_out()
     only_those_signed_in_keep_their_places()
