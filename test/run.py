@@ -14,6 +14,7 @@ from contextlib import ExitStack, contextmanager
 
 PORT = int(os.environ["PORT"])
 PUNCHES = int(os.environ.get("PUNCHES", 5_000))
+CLERK_NAME = "p" * 255  # the longest, since each retired clock's status has it
 CLERK_TOKEN = os.urandom(16).hex()
 CUTOFF = "2020-02-01T00:00:00Z"
 
@@ -29,7 +30,7 @@ class Server:
     def start(self):
         self.process = subprocess.Popen(
             [os.environ["PROGRAM"], "--listen", f"127.0.0.1:{PORT}", "--data", self.data],
-            env={**os.environ, "CLERK_TOKENS": f"pat:{CLERK_TOKEN}"},
+            env={**os.environ, "CLERK_TOKENS": f"{CLERK_NAME}:{CLERK_TOKEN}"},
             stdout=subprocess.PIPE,
             preexec_fn=self.limit_files if self.max_files else None,
         )
@@ -163,7 +164,8 @@ def largest_uploads():
 def largest_duplicates():
     with running_server("duplicates"):
         clerk = new_clerk()
-        gate, yard = (Client(type="clock", clock=n, token=register(clerk, n)) for n in ["gate", "yard"])
+        gate = Client(type="clock", clock="gate", token=register(clerk, "gate"))
+        yard = Client(type="clock", clock="yard", token=register(clerk, "yard"))
 
         # The search for another clock's punch has to get past any number of a clock's own.
         alike = [{**punch(1, "\x01" * 128), "number": n} for n in range(1, 10 * PUNCHES + 1)]
@@ -192,13 +194,14 @@ def most_clocks():
             list(pool.map(work, range(50)))
 
     # With the longest escapes here and in the reason below, each status is as long as it can be.
-    disputed = {**punch(10_000_000, "\x01" * 128), "at": "2020-01-01T08:00:00.000001Z"}
+    last, at = 10_000_000, "2020-02-01T08:00:00.000001Z"
+    disputed = {**punch(last, "\x01" * 128), "at": at}
 
     def add_clock_in_conflict(clerk, name):
         clock = Client(type="clock", clock=name, token=register(clerk, name))
-        clock.expect("confirmed", type="confirm", through=CUTOFF, last_number=0)
-        assert clock.ask(type="confirm", through=CUTOFF, last_number=1)["error"] == "missing"
-        assert clock.ask(type="upload", punches=[punch(10_000_000), disputed])["error"] == "conflict"
+        clock.expect("confirmed", type="confirm", through=at, last_number=0)
+        clock.expect("acknowledged", type="upload", punches=[punch(last, worker=name)])
+        assert clock.ask(type="upload", punches=[disputed])["error"] == "conflict"
 
     with running_server("clocks"):
         for_each_clock(add_clock_in_conflict)
