@@ -60,7 +60,12 @@ fn answer(caller: Caller, frame: [u8]) -> Reply {
   }
 }
 
-fn reply_frame(reply: Reply) -> List<u8> { frames.encode(json.encode(reply)) }
+fn reply_frame(take reply: Reply) -> List<u8> {
+  text = json.encode(reply)
+  _ = take reply  // The longest list of clocks, its JSON and its frame don't all fit in memory.
+  frames.encode(text)
+}
+
 fn refusal_frame(refusal: Refusal) -> List<u8> { frames.encode(json.encode(refusal)) }
 
 // The listener calls this whenever a connection ends, unless handle_connection returned normally.
