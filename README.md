@@ -97,4 +97,4 @@ The proofs take the storage library's word for how its tables work. They don't s
 
 **That a duplicate never goes into a period** isn't proved, since finding one takes such an index too. It's checked on every change, by a second lookup in that index, and the change is refused if it fails. That the index misses none is only tested.
 
-The rest is only tested. That includes the frames and their JSON, that a sign-in checks the token that was sent, that only a clerk can fetch or list, passing a fetch's request and its page through the handler, the reason that's given for a hold-up or for keeping a punch aside, and that what the store reports as saved survives crashes and power failures. The tests compare the server with a plain model, race its callers, fail its disk at each write, kill the built program while clocks drain, and fill it with strangers. slow/fullest.py, which is run by hand, makes every request with the most clocks and gaps that the quotas allow.
+The rest is only tested. That includes the frames and their JSON, that a sign-in checks the token that was sent, that only a clerk can fetch or list, passing a fetch's request and its page through the handler, turning a recorded conflict or missing number into its refusal, that `end_conflict` does end the conflict, the reason that's given for a hold-up or for keeping a punch aside, and that what the store reports as saved survives crashes and power failures. The tests compare the server with a plain model, race its callers, fail its disk at each write, kill the built program while clocks drain, start it on an older build's data, and fill it with strangers. slow/fullest.py, which is run by hand, makes every request with the most clocks and gaps that the quotas allow.

@@ -47,6 +47,8 @@ with tempfile.TemporaryDirectory() as data, running_server(data) as server:
     clock.expect("acknowledged", type="upload", punches=evens(first))
     assert clock.expect("status", type="status")["first_missing"] == 1
     assert clock.ask(type="confirm", through=CUTOFF, last_number=2_000)["error"] == "missing"
+    assert clock.ask(type="upload", punches=[punch(2, worker="bo")])["error"] == "conflict"
+    assert "conflict" not in clerk.expect("status", type="end_conflict", clock=first, number=2)
 
     for_each_clock(retire)
     server.kill()

@@ -880,7 +880,7 @@ test "a clash between two new punches in a batch holds a period up" {
   })
 }
 
-test "a conflict keeps its first number, even on a retired clock, and a later clash begins another" {
+test "a conflict keeps its number, even on a retired clock, and a later clash begins another" {
   with_server(() => {
     _ = add_clock("gate")
     expect upload("gate", [by_ann(1), by_bo(2)]) == acknowledged([1, 2])
@@ -1043,7 +1043,7 @@ test "a confirmation that races a retirement counts, or else the period names it
   })
 }
 
-test "a clash that races the end of a conflict is refused under the old number, or begins a new one" {
+test "a clash that races the end of a conflict gets the old number, or begins a new conflict" {
   with_server(() => {
     _ = add_clock("gate")
     expect upload("gate", [by_ann(1), by_bo(2)]) == acknowledged([1, 2])

@@ -8,9 +8,11 @@ import resource
 import socket
 import struct
 import subprocess
+import tarfile
 import time
 from concurrent.futures import ThreadPoolExecutor
 from contextlib import ExitStack, contextmanager
+from pathlib import Path
 
 PORT = int(os.environ["PORT"])
 PUNCHES = int(os.environ.get("PUNCHES", 5_000))
@@ -221,6 +223,30 @@ def most_clocks():
         assert (len(page), len(rest)) == (20, 1)
 
 
+def old_data_still_opens():
+    """The archive is from a build that kept no duplicates aside and no disputed punches. Its gate
+    had uploaded punches 1 and 2 and then clashed over 1, and its yard had uploaded punch 1 too."""
+    with tarfile.open(Path(__file__).parent / "old_data.tar.gz") as archive:
+        archive.extractall()
+
+    with running_server("old"):
+        clerk = new_clerk()
+        gate = {"clock": "gate", "last_number": 2}
+        assert clerk.expect("clocks", type="clocks")["clocks"][0] == {**gate, "conflict": 1}
+        assert clerk.ask(type="end_conflict", clock="gate", number=1) == {"type": "status", **gate}
+
+        dock = Client(type="clock", clock="dock", token=register(clerk, "dock"))
+        dock.expect("acknowledged", type="upload", punches=[punch(2)])
+        [kept] = clerk.expect("punches", type="fetch_aside")["punches"]
+        assert (kept["clock"], kept["aside"]["reason"]) == ("dock", "duplicate")
+
+        for name in ["dock", "gate", "yard"]:
+            clerk.expect("status", type="retire", clock=name, reason="the site has closed")
+        clerk.expect("closed", type="close", cutoff=CUTOFF)
+        paid = [(p["clock"], p["number"]) for p in fetch_period(clerk)]
+        assert paid == [("gate", 1), ("yard", 1), ("gate", 2)]  # No saved punch has moved.
+
+
 FEW_FILES = 400  # With this limit, the server has room for fewer connections than that.
 SIGN_IN_GRACE = 6  # A full listener may evict a stranger after five seconds.
 WRONG_SIGN_IN = frame({"type": "clerk", "token": "a-guess"})
@@ -280,5 +306,6 @@ if __name__ == "__main__":
     largest_uploads()
     largest_duplicates()
     most_clocks()
+    old_data_still_opens()
     strangers_keep_nobody_out()
     only_those_signed_in_keep_their_places()
