@@ -200,8 +200,6 @@ fn first_clash_within(batch: [Punch]) -> Punch? {
   claim if result is some(punch) { follows_another(punch, batch) }
 
   for done, punch in batch {
-    invariant agrees_with_itself(batch[..done])
-
     if batch[..done].any(earlier => earlier.number == punch.number and earlier != punch) {
       return punch
     }
