@@ -143,6 +143,8 @@ pub fn State.confirm(
       and every cutoff: Moment { @is_held_up_by(caller.clock, cutoff) }
   }
 
+  claim if succeeds { @clocks.row(caller.clock)?.cited == last_number }
+
   var clock = @clock_of(caller)
   missing = clock.confirm(through, last_number, now)
   @clocks.put(caller.clock, clock)
