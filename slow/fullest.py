@@ -1,6 +1,6 @@
 #!/usr/bin/env python3
 """Fills the built server to its quotas of clocks and of gaps at once, and checks that it still
-answers every kind of request. It takes a few minutes:
+answers every kind of request. It takes about ten minutes:
 
     stet build && PROGRAM=tmp/main PORT=7000 slow/fullest.py"""
 import sys
