@@ -3,23 +3,26 @@
 ## Open questions
 Each says what the server does today.
 
-- **Should a number that was only in a refused upload count as missing?** It doesn't. If a clock gives a number to two new punches in one batch, neither is saved, and once the clerk ends the conflict, a period that the clock had already confirmed can close before it resends either. The clerk has seen only the later one, as `disputed`.
-- **Should `end_conflict` tell two conflicts over one number apart?** It goes by the number alone. So a clerk who repeats it after getting no reply also ends a new conflict over that number, if one began in between.
+- **Should a `duplicate` be payable once its first copy is dismissed?** It isn't, as the ticket says. So a clerk who dismisses the first copy, meaning to carry the other, can carry neither, and has to pay that punch by hand.
 
 ## Rules that must always hold
 1. **No punch is lost.** Once my punch is acknowledged, payroll can get it as it was sent, whatever crashes afterward.
-2. **No punch is paid twice.** However often a clock resends it, a punch is in one period or is kept aside, and only once. A punch that another clock has already delivered never goes into a period.
+2. **No punch is paid twice.** However often a clock resends it, a punch is saved once, and is in one period at most. An upload never puts a punch that another clock has already delivered into a period, and settling never pays a punch that another clock's copy pays.
 3. **No period closes early.** Every clock in service has confirmed delivery through the cutoff, with no numbers missing, and a refusal names each clock that hasn't. No period closes while a clock in service has a number known to be missing.
 4. **No clash goes unheard.** Once a clock in service gives one number to two punches, no period closes until a clerk ends the conflict or retires the clock, even across a restart.
 5. **Silence isn't confirmation.** Only a clock's own word counts, and only for time that has already passed.
-6. **A closed period never changes.** A stray punch dated inside it is kept aside for the clerk.
-7. **Nobody speaks for someone else.** A clock delivers and confirms only its own punches, and only a clerk registers, retires, ends a conflict, closes and fetches.
+6. **A closed period never changes.** A stray punch dated inside it is kept aside for the clerk, and settling it leaves that period as it was.
+7. **Nobody speaks for someone else.** A clock delivers and confirms only its own punches, and only a clerk registers, retires, ends a conflict, settles, closes and fetches.
+8. **A carried punch is paid exactly once.** It's in the first period that closes after the carry and reaches its time, despite repeated requests, two clerks at once and restarts. A dismissed or unsettled punch is in no period.
+9. **A settlement is final.** The record of who settled a punch, how, when and why never changes.
 
 ## Other rules
 - An upload is all or nothing. A refused one acknowledges and saves none of its punches.
+- A number that was only in a refused upload doesn't count as missing. So once the clerk ends a conflict between two new punches in one batch, a period that the clock had already confirmed can close before it resends either.
+- `end_conflict` goes by the number alone. Repeating it also ends a new conflict over that number, if one began in between.
 - If a clock with a conflict was reset, the clerk retires it and registers the device under a new name, to send its new punches from 1.
 - A duplicate is acknowledged, and its number counts as received. The first copy may be anywhere, even kept aside as a duplicate itself, and `duplicate` comes before every other reason. Like punches from one clock aren't duplicates of each other.
-- No saved punch moves, so two copies that were both saved before the server looked for duplicates are both still paid.
+- Two copies that both went toward a period before the server looked for duplicates are both still paid. If both were kept aside back then, the clerk may carry either, but not both.
 - A clock has one conflict at a time. Any other clash begins a new one if the clock sends it again after that has ended.
 - If a batch has several clashes, the first with a saved punch begins the conflict. Failing that, it's the first punch that contradicts an earlier one in the batch.
 - `end_conflict` with a number that no punch could have, such as 0, is `malformed`.
@@ -28,9 +31,12 @@ Each says what the server does today.
 - A clock holds up every period that's still open, even one whose cutoff is before it was registered. With no clock in service, nothing holds a period up.
 - A confirmation for an earlier time is accepted, and takes nothing back. A punch that's dated before its clock's confirmation still goes in its period, if that's open.
 - A punch made exactly at a cutoff is in the period that ends there.
-- The clerk pays a punch that was kept aside from the list of those. The server never moves it into a period.
+- A punch that was kept aside goes into a period only if a clerk carries it. Until it's settled it holds no period up, and each period that closes counts it as `unsettled`.
+- A `settle` is all or nothing. Repeating a punch's action succeeds and keeps the first record, even if the server's clock has since gone back to before the punch's time.
+- A carry goes by the punch's time, not by its reason: one that was kept aside for a `future_date` can be carried once that time has come.
+- Punches that were kept aside before clerks could settle them begin unsettled.
 - A punch that can't be read makes its whole batch `malformed`. The clock can't confirm its number until it sends a readable punch under it.
 - Closing at a cutoff that's already closed returns that period. The first period has no beginning.
 - Fetching removes nothing, and punches are kept for good. Only a closed period can be fetched.
 - A message with an unknown field is malformed.
-- Sizes and quotas: a sign-in frame is 1 KiB at most, any other request 1 MiB, and an upload 1,000 punches. A worker is 1 to 128 bytes, a reason for retiring 1 to 200, and a clock's name 1 to 64 of a-z, 0-9 and `-`. A clock has numbers up to 10,000,000, and up to 1,000 gaps in them, counted from its uploads alone, once a whole one is in. There may be 10,000 clocks, counting retired ones.
+- Sizes and quotas: a sign-in frame is 1 KiB at most, any other request 1 MiB, an upload 1,000 punches, and a `settle` 1,000 positions. A worker is 1 to 128 bytes, a reason for retiring or a note 1 to 200, and a clock's name 1 to 64 of a-z, 0-9 and `-`. A clock has numbers up to 10,000,000, and up to 1,000 gaps in them, counted from its uploads alone, once a whole one is in. There may be 10,000 clocks, counting retired ones.
