@@ -6,6 +6,7 @@ import ./clocks { Retirement }
 import ./protocol {
   ClockList, ClockStatus, ClosedPeriod, FetchedPunch, IssuedToken, PeriodList, PunchList, Reply,
 }
+import ./punches { Settlement }
 import ./state { database, PunchRow, State }
 import ./tokens
 
@@ -14,7 +15,7 @@ const punches_per_page = 1_000
 
 pub fn answer(message: FromClerk) -> Reply {
   match message.request {
-    :register(_) | :new_token(_) | :retire(_) | :end_conflict(_) | :close(_) => {
+    :register(_) | :new_token(_) | :retire(_) | :end_conflict(_) | :close(_) | :settle(_) => {
       database.change(rules.no_caller(), (state, tx) => carry_out(edit state, message, tx.now))
     }
     :clocks => {
@@ -28,19 +29,13 @@ pub fn answer(message: FromClerk) -> Reply {
     }
     :fetch(fetch) => {
       after = fetch.after.map(last => last.payroll_key())
-      punch_list(
-        store.read_state(
-          database.state(),
-          state => state.period_punches(fetch.cutoff, after, punches_per_page),
-        )
-      )
+      :punches(store.read_state(database.state(), state => {
+        punch_list(state.period_punches(fetch.cutoff, after, punches_per_page))
+      }))
     }
-    :fetch_aside(fetch) => punch_list(
-      store.read_state(
-        database.state(),
-        state => state.aside_punches(fetch.after, punches_per_page),
-      )
-    )
+    :fetch_aside(fetch) => :punches(store.read_state(database.state(), state => {
+      punch_list(state.aside_punches(fetch.after, punches_per_page))
+    }))
   }
 }
 
@@ -68,10 +63,20 @@ fn carry_out(edit state: State, message: FromClerk, now: Moment) -> Reply {
     :close(close) => {
       :closed(ClosedPeriod.of(close.cutoff, state.close(close.cutoff, message.clerk, now)))
     }
+    :settle(settle) => {
+      settlement = Settlement {
+        action: settle.action,
+        by: message.clerk,
+        at: now,
+        note: settle.note,
+      }
+
+      :settled(punch_list(state.settle(settle.positions, settlement)))
+    }
     :clocks | :periods(_) | :fetch(_) | :fetch_aside(_) => panic("a read makes no change")
   }
 }
 
-fn punch_list(rows: [PunchRow]) -> Reply {
-  :punches(PunchList { punches: rows.map(((id, saved)) => FetchedPunch.of(id, saved)) })
+fn punch_list(rows: [PunchRow]) -> PunchList {
+  PunchList { punches: rows.map(((id, saved)) => FetchedPunch.of(id, saved)) }
 }

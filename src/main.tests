@@ -1,6 +1,7 @@
 // These tests run the real main on a simulated network, disk and clock.
 import json
 import tasks
+import time
 import server/scenarios {
   checkpoint, close, move_clock, power_loss, send_sigterm, set_disk_fault, start, wait, write_bytes,
 }
@@ -270,6 +271,7 @@ test "a clock can't make a clerk's requests, nor a clerk a clock's" {
       ("gate", `{"type":"periods"}`),
       ("gate", `{"type":"fetch","cutoff":"2020-01-07T00:00:00Z"}`),
       ("gate", `{"type":"fetch_aside"}`),
+      ("gate", settle_message([1], "dismiss")),
       ("clerk", upload_message([punch(1, day(1))])),
       ("clerk", confirm_message(day(7), 0)),
       ("clerk", `{"type":"status"}`),
@@ -946,6 +948,104 @@ test "a number that's only cited doesn't count toward the quota of gaps" {
     expect confirm("gate", february, 10_000_000) == missing(1)
     evens = List.filled_by(1_000, i => punch(2 * i + 2, day(1)))
     expect has_type(upload("gate", evens), "acknowledged")
+  })
+}
+
+// ## Settling
+
+// More times in 2026. `january` is that month's cutoff.
+const end_of_february = "2026-02-28T00:00:00.000Z"
+const april = "2026-04-01T00:00:00.000Z"
+
+fn settle_message(positions: [Int], action: Str, note: Str = "late") -> Text {
+  json.object()
+    .put("type", "settle")
+    .put("positions", copy positions)
+    .put("action", action)
+    .put("note", note)
+    .finish()
+}
+
+fn settle(positions: [Int], action: Str, note: Str = "late") -> Text {
+  send("clerk", settle_message(positions, action, note))
+}
+
+fn settled(punches: [Text]) -> Text { `{"type":"settled","punches":[` + punches.join(",") + "]}" }
+
+fn refused_at(reason: Str, position: Int) -> Text {
+  json.object().put("error", reason).put("position", position).finish()
+}
+
+// Shortens each punch's settlement, as in "dismiss pat late". It's empty if there's none.
+fn settlements(punches: [Text]) -> List<Text> {
+  punches.map(text => {
+    item = json.parse(text)
+    record = item.at("aside").at("settled")
+    ["action", "by", "note", "period"].filter_map(name => record.at(name).as_text()).join(" ")
+  })
+}
+
+// The gate has confirmed through April, and January has closed empty. The scenario gets the gate's
+// token.
+fn after_january(scenario: fn(Str)) {
+  with_server(() => {
+    token = add_clock("gate")
+    expect has_type(confirm("gate", april, 0), "confirmed")
+    expect has_type(close_period(january), "closed")
+    scenario(token)
+  })
+}
+
+test "a dismissal records who, when and why, for good, and pays nothing" {
+  after_january(token => {
+    expect upload("gate", [by_ann(1), by_bo(2), by_cy(3)]) == acknowledged([1, 2, 3])
+    unsettled = fetch_aside()[1]
+    asked_at = Clock.now()
+    reply = settle([2], "dismiss")
+    dismissed = fetch_aside()[1]
+    expect reply == settled([dismissed])
+
+    at = json.parse(dismissed).at("aside").at("settled").at("at").text()
+    expect time.parse(at) is some(moment) and asked_at <= moment <= Clock.now()
+    record = `,"settled":{"action":"dismiss","by":"pat","at":"` + at + `","note":"late"}}}`
+    expect dismissed == unsettled.replace("}}", record)
+
+    restart_after_power_loss()
+    expect sign_in_clock("gate", "gate", token) == welcome
+    expect upload("gate", [by_bo(2)]) == acknowledged([2])
+    expect settle([3, 2], "dismiss", "again") == settled([fetch_aside()[2], dismissed])
+    expect settlements(fetch_aside()) == ["", "dismiss pat late", "dismiss pat again"]
+    expect has_type(close_period(end_of_february), "closed")
+    expect fetch_page(january).is_empty() and fetch_page(end_of_february).is_empty()
+  })
+}
+
+test "a request with a position past the end of the list settles nothing" {
+  after_january(_ => {
+    expect upload("gate", [by_ann(1)]) == acknowledged([1])
+    position = each(2, Int.max_value())
+    expect settle([1, position, 3], "dismiss") == refused_at("unknown_position", position)
+    expect settlements(fetch_aside()) == [""]
+  })
+}
+
+test "a request to settle that's out of range, or from a clock, is malformed" {
+  after_january(_ => {
+    expect upload("gate", [by_ann(1)]) == acknowledged([1])
+    (connection, request) = each(
+      ("clerk", settle_message([], "dismiss")),
+      ("clerk", settle_message([0], "dismiss")),
+      ("clerk", settle_message([1, 1], "dismiss")),
+      ("clerk", settle_message(List.filled_by(1_001, i => i + 1), "dismiss")),
+      ("clerk", settle_message([1], "pay")),
+      ("clerk", settle_message([1], "dismiss", " ")),
+      ("clerk", settle_message([1], "dismiss", "x".repeat(201))),
+      ("clerk", `{"type":"settle","positions":[1],"action":"dismiss"}`),
+      ("gate", settle_message([1], "dismiss")),
+    )
+    expect send(connection, request).starts_with(`{"error":"malformed"`)
+    expect sign_in_clerk("clerk") == welcome
+    expect settlements(fetch_aside()) == [""]
   })
 }
 

@@ -2,7 +2,7 @@
 import json { Json }
 import ./clocks { ClockName, Remark, Retirement, TimeClock }
 import ./numbers { LastNumber, Number }
-import ./punches { Aside, Kind, Punch, SavedPunch, Worker }
+import ./punches { Action, Aside, Kind, Punch, SavedPunch, Worker }
 import ./refusal { Malformed, Refusal }
 import ./state { PayrollKey, Period, PunchId }
 
@@ -32,6 +32,7 @@ pub type ClerkRequest =
   | periods(ListPeriods)
   | fetch(Fetch)
   | fetch_aside(FetchAside)
+  | settle(Settle)
 
 pub ClerkRequest is Json { tag = :member("type") }
 
@@ -45,6 +46,14 @@ pub data ListPeriods { after: Moment? }
 // damaged one starts again at the first page, and payroll would get those punches twice.
 pub data Fetch { cutoff: Moment, after: FetchedPunch? }
 pub data FetchAside { after: Size = 0 }
+
+pub data Settle { positions: Positions, action: Action, note: Remark }
+
+pub type Position = Int where it >= 1
+
+pub type Positions = List<Position>
+  where 1 <= it.size <= 1_000 and Set.of(it).size == it.size,
+    "must be 1 to 1,000 different positions"
 
 // An unknown field is refused, since the server would acknowledge it without keeping it.
 pub fn decode<T: Json + Owned>(frame: [u8]) -> T {
@@ -63,6 +72,7 @@ pub type Reply =
   | closed(ClosedPeriod)
   | periods(PeriodList)
   | punches(PunchList)
+  | settled(PunchList)
 
 pub Reply is Json { tag = :member("type") }
 

@@ -1,4 +1,5 @@
 // A punch, as a clock sends it and as it's saved.
+import ./clocks { Remark }
 import ./numbers { Number }
 
 // A clock may run this fast. A day also covers one that's set to the wrong time zone.
@@ -16,9 +17,16 @@ pub data Punch { number: Number, worker: Worker, kind: Kind, at: Moment }
 pub data SavedPunch { worker: Worker, kind: Kind, at: Moment, aside: Aside? }
 
 // A punch that's kept aside is in no period. Positions count from 1, in the order of arrival.
-pub data Aside { position: Int, reason: AsideReason }
+pub data Aside { position: Int, reason: AsideReason, settled: Settlement? = none }
 
 pub type AsideReason = closed_period | future_date | retired_clock | duplicate
+
+// What a clerk decided about a punch that was kept aside.
+pub data Settlement { action: Action, by: Text, at: Moment, note: Remark }
+
+pub type Action = | dismiss
+
+pub fn SavedPunch.settlement(self) -> read Settlement? { @aside?.settled }
 
 // What a punch records, whichever clock sends it and under whatever number. The last part is the
 // kind's name.

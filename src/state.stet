@@ -1,14 +1,22 @@
 // The saved data, and the changes to its clocks. The parts have the rest.
-part store_rules, validity, uploads, duplicates, periods, fetching, paging_proof, privacy_proof
+part store_rules
+part validity
+part uploads
+part duplicates
+part periods
+part settling
+part fetching
+part paging_proof
+part privacy_proof
 
 import server/saved_state
 import server/store
 import ./callers { Cause, Credentials, Message }
 import ./clocks { ClockName, Retirement, TimeClock }
 import ./numbers { LastNumber, max_number, Number, Received }
-import ./protocol { ClockRequest, ClockStatus, FetchedPunch }
-import ./punches { Aside, Event, Punch, SavedPunch }
-import ./refusal { Holdout, Holdouts, LastCutoff, PunchNumber, Refusal, ServerTime }
+import ./protocol { ClockRequest, ClockStatus, FetchedPunch, Position }
+import ./punches { Aside, Event, Punch, SavedPunch, Settlement }
+import ./refusal { AsidePosition, Holdout, Holdouts, LastCutoff, PunchNumber, Refusal, ServerTime }
 import ./tokens { TokenHash }
 
 const max_clocks = 10_000

@@ -1,7 +1,10 @@
 // Most of these tests break a rule in `State.rules` on purpose, which the requests never do.
 import tasks
 import ./callers { from_clerk, from_clock }
-import ./protocol { Close, Confirmation, EndConflict, NamedClock, Retire, Upload }
+import ./protocol {
+  Close, Confirmation, EndConflict, NamedClock, Positions, Retire, Settle, Upload,
+}
+import ./punches { Action }
 import ./talk
 
 const gate = Credentials { clock: "gate", token_hash: [0; 32] }
@@ -318,6 +321,76 @@ test "a conflict stays as it began, until a clerk ends it" {
     asks_to_upload(yard, [punch(1, 1)]),
   )
   expect before.broken_by(message, state => _ = state.end_conflict("gate", 1)) == rule
+}
+
+// ## Settling
+
+const dismissal = Settlement { action: :dismiss, by: "pat", at: now, note: "late" }
+
+fn asks_to_settle(positions: Positions, action: Action, clerk: Str = "pat") -> Message {
+  from_clerk(clerk, :settle(Settle { positions, action, note: "late" }))
+}
+
+// The gate's punches 2 and 3 are kept aside, at 1 and 2.
+fn state_with_strays() -> State {
+  var state = sample_state()
+  _ = state.upload(gate, [punch(2, 2), punch(3, 3)], now)
+  state
+}
+
+// Rewrites the record of why and where the first stray is kept aside.
+fn rewrite_stray(edit state: State, aside: Aside?) {
+  state.punches.put(("gate", 2), SavedPunch { ..saved_on(2), aside })
+}
+
+const stray = Aside { position: 1, reason: :closed_period }
+
+test "settling a punch can't change it, its position or its reason" {
+  settled = Aside { ..stray, settled: dismissal }
+  changed = each(
+    saved_on(2),
+    SavedPunch { ..saved_on(8), aside: settled },
+    SavedPunch { ..saved_on(2), aside: Aside { ..settled, position: 3 } },
+    SavedPunch { ..saved_on(2), aside: Aside { ..settled, reason: :retired_clock } },
+  )
+  expect state_with_strays()
+      .broken_by(asks_to_settle([1], :dismiss), state => state.punches.put(("gate", 2), changed))
+    == "a punch is never changed or removed"
+}
+
+test "a punch is settled only as a clerk asks" {
+  rule = "only a clerk settles a punch, and that's final"
+  before = state_with_strays()
+  asked = asks_to_settle([1], :dismiss)
+  expect before.broken_by(asked, state => _ = state.settle([1], dismissal)) == ""
+  for wrong in [
+    Settlement { ..dismissal, at: day(29) },
+    Settlement { ..dismissal, note: "other" },
+  ] {
+    expect before.broken_by(asked, state => rewrite_stray(edit state, Aside {
+      ..stray,
+      settled: wrong,
+    })) == rule
+  }
+
+  message: Message? = each(
+    none,
+    asks_to_close(14),
+    asks_to_upload(gate, [punch(2, 2)]),
+    asks_to_settle([2], :dismiss),
+    asks_to_settle([1], :dismiss, "sam"),
+  )
+  expect before.broken_by(message, state => _ = state.settle([1], dismissal)) == rule
+}
+
+test "a settlement can't be replaced or taken back" {
+  var before = state_with_strays()
+  _ = before.settle([1], dismissal)
+  settled: Settlement? = each(none, Settlement { ..dismissal, by: "sam" })
+  expect before.broken_by(
+    asks_to_settle([1], :dismiss, "sam"),
+    state => rewrite_stray(edit state, Aside { ..stray, settled }),
+  ) == "only a clerk settles a punch, and that's final"
 }
 
 // ## The most that the quotas allow

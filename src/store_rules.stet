@@ -16,7 +16,11 @@ pub State is saved_state.Stored {
     kept_only_the_past = tx.keeps_rule("a clock confirms only time that has passed", only_the_past)
     proved require kept_only_the_past
 
-    punches_are_fixed = after.punches.all_old_rows(before.punches, _ => false)
+    punches_are_fixed = after.punches.all_changes(before.punches, (_, old_punch, punch) => {
+      was = old_punch else return true
+      punch is some(kept) and is_same_punch(was, kept)
+    })
+
     kept_punches_are_fixed = tx.keeps_rule("a punch is never changed or removed", punches_are_fixed)
     proved require kept_punches_are_fixed
 
@@ -110,6 +114,12 @@ pub State is saved_state.Stored {
     )
     proved require kept_endings
 
+    kept_settlements = tx.keeps_rule(
+      "only a clerk settles a punch, and that's final",
+      are_settlements_by_clerk(before, after, message, tx.now),
+    )
+    proved require kept_settlements
+
     // These are proved, and never run.
     if not tx.skips_proof {
       proved require if before.is_valid() { after.is_valid() }
@@ -117,6 +127,12 @@ pub State is saved_state.Stored {
       proved require after.has_saved_or_disputed(message)
     }
   }
+}
+
+// They differ in nothing but how they're settled, which has a rule of its own.
+fn is_same_punch(was: SavedPunch, punch: SavedPunch) -> Bool {
+  aside = punch.aside else return punch == was
+  was == SavedPunch { ..punch, aside: Aside { ..aside, settled: was.aside?.settled } }
 }
 
 // A punch goes toward a period only if all those like it came from its own clock.
@@ -240,10 +256,25 @@ fn is_copy_of(saved: SavedPunch, punch: Punch) -> Bool {
 }
 
 fn are_punches_as_sent(before: State, after: State, message: Message?) -> Bool {
-  after.punches.all_changes(before.punches, (id, _, row) => {
+  after.punches.all_changes(before.punches, (id, old_row, row) => {
+    if old_row is not none { return true }
     row is some(saved)
       and before.request_by(id.0, message) is some(:upload(upload))
       and upload.punches.any(punch => punch.number == id.1 and is_copy_of(saved, punch))
+  })
+}
+
+// A punch is settled once, when a clerk lists its position, and the record is of that request.
+fn are_settlements_by_clerk(before: State, after: State, message: Message?, now: Moment) -> Bool {
+  after.punches.all_changes(before.punches, (_, old_punch, punch) => {
+    if punch?.aside?.settled == old_punch?.aside?.settled { return true }
+    old_punch?.aside is some(aside)
+      and aside.settled is none
+      and message is some(:from_clerk(sent))
+      and sent.request is :settle(asked)
+      and asked.positions.any(position => position == aside.position)
+      and punch?.aside?.settled
+        == Settlement { action: asked.action, by: sent.clerk, at: now, note: asked.note }
   })
 }
 
