@@ -34,7 +34,13 @@ pub fn answer(message: FromClerk) -> Reply {
       }))
     }
     :fetch_aside(fetch) => :punches(store.read_state(database.state(), state => {
-      punch_list(state.aside_punches(fetch.after, punches_per_page))
+      page = if fetch.unsettled {
+        state.unsettled_punches(fetch.after, punches_per_page)
+      } else {
+        state.aside_punches(fetch.after, punches_per_page)
+      }
+
+      punch_list(page)
     }))
   }
 }

@@ -90,3 +90,27 @@ pub fn State.aside_punches(self, after_position: Size, limit: Size) -> List<Punc
 
   page
 }
+
+// The next punches that were kept aside and aren't settled, in order of arrival.
+pub fn State.unsettled_punches(self, after_position: Size, limit: Size) -> List<PunchRow> {
+  claim every j, (id, punch) in result {
+    @punches.row(id) == punch
+      and punch.aside is some(aside)
+      and aside.settled is none
+      and after_position < aside.position
+      and every i in 0..j {
+        result[i].1.aside is some(earlier) and earlier.position < aside.position
+      }
+  }
+
+  page = @punches.all_by(it => it.unsettled).after(after_position).limit(limit).to_list()
+  var previous: Int = after_position
+  for (_, punch) in page {
+    aside = punch.aside else panic("a page would have a punch that isn't kept aside")
+    if aside.settled is not none { panic("a page would have a punch that's settled") }
+    if aside.position <= previous { panic("a page would repeat a punch") }
+    previous = aside.position
+  }
+
+  page
+}

@@ -756,9 +756,11 @@ fn by_cy(number: Int) -> Text { punch(number, "2026-01-14T08:00:00.000Z", "cy") 
 const february = "2026-02-01T00:00:00.000Z"
 const january = "2026-01-31T00:00:00.000Z"
 
-fn aside_positions() -> List<Int> {
-  fetch_aside().map(text => json.parse(text).at("aside").at("position").int())
+fn positions_of(punches: [Text]) -> List<Int> {
+  punches.map(text => json.parse(text).at("aside").at("position").int())
 }
+
+fn aside_positions() -> List<Int> { positions_of(fetch_aside()) }
 
 test "a punch that's resent under a new clock name is paid once" {
   with_server(() => {
@@ -955,6 +957,7 @@ test "a number that's only cited doesn't count toward the quota of gaps" {
 
 // More times in 2026. `january` is that month's cutoff.
 const end_of_february = "2026-02-28T00:00:00.000Z"
+const end_of_march = "2026-03-31T00:00:00.000Z"
 const april = "2026-04-01T00:00:00.000Z"
 
 fn settle_message(positions: [Int], action: Str, note: Str = "late") -> Text {
@@ -983,6 +986,23 @@ fn settlements(punches: [Text]) -> List<Text> {
     record = item.at("aside").at("settled")
     ["action", "by", "note", "period"].filter_map(name => record.at(name).as_text()).join(" ")
   })
+}
+
+fn fetch_unsettled(after: Int = 0, unsettled: Bool = true) -> List<Text> {
+  punches_in_reply_to(
+    json.object()
+      .put("type", "fetch_aside")
+      .put("after", after)
+      .put("unsettled", unsettled)
+      .finish()
+  )
+}
+
+// Closes a period, and returns its `unsettled`.
+fn close_and_count(cutoff: Str) -> Int? {
+  reply = close_period(cutoff)
+  expect has_type(reply, "closed")
+  json.parse(reply).at("unsettled").as_int()
 }
 
 // The gate has confirmed through April, and January has closed empty. The scenario gets the gate's
@@ -1046,6 +1066,37 @@ test "a request to settle that's out of range, or from a clock, is malformed" {
     expect send(connection, request).starts_with(`{"error":"malformed"`)
     expect sign_in_clerk("clerk") == welcome
     expect settlements(fetch_aside()) == [""]
+  })
+}
+
+test "the unsettled list leaves out what's settled, and goes on from any position" {
+  after_january(_ => {
+    expect has_type(
+      upload("gate", List.filled_by(5, i => punch(i + 1, day(5 - i)))),
+      "acknowledged",
+    )
+    expect has_type(settle([4, 2], "dismiss"), "settled")
+    all = fetch_aside()
+    expect all.size == 5 and fetch_unsettled(unsettled: false) == all
+    expect fetch_unsettled() == [all[0], all[2], all[4]]
+    for after in [1, 2] { expect positions_of(fetch_unsettled(after)) == [3, 5] }
+    for after in [5, 6, 1 << 50] { expect fetch_unsettled(after).is_empty() }
+  })
+}
+
+test "a period keeps the count of punches, of any date, that were unsettled when it closed" {
+  after_january(_ => {
+    expect upload("gate", [by_ann(1), by_bo(2), punch(3, "2999-01-01T00:00:00Z")])
+      == acknowledged([1, 2, 3])
+    expect has_type(settle([2], "dismiss"), "settled")
+    expect close_and_count(end_of_february) == 2
+    expect has_type(settle([1, 2, 3], "dismiss"), "settled")
+    restart_after_power_loss()
+    expect close_and_count(end_of_february) == 2
+    expect close_period(end_of_march).ends_with(`"closed_without":[]}`)
+
+    periods = json.parse(send("clerk", `{"type":"periods"}`))
+    expect periods.at("periods").items().map(it => it.at("unsettled").as_int()) == [none, 2, none]
   })
 }
 

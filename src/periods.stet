@@ -40,6 +40,7 @@ pub fn State.close(edit self, cutoff: Moment, clerk: Str, now: Moment) -> Period
     closed_by: clerk,
     closed_at: now,
     closed_without: @written_off(cutoff),
+    unsettled: @punches.all_by(it => it.unsettled).count(),
   }
 
   @periods.insert(cutoff, period)

@@ -45,7 +45,7 @@ pub data ListPeriods { after: Moment? }
 // `after` is the last punch of the previous page. The store's own cursors aren't used, since a
 // damaged one starts again at the first page, and payroll would get those punches twice.
 pub data Fetch { cutoff: Moment, after: FetchedPunch? }
-pub data FetchAside { after: Size = 0 }
+pub data FetchAside { after: Size = 0, unsettled: Bool = false }
 
 pub data Settle { positions: Positions, action: Action, note: Remark }
 
@@ -110,6 +110,7 @@ pub data ClosedPeriod {
   closed_by: Text,
   closed_at: Moment,
   closed_without: List<ClockName>,
+  unsettled: Size?,
 }
 
 pub fn ClosedPeriod.of(cutoff: Moment, period: Period) -> ClosedPeriod {
@@ -119,6 +120,7 @@ pub fn ClosedPeriod.of(cutoff: Moment, period: Period) -> ClosedPeriod {
     closed_by: period.closed_by,
     closed_at: period.closed_at,
     closed_without: period.closed_without,
+    unsettled: if period.unsettled > 0 { period.unsettled } else { none },
   }
 }
 

@@ -29,6 +29,7 @@ pub type PayrollKey = (Moment, ClockName, Number)
 pub data PunchIndexes {
   payroll: store.Index<PayrollKey>,
   aside: store.Index<Int>,
+  unsettled: store.Index<Int>,
   event: store.Index<Event>,
 }
 
@@ -38,6 +39,7 @@ pub PunchIndexes is store.Indexes<PunchId, SavedPunch> {
     @event.add(punch.event())
     if punch.aside is some(aside) {
       @aside.add_unique(aside.position)
+      if aside.settled is none { @unsettled.add(aside.position) }
     } else {
       @payroll.add((punch.at, id.0, id.1))
     }
@@ -54,6 +56,9 @@ pub data Period {
   // The clocks that would have held the period up if they hadn't been retired, apart from those
   // that were retired before it began.
   closed_without: List<ClockName>,
+
+  // How many punches were unsettled when it closed. It's 0 if these weren't counted yet.
+  unsettled: Size = 0,
 }
 
 pub type State {
