@@ -6,7 +6,6 @@ import ./clocks { Retirement }
 import ./protocol {
   ClockList, ClockStatus, ClosedPeriod, FetchedPunch, IssuedToken, PeriodList, PunchList, Reply,
 }
-import ./punches { Settlement }
 import ./state { database, PunchRow, State }
 import ./tokens
 
@@ -30,7 +29,7 @@ pub fn answer(message: FromClerk) -> Reply {
     :fetch(fetch) => {
       after = fetch.after.map(last => last.payroll_key())
       :punches(store.read_state(database.state(), state => {
-        punch_list(state.period_punches(fetch.cutoff, after, punches_per_page))
+        punch_list(state, state.period_punches(fetch.cutoff, after, punches_per_page))
       }))
     }
     :fetch_aside(fetch) => :punches(store.read_state(database.state(), state => {
@@ -40,7 +39,7 @@ pub fn answer(message: FromClerk) -> Reply {
         state.aside_punches(fetch.after, punches_per_page)
       }
 
-      punch_list(page)
+      punch_list(state, page)
     }))
   }
 }
@@ -70,19 +69,15 @@ fn carry_out(edit state: State, message: FromClerk, now: Moment) -> Reply {
       :closed(ClosedPeriod.of(close.cutoff, state.close(close.cutoff, message.clerk, now)))
     }
     :settle(settle) => {
-      settlement = Settlement {
-        action: settle.action,
-        by: message.clerk,
-        at: now,
-        note: settle.note,
-      }
-
-      :settled(punch_list(state.settle(settle.positions, settlement)))
+      rows = state.settle(settle, message.clerk, now)
+      :settled(punch_list(state, rows))
     }
     :clocks | :periods(_) | :fetch(_) | :fetch_aside(_) => panic("a read makes no change")
   }
 }
 
-fn punch_list(rows: [PunchRow]) -> PunchList {
-  PunchList { punches: rows.map(((id, saved)) => FetchedPunch.of(id, saved)) }
+fn punch_list(state: State, rows: [PunchRow]) -> PunchList {
+  PunchList {
+    punches: rows.map(((id, saved)) => FetchedPunch.of(id, saved, state.carried_into(saved))),
+  }
 }

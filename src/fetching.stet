@@ -37,8 +37,32 @@ pub fn State.period_punches(
   page
 }
 
-// This takes a table in memory too, for paging_proof.stet.
+// These take a table in memory too, for paging_proof.stet. Back pay is dated before the period
+// began, so it comes first.
 fn payroll_page(
+  punches: store.Table<PunchId, SavedPunch, any store.Place<SavedPunch>, PunchIndexes>,
+  period: Period,
+  cutoff: Moment,
+  after: PayrollKey?,
+  limit: Size,
+) -> List<PunchRow> {
+  back_pay = back_pay_page(punches, period, after, limit)
+  back_pay + timely_page(punches, period, cutoff, after, limit - back_pay.size)
+}
+
+fn back_pay_page(
+  punches: store.Table<PunchId, SavedPunch, any store.Place<SavedPunch>, PunchIndexes>,
+  period: Period,
+  after: PayrollKey?,
+  limit: Size,
+) -> List<PunchRow> {
+  start = period.after else return []
+  in_period = punches.all_by(it => it.back_pay).under(start)
+  cursor: BackPayKey? = after.map(key => (start, key.0, key.1, key.2))
+  in_period.after(cursor).limit(limit).to_list()
+}
+
+fn timely_page(
   punches: store.Table<PunchId, SavedPunch, any store.Place<SavedPunch>, PunchIndexes>,
   period: Period,
   cutoff: Moment,
@@ -57,8 +81,13 @@ fn check_payroll_page(page: [PunchRow], period: Period, cutoff: Moment, after: P
     if previous is some(key) and payroll_key(row) <= key { panic("a page would repeat a punch") }
 
     (_, punch) = row
-    is_too_early = period.after is some(start) and punch.at <= start
-    if is_too_early or punch.at > cutoff or punch.aside is not none {
+    is_placed = if punch.back_pay_after() is some(start) {
+      period.after == start and start < cutoff
+    } else {
+      punch.at <= cutoff and not (period.after is some(start) and punch.at <= start)
+    }
+
+    if not is_placed or not punch.is_payable() {
       panic("a page would have a punch from outside its period")
     }
   }

@@ -960,6 +960,9 @@ const end_of_february = "2026-02-28T00:00:00.000Z"
 const end_of_march = "2026-03-31T00:00:00.000Z"
 const april = "2026-04-01T00:00:00.000Z"
 
+fn in_february(number: Int) -> Text { punch(number, "2026-02-10T08:00:00.000Z", "cy") }
+fn in_march(number: Int) -> Text { punch(number, "2026-03-10T08:00:00.000Z", "di") }
+
 fn settle_message(positions: [Int], action: Str, note: Str = "late") -> Text {
   json.object()
     .put("type", "settle")
@@ -1052,16 +1055,17 @@ test "a request with a position past the end of the list settles nothing" {
 test "a request to settle that's out of range, or from a clock, is malformed" {
   after_january(_ => {
     expect upload("gate", [by_ann(1)]) == acknowledged([1])
+    action = each("carry", "dismiss")
     (connection, request) = each(
-      ("clerk", settle_message([], "dismiss")),
-      ("clerk", settle_message([0], "dismiss")),
-      ("clerk", settle_message([1, 1], "dismiss")),
-      ("clerk", settle_message(List.filled_by(1_001, i => i + 1), "dismiss")),
+      ("clerk", settle_message([], action)),
+      ("clerk", settle_message([0], action)),
+      ("clerk", settle_message([1, 1], action)),
+      ("clerk", settle_message(List.filled_by(1_001, i => i + 1), action)),
       ("clerk", settle_message([1], "pay")),
-      ("clerk", settle_message([1], "dismiss", " ")),
-      ("clerk", settle_message([1], "dismiss", "x".repeat(201))),
-      ("clerk", `{"type":"settle","positions":[1],"action":"dismiss"}`),
-      ("gate", settle_message([1], "dismiss")),
+      ("clerk", settle_message([1], action, " ")),
+      ("clerk", settle_message([1], action, "x".repeat(201))),
+      ("clerk", `{"type":"settle","positions":[1],"action":"carry"}`),
+      ("gate", settle_message([1], action)),
     )
     expect send(connection, request).starts_with(`{"error":"malformed"`)
     expect sign_in_clerk("clerk") == welcome
@@ -1098,6 +1102,153 @@ test "a period keeps the count of punches, of any date, that were unsettled when
     periods = json.parse(send("clerk", `{"type":"periods"}`))
     expect periods.at("periods").items().map(it => it.at("unsettled").as_int()) == [none, 2, none]
   })
+}
+
+// ## Carrying
+
+test "a carried stray is in the next period, with its own time, and a dismissed one is in none" {
+  after_january(_ => {
+    expect upload("gate", [by_ann(1), by_bo(2), in_february(3)]) == acknowledged([1, 2, 3])
+    expect settle([2], "carry") == settled(fetch_aside()[1..])
+    expect settlements(fetch_aside()) == ["", "carry pat late"]
+    expect has_type(settle([1], "dismiss"), "settled")
+    restart_after_power_loss()
+
+    expect close_and_count(end_of_february) is none
+    page = fetch_page(end_of_february)
+    expect labels(page) == ["gate 2 closed_period", "gate 3"]
+    expect json.parse(page[0]).at("at").text() == "2026-01-13T08:00:00.000Z"
+    expect page[1] == in_february(3).replace("\{", `{"clock":"gate",`)
+    expect fetch_page(end_of_february, after: page[0]) == page[1..]
+
+    expect close_and_count(end_of_march) is none
+    expect fetch_page(january).is_empty() and fetch_page(end_of_march).is_empty()
+    expect settlements(fetch_aside()) == ["dismiss pat late", "carry pat late {end_of_february}"]
+    expect fetch_aside()[1] == page[0] and fetch_unsettled().is_empty()
+  })
+}
+
+test "a carry changes no period that has closed" {
+  after_january(_ => {
+    expect upload("gate", [by_ann(1), by_bo(2)]) == acknowledged([1, 2])
+    expect close_and_count(end_of_february) == 2
+    expect has_type(settle([1], "carry"), "settled")
+    expect settlements(fetch_aside()) == ["carry pat late", ""]
+    expect fetch_page(end_of_february).is_empty()
+    expect close_and_count(end_of_february) == 2
+    expect close_and_count(end_of_march) == 1
+    expect labels(fetch_page(end_of_march)) == ["gate 1 closed_period"]
+  })
+}
+
+test "settling is all or nothing, and a punch that's carried again is paid once" {
+  after_january(_ => {
+    expect upload("gate", [by_ann(1), by_bo(2)]) == acknowledged([1, 2])
+    expect has_type(settle([1], "carry"), "settled")
+    first = fetch_aside()[0]
+    expect settle([2, 1, 9], "dismiss") == refused_at("already_settled", 1)
+    expect settle([2, 9], "carry") == refused_at("unknown_position", 9)
+    expect positions_of(fetch_unsettled()) == [2]
+    expect settle([2, 1], "carry", "again") == settled([fetch_aside()[1], first])
+    expect settlements(fetch_aside()) == ["carry pat late", "carry pat again"]
+    expect upload("gate", [by_ann(1), by_bo(2)]) == acknowledged([1, 2])
+
+    expect close_and_count(end_of_february) is none
+    page = fetch_page(end_of_february)
+    expect labels(page) == ["gate 1 closed_period", "gate 2 closed_period"]
+    expect settle([1], "carry") == settled(page[..1])
+    expect settlements(page[..1]) == ["carry pat late {end_of_february}"]
+    expect close_and_count(end_of_march) is none and fetch_page(end_of_march).is_empty()
+  })
+}
+
+test "a duplicate can be dismissed, but not carried" {
+  after_january(_ => {
+    expect upload("gate", [by_ann(1)]) == acknowledged([1])
+    _ = add_clock("yard")
+    expect upload("yard", [by_ann(1)]) == acknowledged([1])
+    expect has_type(confirm("yard", april, 1), "confirmed")
+    expect labels(fetch_aside()) == ["gate 1 closed_period", "yard 1 duplicate"]
+    expect settle([1, 2], "carry") == refused_at("duplicate", 2)
+    expect settle([2], "carry") == refused_at("duplicate", 2)
+    expect has_type(settle([1], "carry"), "settled") and has_type(settle([2], "dismiss"), "settled")
+    expect settle([2], "carry") == refused_at("already_settled", 2)
+    expect close_and_count(end_of_february) is none
+    expect labels(fetch_page(end_of_february)) == ["gate 1 closed_period"]
+  })
+}
+
+test "a retired clock's punch is carried into a period that reaches its time" {
+  after_january(_ => {
+    _ = retire("gate")
+    expect upload("gate", [in_february(1), in_march(2), punch(3, "2999-01-01T00:00:00Z")])
+      == acknowledged([1, 2, 3])
+    expect labels(fetch_aside()) == [1, 2, 3].map(n => "gate {n} retired_clock")
+    expect settle([1, 2, 3], "carry") == refused_at("future_date", 3)
+    expect has_type(settle([1, 2], "carry"), "settled")
+
+    expect close_and_count(end_of_february) == 1
+    expect labels(fetch_page(end_of_february)) == ["gate 1 retired_clock"]
+    expect settlements(fetch_aside()) == ["carry pat late {end_of_february}", "carry pat late", ""]
+    expect has_type(settle([3], "dismiss"), "settled")
+    expect close_and_count(end_of_march) is none
+    expect labels(fetch_page(end_of_march)) == ["gate 2 retired_clock"]
+    expect settlements(fetch_page(end_of_march)) == ["carry pat late {end_of_march}"]
+  })
+}
+
+test "a punch from the future is carried once its time has come, even into the first period" {
+  with_server(() => {
+    for clock in ["gate", "yard"] { _ = add_clock(clock) }
+    at = "{Clock.now() + 25h}"
+    for clock in ["gate", "yard"] { expect upload(clock, [punch(1, at)]) == acknowledged([1]) }
+    expect settle([2, 1], "carry") == refused_at("duplicate", 2)
+    move_clock(24h)
+    expect settle([1, 2], "carry") == refused_at("future_date", 1)
+    move_clock(2h)
+    reply = settle([1], "carry")
+    move_clock(-2h)
+    expect has_type(reply, "settled") and settle([1], "carry") == reply
+
+    move_clock(2h)
+    for clock in ["gate", "yard"] { _ = retire(clock) }
+    expect close_and_count(at) == 1
+    expect labels(fetch_page(at)) == ["gate 1 future_date"]
+  })
+}
+
+test "pages of unsettled punches can be carried, and come back in pages" {
+  set_time_limit(120s)
+  after_january(_ => {
+    first_at = time.parse("2026-01-12T08:00:00Z") else panic("it's a time")
+    backlog = List.filled_by(2_500, i => punch(i + 1, "{first_at + 1s * i}")) + [in_february(2_501)]
+    for batch in backlog.chunks(1_000) { expect has_type(upload("gate", batch), "acknowledged") }
+    for positions in [run_of(1, 1_000), run_of(1_001, 1_200)] {
+      expect has_type(settle(positions, "dismiss"), "settled")
+    }
+
+    for after in [0, 7] {
+      expect positions_of(fetch_unsettled(after)) == run_of(1_201, 2_200)
+    }
+
+    expect positions_of(fetch_unsettled(2_200)) == run_of(2_201, 2_500)
+    for positions in [run_of(1_201, 2_200), run_of(2_201, 2_500)] {
+      expect has_type(settle(positions, "carry"), "settled")
+    }
+
+    expect close_and_count(end_of_february) is none
+    first = fetch_page(end_of_february)
+    expect numbers_of(first) == run_of(1_201, 2_200)
+    second = fetch_page(end_of_february, after: first[999])
+    expect numbers_of(second) == run_of(2_201, 2_501)
+    expect fetch_page(end_of_february, after: second[300]).is_empty()
+  })
+}
+
+fn run_of(first: Int, last: Int) -> List<Int> { List.filled_by(last - first + 1, i => first + i) }
+
+fn numbers_of(punches: [Text]) -> List<Int> {
+  punches.map(text => json.parse(text).at("number").int())
 }
 
 // ## Races and faults

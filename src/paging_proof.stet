@@ -40,7 +40,7 @@ pub fn fetch_every_page(
 
     page = page_in_memory(punches, period, cutoff, after, limit)
     (id, punch) = page.last() else return fetched
-    after = FetchedPunch.of(id, punch).payroll_key()
+    after = FetchedPunch.of(id, punch, cutoff).payroll_key()
     fetched.extend(page)
   }
 }

@@ -2,7 +2,7 @@
 import json { Json }
 import ./clocks { ClockName, Remark, Retirement, TimeClock }
 import ./numbers { LastNumber, Number }
-import ./punches { Action, Aside, Kind, Punch, SavedPunch, Worker }
+import ./punches { Action, Aside, AsideReason, Kind, Punch, SavedPunch, Worker }
 import ./refusal { Malformed, Refusal }
 import ./state { PayrollKey, Period, PunchId }
 
@@ -132,16 +132,42 @@ pub data FetchedPunch {
   worker: Worker,
   kind: Kind,
   at: Moment,
-  aside: Aside?,
+  aside: FetchedAside?,
 }
 
-pub fn FetchedPunch.of(id: PunchId, saved: SavedPunch) -> FetchedPunch {
+pub data FetchedAside { position: Int, reason: AsideReason, settled: FetchedSettlement? }
+pub data FetchedSettlement { action: Action, by: Text, at: Moment, note: Remark, period: Moment? }
+
+// `period` is the cutoff of the closed period that the punch was carried into, if there is one.
+pub fn FetchedPunch.of(id: PunchId, saved: SavedPunch, period: Moment?) -> FetchedPunch {
   claim (result.clock, result.number) == id
-  claim saved
-    == SavedPunch { worker: result.worker, kind: result.kind, at: result.at, aside: result.aside }
+  claim (result.worker, result.kind, result.at) == (saved.worker, saved.kind, saved.at)
+  claim result.aside.map(it => (it.position, it.reason))
+    == saved.aside.map(it => (it.position, it.reason))
+  claim result.aside?.settled.map(it => (it.action, it.by, it.at, it.note, it.period))
+    == saved.aside?.settled.map(it => (it.action, it.by, it.at, it.note, period))
 
   SavedPunch { worker, kind, at, aside } = saved
-  FetchedPunch { clock: id.0, number: id.1, worker, kind, at, aside }
+  FetchedPunch {
+    clock: id.0,
+    number: id.1,
+    worker,
+    kind,
+    at,
+    aside: aside.map(it => FetchedAside.of(it, period)),
+  }
+}
+
+fn FetchedAside.of(aside: Aside, period: Moment?) -> FetchedAside {
+  settled = aside.settled.map(it => FetchedSettlement {
+    action: it.action,
+    by: it.by,
+    at: it.at,
+    note: it.note,
+    period,
+  })
+
+  FetchedAside { position: aside.position, reason: aside.reason, settled }
 }
 
 pub fn FetchedPunch.payroll_key(self) -> PayrollKey { (@at, @clock, @number) }

@@ -16,17 +16,38 @@ pub data Punch { number: Number, worker: Worker, kind: Kind, at: Moment }
 // The clock and the number are in the row's key.
 pub data SavedPunch { worker: Worker, kind: Kind, at: Moment, aside: Aside? }
 
-// A punch that's kept aside is in no period. Positions count from 1, in the order of arrival.
+// A punch that's kept aside is in no period unless it's carried. Positions count from 1, in the
+// order of arrival.
 pub data Aside { position: Int, reason: AsideReason, settled: Settlement? = none }
 
 pub type AsideReason = closed_period | future_date | retired_clock | duplicate
 
 // What a clerk decided about a punch that was kept aside.
-pub data Settlement { action: Action, by: Text, at: Moment, note: Remark }
+pub data Settlement {
+  action: Action,
+  by: Text,
+  at: Moment,
+  note: Remark,
 
-pub type Action = | dismiss
+  // The last cutoff at the time. A carried punch's period follows from this, so closing a period
+  // rewrites no punches, however many it gets.
+  closed_through: Moment?,
+}
+
+pub type Action = carry | dismiss
 
 pub fn SavedPunch.settlement(self) -> read Settlement? { @aside?.settled }
+
+// Whether the punch is in a period, or waits for one.
+pub fn SavedPunch.is_payable(self) -> Bool { @aside is none or @settlement()?.action == :carry }
+
+// If the period of its own time had closed before the punch was carried, it's back pay, and goes in
+// the period that begins after this cutoff.
+pub fn SavedPunch.back_pay_after(self) -> Moment? {
+  settlement = try @settlement()
+  cutoff = try settlement.closed_through
+  if settlement.action is :carry and @at <= cutoff { cutoff } else { none }
+}
 
 // What a punch records, whichever clock sends it and under whatever number. The last part is the
 // kind's name.

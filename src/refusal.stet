@@ -21,6 +21,9 @@ pub type Refusal =
   | held_up(Holdouts)  // The period can't close until these clocks catch up.
   | already_closed(LastCutoff)  // The cutoff is inside a closed period.
   | unknown_position(AsidePosition)  // Nothing is kept aside there.
+  | already_settled(AsidePosition)  // That punch was settled the other way.
+  | duplicate(AsidePosition)  // Carrying it could pay a punch twice.
+  | future_date(AsidePosition)  // Its time hasn't come, so it could wait unseen for years.
 
 pub Refusal is Json { tag = :member("error") }
 

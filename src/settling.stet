@@ -3,18 +3,35 @@ part of state
 
 // Returns the punches as they are afterward, in the order asked. If it fails, the change has to be
 // discarded.
-pub fn State.settle(edit self, positions: [Position], settlement: Settlement) -> List<PunchRow> {
+pub fn State.settle(edit self, request: Settle, clerk: Str, now: Moment) -> List<PunchRow> {
+  settlement = Settlement {
+    action: request.action,
+    by: clerk,
+    at: now,
+    note: request.note,
+    closed_through: @closed_through,
+  }
+
   var settled = List<PunchRow>()
-  for position in positions { settled.push(@settle_one(position, settlement)) }
+  for position in request.positions { settled.push(@settle_one(position, settlement)) }
   settled
 }
 
 fn State.settle_one(edit self, position: Position, settlement: Settlement) -> PunchRow {
-  if position > @aside_count { fail Refusal.unknown_position(AsidePosition { position }) }
+  refused = AsidePosition { position }
+  if position > @aside_count { fail Refusal.unknown_position(refused) }
   (id, punch, aside) = @kept_aside_at(position)
 
   // The first record stays, so a clerk who got no reply can just ask again.
-  if aside.settled is not none { return (id, punch) }
+  if aside.settled is some(first) {
+    if first.action != settlement.action { fail Refusal.already_settled(refused) }
+    return (id, punch)
+  }
+
+  if settlement.action is :carry {
+    if aside.reason is :duplicate { fail Refusal.duplicate(refused) }
+    if punch.at > settlement.at { fail Refusal.future_date(refused) }
+  }
 
   settled = SavedPunch { ..punch, aside: Aside { ..aside, settled: settlement } }
   @punches.put(id, settled)
@@ -24,4 +41,11 @@ fn State.settle_one(edit self, position: Position, settlement: Settlement) -> Pu
 fn State.kept_aside_at(self, position: Position) -> (PunchId, SavedPunch, Aside) {
   [(id, punch)] = @aside_punches(position - 1, 1) else panic("the list reaches this position")
   (id, punch, punch.aside else panic("it came from the list"))
+}
+
+// The cutoff of the period that the punch was carried into, once that has closed.
+pub fn State.carried_into(self, punch: SavedPunch) -> Moment? {
+  settlement = try punch.settlement()
+  if settlement.action is not :carry { return none }
+  @periods.all().after(settlement.closed_through).from(punch.at).limit(1).keys().first()
 }

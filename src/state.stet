@@ -14,7 +14,7 @@ import server/store
 import ./callers { Cause, Credentials, Message }
 import ./clocks { ClockName, Retirement, TimeClock }
 import ./numbers { LastNumber, max_number, Number, Received }
-import ./protocol { ClockRequest, ClockStatus, FetchedPunch, Position }
+import ./protocol { ClockRequest, ClockStatus, FetchedPunch, Position, Settle }
 import ./punches { Aside, Event, Punch, SavedPunch, Settlement }
 import ./refusal { AsidePosition, Holdout, Holdouts, LastCutoff, PunchNumber, Refusal, ServerTime }
 import ./tokens { TokenHash }
@@ -26,21 +26,29 @@ pub type PunchId = (ClockName, Number)
 // A punch's place in the order that payroll reads.
 pub type PayrollKey = (Moment, ClockName, Number)
 
+// The cutoff that its period begins after, and then the parts of its `PayrollKey`.
+pub type BackPayKey = (Moment, Moment, ClockName, Number)
+
 pub data PunchIndexes {
   payroll: store.Index<PayrollKey>,
+  back_pay: store.Index<BackPayKey>,
   aside: store.Index<Int>,
   unsettled: store.Index<Int>,
   event: store.Index<Event>,
 }
 
-// Each punch is in just one of `payroll` and `aside`, so the clerk gets it just once.
+// No punch is in both `payroll` and `back_pay`, so payroll gets it just once.
 pub PunchIndexes is store.Indexes<PunchId, SavedPunch> {
   fn add_keys(edit self, id: PunchId, punch: SavedPunch) {
     @event.add(punch.event())
     if punch.aside is some(aside) {
       @aside.add_unique(aside.position)
       if aside.settled is none { @unsettled.add(aside.position) }
-    } else {
+    }
+
+    if punch.back_pay_after() is some(cutoff) {
+      @back_pay.add((cutoff, punch.at, id.0, id.1))
+    } else if punch.is_payable() {
       @payroll.add((punch.at, id.0, id.1))
     }
   }

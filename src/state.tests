@@ -325,10 +325,20 @@ test "a conflict stays as it began, until a clerk ends it" {
 
 // ## Settling
 
-const dismissal = Settlement { action: :dismiss, by: "pat", at: now, note: "late" }
+const dismissal = Settlement {
+  action: :dismiss,
+  by: "pat",
+  at: now,
+  note: "late",
+  closed_through: day(7),
+}
+
+fn request_to(action: Action, positions: Positions) -> Settle {
+  Settle { positions, action, note: "late" }
+}
 
 fn asks_to_settle(positions: Positions, action: Action, clerk: Str = "pat") -> Message {
-  from_clerk(clerk, :settle(Settle { positions, action, note: "late" }))
+  from_clerk(clerk, :settle(request_to(action, positions)))
 }
 
 // The gate's punches 2 and 3 are kept aside, at 1 and 2.
@@ -341,6 +351,15 @@ fn state_with_strays() -> State {
 // Rewrites the record of why and where the first stray is kept aside.
 fn rewrite_stray(edit state: State, aside: Aside?) {
   state.punches.put(("gate", 2), SavedPunch { ..saved_on(2), aside })
+}
+
+// Carries a punch without asking whether it may be.
+fn force_carry(edit state: State, id: PunchId) {
+  _ = state.punches.update(id, saved => {
+    if edit saved.aside is some(aside) {
+      aside.settled = Settlement { ..dismissal, action: :carry }
+    }
+  })
 }
 
 const stray = Aside { position: 1, reason: :closed_period }
@@ -362,10 +381,13 @@ test "a punch is settled only as a clerk asks" {
   rule = "only a clerk settles a punch, and that's final"
   before = state_with_strays()
   asked = asks_to_settle([1], :dismiss)
-  expect before.broken_by(asked, state => _ = state.settle([1], dismissal)) == ""
+  expect before.broken_by(asked, state => _ = state.settle(request_to(:dismiss, [1]), "pat", now))
+    == ""
   for wrong in [
     Settlement { ..dismissal, at: day(29) },
     Settlement { ..dismissal, note: "other" },
+    Settlement { ..dismissal, action: :carry },
+    Settlement { ..dismissal, closed_through: none },
   ] {
     expect before.broken_by(asked, state => rewrite_stray(edit state, Aside {
       ..stray,
@@ -380,17 +402,37 @@ test "a punch is settled only as a clerk asks" {
     asks_to_settle([2], :dismiss),
     asks_to_settle([1], :dismiss, "sam"),
   )
-  expect before.broken_by(message, state => _ = state.settle([1], dismissal)) == rule
+  expect before.broken_by(message, state => _ = state.settle(request_to(:dismiss, [1]), "pat", now))
+    == rule
 }
 
 test "a settlement can't be replaced or taken back" {
   var before = state_with_strays()
-  _ = before.settle([1], dismissal)
+  _ = before.settle(request_to(:dismiss, [1]), "pat", now)
   settled: Settlement? = each(none, Settlement { ..dismissal, by: "sam" })
   expect before.broken_by(
     asks_to_settle([1], :dismiss, "sam"),
     state => rewrite_stray(edit state, Aside { ..stray, settled }),
   ) == "only a clerk settles a punch, and that's final"
+}
+
+test "a duplicate can't be carried, nor a punch from the future" {
+  (sent, is_allowed) = each(
+    (punch(1, 30), true),
+    (punch(1, 1), false),
+    (Punch { ..punch(1, 30), at: now + 1us }, false),
+  )
+  var before = sample_state()
+  _ = before.upload(yard, [sent], now)
+  expect before.broken_by(
+    asks_to_settle([1], :carry),
+    state => force_carry(edit state, ("yard", 1)),
+  )
+    == if is_allowed {
+      ""
+    } else {
+      "no duplicate is carried, nor a punch whose time hasn't come"
+    }
 }
 
 // ## The most that the quotas allow

@@ -120,6 +120,12 @@ pub State is saved_state.Stored {
     )
     proved require kept_settlements
 
+    kept_carries = tx.keeps_rule(
+      "no duplicate is carried, nor a punch whose time hasn't come",
+      are_carries_allowed(before, after, tx.now),
+    )
+    proved require kept_carries
+
     // These are proved, and never run.
     if not tx.skips_proof {
       proved require if before.is_valid() { after.is_valid() }
@@ -273,8 +279,21 @@ fn are_settlements_by_clerk(before: State, after: State, message: Message?, now:
       and message is some(:from_clerk(sent))
       and sent.request is :settle(asked)
       and asked.positions.any(position => position == aside.position)
-      and punch?.aside?.settled
-        == Settlement { action: asked.action, by: sent.clerk, at: now, note: asked.note }
+      and punch?.aside?.settled == Settlement {
+        action: asked.action,
+        by: sent.clerk,
+        at: now,
+        note: asked.note,
+        closed_through: before.closed_through,
+      }
+  })
+}
+
+fn are_carries_allowed(before: State, after: State, now: Moment) -> Bool {
+  after.punches.all_changes(before.punches, (_, _, row) => {
+    punch = row else return true
+    aside = punch.aside else return true
+    aside.settled?.action != :carry or (aside.reason is not :duplicate and punch.at <= now)
   })
 }
 

@@ -70,7 +70,18 @@ spec fn State.is_in_period(self, id: PunchId, cutoff: Moment) -> Bool {
 }
 
 spec fn Period.has(self, cutoff: Moment, punch: SavedPunch) -> Bool {
-  punch.aside is none and punch.at <= cutoff and if @after is some(start) { start < punch.at }
+  is_due_by(punch, cutoff) and if @after is some(start) { not is_due_by(punch, start) }
+}
+
+// The cutoff reaches the punch's time. If the punch was kept aside, it was carried while that
+// cutoff's period was still open.
+spec fn is_due_by(punch: SavedPunch, cutoff: Moment) -> Bool {
+  punch.at <= cutoff
+    and if punch.aside is some(aside) {
+      aside.settled is some(settlement)
+        and settlement.action is :carry
+        and if settlement.closed_through is some(closed) { closed < cutoff }
+    }
 }
 
 // A saved punch is kept aside, or is in a closed period, or is dated after all of them and waits
