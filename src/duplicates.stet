@@ -17,9 +17,18 @@ fn State.is_duplicate(self, name: ClockName, punch: SavedPunch) -> Bool {
   // A proof doesn't know which rows an index on disk gives, so the converse is only tested.
   claim if result { @has_twin(name, punch) }
 
+  is_first = @punches.all_by(it => it.event).under(punch.event()).limit(1).keys().is_empty()
+  not is_first
+    and (@finds_twin(name, punch, is_payable: true) or @finds_twin(name, punch, is_payable: false))
+}
+
+// Looks among the punches that are payable, or among those that aren't.
+fn State.finds_twin(self, name: ClockName, punch: SavedPunch, is_payable: Bool) -> Bool {
+  claim if result { @has_twin(name, punch) }
+
   // The clock may have millions of like punches of its own, but the index keeps those together.
-  event = punch.event()
-  [first] = @punches.all_with_key(it => it.event, event).limit(1).to_list() else return false
-  next = @punches.all_with_key(it => it.event, event).after(name).limit(1).to_list()
-  ([first] + next).any(((id, other)) => id.0 != name and other.event() == event)
+  key = event_key(punch, is_payable)
+  [first] = @punches.all_with_key(it => it.event, key).limit(1).to_list() else return false
+  next = @punches.all_with_key(it => it.event, key).after(name).limit(1).to_list()
+  ([first] + next).any(((id, other)) => id.0 != name and other.event() == punch.event())
 }

@@ -29,7 +29,11 @@ fn State.settle_one(edit self, position: Position, settlement: Settlement) -> Pu
   }
 
   if settlement.action is :carry {
-    if aside.reason is :duplicate { fail Refusal.duplicate(refused) }
+    // A build that didn't look for duplicates may have saved a twin without marking either.
+    if aside.reason is :duplicate or @finds_twin(id.0, punch, is_payable: true) {
+      fail Refusal.duplicate(refused)
+    }
+
     if punch.at > settlement.at { fail Refusal.future_date(refused) }
   }
 

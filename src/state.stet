@@ -15,7 +15,7 @@ import ./callers { Cause, Credentials, Message }
 import ./clocks { ClockName, Retirement, TimeClock }
 import ./numbers { LastNumber, max_number, Number, Received }
 import ./protocol { ClockRequest, ClockStatus, FetchedPunch, Position, Settle }
-import ./punches { Aside, Event, Punch, SavedPunch, Settlement }
+import ./punches { Aside, Event, Punch, SavedPunch, Settlement, Worker }
 import ./refusal { AsidePosition, Holdout, Holdouts, LastCutoff, PunchNumber, Refusal, ServerTime }
 import ./tokens { TokenHash }
 
@@ -29,18 +29,26 @@ pub type PayrollKey = (Moment, ClockName, Number)
 // The cutoff that its period begins after, and then the parts of its `PayrollKey`.
 pub type BackPayKey = (Moment, Moment, ClockName, Number)
 
+// The parts of its `Event`, and then whether it's payable.
+pub type EventKey = (Moment, Worker, Text, Bool)
+
+fn event_key(punch: SavedPunch, is_payable: Bool) -> EventKey {
+  (at, worker, kind) = punch.event()
+  (at, worker, kind, is_payable)
+}
+
 pub data PunchIndexes {
   payroll: store.Index<PayrollKey>,
   back_pay: store.Index<BackPayKey>,
   aside: store.Index<Int>,
   unsettled: store.Index<Int>,
-  event: store.Index<Event>,
+  event: store.Index<EventKey>,
 }
 
 // No punch is in both `payroll` and `back_pay`, so payroll gets it just once.
 pub PunchIndexes is store.Indexes<PunchId, SavedPunch> {
   fn add_keys(edit self, id: PunchId, punch: SavedPunch) {
-    @event.add(punch.event())
+    @event.add(event_key(punch, punch.is_payable()))
     if punch.aside is some(aside) {
       @aside.add_unique(aside.position)
       if aside.settled is none { @unsettled.add(aside.position) }

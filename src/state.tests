@@ -419,13 +419,13 @@ test "a settlement can't be replaced or taken back" {
 test "a duplicate can't be carried, nor a punch from the future" {
   (sent, is_allowed) = each(
     (punch(1, 30), true),
-    (punch(1, 1), false),
+    (punch(1, 2), false),  // Its first copy is unsettled, so this breaks no other rule.
     (Punch { ..punch(1, 30), at: now + 1us }, false),
   )
-  var before = sample_state()
+  var before = state_with_strays()
   _ = before.upload(yard, [sent], now)
   expect before.broken_by(
-    asks_to_settle([1], :carry),
+    asks_to_settle([3], :carry),
     state => force_carry(edit state, ("yard", 1)),
   )
     == if is_allowed {
@@ -433,6 +433,59 @@ test "a duplicate can't be carried, nor a punch from the future" {
     } else {
       "no duplicate is carried, nor a punch whose time hasn't come"
     }
+}
+
+// A build that didn't look for duplicates kept these aside as strays, at 1 and on.
+fn state_with_unmarked_twins(ids: [PunchId], on_day: Int) -> State {
+  var state = sample_state()
+  for id in ids {
+    state.aside_count += 1
+    aside = Aside { ..stray, position: state.aside_count }
+    state.punches.put(id, SavedPunch { ..saved_on(on_day), aside })
+  }
+
+  state
+}
+
+test "no change can carry a punch that another clock's copy pays" {
+  rule = "no punch is carried that another clock's copy pays"
+  name: ClockName = each("dock", "yard")  // These sort on both sides of the gate.
+  expect state_with_unmarked_twins([(name, 1)], 1)
+      .broken_by(asks_to_settle([1], :carry), state => force_carry(edit state, (name, 1)))
+    == rule
+
+  before = state_with_unmarked_twins([("gate", 2), ("gate", 3), (name, 1)], 2)
+  for (second, broken) in [(("gate", 3), ""), ((name, 1), rule)] {
+    expect before.broken_by(asks_to_settle([1, 2, 3], :carry), state => {
+      force_carry(edit state, ("gate", 2))
+      force_carry(edit state, second)
+    }) == broken
+  }
+}
+
+type Choice = Int where 0 <= it <= 2
+type Copies = List<(Choice, Action?)> where it.size <= 8  // each one's clock, and how it's settled
+
+test "of copies that an older build kept aside, only one clock's are carried" (copies: Copies) {
+  names: List<ClockName> = ["a", "a-", "a0"]
+  ids: List<PunchId> = List.filled_by(copies.size, i => (names[copies[i].0], i + 1))
+  var state = state_with_unmarked_twins(ids, 2), payer: Int? = none
+  for i, (clock, asked) in copies {
+    action = asked else continue
+    request = request_to(action, [i + 1])
+    if action is :carry and (payer else clock) != clock {
+      expect state.settle(request, "pat", now) fails :duplicate(_)
+    } else {
+      expect state.settle(request, "pat", now).map(row => row.0) == [ids[i]]
+      if action is :carry { payer = clock }
+    }
+  }
+}
+
+test "a punch can't be carried while another clock's copy waits for its period" {
+  var state = state_with_unmarked_twins([("yard", 1)], 8)
+  state.punches.put(("gate", 2), saved_on(8))
+  expect state.settle(request_to(:carry, [1]), "pat", now) fails :duplicate(_)
 }
 
 // ## The most that the quotas allow

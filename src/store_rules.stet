@@ -34,10 +34,15 @@ pub State is saved_state.Stored {
     kept_strays_are_aside = tx.keeps_rule("no punch is added to a closed period", strays_are_aside)
     proved require kept_strays_are_aside
 
-    // This one goes by an index on disk, so it can't be proved.
+    // These two go by an index on disk, so they can't be proved.
     tx.guard_rule(
       "a punch that another clock has delivered is kept aside",
       are_duplicates_aside(before, after),
+    )
+
+    tx.guard_rule(
+      "no punch is carried that another clock's copy pays",
+      are_carries_paid_once(before, after),
     )
 
     periods_follow_on = after.periods.all_changes(before.periods, (cutoff, old_period, period) => {
@@ -146,9 +151,27 @@ fn are_duplicates_aside(before: State, after: State) -> Bool {
   after.punches.all_changes(before.punches, (id, _, row) => {
     punch = row else return true
     if punch.aside is not none { return true }
-    event = punch.event()
-    alike = before.punches.count_by(it => it.event, event)
-    alike == 0 or alike == before.punches.all_with_key(it => it.event, event).under(id.0).count()
+    alike = before.punches.all_by(it => it.event).under(punch.event()).count()
+    alike == 0
+      or alike == [true, false].sum(is_payable => {
+        before.punches
+          .all_with_key(it => it.event, event_key(punch, is_payable))
+          .under(id.0)
+          .count()
+      })
+  })
+}
+
+// Once a punch is carried, all the payable ones like it are from its own clock. They're in order of
+// clock, so it's enough that the first and the last are.
+fn are_carries_paid_once(before: State, after: State) -> Bool {
+  after.punches.all_changes(before.punches, (id, _, row) => {
+    punch = row else return true
+    if punch.aside?.settled?.action != :carry { return true }
+    key = event_key(punch, is_payable: true)
+    first = after.punches.all_with_key(it => it.event, key).limit(1).keys()
+    last = after.punches.all_with_key(it => it.event, key).reversed().limit(1).keys()
+    (first + last).all(other => other.0 == id.0)
   })
 }
 

@@ -95,9 +95,13 @@ def punch(number, worker="ann"):
     return {"number": number, "worker": worker, "kind": "start", "at": at}
 
 
-def fetch_period(clerk):
+def settle(clerk, positions, action="carry", note="late"):
+    return clerk.ask(type="settle", positions=list(positions), action=action, note=note)
+
+
+def fetch_period(clerk, cutoff=CUTOFF):
     after = None
-    while page := clerk.expect("punches", type="fetch", cutoff=CUTOFF, after=after)["punches"]:
+    while page := clerk.expect("punches", type="fetch", cutoff=cutoff, after=after)["punches"]:
         yield from page
         after = page[-1]
 
@@ -223,12 +227,15 @@ def most_clocks():
         assert (len(page), len(rest)) == (20, 1)
 
 
+def unpack(name):
+    with tarfile.open(Path(__file__).parent / name) as archive:
+        archive.extractall()
+
+
 def old_data_still_opens():
     """The archive is from a build that kept no duplicates aside and no disputed punches. Its gate
     had uploaded punches 1 and 2 and then clashed over 1, and its yard had uploaded punch 1 too."""
-    with tarfile.open(Path(__file__).parent / "old_data.tar.gz") as archive:
-        archive.extractall()
-
+    unpack("old_data.tar.gz")
     with running_server("old"):
         clerk = new_clerk()
         gate = {"clock": "gate", "last_number": 2}
@@ -245,6 +252,32 @@ def old_data_still_opens():
         clerk.expect("closed", type="close", cutoff=CUTOFF)
         paid = [(p["clock"], p["number"]) for p in fetch_period(clerk)]
         assert paid == [("gate", 1), ("yard", 1), ("gate", 2)]  # No saved punch has moved.
+
+
+def old_twins_are_carried_once():
+    """The archive is from a build that didn't look for duplicates. January closed with the gate's
+    punch by ann. Then the yard uploaded that and one by bo, and the gate uploaded bo's too."""
+    unpack("old_twins.tar.gz")
+    with running_server("twins"):
+        clerk = new_clerk()
+        unsettled = clerk.expect("punches", type="fetch_aside", unsettled=True)["punches"]
+        assert [(p["clock"], p["worker"], p["aside"]) for p in unsettled] == [
+            ("yard", "ann", {"position": 1, "reason": "closed_period"}),
+            ("yard", "bo", {"position": 2, "reason": "closed_period"}),
+            ("gate", "bo", {"position": 3, "reason": "closed_period"}),
+        ]
+        [january] = clerk.expect("periods", type="periods")["periods"]
+        assert "unsettled" not in january
+
+        assert settle(clerk, [1]) == {"error": "duplicate", "position": 1}
+        assert settle(clerk, [3, 2]) == {"error": "duplicate", "position": 2}
+        assert settle(clerk, [2])["type"] == "settled"
+        assert settle(clerk, [3]) == {"error": "duplicate", "position": 3}
+
+        february = "2026-02-28T00:00:00Z"
+        assert clerk.expect("closed", type="close", cutoff=february)["unsettled"] == 2
+        for cutoff, paid in [(january["cutoff"], ("gate", "ann")), (february, ("yard", "bo"))]:
+            assert [(p["clock"], p["worker"]) for p in fetch_period(clerk, cutoff)] == [paid]
 
 
 FEW_FILES = 400  # With this limit, the server has room for fewer connections than that.
@@ -307,5 +340,6 @@ if __name__ == "__main__":
     largest_duplicates()
     most_clocks()
     old_data_still_opens()
+    old_twins_are_carried_once()
     strangers_keep_nobody_out()
     only_those_signed_in_keep_their_places()
