@@ -17,9 +17,12 @@ fn State.is_duplicate(self, name: ClockName, punch: SavedPunch) -> Bool {
   // A proof doesn't know which rows an index on disk gives, so the converse is only tested.
   claim if result { @has_twin(name, punch) }
 
-  is_first = @punches.all_by(it => it.event).under(punch.event()).limit(1).keys().is_empty()
-  not is_first
-    and (@finds_twin(name, punch, is_payable: true) or @finds_twin(name, punch, is_payable: false))
+  // One lookup is enough for nearly every punch. Any that aren't payable come first.
+  alike = @punches.all_by(it => it.event).under(punch.event())
+  [(id, first)] = alike.limit(1).to_list() else return false
+  (id.0 != name and first.event() == punch.event())
+    or @finds_twin(name, punch, is_payable: true)
+    or (not first.is_payable() and @finds_twin(name, punch, is_payable: false))
 }
 
 // Looks among the punches that are payable, or among those that aren't.

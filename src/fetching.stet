@@ -109,7 +109,12 @@ pub fn State.aside_punches(self, after_position: Size, limit: Size) -> List<Punc
     }
   }
 
-  page = @punches.all_by(it => it.aside).after(after_position).limit(limit).to_list()
+  last = after_position + limit
+  unsettled = @punches.all_by(it => it.unsettled).after(after_position).through(last).to_list()
+  settled = @punches.all_by(it => it.settled).after(after_position).through(last).to_list()
+  page = (unsettled + settled).sorted_by(
+    row => row.1.aside?.position else panic("it came from an index of positions")
+  )
   size = if @aside_count > after_position { min(limit, @aside_count - after_position) } else { 0 }
   is_whole = page.size == size
     and every i, (_, punch) in page { punch.aside?.position == after_position + 1 + i }

@@ -40,8 +40,8 @@ fn event_key(punch: SavedPunch, is_payable: Bool) -> EventKey {
 pub data PunchIndexes {
   payroll: store.Index<PayrollKey>,
   back_pay: store.Index<BackPayKey>,
-  aside: store.Index<Int>,
-  unsettled: store.Index<Int>,
+  unsettled: store.Index<Int>,  // by position
+  settled: store.Index<Int>,    // by position
   event: store.Index<EventKey>,
 }
 
@@ -50,8 +50,11 @@ pub PunchIndexes is store.Indexes<PunchId, SavedPunch> {
   fn add_keys(edit self, id: PunchId, punch: SavedPunch) {
     @event.add(event_key(punch, punch.is_payable()))
     if punch.aside is some(aside) {
-      @aside.add_unique(aside.position)
-      if aside.settled is none { @unsettled.add(aside.position) }
+      if aside.settled is none {
+        @unsettled.add_unique(aside.position)
+      } else {
+        @settled.add_unique(aside.position)
+      }
     }
 
     if punch.back_pay_after() is some(cutoff) {

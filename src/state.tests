@@ -482,6 +482,19 @@ test "of copies that an older build kept aside, only one clock's are carried" (c
   }
 }
 
+test "a new punch is a duplicate of another clock's copy, whichever copies are payable" {
+  (own, other) = (each(false, true), each(false, true))
+  name: ClockName = each("dock", "yard")
+  var state = state_with_unmarked_twins([("gate", 2), (name, 1)], 8)
+  if own { force_carry(edit state, ("gate", 2)) }
+  if other { force_carry(edit state, (name, 1)) }
+  expect state.is_duplicate("gate", saved_on(8))
+  expect state.broken_by(
+    asks_to_upload(gate, [punch(3, 8)]),
+    after => after.punches.put(("gate", 3), saved_on(8)),
+  ) == "a punch that another clock has delivered is kept aside"
+}
+
 test "a punch can't be carried while another clock's copy waits for its period" {
   var state = state_with_unmarked_twins([("yard", 1)], 8)
   state.punches.put(("gate", 2), saved_on(8))

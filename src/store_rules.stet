@@ -152,14 +152,14 @@ fn are_duplicates_aside(before: State, after: State) -> Bool {
     punch = row else return true
     if punch.aside is not none { return true }
     alike = before.punches.all_by(it => it.event).under(punch.event()).count()
-    alike == 0
-      or alike == [true, false].sum(is_payable => {
-        before.punches
-          .all_with_key(it => it.event, event_key(punch, is_payable))
-          .under(id.0)
-          .count()
-      })
+    if alike == 0 { return true }
+    rest = alike - before.count_own(id.0, event_key(punch, is_payable: true))
+    rest == 0 or rest == before.count_own(id.0, event_key(punch, is_payable: false))
   })
+}
+
+fn State.count_own(self, name: ClockName, key: EventKey) -> Size {
+  @punches.all_with_key(it => it.event, key).under(name).count()
 }
 
 // Once a punch is carried, all the payable ones like it are from its own clock. They're in order of
