@@ -11,13 +11,18 @@ with scenarios
 // ## Helpers
 
 const clerk_token = "a-long-token-for-the-clerk"
+const other_clerk_token = "a-long-token-for-another-clerk"
 const welcome = `{"type":"welcome"}`
 
 // Starts the server, and signs a clerk in on the connection named "clerk".
 fn with_server(scenario: fn()) {
   scenarios.run(
     main,
-    settings: ["--listen", "127.0.0.1:8090", "CLERK_TOKENS=pat:{clerk_token}"],
+    settings: [
+      "--listen",
+      "127.0.0.1:8090",
+      "CLERK_TOKENS=pat:{clerk_token},sam:{other_clerk_token}",
+    ],
     () => {
       expect sign_in_clerk("clerk") == welcome
       scenario()
@@ -53,9 +58,9 @@ fn hang_up(connection: Str) {
 }
 
 // Signs in on a new connection of that name.
-fn sign_in_clerk(connection: Str) -> Text {
+fn sign_in_clerk(connection: Str, token: Str = clerk_token) -> Text {
   hang_up(connection)
-  send(connection, json.object().put("type", "clerk").put("token", clerk_token).finish())
+  send(connection, json.object().put("type", "clerk").put("token", token).finish())
 }
 
 fn about_clock(kind: Str, clock: Str) -> Text {
@@ -1245,6 +1250,47 @@ test "pages of unsettled punches can be carried, and come back in pages" {
   })
 }
 
+// Each punch's clock, its time, and how many periods close before it's uploaded and carried.
+type TinyCarries = List<(ClockIndex, Micros, Choice)> where it.size <= 10
+
+test "from any carried punch, a fetch gives just the rest of its period" (carries: TinyCarries) {
+  set_time_limit(120s)
+  names: List<Text> = ["a", "a-", "a0"]
+  with_server(() => {
+    for name in names {
+      _ = add_clock(name)
+      _ = retire(name)
+    }
+
+    var waiting = List<(Int, Text, Int)>(), pages = List<(Int, List<Text>)>(), position = 0
+    for closed_count, cutoff in [-1, 0, 2] {
+      for (index, micros, _) in carries.filter(it => it.2 == closed_count) {
+        position += 1
+        name = names[index]
+        expect upload(name, [punch(position, near_1970(micros), "worker at {name}")])
+          == acknowledged([position])
+        expect has_type(settle([position], "carry"), "settled")
+        waiting.push((micros, name, position))
+      }
+
+      expect has_type(close_period(near_1970(cutoff)), "closed")
+      page = fetch_page(near_1970(cutoff))
+      expect numbers_of(page) == waiting.filter(key => key.0 <= cutoff).sorted().map(key => key.2)
+      waiting.retain(key => key.0 > cutoff)
+      pages.push((cutoff, page))
+    }
+
+    for (cutoff, page) in pages {
+      expect fetch_page(near_1970(cutoff)) == page
+      for i, last in page {
+        period = json.parse(last).at("aside").at("settled").at("period").text()
+        expect time.parse(period) == time.parse(near_1970(cutoff))
+        expect fetch_page(near_1970(cutoff), after: last) == page[i + 1..]
+      }
+    }
+  })
+}
+
 fn run_of(first: Int, last: Int) -> List<Int> { List.filled_by(last - first + 1, i => first + i) }
 
 fn numbers_of(punches: [Text]) -> List<Int> {
@@ -1365,6 +1411,66 @@ test "a clash that races the end of a conflict gets the old number, or begins a 
   })
 }
 
+test "of two clerks who settle a punch at once, the first decides, and it's paid once at most" {
+  after_january(_ => {
+    expect upload("gate", [by_ann(1), by_bo(2)]) == acknowledged([1, 2])
+    expect sign_in_clerk("sam", other_clerk_token) == welcome
+    action = each("carry", "dismiss")
+    (to_pat, to_sam) = simulate(
+      only: [],
+      () => tasks.all(
+        () => settle([1, 2], "carry"),
+        () => send("sam", settle_message([2, 1], action, "mine")),
+      ),
+    )
+
+    aside = fetch_aside()
+    pat_won = settlements(aside) == ["carry pat late", "carry pat late"]
+    expect pat_won or settlements(aside) == ["{action} sam mine", "{action} sam mine"]
+    is_carried = pat_won or action == "carry"
+    expect to_pat == if is_carried { settled(aside) } else { refused_at("already_settled", 1) }
+    expect to_sam
+      == if pat_won and action == "dismiss" {
+        refused_at("already_settled", 2)
+      } else {
+        settled(aside.reversed())
+      }
+
+    expect close_and_count(end_of_february) is none
+    expect numbers_of(fetch_page(end_of_february)) == if is_carried { [1, 2] } else { [] }
+  })
+}
+
+test "a carry that races a close is in that period from the first fetch, or else in the next" {
+  after_january(_ => {
+    expect upload("gate", [by_ann(1)]) == acknowledged([1])
+    expect sign_in_clerk("sam", other_clerk_token) == welcome
+    (reply, (unsettled, as_closed)) = simulate(
+      only: [],
+      () => tasks.all(
+        () => send("sam", settle_message([1], "carry")),
+        () => (close_and_count(end_of_february), fetch_page(end_of_february)),
+      ),
+    )
+
+    expect has_type(reply, "settled") and close_and_count(end_of_march) is none
+    expect fetch_page(end_of_february) == as_closed
+    expect (unsettled, numbers_of(as_closed), numbers_of(fetch_page(end_of_march)))
+      == if as_closed.is_empty() { (some(1), [], [1]) } else { (none, [1], []) }
+  })
+}
+
+test "a repeated settle gets no reply while the first is still on its way to the disk" {
+  after_january(_ => {
+    expect upload("gate", [by_ann(1)]) == acknowledged([1])
+    expect sign_in_clerk("sam", other_clerk_token) == welcome
+    set_disk_fault(:slow(3s))
+    message = frame(settle_message([1], "carry"))
+    for clerk in ["clerk", "sam"] { expect write_bytes(clerk, message, 500ms).bytes().is_empty() }
+    expect write_bytes("sam", "", 20s).bytes().utf8_lossy().contains(`"by":"pat"`)
+  })
+}
+
 // These run many times, each with a different fault inside `simulate`: a crash, a power loss, a
 // full disk or a failed sync, at each write and sync in turn.
 test "whatever fails, a clock that erases only what's acknowledged loses and doubles nothing" {
@@ -1437,6 +1543,24 @@ test "whatever fails, a period that the clerk saw close stays closed" {
   })
 }
 
+test "whatever fails, a carry is saved whole or not at all, and repeating it pays once" {
+  after_january(_ => {
+    expect upload("gate", [by_ann(1), by_bo(2)]) == acknowledged([1, 2])
+    reply = simulate(() => settle([1, 2], "carry"))
+
+    restart_after_power_loss()
+    saved = fetch_aside()
+    was_saved = settlements(saved) != ["", ""]
+    if has_type(reply, "settled") { expect reply == settled(saved) }
+    expect has_type(settle([1, 2], "carry", "again"), "settled")
+    for cutoff in [end_of_february, end_of_march] { expect close_and_count(cutoff) is none }
+
+    record = "carry pat {if was_saved { "late" } else { "again" }} {end_of_february}"
+    expect settlements(fetch_page(end_of_february)) == [record, record]
+    expect fetch_page(january).is_empty() and fetch_page(end_of_march).is_empty()
+  })
+}
+
 // ## A plain model
 
 type Site = gate | yard
@@ -1454,6 +1578,7 @@ type Step =
   | catch_up(day: Few)
   | close(day: Few)
   | retire(site: Site)
+  | settle(is_carry: Bool, first: Few, second: Few)
   | lose_power
 
 type Steps = List<Step> where it.size <= 20
@@ -1479,12 +1604,15 @@ fn ModelClock.hold_up(self, cutoff_day: Int) -> Literal? {
   if @confirmed_day < cutoff_day { "unconfirmed" } else { none }
 }
 
+data ModelAside { label: Text, day: Int, action: Text? = none, period_day: Int? = none }
+
 // Each method takes a step in the server too, and checks the reply.
 data Model {
   clocks: List<ModelClock> = [ModelClock {}, ModelClock {}],
   unpaid: List<(Int, Text)> = [],  // a day and a label for each punch that waits for its period
   periods: Map<Int, List<Text>> = Map(),
-  aside: List<Text> = [],
+  unsettled_at_close: Map<Int, Int> = Map(),
+  aside: List<ModelAside> = [],
   closed_day: Int = 0,
 }
 
@@ -1515,11 +1643,11 @@ fn Model.send_batch(edit self, site: Site, batch: [(Int, Int)]) {
     clock.days[number] = on_day
     label = "{site.name} {number}"
     if others_days.has(on_day) {
-      @aside.push("{label} duplicate")
+      @aside.push(ModelAside { label: "{label} duplicate", day: on_day })
     } else if on_day <= @closed_day {
-      @aside.push("{label} closed_period")
+      @aside.push(ModelAside { label: "{label} closed_period", day: on_day })
     } else if clock.is_retired {
-      @aside.push("{label} retired_clock")
+      @aside.push(ModelAside { label: "{label} retired_clock", day: on_day })
     } else {
       @unpaid.push((on_day, label))
     }
@@ -1584,14 +1712,55 @@ fn Model.close(edit self, cutoff_day: Int) {
     expect has_type(reply, "closed")
     expect json.parse(reply).at("closed_without").items().map(it => it.text()) == without
     @periods[cutoff_day] = @unpaid.filter(it => it.0 <= cutoff_day).sorted().map(it => it.1)
+    for edit kept in @aside {
+      if @periods[cutoff_day].has(kept.label) { kept.period_day = cutoff_day }
+    }
+
+    @unsettled_at_close[cutoff_day] = @aside.count(kept => kept.action is none)
     @unpaid.retain(it => it.0 > cutoff_day)
     @closed_day = cutoff_day
   }
 }
 
+// No punch here is from the future, and each that has another clock's copy is marked.
+fn Model.settle(edit self, action: Str, positions: [Int]) {
+  reply = settle(positions, action)
+  for position in positions {
+    refusal = match @aside.get(position - 1) {
+      none => "unknown_position"
+      some(kept) if (kept.action else action) != action => "already_settled"
+      some(kept) if action == "carry" and kept.label.ends_with("duplicate") => "duplicate"
+      some(_) => continue
+    }
+
+    expect reply == refused_at(refusal, position)
+    return
+  }
+
+  listed = fetch_aside()
+  expect reply == settled(positions.map(position => listed[position - 1]))
+  for position in positions {
+    edit kept = @aside[position - 1]
+    if kept.action is none and action == "carry" { @unpaid.push((kept.day, kept.label)) }
+    kept.action = action
+  }
+}
+
+fn ModelAside.settlement(self) -> Text {
+  action = @action else return ""
+  if @period_day is some(cutoff) { "{action} pat late {day(cutoff)}" } else { "{action} pat late" }
+}
+
 fn Model.check_what_payroll_gets(self) {
   for cutoff_day, expected in @periods { expect labels(fetch_page(day(cutoff_day))) == expected }
-  expect labels(fetch_aside()) == @aside
+  listed = fetch_aside()
+  expect labels(listed) == @aside.map(kept => kept.label)
+  expect settlements(listed) == @aside.map(kept => kept.settlement())
+  expect labels(fetch_unsettled()) == @aside.filter(it => it.action is none).map(it => it.label)
+
+  periods = json.parse(send("clerk", `{"type":"periods"}`))
+  expect periods.at("periods").items().map(it => it.at("unsettled").as_int())
+    == @unsettled_at_close.values().map(count => if count > 0 { some(count) } else { none })
 }
 
 fn Model.check_clocks(self) {
@@ -1652,6 +1821,20 @@ test "a cited number is replaced by a lower one that's missing, and outlasts oth
   ])
 }
 
+// Steps from an empty server seldom get as far as having punches to settle.
+test "the server agrees with the model once punches are kept aside" (steps: Steps) {
+  set_time_limit(120s)
+  opening: List<Step> = [
+    :catch_up(1),
+    :close(1),
+    :retire(:yard),
+    :send_batch(:yard, [(1, 3), (2, 2)]),
+    :send_batch(:gate, [(1, 1), (2, 3)]),
+    :catch_up(4),
+  ]
+  compare_with_model(opening + steps)
+}
+
 fn compare_with_model(steps: [Step]) {
   with_server(() => {
     clock_tokens = Site.all.map(site => add_clock(site.name))
@@ -1668,6 +1851,10 @@ fn compare_with_model(steps: [Step]) {
           expect has_type(retire(site.name), "status")
           model.clocks[Int(site)].is_retired = true
         }
+        :settle(is_carry, first, second) => {
+          positions: List<Int> = if first == second { [first] } else { [first, second] }
+          model.settle(if is_carry { "carry" } else { "dismiss" }, positions)
+        }
         :lose_power => {
           restart_after_power_loss()
           for i, site in Site.all {
@@ -1680,11 +1867,11 @@ fn compare_with_model(steps: [Step]) {
       model.check_what_payroll_gets()
     }
 
-    // In the end, payroll has had every acknowledged punch.
+    // In the end, every acknowledged punch has been paid, or was kept aside and not carried.
     for site in Site.all { model.catch_up(site, 5) }
     model.close(5)
     model.check_what_payroll_gets()
-    expect model.periods.values().sum(it => it.size) + model.aside.size
+    expect model.periods.values().sum(it => it.size) + model.aside.count(it => it.action != "carry")
       == model.clocks.sum(it => it.days.size)
   })
 }
