@@ -11,7 +11,7 @@ from pathlib import Path
 
 sys.dont_write_bytecode = True
 sys.path.insert(0, str(Path(__file__).parent.parent / "test"))
-from run import CUTOFF, Client, fetch_period, new_clerk, punch, register, running_server
+from run import CUTOFF, Client, fetch_period, new_clerk, punch, register, running_server, settle
 
 NAMES = [f"{i:064}" for i in range(10_000)]
 
@@ -66,3 +66,7 @@ with tempfile.TemporaryDirectory() as data, running_server(data) as server:
     clock = Client(type="clock", clock=first, token=token)
     clock.expect("acknowledged", type="upload", punches=[punch(1)])
     assert [p["number"] for p in clerk.expect("punches", type="fetch_aside")["punches"]] == [1]
+    assert settle(clerk, [1])["type"] == "settled"
+    later = "2020-03-01T00:00:00Z"
+    assert "unsettled" not in clerk.expect("closed", type="close", cutoff=later)
+    assert [p["number"] for p in fetch_period(clerk, later)] == [1]

@@ -187,6 +187,38 @@ def largest_duplicates():
         assert [p["aside"]["reason"] for p in aside] == ["duplicate"] * 1_000
 
 
+def largest_settlements():
+    with running_server("settlements") as server:
+        clerk, names = new_clerk(), ["g" * 64, "y" * 64]
+        clerk.expect("closed", type="close", cutoff=CUTOFF)
+
+        # The search for a copy that's paid has to get past the clock's own, and all that aren't.
+        numbers = range(1, PUNCHES + 1)
+        alike = [{**punch(1, "\x01" * 128), "number": n} for n in numbers]
+        for name in names:
+            clock = Client(type="clock", clock=name, token=register(clerk, name))
+            for first in range(0, PUNCHES, 1_000):
+                clock.expect("acknowledged", type="upload", punches=alike[first : first + 1_000])
+            clerk.expect("status", type="retire", clock=name, reason="it repeats itself")
+
+        note = "\x01" * 200
+        refusal = settle(clerk, [*range(1, 1_000), PUNCHES + 1], note=note)
+        assert refusal == {"error": "duplicate", "position": PUNCHES + 1}
+        for action in ["carry", "dismiss"]:
+            for _ in range(PUNCHES // 1_000):
+                page = clerk.expect("punches", type="fetch_aside", unsettled=True)["punches"]
+                reply = settle(clerk, [p["aside"]["position"] for p in page], action, note)
+                assert len(reply["punches"]) == 1_000
+
+        server.kill()
+        server.start()
+        clerk, cutoff = new_clerk(), "2020-03-01T00:00:00.000Z"
+        assert "unsettled" not in clerk.expect("closed", type="close", cutoff=cutoff)
+        paid = ((p["number"], p["aside"]["settled"]) for p in fetch_period(clerk, cutoff))
+        assert [n for n, s in paid if (s["note"], s["period"]) == (note, cutoff)] == list(numbers)
+        assert list(fetch_period(clerk)) == []
+
+
 def most_clocks():
     names = [f"{i:064}" for i in range(10_000)]
 
@@ -338,6 +370,7 @@ if __name__ == "__main__":
     clocks_drain_through_kills()
     largest_uploads()
     largest_duplicates()
+    largest_settlements()
     most_clocks()
     old_data_still_opens()
     old_twins_are_carried_once()
