@@ -1,9 +1,52 @@
 // Settles the punches that were kept aside.
 part of state
 
+// The rows are the saved punches at these positions, in order, and each is settled this way.
+spec fn State.has_settled(self, positions: [Position], action: Action, rows: [PunchRow]) -> Bool {
+  rows.size == positions.size and every i, (id, punch) in rows {
+    @punches.row(id) == punch
+      and punch.aside?.position == positions[i]
+      and punch.aside?.settled?.action == action
+  }
+}
+
+// Nothing has changed since `earlier`, but that unsettled punches at these positions have been
+// given this settlement.
+spec fn State.only_settles(
+  self,
+  earlier: State,
+  positions: [Position],
+  settlement: Settlement,
+) -> Bool {
+  every id: PunchId {
+    @punches.row(id) == earlier.punches.row(id)
+      or (earlier.punches.row(id) is some(was)
+        and was.aside is some(aside)
+        and aside.settled is none
+        and (any position in positions { position == aside.position })
+        and @punches.row(id) == SavedPunch { ..was, aside: Aside { ..aside, settled: settlement } }
+        and if settlement.action is :carry {
+          aside.reason is not :duplicate and was.at <= settlement.at
+        })
+  }
+}
+
 // Returns the punches as they are afterward, in the order asked. If it fails, the change has to be
 // discarded.
 pub fn State.settle(edit self, request: Settle, clerk: Str, now: Moment) -> List<PunchRow> {
+  claim if succeeds { @has_settled(request.positions, request.action, result) }
+  claim if succeeds {
+    @only_settles(old self, request.positions, Settlement {
+      action: request.action,
+      by: clerk,
+      at: now,
+      note: request.note,
+      closed_through: @closed_through,
+    })
+  }
+
+  claim if succeeds and (old self).is_valid() { @is_valid() and @keeps_lists_of(old self) }
+
   settlement = Settlement {
     action: request.action,
     by: clerk,
@@ -13,11 +56,48 @@ pub fn State.settle(edit self, request: Settle, clerk: Str, now: Moment) -> List
   }
 
   var settled = List<PunchRow>()
-  for position in request.positions { settled.push(@settle_one(position, settlement)) }
+  for done, position in request.positions {
+    invariant @has_settled(request.positions[..done], request.action, settled)
+    invariant @only_settles(old self, request.positions, settlement)
+
+    settled.push(@settle_one(position, settlement))
+  }
+
   settled
 }
 
 fn State.settle_one(edit self, position: Position, settlement: Settlement) -> PunchRow {
+  claim if succeeds { @has_settled([position], settlement.action, [result]) }
+  claim @only_settles(old self, [position], settlement)
+
+  // It's refused for just the first reason that applies. That a twin is always found isn't proved.
+  claim if position > old @aside_count {
+    fails Refusal(:unknown_position(refusal)) and refusal.position == position
+  }
+
+  claim if (old self).has_numbered_aside() {
+    every id: PunchId {
+      if (old @punches).row(id) is some(punch)
+          and punch.aside is some(aside)
+          and aside.position == position {
+        is_new_carry = aside.settled is none and settlement.action is :carry
+        if aside.settled is some(first) and first.action != settlement.action {
+          fails Refusal(:already_settled(refusal)) and refusal.position == position
+        } else if fails Refusal(:duplicate(refusal)) {
+          refusal.position == position
+            and is_new_carry
+            and (aside.reason is :duplicate or (old self).has_twin(id.0, punch))
+        } else if is_new_carry and punch.at > settlement.at {
+          aside.reason is not :duplicate
+            and fails Refusal(:future_date(refusal))
+            and refusal.position == position
+        } else {
+          succeeds
+        }
+      }
+    }
+  }
+
   refused = AsidePosition { position }
   if position > @aside_count { fail Refusal.unknown_position(refused) }
   (id, punch, aside) = @kept_aside_at(position)
@@ -49,6 +129,12 @@ fn State.kept_aside_at(self, position: Position) -> (PunchId, SavedPunch, Aside)
 
 // The cutoff of the period that the punch was carried into, once that has closed.
 pub fn State.carried_into(self, punch: SavedPunch) -> Moment? {
+  claim if @has_periods_end_to_end() and punch.aside is not none {
+    every cutoff: Moment {
+      (result == cutoff) == (@periods.row(cutoff) is some(period) and period.has(cutoff, punch))
+    }
+  }
+
   settlement = try punch.settlement()
   if settlement.action is not :carry { return none }
   @periods.all().after(settlement.closed_through).from(punch.at).limit(1).keys().first()

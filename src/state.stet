@@ -15,7 +15,7 @@ import ./callers { Cause, Credentials, Message }
 import ./clocks { ClockName, Retirement, TimeClock }
 import ./numbers { LastNumber, max_number, Number, Received }
 import ./protocol { ClockRequest, ClockStatus, FetchedPunch, Position, Settle }
-import ./punches { Aside, Event, Punch, SavedPunch, Settlement, Worker }
+import ./punches { Action, Aside, Event, Punch, SavedPunch, Settlement, Worker }
 import ./refusal { AsidePosition, Holdout, Holdouts, LastCutoff, PunchNumber, Refusal, ServerTime }
 import ./tokens { TokenHash }
 

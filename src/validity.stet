@@ -3,7 +3,10 @@
 part of state
 
 spec fn State.is_valid(self) -> Bool {
-  @has_true_records_of_numbers() and @has_periods_end_to_end() and @has_numbered_aside()
+  @has_true_records_of_numbers()
+    and @has_periods_end_to_end()
+    and @has_numbered_aside()
+    and @has_settlements_at_cutoffs()
 }
 
 spec fn State.has_true_records_of_numbers(self) -> Bool {
@@ -57,6 +60,15 @@ spec fn State.has_numbered_aside(self) -> Bool {
     }
 }
 
+// The last cutoff that a settlement records is that of a closed period.
+spec fn State.has_settlements_at_cutoffs(self) -> Bool {
+  every id: PunchId {
+    if @punches.row(id)?.aside?.settled?.closed_through is some(closed) {
+      @periods.row(closed) is not none
+    }
+  }
+}
+
 pub proof fn new_state_is_valid() { claim State {}.is_valid() }
 
 // ## Where each punch is
@@ -84,14 +96,16 @@ spec fn is_due_by(punch: SavedPunch, cutoff: Moment) -> Bool {
     }
 }
 
-// A saved punch is kept aside, or is in a closed period, or is dated after all of them and waits
-// for its own.
+spec fn is_meant_for_payroll(punch: SavedPunch) -> Bool {
+  punch.aside is none or punch.aside?.settled?.action == :carry
+}
+
+// A punch that was due by the last cutoff is in a closed period.
 pub proof fn no_punch_is_left_out(state: State, id: PunchId) {
   require state.is_valid()
   claim if state.punches.row(id) is some(punch)
-      and punch.aside is none
       and state.closed_through is some(last)
-      and punch.at <= last {
+      and is_due_by(punch, last) {
     any cutoff: Moment { state.is_in_period(id, cutoff) }
   }
 
@@ -101,22 +115,37 @@ pub proof fn no_punch_is_left_out(state: State, id: PunchId) {
 proof fn is_in_this_period_or_earlier(state: State, id: PunchId, latest: Moment) {
   require state.has_periods_end_to_end(), state.periods.row(latest) is not none
   decreases latest.micros() - (state.punches.row(id)?.at else latest).micros()
-  claim if state.punches.row(id) is some(punch) and punch.aside is none and punch.at <= latest {
+  claim if state.punches.row(id) is some(punch) and is_due_by(punch, latest) {
     any cutoff: Moment { state.is_in_period(id, cutoff) }
   }
 
-  if state.punches.row(id) is some(punch) and punch.aside is none and punch.at <= latest {
-    if state.periods.row(latest)?.after is some(start) and punch.at <= start {
+  if state.punches.row(id) is some(punch) and is_due_by(punch, latest) {
+    if state.periods.row(latest)?.after is some(start) and is_due_by(punch, start) {
       is_in_this_period_or_earlier(state, id, start)
     }
   }
 }
 
-// A punch that's in a period is in no other, and isn't kept aside too.
+// A punch that's in a period is in no other, and isn't dismissed or unsettled.
 pub proof fn no_punch_is_in_two_places(state: State, id: PunchId, cutoff: Moment, other: Moment) {
   require state.is_valid(), state.is_in_period(id, cutoff)
   claim state.is_in_period(id, other) == (other == cutoff)
-  claim state.aside_position(id) is none
+  claim state.punches.row(id) is some(punch) and is_meant_for_payroll(punch)
+}
+
+// The next period gets just the punches that were never kept aside or are carried, that its cutoff
+// reaches, and that no period has had. So a carried punch is in the first that can take it.
+pub proof fn next_period_gets_what_waits(state: State, id: PunchId, next: Period, cutoff: Moment) {
+  require state.is_valid(), next.after == state.closed_through
+  require if state.closed_through is some(last) { last < cutoff }
+  claim if state.punches.row(id) is some(punch) {
+    next.has(cutoff, punch)
+      == (is_meant_for_payroll(punch)
+        and punch.at <= cutoff
+        and every earlier: Moment { not state.is_in_period(id, earlier) })
+  }
+
+  no_punch_is_left_out(state, id)
 }
 
 // A period that was closed has the same punches, and the list of those kept aside has only grown at
