@@ -56,8 +56,7 @@ pub fn State.settle(edit self, request: Settle, clerk: Str, now: Moment) -> List
   }
 
   var settled = List<PunchRow>()
-  for done, position in request.positions {
-    invariant @has_settled(request.positions[..done], request.action, settled)
+  for position in request.positions {
     invariant @only_settles(old self, request.positions, settlement)
 
     settled.push(@settle_one(position, settlement))
