@@ -3,7 +3,7 @@
 ## Open questions
 Each says what the server does today.
 
-- **Should a `duplicate` be payable once its first copy is dismissed?** It isn't, as the ticket says. So a clerk who dismisses the first copy, meaning to carry the other, can carry neither, and has to pay that punch by hand.
+- **How should a clerk put right a wrong carry once its period has closed?** `unsettle` refuses it as `final`. The ticket has any first settlement taken back, but that would change a closed period, and a second carry would pay the punch twice (rules 2 and 6). So payroll has to correct it by hand, and the server has no record of that.
 
 ## Rules that must always hold
 1. **No punch is lost.** Once my punch is acknowledged, payroll can get it as it was sent, whatever crashes afterward.
@@ -11,10 +11,10 @@ Each says what the server does today.
 3. **No period closes early.** Every clock in service has confirmed delivery through the cutoff, with no numbers missing, and a refusal names each clock that hasn't. No period closes while a clock in service has a number known to be missing.
 4. **No clash goes unheard.** Once a clock in service gives one number to two punches, no period closes until a clerk ends the conflict or retires the clock, even across a restart.
 5. **Silence isn't confirmation.** Only a clock's own word counts, and only for time that has already passed.
-6. **A closed period never changes.** A stray punch dated inside it is kept aside for the clerk, and settling it leaves that period as it was.
-7. **Nobody speaks for someone else.** A clock delivers and confirms only its own punches, and only a clerk registers, retires, ends a conflict, settles, closes and fetches.
-8. **A carried punch is paid exactly once.** It's in the first period that closes after the carry and reaches its time, despite repeated requests, two clerks at once and restarts. A dismissed or unsettled punch is in no period.
-9. **A settlement is final.** The record of who settled a punch, how, when and why never changes.
+6. **A closed period never changes.** A stray punch dated inside it is kept aside for the clerk, and neither settling a punch nor taking that back alters a closed period.
+7. **Nobody speaks for someone else.** A clock delivers and confirms only its own punches, and only a clerk registers, retires, ends a conflict, settles, takes a settlement back, closes and fetches.
+8. **A carried punch is paid exactly once,** unless the carry is taken back first. It's in the first period that closes after the carry and reaches its time, despite repeated requests, two clerks at once and restarts. A dismissed or unsettled punch is in no period, nor is one whose settlement was taken back, unless it's then carried.
+9. **No record of a settlement is lost.** Who settled a punch or took that back, how, when and why is kept unaltered for good. A punch's second settlement is final.
 
 ## Other rules
 - An upload is all or nothing. A refused one acknowledges and saves none of its punches.
@@ -33,10 +33,13 @@ Each says what the server does today.
 - A punch made exactly at a cutoff is in the period that ends there.
 - A punch that was kept aside goes into a period only if a clerk carries it. Until it's settled it holds no period up, and each period that closes counts it as `unsettled`.
 - A `settle` is all or nothing. Repeating a punch's action succeeds and keeps the first record, even if the server's clock has since gone back to before the punch's time.
+- A `duplicate` can't be carried even if its first copy was dismissed. The clerk takes that dismissal back, and carries the first copy.
+- A first carry can be taken back until the period that has the punch closes, even if earlier ones have closed since. A first dismissal can be taken back at any time.
+- `settle` and `unsettle` go by the position alone. So a repeated `settle` settles a punch again, for good, if another clerk took the first back in between, and a repeated `unsettle` takes back a first settlement that was made in between.
 - A carry goes by the punch's time, not by its reason: one that was kept aside for a `future_date` can be carried once that time has come.
 - Punches that were kept aside before clerks could settle them begin unsettled.
 - A punch that can't be read makes its whole batch `malformed`. The clock can't confirm its number until it sends a readable punch under it.
 - Closing at a cutoff that's already closed returns that period. The first period has no beginning.
 - Fetching removes nothing, and punches are kept for good. Only a closed period can be fetched.
 - A message with an unknown field is malformed.
-- Sizes and quotas: a sign-in frame is 1 KiB at most, any other request 1 MiB, an upload 1,000 punches, and a `settle` 1,000 positions. A worker is 1 to 128 bytes, a reason for retiring or a note 1 to 200, and a clock's name 1 to 64 of a-z, 0-9 and `-`. A clock has numbers up to 10,000,000, and up to 1,000 gaps in them, counted from its uploads alone, once a whole one is in. There may be 10,000 clocks, counting retired ones.
+- Sizes and quotas: a sign-in frame is 1 KiB at most, any other request 1 MiB, an upload 1,000 punches, and a `settle` or an `unsettle` 1,000 positions. A worker is 1 to 128 bytes, a reason for retiring or a note 1 to 200, and a clock's name 1 to 64 of a-z, 0-9 and `-`. A clock has numbers up to 10,000,000, and up to 1,000 gaps in them, counted from its uploads alone, once a whole one is in. There may be 10,000 clocks, counting retired ones.
