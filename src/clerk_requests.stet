@@ -14,7 +14,13 @@ const punches_per_page = 1_000
 
 pub fn answer(message: FromClerk) -> Reply {
   match message.request {
-    :register(_) | :new_token(_) | :retire(_) | :end_conflict(_) | :close(_) | :settle(_) => {
+    :register(_)
+        | :new_token(_)
+        | :retire(_)
+        | :end_conflict(_)
+        | :close(_)
+        | :settle(_)
+        | :unsettle(_) => {
       database.change(rules.no_caller(), (state, tx) => carry_out(edit state, message, tx.now))
     }
     :clocks => {
@@ -71,6 +77,10 @@ fn carry_out(edit state: State, message: FromClerk, now: Moment) -> Reply {
     :settle(settle) => {
       rows = state.settle(settle, message.clerk, now)
       :settled(punch_list(state, rows))
+    }
+    :unsettle(unsettle) => {
+      rows = state.unsettle(unsettle, message.clerk, now)
+      :unsettled(punch_list(state, rows))
     }
     :clocks | :periods(_) | :fetch(_) | :fetch_aside(_) => panic("a read makes no change")
   }

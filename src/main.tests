@@ -1297,6 +1297,175 @@ fn numbers_of(punches: [Text]) -> List<Int> {
   punches.map(text => json.parse(text).at("number").int())
 }
 
+// ## Taking a settlement back
+
+fn unsettle_message(positions: [Int], note: Str = "slip") -> Text {
+  json.object().put("type", "unsettle").put("positions", copy positions).put("note", note).finish()
+}
+
+fn unsettle(positions: [Int], note: Str = "slip") -> Text {
+  send("clerk", unsettle_message(positions, note))
+}
+
+fn unsettled_reply(punches: [Text]) -> Text {
+  `{"type":"unsettled","punches":[` + punches.join(",") + "]}"
+}
+
+// Shortens each punch's `taken_back`, as in "sam slip dismiss pat late", or "" if it has none.
+fn take_backs(punches: [Text]) -> List<Text> {
+  punches.map(text => {
+    item = json.parse(text)
+    record = item.at("aside").at("taken_back")
+    own = ["by", "note"].filter_map(name => record.at(name).as_text())
+    was = ["action", "by", "note"].filter_map(name => record.at("was").at(name).as_text())
+    (own + was).join(" ")
+  })
+}
+
+// After January, the gate's punches 1 and 2 are kept aside at 1 and 2, and its 3 waits for
+// February.
+fn with_two_strays(scenario: fn(Str)) {
+  after_january(token => {
+    expect upload("gate", [by_ann(1), by_bo(2), in_february(3)]) == acknowledged([1, 2, 3])
+    scenario(token)
+  })
+}
+
+test "a dismissal that's taken back stays on record, and its punch can be carried" {
+  with_two_strays(_ => {
+    as_kept = fetch_aside()[0]
+    expect has_type(settle([1, 2], "dismiss"), "settled")
+    dismissal = json.parse(fetch_aside()[0]).at("aside").at("settled").json()
+    wait(1s)
+    asked_at = Clock.now()
+    reply = unsettle([1])
+
+    restart_after_power_loss()
+    listed = fetch_unsettled()
+    expect reply == unsettled_reply(listed)
+    at = json.parse(listed[0]).at("aside").at("taken_back").at("at").text()
+    expect time.parse(at) is some(moment) and asked_at <= moment <= Clock.now()
+    record = `,"taken_back":{"by":"pat","at":"` + at + `","note":"slip","was":` + dismissal + "}}}"
+    expect listed == [as_kept.replace("}}", record)]
+    expect take_backs(listed) == ["pat slip dismiss pat late"]
+
+    expect has_type(settle([1], "carry", "owed"), "settled")
+    expect close_and_count(end_of_february) is none
+    page = fetch_page(end_of_february)
+    expect numbers_of(page) == [1, 3] and page[0].ends_with(record)
+    expect settlements(page) == ["carry pat owed {end_of_february}", ""]
+    expect fetch_page(end_of_february, after: page[0]) == page[1..]
+  })
+}
+
+test "a carry that's taken back pays nothing, and repeating that keeps the first record" {
+  with_two_strays(_ => {
+    expect has_type(settle([1, 2], "carry"), "settled")
+    reply = unsettle([2])
+    expect unsettle([2], "again") == reply
+    expect upload("gate", [by_bo(2)]) == acknowledged([2])
+    if each(false, true) { restart_after_power_loss() }
+
+    expect close_and_count(end_of_february) == 1
+    expect numbers_of(fetch_page(end_of_february)) == [1, 3]
+    expect reply == unsettled_reply(fetch_unsettled())
+    expect take_backs(fetch_aside()) == ["", "pat slip carry pat late"]
+  })
+}
+
+test "a second settlement is final, and taking back is all or nothing" {
+  with_two_strays(_ => {
+    expect has_type(settle([1], "dismiss"), "settled")
+    expect unsettle([2, 1]) == unsettled_reply(fetch_aside().reversed())
+    expect take_backs(fetch_aside()) == ["pat slip dismiss pat late", ""]
+
+    wait(1s)
+    expect has_type(settle([1, 2], "dismiss"), "settled")
+    listed = fetch_aside()
+    first = json.parse(listed[0])
+    expect first.at("aside").at("settled").at("at").text()
+      > first.at("aside").at("taken_back").at("was").at("at").text()
+
+    expect unsettle([2, 1, 9]) == refused_at("final", 1)
+    for position in [3, 9, Int.max_value()] {
+      expect unsettle([2, position, 1]) == refused_at("unknown_position", position)
+    }
+
+    expect fetch_aside() == listed
+    expect settlements(listed) == ["dismiss pat late", "dismiss pat late"]
+    expect take_backs(listed) == ["pat slip dismiss pat late", ""]
+    expect settle([1], "carry") == refused_at("already_settled", 1)
+    expect unsettle([2]) == unsettled_reply(fetch_unsettled())
+  })
+}
+
+test "a carry is final once its period has closed" {
+  with_two_strays(_ => {
+    expect has_type(settle([1], "carry"), "settled") and has_type(settle([2], "dismiss"), "settled")
+    expect close_and_count(end_of_february) is none
+    (as_closed, listed) = (fetch_page(end_of_february), fetch_aside())
+    expect unsettle([2, 1, 9]) == refused_at("final", 1)
+
+    expect settle([1], "carry") == settled(listed[..1])
+    expect close_and_count(end_of_march) is none
+    expect unsettle([1]) == refused_at("final", 1)
+    expect fetch_page(end_of_february) == as_closed and fetch_page(end_of_march).is_empty()
+    expect fetch_aside() == listed
+  })
+}
+
+test "a carry can be taken back after a close whose cutoff didn't reach its punch" {
+  after_january(_ => {
+    _ = retire("gate")
+    expect upload("gate", [punch(1, end_of_february), punch(2, "2026-02-28T00:00:00.000001Z")])
+      == acknowledged([1, 2])
+    expect has_type(settle([1, 2], "carry"), "settled")
+    expect close_and_count(end_of_february) is none
+    expect unsettle([2, 1]) == refused_at("final", 1)
+    expect has_type(unsettle([2]), "unsettled")
+    expect close_and_count(end_of_march) == 1 and fetch_page(end_of_march).is_empty()
+  })
+}
+
+test "a duplicate still can't be carried, but its first copy can once that's unsettled again" {
+  with_two_strays(_ => {
+    _ = add_clock("yard")
+    expect upload("yard", [by_ann(1)]) == acknowledged([1])
+    expect has_type(confirm("yard", april, 1), "confirmed")
+    expect labels(fetch_aside(after: 2)) == ["yard 1 duplicate"]
+    expect has_type(settle([1, 2, 3], "dismiss"), "settled")
+    expect close_and_count(end_of_february) is none
+
+    expect has_type(unsettle([3, 1]), "unsettled")
+    expect settle([3], "carry") == refused_at("duplicate", 3)
+    expect has_type(settle([1], "carry"), "settled")
+    expect close_and_count(end_of_march) == 1
+    expect labels(fetch_page(end_of_march)) == ["gate 1 closed_period"]
+    expect close_and_count(end_of_february) is none
+    expect labels(fetch_page(end_of_february)) == ["gate 3"]
+  })
+}
+
+test "a request to unsettle that's out of range, or from a clock, is malformed" {
+  with_two_strays(_ => {
+    expect has_type(settle([1], "dismiss"), "settled")
+    (connection, request) = each(
+      ("clerk", unsettle_message([])),
+      ("clerk", unsettle_message([0])),
+      ("clerk", unsettle_message([1, 1])),
+      ("clerk", unsettle_message(run_of(1, 1_001))),
+      ("clerk", unsettle_message([1], " ")),
+      ("clerk", unsettle_message([1], "x".repeat(201))),
+      ("clerk", `{"type":"unsettle","positions":[1],"action":"dismiss","note":"slip"}`),
+      ("clerk", `{"type":"unsettle","positions":[1]}`),
+      ("gate", unsettle_message([1])),
+    )
+    expect send(connection, request).starts_with(`{"error":"malformed"`)
+    expect sign_in_clerk("clerk") == welcome
+    expect settlements(fetch_aside()) == ["dismiss pat late", ""]
+  })
+}
+
 // ## Races and faults
 
 test "a punch that several clocks deliver at once is paid once" {

@@ -2,7 +2,7 @@
 import json { Json }
 import ./clocks { ClockName, Remark, Retirement, TimeClock }
 import ./numbers { LastNumber, Number }
-import ./punches { Action, Aside, AsideReason, Kind, Punch, SavedPunch, Worker }
+import ./punches { Action, Aside, AsideReason, Kind, Punch, SavedPunch, TakeBack, Worker }
 import ./refusal { Malformed, Refusal }
 import ./state { PayrollKey, Period, PunchId }
 
@@ -33,6 +33,7 @@ pub type ClerkRequest =
   | fetch(Fetch)
   | fetch_aside(FetchAside)
   | settle(Settle)
+  | unsettle(Unsettle)
 
 pub ClerkRequest is Json { tag = :member("type") }
 
@@ -48,6 +49,7 @@ pub data Fetch { cutoff: Moment, after: FetchedPunch? }
 pub data FetchAside { after: Size = 0, unsettled: Bool = false }
 
 pub data Settle { positions: Positions, action: Action, note: Remark }
+pub data Unsettle { positions: Positions, note: Remark }
 
 pub type Position = Int where it >= 1
 
@@ -73,6 +75,7 @@ pub type Reply =
   | periods(PeriodList)
   | punches(PunchList)
   | settled(PunchList)
+  | unsettled(PunchList)
 
 pub Reply is Json { tag = :member("type") }
 
@@ -135,8 +138,16 @@ pub data FetchedPunch {
   aside: FetchedAside?,
 }
 
-pub data FetchedAside { position: Int, reason: AsideReason, settled: FetchedSettlement? }
+pub data FetchedAside {
+  position: Int,
+  reason: AsideReason,
+  settled: FetchedSettlement?,
+  taken_back: FetchedTakeBack?,
+}
+
 pub data FetchedSettlement { action: Action, by: Text, at: Moment, note: Remark, period: Moment? }
+pub data FetchedTakeBack { by: Text, at: Moment, note: Remark, was: FormerSettlement }
+pub data FormerSettlement { action: Action, by: Text, at: Moment, note: Remark }
 
 // `period` is the cutoff of the closed period that the punch was carried into, if there is one.
 pub fn FetchedPunch.of(id: PunchId, saved: SavedPunch, period: Moment?) -> FetchedPunch {
@@ -146,6 +157,10 @@ pub fn FetchedPunch.of(id: PunchId, saved: SavedPunch, period: Moment?) -> Fetch
     == saved.aside.map(it => (it.position, it.reason))
   claim result.aside?.settled.map(it => (it.action, it.by, it.at, it.note, it.period))
     == saved.aside?.settled.map(it => (it.action, it.by, it.at, it.note, period))
+  claim result.aside?.taken_back.map(it => (it.by, it.at, it.note))
+    == saved.aside?.taken_back.map(it => (it.by, it.at, it.note))
+  claim result.aside?.taken_back.map(it => (it.was.action, it.was.by, it.was.at, it.was.note))
+    == saved.aside?.taken_back.map(it => (it.was.action, it.was.by, it.was.at, it.was.note))
 
   SavedPunch { worker, kind, at, aside } = saved
   FetchedPunch {
@@ -167,7 +182,14 @@ fn FetchedAside.of(aside: Aside, period: Moment?) -> FetchedAside {
     period,
   })
 
-  FetchedAside { position: aside.position, reason: aside.reason, settled }
+  taken_back = aside.taken_back.map(it => FetchedTakeBack.of(it))
+  FetchedAside { position: aside.position, reason: aside.reason, settled, taken_back }
+}
+
+fn FetchedTakeBack.of(record: TakeBack) -> FetchedTakeBack {
+  TakeBack { by, at, note, was } = record
+  former = FormerSettlement { action: was.action, by: was.by, at: was.at, note: was.note }
+  FetchedTakeBack { by, at, note, was: former }
 }
 
 pub fn FetchedPunch.payroll_key(self) -> PayrollKey { (@at, @clock, @number) }

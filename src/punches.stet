@@ -18,7 +18,12 @@ pub data SavedPunch { worker: Worker, kind: Kind, at: Moment, aside: Aside? }
 
 // A punch that's kept aside is in no period unless it's carried. Positions count from 1, in the
 // order of arrival.
-pub data Aside { position: Int, reason: AsideReason, settled: Settlement? = none }
+pub data Aside {
+  position: Int,
+  reason: AsideReason,
+  settled: Settlement? = none,
+  taken_back: TakeBack? = none,
+}
 
 pub type AsideReason = closed_period | future_date | retired_clock | duplicate
 
@@ -35,6 +40,9 @@ pub data Settlement {
 }
 
 pub type Action = carry | dismiss
+
+// Who took back a punch's first settlement, when and why, and that settlement as it stood.
+pub data TakeBack { by: Text, at: Moment, note: Remark, was: Settlement }
 
 pub fn SavedPunch.settlement(self) -> read Settlement? { @aside?.settled }
 

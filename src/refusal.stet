@@ -24,6 +24,7 @@ pub type Refusal =
   | already_settled(AsidePosition)   // That punch was settled the other way.
   | duplicate(AsidePosition)         // Carrying it could pay a punch twice.
   | future_date(AsidePosition)       // That punch's time hasn't come yet.
+  | final(AsidePosition)             // That punch's settlement can't be taken back.
 
 pub Refusal is Json { tag = :member("error") }
 

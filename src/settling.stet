@@ -1,4 +1,4 @@
-// Settles the punches that were kept aside.
+// Settles the punches that were kept aside, and takes settlements back.
 part of state
 
 // The rows are the saved punches at these positions, in order, and each is settled this way.
@@ -119,6 +119,39 @@ fn State.settle_one(edit self, position: Position, settlement: Settlement) -> Pu
   settled = SavedPunch { ..punch, aside: Aside { ..aside, settled: settlement } }
   @punches.put(id, settled)
   (id, settled)
+}
+
+// Returns the punches as they are afterward, in the order asked. If it fails, the change has to be
+// discarded.
+pub fn State.unsettle(edit self, request: Unsettle, clerk: Str, now: Moment) -> List<PunchRow> {
+  var unsettled = List<PunchRow>()
+  for position in request.positions {
+    unsettled.push(@unsettle_one(position, clerk, now, request.note))
+  }
+
+  unsettled
+}
+
+fn State.unsettle_one(
+  edit self,
+  position: Position,
+  clerk: Str,
+  now: Moment,
+  note: Remark,
+) -> PunchRow {
+  refused = AsidePosition { position }
+  if position > @aside_count { fail Refusal.unknown_position(refused) }
+  (id, punch, aside) = @kept_aside_at(position)
+  was = aside.settled else return (id, punch)
+  if aside.taken_back is not none { fail Refusal.final(refused) }
+
+  // A closed period never changes, and payroll may have paid its punches.
+  if @carried_into(punch) is not none { fail Refusal.final(refused) }
+
+  taken_back = TakeBack { by: clerk, at: now, note, was }
+  unsettled = SavedPunch { ..punch, aside: Aside { ..aside, settled: none, taken_back } }
+  @punches.put(id, unsettled)
+  (id, unsettled)
 }
 
 fn State.kept_aside_at(self, position: Position) -> (PunchId, SavedPunch, Aside) {

@@ -12,10 +12,10 @@ part privacy_proof
 import server/saved_state
 import server/store
 import ./callers { Cause, Credentials, Message }
-import ./clocks { ClockName, Retirement, TimeClock }
+import ./clocks { ClockName, Remark, Retirement, TimeClock }
 import ./numbers { LastNumber, max_number, Number, Received }
-import ./protocol { ClockRequest, ClockStatus, FetchedPunch, Position, Settle }
-import ./punches { Action, Aside, Event, Punch, SavedPunch, Settlement, Worker }
+import ./protocol { ClockRequest, ClockStatus, FetchedPunch, Position, Settle, Unsettle }
+import ./punches { Action, Aside, Event, Punch, SavedPunch, Settlement, TakeBack, Worker }
 import ./refusal { AsidePosition, Holdout, Holdouts, LastCutoff, PunchNumber, Refusal, ServerTime }
 import ./tokens { TokenHash }
 

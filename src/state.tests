@@ -2,7 +2,7 @@
 import tasks
 import ./callers { from_clerk, from_clock }
 import ./protocol {
-  Close, Confirmation, EndConflict, NamedClock, Positions, Retire, Settle, Upload,
+  Close, Confirmation, EndConflict, NamedClock, Positions, Retire, Settle, Unsettle, Upload,
 }
 import ./punches { Action }
 import ./talk
@@ -378,7 +378,7 @@ test "settling a punch can't change it, its position or its reason" {
 }
 
 test "a punch is settled only as a clerk asks" {
-  rule = "only a clerk settles a punch, and that's final"
+  rule = "only a clerk settles a punch, and only one that's unsettled"
   before = state_with_strays()
   asked = asks_to_settle([1], :dismiss)
   expect before.broken_by(asked, state => _ = state.settle(request_to(:dismiss, [1]), "pat", now))
@@ -406,14 +406,22 @@ test "a punch is settled only as a clerk asks" {
     == rule
 }
 
-test "a settlement can't be replaced or taken back" {
+const take_back_rule = "only a clerk takes a settlement back, once, and both records stay"
+
+test "a request to settle can't replace a settlement or take it back" {
   var before = state_with_strays()
   _ = before.settle(request_to(:dismiss, [1]), "pat", now)
-  settled: Settlement? = each(none, Settlement { ..dismissal, by: "sam" })
+  (settled, rule): (Settlement?, Text) = each(
+    (none, take_back_rule),
+    (
+      Settlement { ..dismissal, by: "sam" },
+      "only a clerk settles a punch, and only one that's unsettled",
+    ),
+  )
   expect before.broken_by(
     asks_to_settle([1], :dismiss, "sam"),
     state => rewrite_stray(edit state, Aside { ..stray, settled }),
-  ) == "only a clerk settles a punch, and that's final"
+  ) == rule
 }
 
 test "a duplicate can't be carried, nor a punch from the future" {
@@ -499,6 +507,65 @@ test "a punch can't be carried while another clock's copy waits for its period" 
   var state = state_with_unmarked_twins([("yard", 1)], 8)
   state.punches.put(("gate", 2), saved_on(8))
   expect state.settle(request_to(:carry, [1]), "pat", now) fails :duplicate(_)
+}
+
+// ## Taking a settlement back
+
+const take_back = TakeBack { by: "pat", at: now, note: "slip", was: dismissal }
+
+fn asks_to_unsettle(positions: Positions, clerk: Str = "pat") -> Message {
+  from_clerk(clerk, :unsettle(Unsettle { positions, note: "slip" }))
+}
+
+// The rule that's broken, if any, when the first stray goes from one record to another.
+fn broken_by_rewrite(message: Message?, from: Aside, to: Aside) -> Text {
+  var before = state_with_strays()
+  rewrite_stray(edit before, from)
+  before.broken_by(message, state => rewrite_stray(edit state, to))
+}
+
+const dismissed_stray = Aside { ..stray, settled: dismissal }
+const taken_back_stray = Aside { ..stray, taken_back: take_back }
+
+test "a settlement is taken back only when a clerk asks" {
+  expect broken_by_rewrite(asks_to_unsettle([1]), dismissed_stray, taken_back_stray) == ""
+
+  message: Message? = each(
+    none,
+    asks_to_close(14),
+    asks_to_upload(gate, [punch(2, 2)]),
+    asks_to_settle([1], :dismiss),
+    asks_to_unsettle([2]),
+    asks_to_unsettle([1], "sam"),
+  )
+  expect broken_by_rewrite(message, dismissed_stray, taken_back_stray) == take_back_rule
+}
+
+test "taking a settlement back has to record the request, and the settlement as it stood" {
+  taken_back: TakeBack? = each(
+    none,
+    TakeBack { ..take_back, at: day(29) },
+    TakeBack { ..take_back, note: "other" },
+    TakeBack { ..take_back, was: Settlement { ..dismissal, by: "sam" } },
+    TakeBack { ..take_back, was: Settlement { ..dismissal, action: :carry } },
+  )
+  expect broken_by_rewrite(asks_to_unsettle([1]), dismissed_stray, Aside { ..stray, taken_back })
+    == take_back_rule
+}
+
+test "a record of taking back can't be made up, lost or replaced" {
+  settled_again = Aside { ..taken_back_stray, settled: dismissal }
+  by_sam = Aside { ..stray, taken_back: TakeBack { ..take_back, by: "sam" } }
+  (message, from, to) = each(
+    (asks_to_unsettle([1]), stray, taken_back_stray),
+    (asks_to_unsettle([1]), dismissed_stray, settled_again),
+    (asks_to_unsettle([1]), taken_back_stray, stray),
+    (asks_to_settle([1], :dismiss), taken_back_stray, dismissed_stray),
+    (asks_to_unsettle([1], "sam"), taken_back_stray, by_sam),
+    (asks_to_unsettle([1], "sam"), settled_again, by_sam),
+    (asks_to_unsettle([1]), settled_again, taken_back_stray),
+  )
+  expect broken_by_rewrite(message, from, to) == take_back_rule
 }
 
 // ## The most that the quotas allow

@@ -120,10 +120,16 @@ pub State is saved_state.Stored {
     proved require kept_endings
 
     kept_settlements = tx.keeps_rule(
-      "only a clerk settles a punch, and that's final",
+      "only a clerk settles a punch, and only one that's unsettled",
       are_settlements_by_clerk(before, after, message, tx.now),
     )
     proved require kept_settlements
+
+    kept_take_backs = tx.keeps_rule(
+      "only a clerk takes a settlement back, once, and both records stay",
+      are_take_backs_by_clerk(before, after, message, tx.now),
+    )
+    proved require kept_take_backs
 
     kept_carries = tx.keeps_rule(
       "no duplicate is carried, nor a punch whose time hasn't come",
@@ -140,10 +146,11 @@ pub State is saved_state.Stored {
   }
 }
 
-// They differ in nothing but how they're settled, which has a rule of its own.
+// They differ in nothing but their records of settling, which have rules of their own.
 fn is_same_punch(was: SavedPunch, punch: SavedPunch) -> Bool {
   aside = punch.aside else return punch == was
-  was == SavedPunch { ..punch, aside: Aside { ..aside, settled: was.aside?.settled } }
+  as_it_was = Aside { ..aside, settled: was.aside?.settled, taken_back: was.aside?.taken_back }
+  was == SavedPunch { ..punch, aside: as_it_was }
 }
 
 // A punch goes toward a period only if all those like it came from its own clock.
@@ -293,10 +300,11 @@ fn are_punches_as_sent(before: State, after: State, message: Message?) -> Bool {
   })
 }
 
-// A punch is settled once, when a clerk lists its position, and the record is of that request.
+// An unsettled punch is settled when a clerk lists its position, and the record is of that request.
 fn are_settlements_by_clerk(before: State, after: State, message: Message?, now: Moment) -> Bool {
   after.punches.all_changes(before.punches, (_, old_punch, punch) => {
     if punch?.aside?.settled == old_punch?.aside?.settled { return true }
+    if punch?.aside?.settled is none { return true }  // That's for `are_take_backs_by_clerk`.
     old_punch?.aside is some(aside)
       and aside.settled is none
       and message is some(:from_clerk(sent))
@@ -309,6 +317,24 @@ fn are_settlements_by_clerk(before: State, after: State, message: Message?, now:
         note: asked.note,
         closed_through: before.closed_through,
       }
+  })
+}
+
+// A punch loses its settlement, or its `taken_back` changes, only when a clerk lists its position
+// and it has no such record yet. The new one is of that request, and has the whole settlement.
+fn are_take_backs_by_clerk(before: State, after: State, message: Message?, now: Moment) -> Bool {
+  after.punches.all_changes(before.punches, (_, old_punch, punch) => {
+    loses_settlement = old_punch?.aside?.settled is not none and punch?.aside?.settled is none
+    keeps_record = punch?.aside?.taken_back == old_punch?.aside?.taken_back
+    if keeps_record and not loses_settlement { return true }
+    old_punch?.aside is some(aside)
+      and aside.settled is some(was)
+      and aside.taken_back is none
+      and loses_settlement
+      and message is some(:from_clerk(sent))
+      and sent.request is :unsettle(asked)
+      and asked.positions.any(position => position == aside.position)
+      and punch?.aside?.taken_back == TakeBack { by: sent.clerk, at: now, note: asked.note, was }
   })
 }
 
