@@ -1640,6 +1640,55 @@ test "a repeated settle gets no reply while the first is still on its way to the
   })
 }
 
+test "of two clerks who take a settlement back at once, the first is on record" {
+  with_two_strays(_ => {
+    expect has_type(settle([1, 2], "carry"), "settled")
+    expect sign_in_clerk("sam", other_clerk_token) == welcome
+    replies = simulate(
+      only: [],
+      () => tasks.all(() => unsettle([1, 2]), () => send("sam", unsettle_message([2, 1], "mine"))),
+    )
+
+    listed = fetch_unsettled()
+    expect replies == (unsettled_reply(listed), unsettled_reply(listed.reversed()))
+    expect take_backs(listed) == ["pat slip carry pat late", "pat slip carry pat late"]
+      or take_backs(listed) == ["sam mine carry pat late", "sam mine carry pat late"]
+  })
+}
+
+test "a carry that's taken back during a close is in no period, or else is final" {
+  with_two_strays(_ => {
+    expect has_type(settle([1, 2], "carry"), "settled")
+    expect sign_in_clerk("sam", other_clerk_token) == welcome
+    (reply, (unsettled, as_closed)) = simulate(
+      only: [],
+      () => tasks.all(
+        () => send("sam", unsettle_message([1])),
+        () => (close_and_count(end_of_february), fetch_page(end_of_february)),
+      ),
+    )
+
+    expect fetch_page(end_of_february) == as_closed
+    if has_type(reply, "unsettled") {
+      expect unsettled == 1 and numbers_of(as_closed) == [2, 3]
+    } else {
+      expect reply == refused_at("final", 1)
+      expect unsettled is none and numbers_of(as_closed) == [1, 2, 3]
+    }
+  })
+}
+
+test "a repeated unsettle gets no reply while the first is still on its way to the disk" {
+  with_two_strays(_ => {
+    expect has_type(settle([1], "carry"), "settled")
+    expect sign_in_clerk("sam", other_clerk_token) == welcome
+    set_disk_fault(:slow(3s))
+    message = frame(unsettle_message([1]))
+    for clerk in ["clerk", "sam"] { expect write_bytes(clerk, message, 500ms).bytes().is_empty() }
+    expect write_bytes("sam", "", 20s).bytes().utf8_lossy().contains(`"taken_back":{"by":"pat"`)
+  })
+}
+
 // These run many times, each with a different fault inside `simulate`: a crash, a power loss, a
 // full disk or a failed sync, at each write and sync in turn.
 test "whatever fails, a clock that erases only what's acknowledged loses and doubles nothing" {
@@ -1730,6 +1779,23 @@ test "whatever fails, a carry is saved whole or not at all, and repeating it pay
   })
 }
 
+test "whatever fails, a carry is taken back with its record, or not at all" {
+  with_two_strays(_ => {
+    expect has_type(settle([1, 2], "carry"), "settled")
+    carried = fetch_aside()
+    reply = simulate(() => unsettle([1, 2]))
+
+    restart_after_power_loss()
+    was_saved = fetch_aside() != carried
+    if has_type(reply, "unsettled") { expect reply == unsettled_reply(fetch_unsettled()) }
+    expect has_type(unsettle([1, 2], "again"), "unsettled")
+
+    record = "pat {if was_saved { "slip" } else { "again" }} carry pat late"
+    expect take_backs(fetch_unsettled()) == [record, record]
+    expect close_and_count(end_of_february) == 2 and numbers_of(fetch_page(end_of_february)) == [3]
+  })
+}
+
 // ## A plain model
 
 type Site = gate | yard
@@ -1748,6 +1814,7 @@ type Step =
   | close(day: Few)
   | retire(site: Site)
   | settle(is_carry: Bool, first: Few, second: Few)
+  | unsettle(first: Few, second: Few)
   | lose_power
 
 type Steps = List<Step> where it.size <= 20
@@ -1773,7 +1840,13 @@ fn ModelClock.hold_up(self, cutoff_day: Int) -> Literal? {
   if @confirmed_day < cutoff_day { "unconfirmed" } else { none }
 }
 
-data ModelAside { label: Text, day: Int, action: Text? = none, period_day: Int? = none }
+data ModelAside {
+  label: Text,
+  day: Int,
+  action: Text? = none,
+  period_day: Int? = none,
+  action_taken_back: Text? = none,
+}
 
 // Each method takes a step in the server too, and checks the reply.
 data Model {
@@ -1915,6 +1988,33 @@ fn Model.settle(edit self, action: Str, positions: [Int]) {
   }
 }
 
+fn Model.unsettle(edit self, positions: [Int]) {
+  reply = unsettle(positions)
+  for position in positions {
+    refusal = match @aside.get(position - 1) {
+      none => "unknown_position"
+      some(kept) if kept.action is not none and kept.action_taken_back is not none => "final"
+      some(kept) if kept.period_day is not none => "final"
+      some(_) => continue
+    }
+
+    expect reply == refused_at(refusal, position)
+    return
+  }
+
+  listed = fetch_aside()
+  expect reply == unsettled_reply(positions.map(position => listed[position - 1]))
+  for position in positions {
+    edit kept = @aside[position - 1]
+    if kept.action is not none { kept.action_taken_back = kept.action.take() }
+    @unpaid.retain(it => it.1 != kept.label)
+  }
+}
+
+fn ModelAside.take_back(self) -> Text {
+  if @action_taken_back is some(action) { "pat slip {action} pat late" } else { "" }
+}
+
 fn ModelAside.settlement(self) -> Text {
   action = @action else return ""
   if @period_day is some(cutoff) { "{action} pat late {day(cutoff)}" } else { "{action} pat late" }
@@ -1925,6 +2025,7 @@ fn Model.check_what_payroll_gets(self) {
   listed = fetch_aside()
   expect labels(listed) == @aside.map(kept => kept.label)
   expect settlements(listed) == @aside.map(kept => kept.settlement())
+  expect take_backs(listed) == @aside.map(kept => kept.take_back())
   expect labels(fetch_unsettled()) == @aside.filter(it => it.action is none).map(it => it.label)
 
   periods = json.parse(send("clerk", `{"type":"periods"}`))
@@ -1991,17 +2092,28 @@ test "a cited number is replaced by a lower one that's missing, and outlasts oth
 }
 
 // Steps from an empty server seldom get as far as having punches to settle.
+const keep_four_aside: List<Step> = [
+  :catch_up(1),
+  :close(1),
+  :retire(:yard),
+  :send_batch(:yard, [(1, 3), (2, 2)]),
+  :send_batch(:gate, [(1, 1), (2, 3)]),
+  :catch_up(4),
+]
+
 test "the server agrees with the model once punches are kept aside" (steps: Steps) {
   set_time_limit(120s)
-  opening: List<Step> = [
-    :catch_up(1),
-    :close(1),
-    :retire(:yard),
-    :send_batch(:yard, [(1, 3), (2, 2)]),
-    :send_batch(:gate, [(1, 1), (2, 3)]),
-    :catch_up(4),
-  ]
-  compare_with_model(opening + steps)
+  compare_with_model(keep_four_aside + steps)
+}
+
+test "the server agrees with the model once punches are settled" (steps: Steps) {
+  set_time_limit(120s)
+  settling: List<Step> = [:settle(true, 1, 2), :settle(false, 3, 4), :unsettle(3, 3)]
+  compare_with_model(keep_four_aside + settling + steps)
+}
+
+fn one_or_two(first: Int, second: Int) -> List<Int> {
+  if first == second { [first] } else { [first, second] }
 }
 
 fn compare_with_model(steps: [Step]) {
@@ -2021,9 +2133,9 @@ fn compare_with_model(steps: [Step]) {
           model.clocks[Int(site)].is_retired = true
         }
         :settle(is_carry, first, second) => {
-          positions: List<Int> = if first == second { [first] } else { [first, second] }
-          model.settle(if is_carry { "carry" } else { "dismiss" }, positions)
+          model.settle(if is_carry { "carry" } else { "dismiss" }, one_or_two(first, second))
         }
+        :unsettle(first, second) => model.unsettle(one_or_two(first, second))
         :lose_power => {
           restart_after_power_loss()
           for i, site in Site.all {
