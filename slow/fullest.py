@@ -11,7 +11,9 @@ from pathlib import Path
 
 sys.dont_write_bytecode = True
 sys.path.insert(0, str(Path(__file__).parent.parent / "test"))
-from run import CUTOFF, Client, fetch_period, new_clerk, punch, register, running_server, settle
+from run import (
+    CUTOFF, Client, fetch_period, new_clerk, punch, register, running_server, settle, unsettle,
+)
 
 NAMES = [f"{i:064}" for i in range(10_000)]
 
@@ -66,6 +68,8 @@ with tempfile.TemporaryDirectory() as data, running_server(data) as server:
     clock = Client(type="clock", clock=first, token=token)
     clock.expect("acknowledged", type="upload", punches=[punch(1)])
     assert [p["number"] for p in clerk.expect("punches", type="fetch_aside")["punches"]] == [1]
+    assert settle(clerk, [1], "dismiss")["type"] == "settled"
+    assert unsettle(clerk, [1])["type"] == "unsettled"
     assert settle(clerk, [1])["type"] == "settled"
     later = "2020-03-01T00:00:00Z"
     assert "unsettled" not in clerk.expect("closed", type="close", cutoff=later)

@@ -568,6 +568,14 @@ test "a record of taking back can't be made up, lost or replaced" {
   expect broken_by_rewrite(message, from, to) == take_back_rule
 }
 
+test "once a carry is taken back, an unmarked twin can be carried in its place, but not both" {
+  var state = state_with_unmarked_twins([("gate", 2), ("yard", 1)], 2)
+  _ = state.settle(request_to(:carry, [1]), "pat", now)
+  _ = state.unsettle(Unsettle { positions: [1], note: "slip" }, "pat", now)
+  expect state.settle(request_to(:carry, [2]), "pat", now).map(row => row.0) == [("yard", 1)]
+  expect state.settle(request_to(:carry, [1]), "pat", now) fails :duplicate(_)
+}
+
 // ## The most that the quotas allow
 
 // Every clock that there's room for, each with as many gaps as it may have.

@@ -18,6 +18,7 @@ PORT = int(os.environ["PORT"])
 PUNCHES = int(os.environ.get("PUNCHES", 5_000))
 CLERK_NAME = "p" * 255  # the longest, since each retired clock's status has it
 CLERK_TOKEN = os.urandom(16).hex()
+SAM_TOKEN = os.urandom(16).hex()  # a second clerk's
 CUTOFF = "2020-02-01T00:00:00Z"
 
 
@@ -32,7 +33,7 @@ class Server:
     def start(self):
         self.process = subprocess.Popen(
             [os.environ["PROGRAM"], "--listen", f"127.0.0.1:{PORT}", "--data", self.data],
-            env={**os.environ, "CLERK_TOKENS": f"{CLERK_NAME}:{CLERK_TOKEN}"},
+            env={**os.environ, "CLERK_TOKENS": f"{CLERK_NAME}:{CLERK_TOKEN},sam:{SAM_TOKEN}"},
             stdout=subprocess.PIPE,
             preexec_fn=self.limit_files if self.max_files else None,
         )
@@ -97,6 +98,10 @@ def punch(number, worker="ann"):
 
 def settle(clerk, positions, action="carry", note="late"):
     return clerk.ask(type="settle", positions=list(positions), action=action, note=note)
+
+
+def unsettle(clerk, positions, note="slip"):
+    return clerk.ask(type="unsettle", positions=list(positions), note=note)
 
 
 def fetch_period(clerk, cutoff=CUTOFF):
@@ -219,6 +224,34 @@ def largest_settlements():
         assert list(fetch_period(clerk)) == []
 
 
+def largest_take_backs():
+    """Each punch ends with three records, all as long as they can be."""
+    with running_server("take-backs") as server:
+        clerk, name, note = new_clerk(), "n" * 64, "\x01" * 200
+        clerk.expect("closed", type="close", cutoff=CUTOFF)
+        clock = Client(type="clock", clock=name, token=register(clerk, name))
+        positions = range(1, 1_001)
+        alike = [{**punch(1, "\x01" * 128), "number": n} for n in positions]
+        clock.expect("acknowledged", type="upload", punches=alike)
+        clerk.expect("status", type="retire", clock=name, reason="it repeats itself")
+
+        first = [p["aside"]["settled"] for p in settle(clerk, positions, note=note)["punches"]]
+        unsettled = unsettle(clerk, positions, note)["punches"]
+        records = [p["aside"]["taken_back"] for p in unsettled]
+        assert len(first) == 1_000 and [record["was"] for record in records] == first
+
+        server.kill()
+        server.start()
+        clerk, cutoff = new_clerk(), "2020-03-01T00:00:00Z"
+        assert clerk.expect("punches", type="fetch_aside", unsettled=True)["punches"] == unsettled
+        assert settle(clerk, positions, note=note)["type"] == "settled"
+        assert unsettle(clerk, positions, note) == {"error": "final", "position": 1}
+        clerk.expect("closed", type="close", cutoff=cutoff)
+        paid = list(fetch_period(clerk, cutoff))
+        assert [p["aside"]["taken_back"] for p in paid] == records
+        assert clerk.expect("punches", type="fetch_aside")["punches"] == paid
+
+
 def most_clocks():
     names = [f"{i:064}" for i in range(10_000)]
 
@@ -312,6 +345,25 @@ def old_twins_are_carried_once():
             assert [(p["clock"], p["worker"]) for p in fetch_period(clerk, cutoff)] == [paid]
 
 
+def old_settlements_are_taken_back():
+    """The archive is from a build in which every settlement was final. January closed, and then the
+    gate uploaded strays by ann and bo, and a February punch by cy. Pat carried ann's and dismissed
+    bo's."""
+    unpack("old_settlements.tar.gz")
+    with running_server("settled"):
+        sam = Client(type="clerk", token=SAM_TOKEN)
+        records = [p["aside"]["taken_back"] for p in unsettle(sam, [1, 2])["punches"]]
+        assert [(record["by"], record["note"]) for record in records] == [("sam", "slip")] * 2
+        assert [record["was"] for record in records] == [
+            {"action": "carry", "by": "pat", "at": "2027-01-06T15:26:03.160Z", "note": "late"},
+            {"action": "dismiss", "by": "pat", "at": "2027-01-06T15:26:03.161Z", "note": "late"},
+        ]
+
+        february = "2026-02-28T00:00:00Z"
+        assert sam.expect("closed", type="close", cutoff=february)["unsettled"] == 2
+        assert [p["worker"] for p in fetch_period(sam, february)] == ["cy"]
+
+
 FEW_FILES = 400  # With this limit, the server has room for fewer connections than that.
 SIGN_IN_GRACE = 6  # A full listener may evict a stranger after five seconds.
 WRONG_SIGN_IN = frame({"type": "clerk", "token": "a-guess"})
@@ -371,8 +423,10 @@ if __name__ == "__main__":
     largest_uploads()
     largest_duplicates()
     largest_settlements()
+    largest_take_backs()
     most_clocks()
     old_data_still_opens()
     old_twins_are_carried_once()
+    old_settlements_are_taken_back()
     strangers_keep_nobody_out()
     only_those_signed_in_keep_their_places()
