@@ -121,11 +121,58 @@ fn State.settle_one(edit self, position: Position, settlement: Settlement) -> Pu
   (id, settled)
 }
 
+// The rows are the saved punches at these positions, in order, and none is settled.
+spec fn State.has_unsettled(self, positions: [Position], rows: [PunchRow]) -> Bool {
+  rows.size == positions.size and every i, (id, punch) in rows {
+    @punches.row(id) == punch
+      and punch.aside?.position == positions[i]
+      and punch.aside?.settled is none
+  }
+}
+
+// Nothing has changed since `earlier`, but that first settlements at these positions have been
+// taken back, with this record.
+spec fn State.only_takes_back(
+  self,
+  earlier: State,
+  positions: [Position],
+  clerk: Str,
+  now: Moment,
+  note: Remark,
+) -> Bool {
+  every id: PunchId {
+    @punches.row(id) == earlier.punches.row(id)
+      or (earlier.punches.row(id) is some(punch)
+        and punch.aside is some(aside)
+        and aside.settled is some(was)
+        and aside.taken_back is none
+        and (any position in positions { position == aside.position })
+        and @punches.row(id) == SavedPunch {
+          ..punch,
+          aside: Aside {
+            ..aside,
+            settled: none,
+            taken_back: TakeBack { by: clerk, at: now, note, was },
+          },
+        })
+  }
+}
+
 // Returns the punches as they are afterward, in the order asked. If it fails, the change has to be
 // discarded.
 pub fn State.unsettle(edit self, request: Unsettle, clerk: Str, now: Moment) -> List<PunchRow> {
+  claim if succeeds { @has_unsettled(request.positions, result) }
+  claim if succeeds {
+    @only_takes_back(old self, request.positions, clerk, now, request.note)
+  }
+
+  claim if succeeds and (old self).is_valid() { @is_valid() and @keeps_lists_of(old self) }
+
   var unsettled = List<PunchRow>()
   for position in request.positions {
+    invariant @only_takes_back(old self, request.positions, clerk, now, request.note)
+    invariant if (old self).is_valid() { @keeps_lists_of(old self) }
+
     unsettled.push(@unsettle_one(position, clerk, now, request.note))
   }
 
@@ -139,6 +186,28 @@ fn State.unsettle_one(
   now: Moment,
   note: Remark,
 ) -> PunchRow {
+  claim if succeeds { @has_unsettled([position], [result]) }
+  claim @only_takes_back(old self, [position], clerk, now, note)
+  claim if @has_periods_end_to_end() { @keeps_lists_of(old self) }
+
+  claim if position > old @aside_count {
+    fails Refusal(:unknown_position(refusal)) and refusal.position == position
+  }
+
+  // A settlement is final just if it's the punch's second, or a closed period has the punch.
+  claim if (old self).has_numbered_aside() and @has_periods_end_to_end() {
+    every id: PunchId {
+      if (old @punches).row(id)?.aside is some(aside) and aside.position == position {
+        is_second = aside.settled is not none and aside.taken_back is not none
+        if is_second or (any cutoff: Moment { (old self).is_in_period(id, cutoff) }) {
+          fails Refusal(:final(refusal)) and refusal.position == position
+        } else {
+          succeeds
+        }
+      }
+    }
+  }
+
   refused = AsidePosition { position }
   if position > @aside_count { fail Refusal.unknown_position(refused) }
   (id, punch, aside) = @kept_aside_at(position)

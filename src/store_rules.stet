@@ -141,6 +141,7 @@ pub State is saved_state.Stored {
     if not tx.skips_proof {
       proved require if before.is_valid() { after.is_valid() }
       proved require if before.is_valid() { after.keeps_lists_of(before) }
+      proved require after.keeps_records_of(before)
       proved require after.has_saved_or_disputed(message)
     }
   }

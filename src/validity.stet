@@ -164,3 +164,16 @@ spec fn State.keeps_lists_of(self, earlier: State) -> Bool {
           and position > earlier.aside_count)
     }
 }
+
+// Whatever a clerk could once read of who settled a punch or took that back is still there.
+spec fn State.keeps_records_of(self, earlier: State) -> Bool {
+  every id: PunchId {
+    if earlier.punches.row(id)?.aside is some(was) {
+      @punches.row(id)?.aside is some(aside)
+        and (was.taken_back is none or aside.taken_back == was.taken_back)
+        and (was.settled is none
+          or aside.settled == was.settled
+          or aside.taken_back?.was == was.settled)
+    }
+  }
+}
