@@ -9,7 +9,7 @@ A TCP server that collects stored punches from time clocks exactly once, and clo
 
 `CLERK_TOKENS` lists the clerks, as comma-separated `name:token` pairs. Everything is saved in the `--data` folder. After the first run, set `DATA_THERE=1`, so that a wrong folder stops the server instead of starting it empty. The server doesn't encrypt, so reach it from a job site through a VPN or a TLS tunnel.
 
-The first start on data from a build that couldn't settle punches indexes every punch, and requests wait for that. Those that were kept aside begin unsettled, so dismiss any that were already paid by hand.
+The first start on an older build's data checks or rebuilds the indexes of its punches, and requests wait for that. If that build couldn't settle punches, those that were kept aside begin unsettled, so dismiss any that were already paid by hand.
 
 client.py sends messages by hand. In another shell:
 
@@ -53,8 +53,9 @@ If you make a clock: a punch that can't be read, such as one with an empty badge
 | `close {cutoff}` | `closed {after?, cutoff, closed_by, closed_at, closed_without, unsettled?}` | `held_up {clocks: [{clock, reason}]}`, `already_closed {closed_through}`, `future {now}` |
 | `periods {after?}` | `periods {periods}`, the next 20. `after` is the last one's cutoff | |
 | `fetch {cutoff, after?}` | `punches {punches}`, the period's next 1,000 in order of time, each with its `clock`. `after` is the last punch, as it came | `unknown_period` |
-| `fetch_aside {after?, unsettled?}` | `punches {punches}`, the next 1,000 that were kept aside, each with `aside {position, reason, settled?}`. `after` is any position, usually the last one's. `unsettled: true` leaves out those that are settled | |
+| `fetch_aside {after?, unsettled?}` | `punches {punches}`, the next 1,000 that were kept aside, each with `aside {position, reason, settled?, taken_back?}`. `after` is any position, usually the last one's. `unsettled: true` leaves out those that are settled | |
 | `settle {positions, action, note}` | `settled {punches}`, in the order asked, as `fetch_aside` now gives them | `unknown_position`, `already_settled`, `duplicate` or `future_date`, each with `{position}` |
+| `unsettle {positions, note}` | `unsettled {punches}`, in the order asked, as `fetch_aside` now gives them | `unknown_position` or `final`, each with `{position}` |
 
 - A period runs from just after the previous cutoff, up to and including its own. To read a list, ask until a page is empty.
 - A clock holds a period up because it's `unconfirmed`, has a number `missing`, or has a `conflict`: it gave one number to two punches.
@@ -63,12 +64,14 @@ If you make a clock: a punch that can't be read, such as one with an empty badge
 - `end_conflict` ends the clock's conflict if it has that number, even on a retired clock, and otherwise changes nothing. It neither saves nor confirms any punch, so note `disputed` first.
 - A punch is kept aside if it's a `duplicate`, is dated in a `closed_period`, comes from a `retired_clock`, or has a `future_date` over a day ahead. The reason is the first of those that applies.
 - A `duplicate` has the same worker, kind and instant as a punch that's already saved from another clock, as when a device is registered again under a new name and resends it. The server can't tell that from a worker who punched two clocks at the same instant, so that second punch is kept aside too.
-- `settle` takes 1 to 1,000 different positions, the action `carry` or `dismiss`, and a note of 1 to 200 bytes that isn't blank. Each punch's `aside` gains `settled {action, by, at, note, period?}`, which is final. Asking for the same action again keeps the first record.
+- `settle` takes 1 to 1,000 different positions, the action `carry` or `dismiss`, and a note of 1 to 200 bytes that isn't blank. Each punch's `aside` gains `settled {action, by, at, note, period?}`. While that stands, asking for the same action again keeps it.
 - A `settle` is all or nothing. Its refusal names the first position that can't be settled, with the first of these that applies: nothing is kept aside there (`unknown_position`), it was settled the other way (`already_settled`), and for a carry, `duplicate`, or its time hasn't come (`future_date`). A carry is a `duplicate` if the punch was kept aside as one, or if another clock's copy is in a period, waits for one or is carried, even earlier in the list.
 - A carried punch goes in the first period that closes after the carry and whose cutoff is at or after its time. Once that has closed, `period` is its cutoff, and `fetch` gives the punch among the others, with its own time and its `aside`. A dismissed punch goes in no period.
+- `unsettle` takes settlements back, and has the same limits as `settle`. Each punch is unsettled again: its `aside` loses `settled`, and gains `taken_back {by, at, note, was}` for good, where `was` is the settlement's `{action, by, at, note}`. A punch that's already unsettled is left as it is. The next `settle` makes a new record, which is final.
+- An `unsettle` is all or nothing. Its refusal names the first position where nothing is kept aside (`unknown_position`), or whose settlement is `final`: it's the punch's second, or it carried the punch into a period that has closed.
 - Unsettled punches hold no period up. A period's `unsettled` is how many there were, of any date, when it closed. It's left out if there were none, or if an older build closed the period.
 - A retired clock holds nothing up. `closed_without` names those that would have.
-- After `try_later`, or no reply, a request may or may not have been saved, and it's safe to send it again. If a repeated `register` gets `name_taken`, ask for a `new_token`. Before you repeat an `end_conflict`, check in `clocks` that `disputed` is the same.
+- After `try_later`, or no reply, a request may or may not have been saved, and it's safe to send it again. If a repeated `register` gets `name_taken`, ask for a `new_token`. Before you repeat an `end_conflict`, check in `clocks` that `disputed` is the same. Before you repeat a `settle`, check in `fetch_aside` that no other clerk has taken it back, since the repeat would be final.
 - The server hangs up after `malformed {detail}`, `too_long` and `bad_token`, and after five idle minutes. When it's full, it also hangs up on callers that haven't signed in, to make room.
 
 ## What's proved
@@ -76,8 +79,9 @@ If you make a clock: a punch that can't be read, such as one with an empty badge
 The proofs take the storage library's word for how its tables work. They don't show that a request has the memory, time or disk to finish, which is only tested.
 
 **Of every change that the server can save,** including any that's added later. These are checked at run time too (src/store_rules.stet):
-- A punch is saved only by its own clock's upload, just as it was sent. It's never changed or removed, apart from being settled, and each clock has one at most under each number.
-- A punch is settled only if it's kept aside and a clerk lists its position. The record has that clerk's name, action and note and the server's time, and never changes. No punch is carried that was kept aside as a `duplicate`, or whose time hasn't come.
+- A punch is saved only by its own clock's upload, just as it was sent. It's never changed or removed, apart from its records of settling, and each clock has one at most under each number.
+- A punch is settled only if it's kept aside and unsettled, and a clerk lists its position. The record has that clerk's name, action and note and the server's time. No punch is carried that was kept aside as a `duplicate`, or whose time hasn't come.
+- A settlement is taken back only if it's the punch's first, and a clerk lists its position in an `unsettle`. `taken_back` then has that clerk's name and note, the server's time and the settlement as it stood. Nothing else changes either record.
 - A clock's confirmed time moves only when that clock confirms, with its current token. It moves forward, to the time that the clock gave, which has passed.
 - The number that a clock has cited is replaced only by the one in its own confirmation.
 - A clock is registered, given a new token or retired, and a period is closed, only when a clerk asks for just that. Retiring is final, and no clock is forgotten.
@@ -88,6 +92,7 @@ The proofs take the storage library's word for how its tables work. They don't s
 **Of the saved data as a whole,** starting from an empty store. Nothing checks these at run time (src/validity.stet):
 - No punch is in two periods, and one that's dismissed or unsettled is in none. Any other, carried or never kept aside, waits until a period closes whose cutoff reaches its time, and is then in that one.
 - No change alters which punches a closed period has, and the list of those kept aside only grows at its end.
+- No change loses or alters a record of who settled a punch or took that back, when and why.
 - A number counts as received exactly when a punch is saved under it.
 
 **Of the functions that decide:**
@@ -95,6 +100,7 @@ The proofs take the storage library's word for how its tables work. They don't s
 - An acknowledgment lists just the batch's numbers, and is only made once the store has reported a change that saved them all. A new punch isn't kept aside if its clock is in service and it's dated between the last cutoff and now, unless another clock has delivered one like it.
 - A clock in service with no conflict can confirm a past time exactly when it cites its highest number and none is missing. If one is missing up to the number that it cites, that number is recorded, its confirmed time stays, and it holds up every period. No other refusal replaces the number.
 - A `settle` that succeeds has settled each position that way, returns those punches in order, and changes no other. A position is refused only for one of the four reasons, in their order, though the proof lets any copy from another clock count as a `duplicate`. A carried punch's `period` is the closed period that it's in, if there is one.
+- An `unsettle` that succeeds leaves each position unsettled, returns those punches in order, and changes no other. A position is refused exactly when nothing is kept aside there, its settlement is the punch's second, or a closed period has the punch.
 - Once its cutoff has passed, the next period closes exactly when no clock holds it up, and a refusal names just the clocks that do.
 - A caller's status, or its refusal, doesn't depend on any clock whose token it doesn't have, and no status depends on a token. That says nothing of timing, or of other replies.
 
@@ -104,4 +110,4 @@ The proofs take the storage library's word for how its tables work. They don't s
 
 **That no upload or carry pays a punch that another clock's copy pays** isn't proved, since finding a copy takes such an index too. It's checked on every change, by a second lookup in that index, and the change is refused if it fails. That the index misses none is only tested.
 
-The rest is only tested. That includes the frames and their JSON, that a sign-in checks the token that was sent, that only a clerk can fetch or list, passing a fetch's request and its page through the handler, turning a recorded conflict or missing number into its refusal, that `end_conflict` does end the conflict, the limits on a `settle`, that its refusal names the first position and saves nothing, a period's count of `unsettled`, the reason that's given for a hold-up or for keeping a punch aside, and that what the store reports as saved survives crashes and power failures. The tests compare the server with a plain model, race its callers, fail its disk at each write, kill the built program while clocks drain, start it on older builds' data, and fill it with strangers. slow/fullest.py, which is run by hand, makes every request with the most clocks and gaps that the quotas allow.
+The rest is only tested. That includes the frames and their JSON, that a sign-in checks the token that was sent, that only a clerk can fetch or list, passing a fetch's request and its page through the handler, turning a recorded conflict or missing number into its refusal, that `end_conflict` does end the conflict, the limits on a `settle` or an `unsettle`, that its refusal names the first position and saves nothing, a period's count of `unsettled`, the reason that's given for a hold-up or for keeping a punch aside, and that what the store reports as saved survives crashes and power failures. The tests compare the server with a plain model, race its callers, fail its disk at each write, kill the built program while clocks drain, start it on older builds' data, and fill it with strangers. slow/fullest.py, which is run by hand, makes every request with the most clocks and gaps that the quotas allow.
