@@ -32,7 +32,7 @@ Each says what the server does today.
 - A confirmation for an earlier time is accepted, and takes nothing back. A punch that's dated before its clock's confirmation still goes in its period, if that's open.
 - A punch made exactly at a cutoff is in the period that ends there.
 - A punch that was kept aside goes into a period only if a clerk carries it. Until it's settled it holds no period up, and each period that closes counts it as `unsettled`.
-- A `settle` is all or nothing. Repeating a punch's action succeeds and keeps the first record, even if the server's clock has since gone back to before the punch's time.
+- A `settle` is all or nothing. Repeating a settled punch's action succeeds and keeps its record, even if the server's clock has since gone back to before the punch's time.
 - A `duplicate` can't be carried even if its first copy was dismissed. The clerk takes that dismissal back, and carries the first copy.
 - A first carry can be taken back until the period that has the punch closes, even if earlier ones have closed since. A first dismissal can be taken back at any time.
 - `settle` and `unsettle` go by the position alone. So a repeated `settle` settles a punch again, for good, if another clerk took the first back in between, and a repeated `unsettle` takes back a first settlement that was made in between.
