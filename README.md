@@ -83,31 +83,48 @@ The proofs take the storage library's word for how its tables work. They don't s
 - A punch is settled only if it's kept aside and unsettled, and a clerk lists its position. The record has that clerk's name, action and note and the server's time. No punch is carried that was kept aside as a `duplicate`, or whose time hasn't come.
 - A settlement is taken back only if it's the punch's first, and a clerk lists its position in an `unsettle`. `taken_back` then has that clerk's name and note, the server's time and the settlement as it stood. Nothing else changes either record.
 - A clock's confirmed time moves only when that clock confirms, with its current token. It moves forward, to the time that the clock gave, which has passed.
-- The number that a clock has cited is replaced only by the one in its own confirmation.
+- Only a clock's own confirmation changes the number that it has cited as its last.
 - A clock is registered, given a new token or retired, and a period is closed, only when a clerk asks for just that. Retiring is final, and no clock is forgotten.
 - A conflict begins only when the clock sends a second punch under a number, and records a punch that it sent there. It stays as it began until a clerk asks to end it, by its number.
-- A period closes only if its cutoff has passed, and every clock that isn't retired has confirmed through it, with no conflict and no number missing up to the highest that it has uploaded or the one that it has cited. `closed_without` names just the clocks that haven't, apart from those retired before the period began.
+- A period closes only if its cutoff has passed, and every clock in service (one that isn't retired) has confirmed through it, with no conflict and no number missing. `closed_without` names just the retired clocks that would have held it up, apart from those retired before it began.
 - A period's record never changes, and each begins where the last one ended. A new punch that's dated inside one is kept aside.
 
-**Of the saved data as a whole,** starting from an empty store. Nothing checks these at run time (src/validity.stet):
+**Of the saved data as a whole,** starting from an empty store. Nothing checks these at run time, or checks that an older build's data meets them (src/validity.stet):
 - No punch is in two periods, and one that's dismissed or unsettled is in none. Any other, carried or never kept aside, waits until a period closes whose cutoff reaches its time, and is then in that one.
 - No change alters which punches a closed period has, and the list of those kept aside only grows at its end.
 - No change loses or alters a record of who settled a punch or took that back, when and why.
 - A number counts as received exactly when a punch is saved under it.
 
-**Of the functions that decide:**
-- An upload is accepted exactly when the clock's token is current, it has no conflict, the batch contradicts neither itself nor a saved punch, and it leaves 1,000 gaps at most. One with a current token that contradicts either leaves its clock with a conflict, and saves no punch. A clock in service then holds up every period.
-- An acknowledgment lists just the batch's numbers, and is only made once the store has reported a change that saved them all. A new punch isn't kept aside if its clock is in service and it's dated between the last cutoff and now, unless another clock has delivered one like it.
-- A clock in service with no conflict can confirm a past time exactly when it cites its highest number and none is missing. If one is missing up to the number that it cites, that number is recorded, its confirmed time stays, and it holds up every period. No other refusal replaces the number.
-- A `settle` that succeeds has settled each position that way, returns those punches in order, and changes no other. A position is refused only for one of the four reasons, in their order, though the proof lets any copy from another clock count as a `duplicate`. A carried punch's `period` is the closed period that it's in, if there is one.
-- An `unsettle` that succeeds leaves each position unsettled, returns those punches in order, and changes no other. A position is refused exactly when nothing is kept aside there, its settlement is the punch's second, or a closed period has the punch.
+**Of the functions that decide.** The code that passes a request to one of these, and makes a reply of its answer, is only tested, apart from what's said here of an acknowledgment:
+- An upload is accepted exactly when the clock's token is current, it has no conflict, the batch contradicts neither itself nor a saved punch, and it leaves 1,000 gaps at most.
+- An upload with a current token that contradicts itself or a saved punch saves no punch, and leaves its clock with a conflict. A clock in service then holds up every period.
+- An acknowledgment lists just the batch's numbers, and is only made once the store has reported them all saved.
+- A new punch isn't kept aside if its clock is in service and it's dated between the last cutoff and now, unless another clock has delivered one like it.
+- A clock in service with no conflict can confirm a past time exactly when it cites its highest number and none is missing.
+- If it tries while a number is missing up to the one that it cites, the cited number is recorded, its confirmed time stays, and it holds up every period. No other refusal changes the cited number.
+- A `settle` that succeeds leaves each position settled as asked, and an `unsettle` leaves each unsettled. Both return those punches in order, and change no other.
+- Settling one position is refused only for the four reasons above, in their order. The proof would allow `duplicate` for any copy from another clock, even an unpaid one.
+- Unsettling one position is refused exactly when nothing is kept aside there, its settlement is the punch's second, or a closed period has the punch.
+- A carried punch's `period` is the closed period that it's in, if there is one.
 - Once its cutoff has passed, the next period closes exactly when no clock holds it up, and a refusal names just the clocks that do.
-- A caller's status, or its refusal, doesn't depend on any clock whose token it doesn't have, and no status depends on a token. That says nothing of timing, or of other replies.
+- A clock's `status`, or its refusal, tells the caller nothing of any clock whose token it doesn't have, and no status gives a token away. That says nothing of timing, or of other replies.
 
-**Fetching** goes through indexes on disk, which no proof can follow, so it's only partly proved:
-- Each page is checked on every call, and the server hangs up instead of sending one that fails. The checks are proved to be enough to show that a period's page has only that period's punches, as they were saved, each later than the one before and than `after`, that a page of punches kept aside neither skips nor repeats one, and that a page of unsettled ones has only those, in order. That the last skips none is only tested.
-- That a period's pages leave no punch out is proved of the same code on a table in memory, and on condition that the store orders keys as Stet does (src/paging_proof.stet). That condition, and that the table on disk acts alike, are only tested.
+**Finding punches** goes through indexes on disk, which no proof can follow. So these are checked on every call, and a request that fails a check gets no punches and changes nothing:
+- A period's page has only that period's punches, as they were saved, in order, and repeats none from an earlier page.
+- A page of punches kept aside neither skips nor repeats one, and `settle` and `unsettle` find the punch at each position.
+- A page of unsettled punches has only those, in order.
+- No upload or carry pays a punch that another clock's copy pays.
 
-**That no upload or carry pays a punch that another clock's copy pays** isn't proved, since finding a copy takes such an index too. It's checked on every change, by a second lookup in that index, and the change is refused if it fails. That the index misses none is only tested.
+The first three checks are proved to be enough for what they promise. The last is a second lookup in the same index, so it would miss a copy that the index had missed.
 
-The rest is only tested. That includes the frames and their JSON, that a sign-in checks the token that was sent, that only a clerk can fetch or list, passing a fetch's request and its page through the handler, turning a recorded conflict or missing number into its refusal, that `end_conflict` does end the conflict, the limits on a `settle` or an `unsettle`, that its refusal names the first position and saves nothing, a period's count of `unsettled`, the reason that's given for a hold-up or for keeping a punch aside, and that what the store reports as saved survives crashes and power failures. The tests compare the server with a plain model, race its callers, fail its disk at each write, kill the built program while clocks drain, start it on older builds' data, and fill it with strangers. slow/fullest.py, which is run by hand, makes every request with the most clocks and gaps that the quotas allow.
+That a period's pages leave no punch out is proved only of the same lookup on a table in memory, and on condition that the store orders keys as Stet does (src/paging_proof.stet).
+
+**The rest is only tested.** That includes:
+- that what the store reports as saved survives crashes and power failures;
+- that the indexes on disk miss nothing: no punch of a period, no unsettled punch and no copy from another clock;
+- the frames and their JSON, that a sign-in checks the token that was sent, and that only a clerk can fetch or list;
+- a `settle` or an `unsettle` as a whole: its limits, that it succeeds if no position is refused, and that a refusal names the first one and saves nothing;
+- that `register`, `new_token`, `retire` and `end_conflict` take effect;
+- a period's count of `unsettled`, and the reason that's given for a hold-up or for keeping a punch aside.
+
+The tests compare the server with a plain model, race its callers, fail its disk at each write, kill the built program while clocks drain, start it on older builds' data, and fill it with strangers. slow/fullest.py, which is run by hand, makes every request with the most clocks and gaps that the quotas allow.
