@@ -28,3 +28,27 @@ Worst first. Each was seen. In each, `gate` is the clock, and A is Ann's punch o
 6. **A disputed punch can go unseen.** `gate`, which has confirmed through April 1, gives number 1 to two new punches in a batch. The clerk ends the conflict, `gate` does it again with two others, and the clerk's request is repeated. That ends the second conflict too, and January closes with none of the four. NOTES.md has both rules.
 7. **A short clerk's token can be guessed through a tunnel.** Wrong tries from a local address aren't limited, and README.md advises a tunnel or a VPN. The server accepts `pat:1234` with a warning in its log, and counting up found it in 0.2 s. A random token, as README.md advises, is safe. Should a short one stop the server?
 8. **A time at the calendar's edge comes back in a form that isn't RFC 3339.** A punch at `9999-12-31T23:59:59-05:00` is fetched as `+010000-01-01T04:59:59.000Z`, and one at `0000-01-01T00:00:00+01:00` as `-000001-12-31T23:00:00.000Z`. A test expects this, and no punch is lost, but a strict payroll client would fail on that page every time. Should the punch be refused, or the form be documented?
+
+## 2027-01-06, at 5605682
+
+**No bug was found.** This review looked where the one above didn't, whose eight cases are still open.
+
+### What was tried, on the built server
+- One clock's full 10,000,000 punches, all kept aside. Two million were carried, and each came back once. No upload, `settle` or `close` took a second.
+- 5,000 periods with a stray carried into each but the first, read back after a kill.
+- 1,000 clocks uploading at once, and 300 with the server's memory cut to 128 MB. Clocks also drained through five spells of failing writes, and six handovers to a new process. No punch was lost or paid twice.
+- Going back to the build before `unsettle`. It refuses data that has a take-back, and the record survives.
+- Names that begin alike, workers made of NUL bytes, cutoffs before 1970 or a microsecond apart, and leap seconds, through restarts.
+- Every length of sign-in, a million requests sent without waiting, callers that half-close, stop reading or send slowly, hostile JSON of up to 1 MiB, huge positions and odd `CLERK_TOKENS`.
+
+Not tried: changing the server's own clock, and the backup tool.
+
+### For the owner to decide
+Worst first. Each was seen.
+
+1. **A conflict shows the clerk only one of the punches in dispute.** `gate` delivers 1 and 2, is reset, and sends three new punches as 1 to 3. Its conflict is over 1 alone. If the clerk ends that, and `gate` sends just 3 and confirms, January closes without the new 1 and 2. Nothing is kept aside, and the clerk was never shown the new 2. NOTES.md says to retire a reset clock, but one clash doesn't show that it was reset. Should the status count the batch's clashes?
+2. **Two workers' punches can be taken for one.** `gate` and `yard` each have an unreadable badge at 08:00:00, and send a stand-in for the worker `unreadable`, as README.md advises. The second is kept aside as a `duplicate`, and can't be carried. Two sites that use the same badge number would meet the same rule. Should the advice put the clock's name in the stand-in, and say that badges must differ across sites?
+3. **`fetch` believes an `after` that it never gave.** A punch is at `08:00:00.123456Z`. A client that keeps only milliseconds, as JavaScript's `Date` does, passes it back with `.123Z` and gets the same punch again. An `after` from February gets an empty page for January, which reads as the end of the period. README.md does say "as it came". Should an `after` that isn't one of the period's punches be refused?
+4. **One garbled number in an upload ends a clock's service.** `gate` sends its second punch as 65,538, and then rightly as 2. Citing 2 gets `not_last`, citing 65,538 gets `missing`, and January is held up until the clerk retires the clock. It then has both copies. A garbled number in a confirmation can be put right. Should this one be?
+5. **A very slow link can't deliver a large batch.** An upload of about 180 KB, sent steadily over 330 s, was cut off at 300 s with no reply, and nothing was saved. One sent over 250 s was acknowledged. README.md mentions only five *idle* minutes. Should it tell clock makers to send smaller batches?
+6. **A time that has just passed can be refused as `future`.** The server reads its own time in whole milliseconds. A clock on the same machine that confirmed through the current microsecond was refused 246 times in 300, as with `.819855` against a `now` of `.819`. Should README.md advise confirming through a moment ago?
