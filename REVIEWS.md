@@ -52,3 +52,29 @@ Worst first. Each was seen.
 4. **One garbled number in an upload ends a clock's service.** `gate` sends its second punch as 65,538, and then rightly as 2. Citing 2 gets `not_last`, citing 65,538 gets `missing`, and January is held up until the clerk retires the clock. It then has both copies. A garbled number in a confirmation can be put right. Should this one be?
 5. **A very slow link can't deliver a large batch.** An upload of about 180 KB, sent steadily over 330 s, was cut off at 300 s with no reply, and nothing was saved. One sent over 250 s was acknowledged. README.md mentions only five *idle* minutes. Should it tell clock makers to send smaller batches?
 6. **A time that has just passed can be refused as `future`.** The server reads its own time in whole milliseconds. A clock on the same machine that confirmed through the current microsecond was refused 246 times in 300, as with `.819855` against a `now` of `.819`. Should README.md advise confirming through a moment ago?
+
+## 2027-01-07, at 07bb2b9
+
+**No bug was found.** This review looked where the two above didn't, whose cases are still open.
+
+### What was tried, on the built server
+- The server's own clock set back by 30 s, by 400 days and to 1970, and ahead by a month and a year.
+- Syncs that stalled for 100 s or failed, and reads that failed. Nothing was acknowledged or shown before it was on disk, and the server recovered without a restart.
+- 24 random runs that went back and forth among this build and three older ones, with uploads on each and a million punches in all. An older build either refused the data or left it right.
+- 24 copies of the data folder, taken a file at a time during uploads. One was refused as damaged. The rest had every punch that was acknowledged before the copy began.
+- 192,000 single uploads and confirmations, with 19,200 connections reset before the reply. Each punch came back once, and memory stayed under 40 MB.
+- Uploads and carries after half a million like punches had been carried, and 200,000 of them taken back. None took half a second.
+- Times with seven or more decimals at a cutoff, or with six-digit years; odd, nested and occupied `--data` folders; and README.md's example as it's written. No token was found in the log or the data.
+
+Not tried: the backup tool, whose library and guide this copy of Stet leaves out.
+
+### For the owner to decide
+Worst first. Each was seen. A is Ann's punch of January 12.
+
+1. **A `duplicate` doesn't say that its first copy is unpaid.** `gate` is retired and uploads A. The clerk dismisses it, expecting it from the device's new name, `gate-2`. That copy is kept aside as a `duplicate`, is alone in the unsettled list, and can't be carried. If the clerk dismisses it too, January closes without A and with no `unsettled`. The ticket's cure works only for a clerk who knows to look. Should a duplicate name its first copy, and say whether that's paid?
+2. **The server trusts its own clock, and what it saved while that was wrong stays.** README.md doesn't say that it has to be right. In each case it was put right before the close.
+   - It's 400 days slow when the clerk retires a silent `gate`, after January has closed. February closes with an empty `closed_without`, since the retirement seems to come before it. The server could have seen that its time was before the last cutoff.
+   - It's a year fast, and so is `gate`, as with a shared time source. `gate` confirms through next January and falls silent. A period that ends a month later closes, and names nobody.
+   - It starts at 1970. A is kept aside as `future_date`, and January closes empty, with `unsettled` 1.
+3. **One clock can shut out the clerk and every other clock.** With a limit of 1,024 open files, `gate` took all 702 free places from a local address, as it would through a tunnel. New callers got `try_later`. A clerk who was already connected retired it and replaced its token, but its idle connections kept their places. Should a clock have only a few connections, and a new token end them?
+4. **A punch with a wrong date can't be paid through the server.** A is dated 2099 by a clock that was set wrongly. It's kept aside, and a carry gets `future_date` until then. The clerk can only dismiss it and pay by hand. Should a carry be able to give the right time?
