@@ -1,9 +1,7 @@
 # Notes
 
 ## Open questions
-Each says what the server does today.
-
-- **How should a clerk put right a wrong carry once its period has closed?** `unsettle` refuses it as `final`. The ticket has any first settlement taken back, but that would change a closed period, and a second carry would pay the punch twice (rules 2 and 6). So payroll has to correct it by hand, and the server has no record of that.
+None.
 
 ## Rules that must always hold
 1. **No punch is lost.** Once my punch is acknowledged, payroll can get it as it was sent, whatever crashes afterward.
@@ -35,6 +33,7 @@ Each says what the server does today.
 - A `settle` is all or nothing. Repeating a settled punch's action succeeds and keeps its record, even if the server's clock has since gone back to before the punch's time.
 - A `duplicate` can't be carried even if its first copy was dismissed. The clerk takes that dismissal back, and carries the first copy.
 - A first carry can be taken back until the period that has the punch closes, even if earlier ones have closed since. A first dismissal can be taken back at any time.
+- A carry whose period has closed is final. Payroll corrects a wrong one by hand, and the server has no record of that.
 - `settle` and `unsettle` go by the position alone. So a repeated `settle` settles a punch again, for good, if another clerk took the first back in between, and a repeated `unsettle` takes back a first settlement that was made in between.
 - A carry goes by the punch's time, not by its reason: one that was kept aside for a `future_date` can be carried once that time has come.
 - Punches that were kept aside before clerks could settle them begin unsettled.
