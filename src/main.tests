@@ -144,8 +144,14 @@ fn punches_in_reply_to(request: Str) -> List<Text> {
   json.parse(send("clerk", request)).at("punches").items().map(item => item.json())
 }
 
+fn fetch_message(cutoff: Str, after: Str) -> Text {
+  `{"type":"fetch","cutoff":` + json.quote(cutoff) + `,"after":` + after + "}"
+}
+
+fn fetch_after(cutoff: Str, after: Str) -> Text { send("clerk", fetch_message(cutoff, after)) }
+
 fn fetch_page(cutoff: Str, after: Str = "null") -> List<Text> {
-  punches_in_reply_to(`{"type":"fetch","cutoff":` + json.quote(cutoff) + `,"after":` + after + "}")
+  punches_in_reply_to(fetch_message(cutoff, after))
 }
 
 fn fetch_aside(after: Int = 0) -> List<Text> {
@@ -1463,6 +1469,65 @@ test "a request to unsettle that's out of range, or from a clock, is malformed" 
     expect send(connection, request).starts_with(`{"error":"malformed"`)
     expect sign_in_clerk("clerk") == welcome
     expect settlements(fetch_aside()) == ["dismiss pat late", ""]
+  })
+}
+
+// ## Where a fetch carries on from
+
+// The gate's punches 1 to 3. The first two are in January, and the last is in February.
+fn precise_punches() -> List<Text> {
+  [
+    punch(1, "2026-01-12T08:00:00.123456Z", "ann"),
+    punch(2, "2026-01-13T08:00:00.123456Z", "bo"),
+    punch(3, "2026-02-10T08:00:00.123456Z", "cy"),
+  ]
+}
+
+// A punch as `fetch` gives it, without any `aside`.
+fn from_clock(clock: Str, sent: Str) -> Text {
+  `{"clock":` + json.quote(clock) + "," + sent.trim_prefix("\{")
+}
+
+test "a fetch carries on only from a punch of its period, by its clock, number and instant" {
+  with_server(() => {
+    _ = add_clock("gate")
+    expect upload("gate", precise_punches()) == acknowledged([1, 2, 3])
+    expect has_type(confirm("gate", april, 3), "confirmed")
+    for cutoff in [january, end_of_february] { expect has_type(close_period(cutoff), "closed") }
+
+    [a, b, c] = precise_punches().map(it => from_clock("gate", it)) else panic("there are three")
+    for after in [a, a.replace("08:00:00.123456Z", "09:00:00.123456+01:00")] {
+      expect fetch_page(january, after) == [b]
+    }
+
+    expect fetch_page(january, after: a.replace("ann", "di").replace("start", "stop")) == [b]
+    expect fetch_page(january, after: b).is_empty()
+    for after in [
+      a.replace(".123456Z", ".123Z"),
+      c,
+      a.replace(`"number":1`, `"number":2`),
+      a.replace("gate", "yard"),
+    ] {
+      expect fetch_after(january, after) == refused("unknown_punch")
+    }
+
+    expect fetch_after(end_of_march, a) == refused("unknown_period")
+  })
+}
+
+test "a fetch carries on from a stray only in the period that it was carried into" {
+  after_january(_ => {
+    expect upload("gate", precise_punches()) == acknowledged([1, 2, 3])
+    expect has_type(settle([1], "carry"), "settled")
+    expect has_type(close_period(end_of_february), "closed")
+
+    [a, b, c] = precise_punches().map(it => from_clock("gate", it)) else panic("there are three")
+    page = fetch_page(end_of_february)
+    expect labels(page) == ["gate 1 closed_period", "gate 3"]
+    for after in [page[0], a] { expect fetch_page(end_of_february, after) == [c] }
+    for (cutoff, after) in [(end_of_february, b), (january, a), (january, b)] {
+      expect fetch_after(cutoff, after) == refused("unknown_punch")
+    }
   })
 }
 
