@@ -18,6 +18,12 @@ spec fn follow_on(rows: [PunchRow], after: PayrollKey?) -> Bool {
   }
 }
 
+// The period has a punch with this instant, clock and number.
+spec fn State.has_in_period(self, key: PayrollKey, cutoff: Moment) -> Bool {
+  (at, clock, number) = key
+  @punches.row((clock, number))?.at == at and @is_in_period((clock, number), cutoff)
+}
+
 // The next punches of the period that closed at `cutoff`, in order of time.
 pub fn State.period_punches(
   self,
@@ -30,6 +36,9 @@ pub fn State.period_punches(
     follow_on(result, after)
       and every (id, punch) in result { @punches.row(id) == punch and @is_in_period(id, cutoff) }
   }
+
+  // From anywhere but one of the period's own punches, payroll could get a punch twice or miss one.
+  claim if succeeds and after is some(last) { @has_in_period(last, cutoff) }
 
   period = @periods.get(cutoff) else fail Refusal.unknown_period
   page = payroll_page(@punches, period, cutoff, after, limit)
