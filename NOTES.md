@@ -13,6 +13,7 @@ None.
 7. **Nobody speaks for someone else.** A clock delivers and confirms only its own punches, and only a clerk registers, retires, ends a conflict, settles, takes a settlement back, closes and fetches.
 8. **A carried punch is paid exactly once,** unless the carry is taken back first. It's in the first period that closes after the carry and reaches its time, despite repeated requests, two clerks at once and restarts. A dismissed or unsettled punch is in no period, nor is one whose settlement was taken back, unless it's then carried.
 9. **No record of a settlement is lost.** Who settled a punch or took that back, how, when and why is kept unaltered for good. A punch's second settlement is final.
+10. **Payroll never loses its place unawares.** A `fetch` never carries on from a punch that its period doesn't have.
 
 ## Other rules
 - An upload is all or nothing. A refused one acknowledges and saves none of its punches.

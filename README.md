@@ -52,12 +52,13 @@ If you make a clock: a punch that can't be read, such as one with an empty badge
 | `clocks` | `clocks {clocks}`, a status for each | |
 | `close {cutoff}` | `closed {after?, cutoff, closed_by, closed_at, closed_without, unsettled?}` | `held_up {clocks: [{clock, reason}]}`, `already_closed {closed_through}`, `future {now}` |
 | `periods {after?}` | `periods {periods}`, the next 20. `after` is the last one's cutoff | |
-| `fetch {cutoff, after?}` | `punches {punches}`, the period's next 1,000 in order of time, each with its `clock`. `after` is the last punch, as it came | `unknown_period` |
+| `fetch {cutoff, after?}` | `punches {punches}`, the period's next 1,000 in order of time, each with its `clock`. `after` is the last punch, as it came | `unknown_period`, `unknown_punch` |
 | `fetch_aside {after?, unsettled?}` | `punches {punches}`, the next 1,000 that were kept aside, each with `aside {position, reason, settled?, taken_back?}`. `after` is any position, usually the last one's. `unsettled: true` leaves out those that are settled | |
 | `settle {positions, action, note}` | `settled {punches}`, in the order asked, as `fetch_aside` now gives them | `unknown_position`, `already_settled`, `duplicate` or `future_date`, each with `{position}` |
 | `unsettle {positions, note}` | `unsettled {punches}`, in the order asked, as `fetch_aside` now gives them | `unknown_position` or `final`, each with `{position}` |
 
 - A period runs from just after the previous cutoff, up to and including its own. To read a list, ask until a page is empty.
+- A `fetch` of a closed period gets `unknown_punch` unless that period has a punch with `after`'s clock, number and instant, to the microsecond. Its other fields aren't compared.
 - A clock holds a period up because it's `unconfirmed`, has a number `missing`, or has a `conflict`: it gave one number to two punches.
 - A number is missing if it hasn't arrived, and the clock has uploaded a higher one, or has cited it or a higher one. `first_missing` is the lowest, and `last_number` is the highest uploaded. The number that counts as cited is the one in the clock's last confirmation that was accepted or refused as `missing`, so a garbled one blocks nothing for good. A refused confirmation never moves the confirmed time.
 - Any upload that's refused as `conflict` saves no punch, and leaves its clock with a conflict. Until a clerk ends that, the clock can't confirm, and every upload is refused with the number that began it. `disputed {number, worker, kind, at}` is the refused punch that began it, or the later in the batch of two new ones. A conflict that an older build saved has no `disputed`.
@@ -105,6 +106,7 @@ The proofs take the storage library's word for how its tables work. They don't s
 - A `settle` that succeeds leaves each position settled as asked, and an `unsettle` leaves each unsettled. Both return those punches in order, and change no other.
 - Settling one position is refused only for the four reasons above, in their order. The proof would allow `duplicate` for any copy from another clock, even an unpaid one.
 - Unsettling one position is refused exactly when nothing is kept aside there, its settlement is the punch's second, or a closed period has the punch.
+- A `fetch` of a closed period is refused exactly when the period has no punch with `after`'s clock, number and instant.
 - A carried punch's `period` is the closed period that it's in, if there is one.
 - Once its cutoff has passed, the next period closes exactly when no clock holds it up, and a refusal names just the clocks that do.
 - A clock's `status`, or its refusal, tells the caller nothing of any clock whose token it doesn't have, and no status gives a token away. That says nothing of timing, or of other replies.

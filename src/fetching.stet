@@ -31,7 +31,12 @@ pub fn State.period_punches(
   after: PayrollKey?,
   limit: Size,
 ) -> List<PunchRow> {
-  claim fails == (@periods.row(cutoff) is none)
+  claim if @periods.row(cutoff) is none {
+    fails Refusal(:unknown_period)
+  } else {
+    succeeds or (fails Refusal(:unknown_punch) and after is not none)
+  }
+
   claim if succeeds {
     follow_on(result, after)
       and every (id, punch) in result { @punches.row(id) == punch and @is_in_period(id, cutoff) }
@@ -39,8 +44,14 @@ pub fn State.period_punches(
 
   // From anywhere but one of the period's own punches, payroll could get a punch twice or miss one.
   claim if succeeds and after is some(last) { @has_in_period(last, cutoff) }
+  claim if @is_valid() and after is some(last) and @has_in_period(last, cutoff) { succeeds }
 
   period = @periods.get(cutoff) else fail Refusal.unknown_period
+  if after is some((at, clock, number)) {
+    last = @punches.get((clock, number)) else fail Refusal.unknown_punch
+    if last.at != at or not period.pays(cutoff, last) { fail Refusal.unknown_punch }
+  }
+
   page = payroll_page(@punches, period, cutoff, after, limit)
   check_payroll_page(page, period, cutoff, after)
   page
@@ -88,18 +99,19 @@ fn check_payroll_page(page: [PunchRow], period: Period, cutoff: Moment, after: P
   for done, row in page {
     previous = if done == 0 { after } else { some(payroll_key(page[done - 1])) }
     if previous is some(key) and payroll_key(row) <= key { panic("a page would repeat a punch") }
-
-    (_, punch) = row
-    is_placed = if punch.back_pay_after() is some(start) {
-      period.after == start and start < cutoff
-    } else {
-      punch.at <= cutoff and not (period.after is some(start) and punch.at <= start)
-    }
-
-    if not is_placed or not punch.is_payable() {
-      panic("a page would have a punch from outside its period")
-    }
+    if not period.pays(cutoff, row.1) { panic("a page would have a punch from outside its period") }
   }
+}
+
+// Whether the punch is in this period, which closed at `cutoff`.
+fn Period.pays(self, cutoff: Moment, punch: SavedPunch) -> Bool {
+  is_placed = if punch.back_pay_after() is some(start) {
+    @after == start and start < cutoff
+  } else {
+    punch.at <= cutoff and not (@after is some(start) and punch.at <= start)
+  }
+
+  is_placed and punch.is_payable()
 }
 
 // The next punches that were kept aside, in order of arrival.

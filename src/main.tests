@@ -569,8 +569,8 @@ test "a period has the punches after the last cutoff, up to and including its ow
     expect labels(fetch_page(day(14))) == ["gate 2", "gate 1"]
 
     // A place in another period doesn't let that period's punches in.
-    expect labels(fetch_page(day(14), after: first[0])) == ["gate 2", "gate 1"]
-    expect fetch_page(day(7), after: fetch_page(day(14))[0]).is_empty()
+    expect fetch_after(day(14), first[0]) == refused("unknown_punch")
+    expect fetch_after(day(7), fetch_page(day(14))[0]) == refused("unknown_punch")
   })
 }
 
@@ -1292,6 +1292,9 @@ test "from any carried punch, a fetch gives just the rest of its period" (carrie
         period = json.parse(last).at("aside").at("settled").at("period").text()
         expect time.parse(period) == time.parse(near_1970(cutoff))
         expect fetch_page(near_1970(cutoff), after: last) == page[i + 1..]
+        for (other, _) in pages.filter(it => it.0 != cutoff) {
+          expect fetch_after(near_1970(other), last) == refused("unknown_punch")
+        }
       }
     }
   })

@@ -13,6 +13,7 @@ pub type Refusal =
   | unknown_clock                    // No clock has that name.
   | retired                          // A retired clock can't confirm.
   | unknown_period                   // No period has been closed at that cutoff.
+  | unknown_punch                    // The period doesn't have the punch to carry on from.
   | conflict(PunchNumber)            // That number belongs to a different punch.
   | too_many_gaps                    // The clock has skipped too many runs of numbers.
   | missing(PunchNumber)             // A confirmation covers this number, which hasn't arrived.
