@@ -1475,6 +1475,22 @@ test "a request to unsettle that's out of range, or from a clock, is malformed" 
   })
 }
 
+test "a settle that's repeated after another clerk took it back is refused" {
+  with_two_strays(_ => {
+    action = each("dismiss", "carry")
+    expect has_type(settle([1], action), "settled")
+    expect sign_in_clerk("sam", other_clerk_token) == welcome
+    expect has_type(send("sam", unsettle_message([1])), "unsettled")
+
+    restart_after_power_loss()
+    for positions in [run_of(1, 1), [2, 1]] {
+      expect settle(positions, action) == refused_at("stale", 1)
+    }
+
+    expect positions_of(fetch_unsettled()) == [1, 2]
+  })
+}
+
 // ## Where a fetch carries on from
 
 // The gate's punches 1 to 3. The first two are in January, and the last is in February.
