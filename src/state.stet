@@ -8,6 +8,7 @@ part settling
 part fetching
 part paging_proof
 part privacy_proof
+part retry_proof
 
 import server/saved_state
 import server/store
