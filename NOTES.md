@@ -14,6 +14,7 @@ None.
 8. **A carried punch is paid exactly once,** unless the carry is taken back first. It's in the first period that closes after the carry and reaches its time, despite repeated requests, two clerks at once and restarts. A dismissed or unsettled punch is in no period, nor is one whose settlement was taken back, unless it's then carried.
 9. **No record of a settlement is lost.** Who settled a punch or took that back, how, when and why is kept unaltered for good. A punch's second settlement is final.
 10. **Payroll never loses its place unawares.** A `fetch` never carries on from a punch that its period doesn't have.
+11. **A retry decides nothing anew.** Repeating a request that made a punch's first settlement never makes its second.
 
 ## Other rules
 - An upload is all or nothing. A refused one acknowledges and saves none of its punches.
@@ -35,7 +36,7 @@ None.
 - A `duplicate` can't be carried even if its first copy was dismissed. The clerk takes that dismissal back, and carries the first copy.
 - A first carry can be taken back until the period that has the punch closes, even if earlier ones have closed since. A first dismissal can be taken back at any time.
 - A carry whose period has closed is final. Payroll corrects a wrong one by hand, and the server has no record of that.
-- `settle` and `unsettle` go by the position alone. So a repeated `settle` settles a punch again, for good, if another clerk took the first back in between, and a repeated `unsettle` takes back a first settlement that was made in between.
+- `unsettle` goes by the position alone. So a repeated one takes back a first settlement that was made in between.
 - A carry goes by the punch's time, not by its reason: one that was kept aside for a `future_date` can be carried once that time has come.
 - Punches that were kept aside before clerks could settle them begin unsettled.
 - A punch that can't be read makes its whole batch `malformed`. The clock can't confirm its number until it sends a readable punch under it.

@@ -54,7 +54,7 @@ If you make a clock: a punch that can't be read, such as one with an empty badge
 | `periods {after?}` | `periods {periods}`, the next 20. `after` is the last one's cutoff | |
 | `fetch {cutoff, after?}` | `punches {punches}`, the period's next 1,000 in order of time, each with its `clock`. `after` is the last punch, as it came | `unknown_period`, `unknown_punch` |
 | `fetch_aside {after?, unsettled?}` | `punches {punches}`, the next 1,000 that were kept aside, each with `aside {position, reason, settled?, taken_back?}`. `after` is any position, usually the last one's. `unsettled: true` leaves out those that are settled | |
-| `settle {positions, action, note}` | `settled {punches}`, in the order asked, as `fetch_aside` now gives them | `unknown_position`, `already_settled`, `duplicate` or `future_date`, each with `{position}` |
+| `settle {positions, action, note, second?}` | `settled {punches}`, in the order asked, as `fetch_aside` now gives them | `unknown_position`, `already_settled`, `stale`, `duplicate` or `future_date`, each with `{position}` |
 | `unsettle {positions, note}` | `unsettled {punches}`, in the order asked, as `fetch_aside` now gives them | `unknown_position` or `final`, each with `{position}` |
 
 - A period runs from just after the previous cutoff, up to and including its own. To read a list, ask until a page is empty.
@@ -66,13 +66,14 @@ If you make a clock: a punch that can't be read, such as one with an empty badge
 - A punch is kept aside if it's a `duplicate`, is dated in a `closed_period`, comes from a `retired_clock`, or has a `future_date` over a day ahead. The reason is the first of those that applies.
 - A `duplicate` has the same worker, kind and instant as a punch that's already saved from another clock, as when a device is registered again under a new name and resends it. The server can't tell that from a worker who punched two clocks at the same instant, so that second punch is kept aside too.
 - `settle` takes 1 to 1,000 different positions, the action `carry` or `dismiss`, and a note of 1 to 200 bytes that isn't blank. Each punch's `aside` gains `settled {action, by, at, note, period?}`. While that stands, asking for the same action again keeps it.
-- A `settle` is all or nothing. Its refusal names the first position that can't be settled, with the first of these that applies: nothing is kept aside there (`unknown_position`), it was settled the other way (`already_settled`), and for a carry, `duplicate`, or its time hasn't come (`future_date`). A carry is a `duplicate` if the punch was kept aside as one, or if another clock's copy is in a period, waits for one or is carried, even earlier in the list.
+- `second` is true or false, and false if it's left out. An unsettled punch needs `second: true` if it has `taken_back`, and false if it hasn't, so settle the two kinds in separate requests. For a punch that's already settled, `second` makes no difference.
+- A `settle` is all or nothing. Its refusal names the first position that can't be settled, with the first of these that applies: nothing is kept aside there (`unknown_position`), it was settled the other way (`already_settled`), it's unsettled and `second` is wrong for it (`stale`), and for a carry, `duplicate`, or its time hasn't come (`future_date`). A carry is a `duplicate` if the punch was kept aside as one, or if another clock's copy is in a period, waits for one or is carried, even earlier in the list.
 - A carried punch goes in the first period that closes after the carry and whose cutoff is at or after its time. Once that has closed, `period` is its cutoff, and `fetch` gives the punch among the others, with its own time and its `aside`. A dismissed punch goes in no period.
-- `unsettle` takes settlements back, and has the same limits as `settle`. Each punch is unsettled again: its `aside` loses `settled`, and gains `taken_back {by, at, note, was}` for good, where `was` is the settlement's `{action, by, at, note}`. A punch that's already unsettled is left as it is. The next `settle` makes a new record, which is final.
+- `unsettle` takes settlements back, and has the same limits as `settle`. Each punch is unsettled again: its `aside` loses `settled`, and gains `taken_back {by, at, note, was}` for good, where `was` is the settlement's `{action, by, at, note}`. A punch that's already unsettled is left as it is. A `settle` with `second: true` then makes a new record, which is final.
 - An `unsettle` is all or nothing. Its refusal names the first position where nothing is kept aside (`unknown_position`), or whose settlement is `final`: it's the punch's second, or it carried the punch into a period that has closed.
 - Unsettled punches hold no period up. A period's `unsettled` is how many there were, of any date, when it closed. It's left out if there were none, or if an older build closed the period.
 - A retired clock holds nothing up. `closed_without` names those that would have.
-- After `try_later`, or no reply, a request may or may not have been saved, and it's safe to send it again. If a repeated `register` gets `name_taken`, ask for a `new_token`. Before you repeat an `end_conflict`, check in `clocks` that `disputed` is the same. Before you repeat a `settle`, check in `fetch_aside` that no other clerk has taken it back, since the repeat would be final.
+- After `try_later`, or no reply, a request may or may not have been saved, and it's safe to send it again. If a repeated `register` gets `name_taken`, ask for a `new_token`. Before you repeat an `end_conflict`, check in `clocks` that `disputed` is the same. If a repeated `settle` gets `stale`, a clerk has taken a settlement back, so read its `taken_back` before you decide again.
 - The server hangs up after `malformed {detail}`, `too_long` and `bad_token`, and after five idle minutes. When it's full, it also hangs up on callers that haven't signed in, to make room.
 
 ## What's proved
@@ -81,7 +82,7 @@ The proofs take the storage library's word for how its tables work. They don't s
 
 **Of every change that the server can save,** including any that's added later. These are checked at run time too (src/store_rules.stet):
 - A punch is saved only by its own clock's upload, just as it was sent. It's never changed or removed, apart from its records of settling, and each clock has one at most under each number.
-- A punch is settled only if it's kept aside and unsettled, and a clerk lists its position. The record has that clerk's name, action and note and the server's time. No punch is carried that was kept aside as a `duplicate`, or whose time hasn't come.
+- A punch is settled only if it's kept aside and unsettled, and a clerk lists its position, with `second` true just if it has `taken_back`. The record has that clerk's name, action and note and the server's time. No punch is carried that was kept aside as a `duplicate`, or whose time hasn't come.
 - A settlement is taken back only if it's the punch's first, and a clerk lists its position in an `unsettle`. `taken_back` then has that clerk's name and note, the server's time and the settlement as it stood. Nothing else changes either record.
 - A clock's confirmed time moves only when that clock confirms, with its current token. It moves forward, to the time that the clock gave, which has passed.
 - Only a clock's own confirmation changes the number that it has cited as its last.
@@ -104,7 +105,8 @@ The proofs take the storage library's word for how its tables work. They don't s
 - A clock in service with no conflict can confirm a past time exactly when it cites its highest number and none is missing.
 - If it tries while a number is missing up to the one that it cites, the cited number is recorded, its confirmed time stays, and it holds up every period. No other refusal changes the cited number.
 - A `settle` that succeeds leaves each position settled as asked, and an `unsettle` leaves each unsettled. Both return those punches in order, and change no other.
-- Settling one position is refused only for the four reasons above, in their order. The proof would allow `duplicate` for any copy from another clock, even an unpaid one.
+- Settling one position is refused only for the five reasons above, in their order. The proof would allow `duplicate` for any copy from another clock, even an unpaid one.
+- A `settle` that made a punch's first settlement never makes its second if it's repeated, whatever has happened in between (src/retry_proof.stet).
 - Unsettling one position is refused exactly when nothing is kept aside there, its settlement is the punch's second, or a closed period has the punch.
 - A `fetch` of a closed period is refused exactly when the period has no punch with `after`'s clock, number and instant.
 - A carried punch's `period` is the closed period that it's in, if there is one.

@@ -70,7 +70,7 @@ with tempfile.TemporaryDirectory() as data, running_server(data) as server:
     assert [p["number"] for p in clerk.expect("punches", type="fetch_aside")["punches"]] == [1]
     assert settle(clerk, [1], "dismiss")["type"] == "settled"
     assert unsettle(clerk, [1])["type"] == "unsettled"
-    assert settle(clerk, [1])["type"] == "settled"
+    assert settle(clerk, [1], second=True)["type"] == "settled"
     later = "2020-03-01T00:00:00Z"
     assert "unsettled" not in clerk.expect("closed", type="close", cutoff=later)
     assert [p["number"] for p in fetch_period(clerk, later)] == [1]

@@ -987,6 +987,14 @@ fn settle(positions: [Int], action: Str, note: Str = "late") -> Text {
   send("clerk", settle_message(positions, action, note))
 }
 
+fn with_second(request: Str, second: Str) -> Text {
+  request.trim_suffix("}") + `,"second":` + second + "}"
+}
+
+fn settle_second(positions: [Int], action: Str, note: Str = "late") -> Text {
+  send("clerk", with_second(settle_message(positions, action, note), "true"))
+}
+
 fn settled(punches: [Text]) -> Text { `{"type":"settled","punches":[` + punches.join(",") + "]}" }
 
 fn refused_at(reason: Str, position: Int) -> Text {
@@ -1076,6 +1084,8 @@ test "a request to settle that's out of range, or from a clock, is malformed" {
       ("clerk", settle_message([1], action, " ")),
       ("clerk", settle_message([1], action, "x".repeat(201))),
       ("clerk", `{"type":"settle","positions":[1],"action":"carry"}`),
+      ("clerk", with_second(settle_message([1], action), `"yes"`)),
+      ("clerk", with_second(settle_message([1], action), "null")),
       ("gate", settle_message([1], action)),
     )
     expect send(connection, request).starts_with(`{"error":"malformed"`)
@@ -1358,7 +1368,7 @@ test "a dismissal that's taken back stays on record, and its punch can be carrie
     expect listed == [as_kept.replace("}}", record)]
     expect take_backs(listed) == ["pat slip dismiss pat late"]
 
-    expect has_type(settle([1], "carry", "owed"), "settled")
+    expect has_type(settle_second([1], "carry", "owed"), "settled")
     expect close_and_count(end_of_february) is none
     page = fetch_page(end_of_february)
     expect numbers_of(page) == [1, 3] and page[0].ends_with(record)
@@ -1389,6 +1399,7 @@ test "a second settlement is final, and taking back is all or nothing" {
     expect take_backs(fetch_aside()) == ["pat slip dismiss pat late", ""]
 
     wait(1s)
+    expect has_type(settle_second([1], "dismiss"), "settled")
     expect has_type(settle([1, 2], "dismiss"), "settled")
     listed = fetch_aside()
     first = json.parse(listed[0])
@@ -1446,8 +1457,9 @@ test "a duplicate still can't be carried, but its first copy can once that's uns
     expect close_and_count(end_of_february) is none
 
     expect has_type(unsettle([3, 1]), "unsettled")
-    expect settle([3], "carry") == refused_at("duplicate", 3)
-    expect has_type(settle([1], "carry"), "settled")
+    expect settle([3], "carry") == refused_at("stale", 3)
+    expect settle_second([3], "carry") == refused_at("duplicate", 3)
+    expect has_type(settle_second([1], "carry"), "settled")
     expect close_and_count(end_of_march) == 1
     expect labels(fetch_page(end_of_march)) == ["gate 1 closed_period"]
     expect close_and_count(end_of_february) is none
@@ -1488,6 +1500,26 @@ test "a settle that's repeated after another clerk took it back is refused" {
     }
 
     expect positions_of(fetch_unsettled()) == [1, 2]
+  })
+}
+
+test "a second settlement has to be asked for, and `second` is ignored once a punch is settled" {
+  after_january(_ => {
+    expect upload("gate", precise_punches()[..2]) == acknowledged([1, 2])
+    expect has_type(settle([1], "dismiss"), "settled")
+    expect sign_in_clerk("sam", other_clerk_token) == welcome
+    expect has_type(send("sam", unsettle_message([1])), "unsettled")
+    expect settle_second([1, 2], "carry") == refused_at("stale", 2)
+    expect positions_of(fetch_unsettled()) == [1, 2]
+
+    reply = send("sam", with_second(settle_message([1], "carry"), "true"))
+    expect reply == settled(fetch_aside()[..1])
+    expect settlements(fetch_aside()) == ["carry sam late", ""]
+    expect settle_second([1], "carry") == reply and settle([1], "carry") == reply
+    expect settle([1], "dismiss") == refused_at("already_settled", 1)
+    expect unsettle([1]) == refused_at("final", 1)
+    expect close_and_count(end_of_february) == 1
+    expect labels(fetch_page(end_of_february)) == ["gate 1 closed_period"]
   })
 }
 
@@ -1740,6 +1772,21 @@ test "of two clerks who take a settlement back at once, the first is on record" 
   })
 }
 
+test "a settle that's repeated while another clerk takes it back leaves the punch unsettled" {
+  with_two_strays(_ => {
+    first = settle([1], "dismiss")
+    expect sign_in_clerk("sam", other_clerk_token) == welcome
+    (to_pat, to_sam) = simulate(
+      only: [],
+      () => tasks.all(() => settle([1], "dismiss"), () => send("sam", unsettle_message([1]))),
+    )
+
+    expect to_pat == first or to_pat == refused_at("stale", 1)
+    expect to_sam == unsettled_reply(fetch_aside()[..1])
+    expect positions_of(fetch_unsettled()) == [1, 2]
+  })
+}
+
 test "a carry that's taken back during a close is in no period, or else is final" {
   with_two_strays(_ => {
     expect has_type(settle([1, 2], "carry"), "settled")
@@ -1897,7 +1944,7 @@ type Step =
   | catch_up(day: Few)
   | close(day: Few)
   | retire(site: Site)
-  | settle(is_carry: Bool, first: Few, second: Few)
+  | settle(is_carry: Bool, first: Few, second: Few, is_second: Bool)
   | unsettle(first: Few, second: Few)
   | lose_power
 
@@ -2049,12 +2096,13 @@ fn Model.close(edit self, cutoff_day: Int) {
 }
 
 // No punch here is from the future, and each that has another clock's copy is marked.
-fn Model.settle(edit self, action: Str, positions: [Int]) {
-  reply = settle(positions, action)
+fn Model.settle(edit self, action: Str, positions: [Int], is_second: Bool) {
+  reply = send("clerk", with_second(settle_message(positions, action), "{is_second}"))
   for position in positions {
     refusal = match @aside.get(position - 1) {
       none => "unknown_position"
       some(kept) if (kept.action else action) != action => "already_settled"
+      some(kept) if kept.action is none and is_second == (kept.action_taken_back is none) => "stale"
       some(kept) if action == "carry" and kept.label.ends_with("duplicate") => "duplicate"
       some(_) => continue
     }
@@ -2192,7 +2240,7 @@ test "the server agrees with the model once punches are kept aside" (steps: Step
 
 test "the server agrees with the model once punches are settled" (steps: Steps) {
   set_time_limit(120s)
-  settling: List<Step> = [:settle(true, 1, 2), :settle(false, 3, 4), :unsettle(3, 3)]
+  settling: List<Step> = [:settle(true, 1, 2, false), :settle(false, 3, 4, false), :unsettle(3, 3)]
   compare_with_model(keep_four_aside + settling + steps)
 }
 
@@ -2216,8 +2264,9 @@ fn compare_with_model(steps: [Step]) {
           expect has_type(retire(site.name), "status")
           model.clocks[Int(site)].is_retired = true
         }
-        :settle(is_carry, first, second) => {
-          model.settle(if is_carry { "carry" } else { "dismiss" }, one_or_two(first, second))
+        :settle(is_carry, first, second, is_second) => {
+          action = if is_carry { "carry" } else { "dismiss" }
+          model.settle(action, one_or_two(first, second), is_second)
         }
         :unsettle(first, second) => model.unsettle(one_or_two(first, second))
         :lose_power => {

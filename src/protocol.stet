@@ -48,7 +48,8 @@ pub data ListPeriods { after: Moment? }
 pub data Fetch { cutoff: Moment, after: FetchedPunch? }
 pub data FetchAside { after: Size = 0, unsettled: Bool = false }
 
-pub data Settle { positions: Positions, action: Action, note: Remark }
+// `second` says that the clerk has seen a first settlement taken back, and means to make the last.
+pub data Settle { positions: Positions, action: Action, note: Remark, second: Bool = false }
 pub data Unsettle { positions: Positions, note: Remark }
 
 pub type Position = Int where it >= 1

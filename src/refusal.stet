@@ -23,6 +23,7 @@ pub type Refusal =
   | already_closed(LastCutoff)       // The cutoff is inside a closed period.
   | unknown_position(AsidePosition)  // Nothing is kept aside there.
   | already_settled(AsidePosition)   // That punch was settled the other way.
+  | stale(AsidePosition)             // The request is for the punch's other settlement.
   | duplicate(AsidePosition)         // Carrying it could pay a punch twice.
   | future_date(AsidePosition)       // That punch's time hasn't come yet.
   | final(AsidePosition)             // That punch's settlement can't be taken back.

@@ -11,18 +11,20 @@ spec fn State.has_settled(self, positions: [Position], action: Action, rows: [Pu
 }
 
 // Nothing has changed since `earlier`, but that unsettled punches at these positions have been
-// given this settlement.
+// given this settlement, as their first or as their second.
 spec fn State.only_settles(
   self,
   earlier: State,
   positions: [Position],
   settlement: Settlement,
+  is_second: Bool,
 ) -> Bool {
   every id: PunchId {
     @punches.row(id) == earlier.punches.row(id)
       or (earlier.punches.row(id) is some(was)
         and was.aside is some(aside)
         and aside.settled is none
+        and (aside.taken_back is not none) == is_second
         and (any position in positions { position == aside.position })
         and @punches.row(id) == SavedPunch { ..was, aside: Aside { ..aside, settled: settlement } }
         and if settlement.action is :carry {
@@ -36,13 +38,15 @@ spec fn State.only_settles(
 pub fn State.settle(edit self, request: Settle, clerk: Str, now: Moment) -> List<PunchRow> {
   claim if succeeds { @has_settled(request.positions, request.action, result) }
   claim if succeeds {
-    @only_settles(old self, request.positions, Settlement {
+    record = Settlement {
       action: request.action,
       by: clerk,
       at: now,
       note: request.note,
       closed_through: @closed_through,
-    })
+    }
+
+    @only_settles(old self, request.positions, record, request.second)
   }
 
   claim if succeeds and (old self).is_valid() { @is_valid() and @keeps_lists_of(old self) }
@@ -57,17 +61,22 @@ pub fn State.settle(edit self, request: Settle, clerk: Str, now: Moment) -> List
 
   var settled = List<PunchRow>()
   for position in request.positions {
-    invariant @only_settles(old self, request.positions, settlement)
+    invariant @only_settles(old self, request.positions, settlement, request.second)
 
-    settled.push(@settle_one(position, settlement))
+    settled.push(@settle_one(position, settlement, request.second))
   }
 
   settled
 }
 
-fn State.settle_one(edit self, position: Position, settlement: Settlement) -> PunchRow {
+fn State.settle_one(
+  edit self,
+  position: Position,
+  settlement: Settlement,
+  is_second: Bool,
+) -> PunchRow {
   claim if succeeds { @has_settled([position], settlement.action, [result]) }
-  claim @only_settles(old self, [position], settlement)
+  claim @only_settles(old self, [position], settlement, is_second)
 
   // It's refused for just the first reason that applies. That a twin is always found isn't proved.
   claim if position > old @aside_count {
@@ -82,6 +91,8 @@ fn State.settle_one(edit self, position: Position, settlement: Settlement) -> Pu
         is_new_carry = aside.settled is none and settlement.action is :carry
         if aside.settled is some(first) and first.action != settlement.action {
           fails Refusal(:already_settled(refusal)) and refusal.position == position
+        } else if aside.settled is none and (aside.taken_back is not none) != is_second {
+          fails Refusal(:stale(refusal)) and refusal.position == position
         } else if fails Refusal(:duplicate(refusal)) {
           refusal.position == position
             and is_new_carry
@@ -106,6 +117,9 @@ fn State.settle_one(edit self, position: Position, settlement: Settlement) -> Pu
     if first.action != settlement.action { fail Refusal.already_settled(refused) }
     return (id, punch)
   }
+
+  // If another clerk has taken that record back, asking again mustn't make the final one.
+  if is_second != (aside.taken_back is not none) { fail Refusal.stale(refused) }
 
   if settlement.action is :carry {
     // A build that didn't look for duplicates may have saved a twin without marking either.

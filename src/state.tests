@@ -333,12 +333,17 @@ const dismissal = Settlement {
   closed_through: day(7),
 }
 
-fn request_to(action: Action, positions: Positions) -> Settle {
-  Settle { positions, action, note: "late" }
+fn request_to(action: Action, positions: Positions, second: Bool = false) -> Settle {
+  Settle { positions, action, note: "late", second }
 }
 
-fn asks_to_settle(positions: Positions, action: Action, clerk: Str = "pat") -> Message {
-  from_clerk(clerk, :settle(request_to(action, positions)))
+fn asks_to_settle(
+  positions: Positions,
+  action: Action,
+  clerk: Str = "pat",
+  second: Bool = false,
+) -> Message {
+  from_clerk(clerk, :settle(request_to(action, positions, second)))
 }
 
 // The gate's punches 2 and 3 are kept aside, at 1 and 2.
@@ -560,7 +565,7 @@ test "a record of taking back can't be made up, lost or replaced" {
     (asks_to_unsettle([1]), stray, taken_back_stray),
     (asks_to_unsettle([1]), dismissed_stray, settled_again),
     (asks_to_unsettle([1]), taken_back_stray, stray),
-    (asks_to_settle([1], :dismiss), taken_back_stray, dismissed_stray),
+    (asks_to_settle([1], :dismiss, second: true), taken_back_stray, dismissed_stray),
     (asks_to_unsettle([1], "sam"), taken_back_stray, by_sam),
     (asks_to_unsettle([1], "sam"), settled_again, by_sam),
     (asks_to_unsettle([1]), settled_again, taken_back_stray),
@@ -568,12 +573,20 @@ test "a record of taking back can't be made up, lost or replaced" {
   expect broken_by_rewrite(message, from, to) == take_back_rule
 }
 
+test "a punch is settled only by a request that's for that one of its settlements" {
+  (from, is_second) = each((stray, false), (taken_back_stray, true))
+  to = Aside { ..from, settled: dismissal }
+  expect broken_by_rewrite(asks_to_settle([1], :dismiss, second: is_second), from, to) == ""
+  expect broken_by_rewrite(asks_to_settle([1], :dismiss, second: not is_second), from, to)
+    == "only a clerk settles a punch, and only one that's unsettled"
+}
+
 test "once a carry is taken back, an unmarked twin can be carried in its place, but not both" {
   var state = state_with_unmarked_twins([("gate", 2), ("yard", 1)], 2)
   _ = state.settle(request_to(:carry, [1]), "pat", now)
   _ = state.unsettle(Unsettle { positions: [1], note: "slip" }, "pat", now)
   expect state.settle(request_to(:carry, [2]), "pat", now).map(row => row.0) == [("yard", 1)]
-  expect state.settle(request_to(:carry, [1]), "pat", now) fails :duplicate(_)
+  expect state.settle(request_to(:carry, [1], second: true), "pat", now) fails :duplicate(_)
 }
 
 // ## The most that the quotas allow

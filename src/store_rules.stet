@@ -301,7 +301,8 @@ fn are_punches_as_sent(before: State, after: State, message: Message?) -> Bool {
   })
 }
 
-// An unsettled punch is settled when a clerk lists its position, and the record is of that request.
+// An unsettled punch is settled when a clerk lists its position and says rightly whether this is
+// its second settlement. The record is of that request.
 fn are_settlements_by_clerk(before: State, after: State, message: Message?, now: Moment) -> Bool {
   after.punches.all_changes(before.punches, (_, old_punch, punch) => {
     if punch?.aside?.settled == old_punch?.aside?.settled { return true }
@@ -310,6 +311,7 @@ fn are_settlements_by_clerk(before: State, after: State, message: Message?, now:
       and aside.settled is none
       and message is some(:from_clerk(sent))
       and sent.request is :settle(asked)
+      and asked.second == (aside.taken_back is not none)
       and asked.positions.any(position => position == aside.position)
       and punch?.aside?.settled == Settlement {
         action: asked.action,

@@ -96,8 +96,8 @@ def punch(number, worker="ann"):
     return {"number": number, "worker": worker, "kind": "start", "at": at}
 
 
-def settle(clerk, positions, action="carry", note="late"):
-    return clerk.ask(type="settle", positions=list(positions), action=action, note=note)
+def settle(clerk, positions, action="carry", note="late", **rest):
+    return clerk.ask(type="settle", positions=list(positions), action=action, note=note, **rest)
 
 
 def unsettle(clerk, positions, note="slip"):
@@ -244,7 +244,8 @@ def largest_take_backs():
         server.start()
         clerk, cutoff = new_clerk(), "2020-03-01T00:00:00Z"
         assert clerk.expect("punches", type="fetch_aside", unsettled=True)["punches"] == unsettled
-        assert settle(clerk, positions, note=note)["type"] == "settled"
+        assert settle(clerk, positions, note=note) == {"error": "stale", "position": 1}
+        assert settle(clerk, positions, note=note, second=True)["type"] == "settled"
         assert unsettle(clerk, positions, note) == {"error": "final", "position": 1}
         clerk.expect("closed", type="close", cutoff=cutoff)
         paid = list(fetch_period(clerk, cutoff))
