@@ -955,6 +955,51 @@ test "a garbled number holds a period up only until the next confirmation that's
   })
 }
 
+fn in_2026(month_and_day: Str) -> Text { "2026-{month_and_day}T00:00:00.000Z" }
+
+test "a delayed confirmation for an earlier time leaves a gap as it is, even after a restart" {
+  with_server(() => {
+    token = add_clock("gate")
+    expect has_type(confirm("gate", in_2026("04-01"), 0), "confirmed")
+    expect confirm("gate", in_2026("04-03"), 5) == missing(1)
+    restart_after_power_loss()
+    expect sign_in_clock("gate", "gate", token) == welcome
+
+    for through in [in_2026("01-01"), in_2026("04-02")] {
+      expect confirm("gate", through, 0)
+        == json.object()
+          .put("type", "confirmed")
+          .put("through", through)
+          .put("last_number", 0)
+          .finish()
+    }
+
+    expect status("gate")
+      .ends_with(`"first_missing":1,"confirmed_through":"2026-04-02T00:00:00.000Z"}`)
+    expect close_period(january) == held_up([("gate", "missing")])
+
+    expect has_type(confirm("gate", in_2026("04-03"), 0), "confirmed")
+    expect not status("gate").contains("first_missing")
+    expect has_type(close_period(january), "closed") and fetch_page(january).is_empty()
+  })
+}
+
+test "a confirmation for an earlier time can raise the cited number, but not lower it" {
+  with_server(() => {
+    _ = add_clock("gate")
+    expect has_type(confirm("gate", in_2026("04-01"), 0), "confirmed")
+    expect confirm("gate", in_2026("03-01"), 3) == missing(1)
+    expect confirm("gate", in_2026("03-02"), 1) == missing(1)
+    expect upload("gate", precise_punches()[..1]) == acknowledged([1])
+    expect status("gate").contains(`"first_missing":2,`)
+    expect close_period(january) == held_up([("gate", "missing")])
+
+    expect upload("gate", precise_punches()[1..]) == acknowledged([2, 3])
+    expect has_type(close_period(january), "closed")
+    expect labels(fetch_page(january)) == ["gate 1", "gate 2"]
+  })
+}
+
 test "a number that's only cited doesn't count toward the quota of gaps" {
   with_server(() => {
     _ = add_clock("gate")
