@@ -27,3 +27,24 @@ pub fn repeat_settle(
   _ = first.settle(request, clerk, now)
   _ = later.settle(request, clerk, now)
 }
+
+// Once a clock has told of a missing number, it holds up every period, however many confirmations
+// for earlier times arrive afterward and whatever they cite.
+pub fn confirm_out_of_order(
+  edit clock: TimeClock,
+  latest: Confirmation,
+  delayed: [Confirmation],
+  now: Moment,
+) -> Number? {
+  require every word in delayed { word.through < latest.through }
+  claim if succeeds and result is not none {
+    every cutoff: Moment { not clock.has_delivered_through(cutoff) }
+  }
+
+  missing = clock.confirm(latest.through, latest.last_number, now)
+  for word in delayed {
+    _ = clock.confirm(word.through, word.last_number, now) catch _ { continue }
+  }
+
+  missing
+}

@@ -15,7 +15,9 @@ import server/store
 import ./callers { Cause, Credentials, Message }
 import ./clocks { ClockName, Remark, Retirement, TimeClock }
 import ./numbers { LastNumber, max_number, Number, Received }
-import ./protocol { ClockRequest, ClockStatus, FetchedPunch, Position, Settle, Unsettle }
+import ./protocol {
+  ClockRequest, ClockStatus, Confirmation, FetchedPunch, Position, Settle, Unsettle,
+}
 import ./punches { Action, Aside, Event, Punch, SavedPunch, Settlement, TakeBack, Worker }
 import ./refusal { AsidePosition, Holdout, Holdouts, LastCutoff, PunchNumber, Refusal, ServerTime }
 import ./tokens { TokenHash }

@@ -1,9 +1,7 @@
 // Most of these tests break a rule in `State.rules` on purpose, which the requests never do.
 import tasks
 import ./callers { from_clerk, from_clock }
-import ./protocol {
-  Close, Confirmation, EndConflict, NamedClock, Positions, Retire, Settle, Unsettle, Upload,
-}
+import ./protocol { Close, EndConflict, NamedClock, Positions, Retire, Settle, Unsettle, Upload }
 import ./punches { Action }
 import ./talk
 
