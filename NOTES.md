@@ -15,6 +15,7 @@ None.
 9. **No record of a settlement is lost.** Who settled a punch or took that back, how, when and why is kept unaltered for good. A punch's second settlement is final.
 10. **Payroll never loses its place unawares.** A `fetch` never carries on from a punch that its period doesn't have.
 11. **A retry decides nothing anew.** Repeating a request that made a punch's first settlement never makes its second.
+12. **A known gap isn't forgotten.** A delayed confirmation for an earlier time never wipes out a gap that this build has learned of.
 
 ## Other rules
 - An upload is all or nothing. A refused one acknowledges and saves none of its punches.

@@ -60,7 +60,9 @@ If you make a clock: a punch that can't be read, such as one with an empty badge
 - A period runs from just after the previous cutoff, up to and including its own. To read a list, ask until a page is empty.
 - A `fetch` of a closed period gets `unknown_punch` unless that period has a punch with `after`'s clock, number and instant, to the microsecond. Its other fields aren't compared.
 - A clock holds a period up because it's `unconfirmed`, has a number `missing`, or has a `conflict`: it gave one number to two punches.
-- A number is missing if it hasn't arrived, and the clock has uploaded a higher one, or has cited it or a higher one. `first_missing` is the lowest, and `last_number` is the highest uploaded. The number that counts as cited is the one in the clock's last confirmation that was accepted or refused as `missing`, so a garbled one blocks nothing for good. A refused confirmation never moves the confirmed time.
+- A number is missing if it hasn't arrived, and the clock has uploaded a higher one, or has cited it or a higher one. `first_missing` is the lowest, and `last_number` is the highest uploaded. A refused confirmation never moves the confirmed time.
+- A confirmation that's accepted, or refused as `missing`, can always raise the cited number. It lowers it only if its `through` is at or after that of every such confirmation from that clock so far. So a delayed one wipes out no gap, and a clock puts a garbled number right by confirming that time or a later one. The confirmed time stands for all those that an older build received.
+- The server can't tell which of two confirmations with the same `through` is newer, so the later to arrive counts, even if it was delayed and cites less. If you make a clock, give each new confirmation a later time.
 - Any upload that's refused as `conflict` saves no punch, and leaves its clock with a conflict. Until a clerk ends that, the clock can't confirm, and every upload is refused with the number that began it. `disputed {number, worker, kind, at}` is the refused punch that began it, or the later in the batch of two new ones. A conflict that an older build saved has no `disputed`.
 - `end_conflict` ends the clock's conflict if it has that number, even on a retired clock, and otherwise changes nothing. It neither saves nor confirms any punch, so note `disputed` first.
 - A punch is kept aside if it's a `duplicate`, is dated in a `closed_period`, comes from a `retired_clock`, or has a `future_date` over a day ahead. The reason is the first of those that applies.
@@ -85,7 +87,7 @@ The proofs take the storage library's word for how its tables work. They don't s
 - A punch is settled only if it's kept aside and unsettled, and a clerk lists its position, with `second` true just if it has `taken_back`. The record has that clerk's name, action and note and the server's time. No punch is carried that was kept aside as a `duplicate`, or whose time hasn't come.
 - A settlement is taken back only if it's the punch's first, and a clerk lists its position in an `unsettle`. `taken_back` then has that clerk's name and note, the server's time and the settlement as it stood. Nothing else changes either record.
 - A clock's confirmed time moves only when that clock confirms, with its current token. It moves forward, to the time that the clock gave, which has passed.
-- Only a clock's own confirmation changes the number that it has cited as its last.
+- Only a clock's own confirmation changes the number that it has cited as its last. It lowers it only if its `through` reaches both the confirmed time and the recorded time of the latest `missing`, and neither of those ever moves back.
 - A clock is registered, given a new token or retired, and a period is closed, only when a clerk asks for just that. Retiring is final, and no clock is forgotten.
 - A conflict begins only when the clock sends a second punch under a number, and records a punch that it sent there. It stays as it began until a clerk asks to end it, by its number.
 - A period closes only if its cutoff has passed, and every clock in service (one that isn't retired) has confirmed through it, with no conflict and no number missing. `closed_without` names just the retired clocks that would have held it up, apart from those retired before it began.
@@ -103,7 +105,8 @@ The proofs take the storage library's word for how its tables work. They don't s
 - An acknowledgment lists just the batch's numbers, and is only made once the store has reported them all saved.
 - A new punch isn't kept aside if its clock is in service and it's dated between the last cutoff and now, unless another clock has delivered one like it.
 - A clock in service with no conflict can confirm a past time exactly when it cites its highest number and none is missing.
-- If it tries while a number is missing up to the one that it cites, the cited number is recorded, its confirmed time stays, and it holds up every period. No other refusal changes the cited number.
+- If it tries while a number is missing up to the one that it cites, the `missing` is recorded with its time, its confirmed time stays, and it holds up every period. It still does after any number of confirmations for earlier times (src/retry_proof.stet).
+- A confirmation that's accepted, or refused as `missing`, sets the cited number, unless that would lower it and the clock has already given a later time in one of those. No other refusal changes the cited number.
 - A `settle` that succeeds leaves each position settled as asked, and an `unsettle` leaves each unsettled. Both return those punches in order, and change no other.
 - Settling one position is refused only for the five reasons above, in their order. The proof would allow `duplicate` for any copy from another clock, even an unpaid one.
 - A `settle` that made a punch's first settlement never makes its second if it's repeated, whatever has happened in between (src/retry_proof.stet).

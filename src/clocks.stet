@@ -22,8 +22,11 @@ pub type TimeClock {
   pub readonly confirmed_through: Moment? = none,
   pub readonly retired: Retirement? = none,
 
-  // The number in its last confirmation that was accepted, or refused as `missing`.
+  // Its last number, going by the confirmations that were accepted, or refused as `missing`.
   pub readonly cited: LastNumber = 0,
+
+  // The latest time in a confirmation that was refused as `missing`. Older builds didn't keep this.
+  pub readonly missing_through: Moment? = none,
 
   // A number that the clock gave to a second punch, as it does after a reset. Its numbers then no
   // longer say what has been delivered, so nothing is taken from it until a clerk ends the
@@ -59,7 +62,7 @@ pub fn TimeClock.end_conflict(edit self, number: Number) {
 
 // Records the clock's word that it has sent every punch up to and including `through`, and that its
 // last punch has this number. If a number up to that one is missing, it records only that the clock
-// has cited it, and returns the lowest that's missing.
+// has cited it and for what time, and returns the lowest that's missing.
 pub fn TimeClock.confirm(
   edit self,
   through: Moment,
@@ -81,7 +84,14 @@ pub fn TimeClock.confirm(
       old @confirmed_through
     }
 
-  claim @cited == if succeeds { last_number } else { old @cited }
+  claim @missing_through
+    == if succeeds and result is not none {
+      some(max(old @missing_through else through, through))
+    } else {
+      old @missing_through
+    }
+
+  claim @cited == if succeeds { (old self).cited_after(through, last_number) } else { old @cited }
 
   if @retired is not none { fail Refusal.retired }
   if @conflict is some(number) { fail Refusal.conflict(PunchNumber { number }) }
@@ -89,16 +99,30 @@ pub fn TimeClock.confirm(
   // A clock that could vouch for the future could then fall silent, and hold nothing up.
   if through > now { fail Refusal.future(ServerTime { now }) }
   if @received.first_missing(last_number) is some(number) {
-    @cited = last_number
+    @cite(through, last_number)
+    @missing_through = max(@missing_through else through, through)
     return number
   }
 
   // A clock that has forgotten its own punches can't vouch for them.
   highest = @received.highest
   if last_number < highest { fail Refusal.not_last(PunchNumber { number: highest }) }
-  @cited = last_number
+  @cite(through, last_number)
   if not @has_confirmed(through) { @confirmed_through = through }
   none
+}
+
+// A confirmation for an earlier time may have been delayed, and know nothing of the latest punches.
+fn TimeClock.cite(edit self, through: Moment, last_number: LastNumber) {
+  latest = max(@confirmed_through else through, @missing_through else through)
+  if last_number > @cited or through >= latest { @cited = last_number }
+}
+
+// Any confirmation can raise the cited number. Only one for the latest time yet can lower it.
+pub spec fn TimeClock.cited_after(self, through: Moment, last_number: LastNumber) -> Int {
+  is_overtaken = (@confirmed_through is some(confirmed) and through < confirmed)
+    or (@missing_through is some(refused) and through < refused)
+  if is_overtaken { max(@cited, last_number) } else { last_number }
 }
 
 pub fn TimeClock.has_confirmed(self, time: Moment) -> Bool {

@@ -940,7 +940,7 @@ test "a number that a refused confirmation cited holds a period up until it arri
   })
 }
 
-test "a garbled number holds a period up only until the next confirmation that's accepted" {
+test "a garbled number holds a period up only until the clock confirms that time again" {
   with_server(() => {
     _ = add_clock("gate")
     expect has_type(confirm("gate", february, 0), "confirmed")
@@ -1721,6 +1721,20 @@ test "a confirmation that races a retirement counts, or else the period names it
   })
 }
 
+test "a gap holds a period up, whether an earlier confirmation arrives before it or after" {
+  with_server(() => {
+    token = add_clock("gate")
+    expect sign_in_clock("delayed", "gate", token) == welcome
+    (latest, earlier) = simulate(
+      only: [],
+      () => tasks.all(() => confirm("gate", april, 5), () => confirm("delayed", february, 0)),
+    )
+
+    expect latest == missing(1) and has_type(earlier, "confirmed")
+    expect close_period(january) == held_up([("gate", "missing")])
+  })
+}
+
 test "a clash that races the end of a conflict gets the old number, or begins a new conflict" {
   with_server(() => {
     _ = add_clock("gate")
@@ -1998,7 +2012,8 @@ type Steps = List<Step> where it.size <= 20
 data ModelClock {
   days: Map<Int, Int> = Map(),  // each acknowledged punch's day, by its number
   confirmed_day: Int = 0,
-  cited: Int = 0,  // in its last confirmation that was accepted, or refused as missing
+  cited: Int = 0,
+  heard_days: List<Int> = [],    // of the confirmations that were accepted, or refused as missing
   disputed: (Int, Int)? = none,  // the number and day of the punch that began its conflict
   is_retired: Bool = false,
 }
@@ -2008,6 +2023,11 @@ fn ModelClock.last_known(self) -> Int { max(@last_number(), @cited) }
 
 fn ModelClock.first_missing(self, last: Int) -> Int? {
   List.filled_by(last, i => i + 1).first_where(number => not @days.has(number))
+}
+
+fn ModelClock.hear(edit self, through_day: Int, last_number: Int) {
+  if last_number > @cited or @heard_days.all(it => through_day >= it) { @cited = last_number }
+  @heard_days.push(through_day)
 }
 
 fn ModelClock.hold_up(self, cutoff_day: Int) -> Literal? {
@@ -2085,12 +2105,12 @@ fn Model.confirm(edit self, site: Site, through_day: Int, last_number: Int) {
     expect reply == conflict_over(number)
   } else if clock.first_missing(last_number) is some(number) {
     expect reply == missing(number)
-    clock.cited = last_number
+    clock.hear(through_day, last_number)
   } else if last_number < clock.last_number() {
     expect reply.starts_with(`{"error":"not_last"`)
   } else {
     expect has_type(reply, "confirmed")
-    clock.cited = last_number
+    clock.hear(through_day, last_number)
     clock.confirmed_day = max(clock.confirmed_day, through_day)
   }
 }
@@ -2266,6 +2286,19 @@ test "a cited number is replaced by a lower one that's missing, and outlasts oth
     :retire(:yard),
     :close(1),
   ])
+}
+
+type FewConfirmations = List<(Few, Few)> where it.size <= 12  // each one's day and last number
+
+test "the server agrees with the model, whatever order confirmations arrive in" (
+  confirmations: FewConfirmations,
+) {
+  set_time_limit(120s)
+  var steps: List<Step> = [:send(:gate, 1, 1)]
+  for (on_day, last_number) in confirmations { steps.push(:confirm(:gate, on_day, last_number)) }
+
+  // These show the cited number, which a status gives away only as the lower ones arrive.
+  compare_with_model(steps + [:send(:gate, 2, 1), :send(:gate, 3, 1)])
 }
 
 // Steps from an empty server seldom get as far as having punches to settle.

@@ -178,7 +178,11 @@ pub fn State.confirm(
       and every cutoff: Moment { @is_held_up_by(caller.clock, cutoff) }
   }
 
-  claim if succeeds { @clocks.row(caller.clock)?.cited == last_number }
+  claim if succeeds {
+    (old @clocks).row(caller.clock) is some(sender)
+      and @clocks.row(caller.clock) is some(heard)
+      and heard.cited == sender.cited_after(through, last_number)
+  }
 
   var clock = @clock_of(caller)
   missing = clock.confirm(through, last_number, now)

@@ -194,6 +194,21 @@ test "a cited number is replaced only by that clock's own confirmation" {
     == "only a clock's own confirmation replaces the number that it cited"
 }
 
+test "a gap can't be wiped out, or its time moved, for a confirmation of another time" {
+  rule = "a confirmation for an earlier time wipes out no gap"
+  (gap_day, latest_day) = each((20, 20), (10, 14))  // The gate has confirmed day 14.
+  var before = sample_state()
+  expect before.confirm(gate, day(gap_day), 3, now) == :missing(2)
+  for (asked_day, broken) in [(latest_day, ""), (latest_day - 1, rule)] {
+    expect before.broken_by(
+      asks_to_confirm(gate, asked_day, last_number: 2),
+      state => _ = state.confirm(gate, day(latest_day), 2, now),
+    ) == broken
+  }
+
+  expect before.broken_by(none, state => _ = state.confirm(gate, day(21), 3, now)) == rule
+}
+
 test "a change that names no message can't use the previous change's" {
   var before = sample_state()
   before.cause.set(asks_to_confirm(gate, 20))

@@ -83,6 +83,12 @@ pub State is saved_state.Stored {
     )
     proved require kept_citations
 
+    kept_gaps = tx.keeps_rule(
+      "a confirmation for an earlier time wipes out no gap",
+      are_gaps_remembered(before, after, message),
+    )
+    proved require kept_gaps
+
     kept_retirements = tx.keeps_rule(
       "only a clerk retires a clock, and that's final",
       are_retirements_by_clerk(before, after, message, tx.now),
@@ -250,6 +256,22 @@ fn are_citations_its_own(before: State, after: State, message: Message?) -> Bool
   after.clocks.all_changes(before.clocks, (name, old_clock, clock) => {
     if clock?.cited == (old_clock?.cited else 0) { return true }
     before.request_by(name, message) is some(:confirm(word)) and clock?.cited == word.last_number
+  })
+}
+
+// The time of a gap only moves forward, to one that the clock gave. The cited number falls only for
+// a confirmation that reaches both that time and the confirmed one.
+fn are_gaps_remembered(before: State, after: State, message: Message?) -> Bool {
+  after.clocks.all_changes(before.clocks, (name, old_clock, row) => {
+    was = old_clock else return true
+    clock = row else return true
+    keeps_time = clock.missing_through == was.missing_through
+    keeps_number = clock.cited >= was.cited
+    if keeps_time and keeps_number { return true }
+    before.request_by(name, message) is some(:confirm(word))
+      and (was.missing_through else word.through) <= word.through
+      and (keeps_time or clock.missing_through == word.through)
+      and (keeps_number or (was.confirmed_through else word.through) <= word.through)
   })
 }
 
