@@ -324,11 +324,56 @@ test "a new token ends the old one, even on a connection that's open" {
     old_token = add_clock("gate")
     expect status("gate") == `{"type":"status","clock":"gate","last_number":0}`
 
-    new_token = json.parse(send("clerk", about_clock("new_token", "gate"))).at("token").text()
+    replacement = new_token("gate")
     expect status("gate") == refused("bad_token")
     expect sign_in_clock("gate", "gate", old_token) == refused("bad_token")
-    expect sign_in_clock("gate", "gate", new_token) == welcome
+    expect sign_in_clock("gate", "gate", replacement) == welcome
     expect send("clerk", about_clock("new_token", "yard")) == refused("unknown_clock")
+  })
+}
+
+// ## A clock's connections
+
+// Signs in on that many new connections, and returns their names.
+fn sign_in_many(count: Size, prefix: Str, clock: Str, token: Str) -> List<Text> {
+  names = List.filled_by(count, i => "{prefix}-{i}")
+  for name in names { expect sign_in_clock(name, clock, token) == welcome }
+  names
+}
+
+fn expect_no_place(clock: Str, token: Str) {
+  hang_up("extra")
+  sign_in = json.object().put("type", "clock").put("clock", clock).put("token", token).finish()
+  reply = write_bytes("extra", frame(sign_in) + frame(`{"type":"status"}`), 1s)
+  expect messages_in(reply.bytes()) == [refused("try_later")]
+  expect reply.is_closed()
+}
+
+fn new_token(clock: Str) -> Text {
+  json.parse(send("clerk", about_clock("new_token", clock))).at("token").text()
+}
+
+test "a clock may have 16 connections with its current token, and a clerk any number" {
+  with_server(() => {
+    token = register("gate")
+    if each(false, true) { _ = retire("gate") }
+    open = sign_in_many(16, "first", "gate", token)
+    expect_no_place("gate", token)
+    expect sign_in_clock("guesser", "gate", "a-guess") == refused("bad_token")
+
+    _ = add_clock("yard")
+    for i in 0..20 { expect sign_in_clerk("clerk-{i}") == welcome }
+    for name in open { expect has_type(status(name), "status") }
+
+    close(open[0])
+    expect send(open[1], "[]").starts_with(`{"error":"malformed"`)
+    _ = sign_in_many(2, "again", "gate", token)
+    expect_no_place("gate", token)
+
+    replacement = new_token("gate")
+    _ = sign_in_many(16, "new", "gate", replacement)
+    expect_no_place("gate", replacement)
+    expect status(open[2]) == refused("bad_token")
   })
 }
 

@@ -419,6 +419,22 @@ def only_those_signed_in_keep_their_places():
             clerk.expect("clocks", type="clocks")
 
 
+def one_clock_keeps_nobody_out():
+    """Every caller has the same local address, as it would through a tunnel."""
+    with running_server("greedy", FEW_FILES), ExitStack() as stack:
+        sign_in = {"type": "clock", "clock": "gate", "token": register(new_clerk(), "gate")}
+        replies = []
+        for _ in range(FEW_FILES):
+            connection = stack.enter_context(socket.create_connection(("127.0.0.1", PORT), 120))
+            connection.sendall(frame(sign_in))
+            with connection.makefile("rb") as reply:
+                replies.append(json.loads(reply.read(*struct.unpack(">I", reply.read(4)))))
+
+        clerk = new_clerk()
+        Client(type="clock", clock="yard", token=register(clerk, "yard"))
+        assert replies == [{"type": "welcome"}] * 16 + [{"error": "try_later"}] * (FEW_FILES - 16)
+
+
 if __name__ == "__main__":
     clocks_drain_through_kills()
     largest_uploads()
@@ -431,3 +447,4 @@ if __name__ == "__main__":
     old_settlements_are_taken_back()
     strangers_keep_nobody_out()
     only_those_signed_in_keep_their_places()
+    one_clock_keeps_nobody_out()
