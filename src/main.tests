@@ -377,6 +377,78 @@ test "a clock may have 16 connections with its current token, and a clerk any nu
   })
 }
 
+type Ending = hangs_up | hangs_up_in_a_frame | hangs_up_before_a_reply | malformed | too_long
+
+fn end_connection(name: Str, ending: Ending) {
+  match ending {
+    :hangs_up => close(name)
+    :hangs_up_in_a_frame => {
+      _ = write_bytes(name, frame(`{"type":"status"}`)[..6], 1ms)
+      close(name)
+    }
+    :hangs_up_before_a_reply => {
+      set_disk_fault(:slow(100ms))
+      request = frame(upload_message([punch(1, day(1))]))
+      _ = write_bytes(name, request, 1ms)
+      close(name)
+      set_disk_fault(:ok)
+      wait(1s)
+    }
+    // The server hangs up on these, and their places are free though the client hasn't.
+    :malformed => { expect write_bytes(name, frame("[]"), 1s).is_closed() }
+    :too_long => {
+      expect write_bytes(name, u32(1 << 21).be_bytes(), 1s).is_closed()
+    }
+  }
+}
+
+type ConnectionStep =
+  | sign_in(site: Site, count: Few)
+  | end(site: Site, Ending)
+  | new_token(site: Site)
+  | all_fall_idle
+
+type ConnectionSteps = List<ConnectionStep> where it.size <= 10
+
+test "a clock gets in exactly when its token has under 16 connections" (steps: ConnectionSteps) {
+  set_time_limit(120s)
+  with_server(() => {
+    var tokens = Site.all.map(site => register(site.name))
+    var open = Site.all.map(site => sign_in_many(14, site.name, site.name, tokens[Int(site)]))
+
+    // In the end, each clock takes all the places that it has left.
+    filling: List<ConnectionStep> = Site.all.flat_map(site => List.filled(5, :sign_in(site, 4)))
+    for i, step in steps + filling {
+      match step {
+        :sign_in(site, count) => for n in 0..count {
+          if open[Int(site)].size == 16 {
+            expect_no_place(site.name, tokens[Int(site)])
+            break
+          }
+
+          open[Int(site)].append(sign_in_many(1, "{i}-{n}", site.name, tokens[Int(site)]))
+        }
+        :end(site, ending) => if open[Int(site)].pop() is some(name) {
+          end_connection(name, ending)
+        }
+        :new_token(site) => {
+          tokens[Int(site)] = new_token(site.name)
+          open[Int(site)].clear()
+        }
+        :all_fall_idle => {
+          wait(6m, jumps: 6)
+          for edit names in open { names.clear() }
+          expect sign_in_clerk("clerk") == welcome
+        }
+      }
+    }
+
+    for names in open {
+      for name in names { expect has_type(status(name), "status") }
+    }
+  })
+}
+
 // ## Uploading
 
 test "punches are acknowledged in any order, and again when they're resent" {
