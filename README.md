@@ -33,6 +33,8 @@ A frame is a four-byte big-endian length, and then that many bytes of JSON. Each
 
 The first frame signs in, with `clerk {token}` or `clock {clock, token}`, and gets `welcome`.
 
+A clock, retired or not, may have 16 connections signed in with its current token. A further sign-in with that token gets `try_later`, and the server hangs up. A connection stops counting when it ends, which takes the five idle minutes if its link has silently dropped. Those under a replaced token don't count against the new one. Clerks have no such limit.
+
 | A clock sends | It gets | Or is refused with |
 |-|-|-|
 | `upload {punches: [{number, worker, kind, at}]}` | `acknowledged {numbers}`, once they're all on disk. It may then erase them | `conflict {number}`, `too_many_gaps` |
@@ -129,9 +131,10 @@ That a period's pages leave no punch out is proved only of the same lookup on a 
 **The rest is only tested.** That includes:
 - that what the store reports as saved survives crashes and power failures;
 - that the indexes on disk miss nothing: no punch of a period, no unsettled punch and no copy from another clock;
+- the limit on a clock's connections;
 - the frames and their JSON, that a sign-in checks the token that was sent, and that only a clerk can fetch or list;
 - a `settle` or an `unsettle` as a whole: its limits, that it succeeds if no position is refused, and that a refusal names the first one and saves nothing;
 - that `register`, `new_token`, `retire` and `end_conflict` take effect;
 - a period's count of `unsettled`, and the reason that's given for a hold-up or for keeping a punch aside.
 
-The tests compare the server with a plain model, race its callers, fail its disk at each write, kill the built program while clocks drain, start it on older builds' data, and fill it with strangers. slow/fullest.py, which is run by hand, makes every request with the most clocks and gaps that the quotas allow.
+The tests compare the server with a plain model, race its callers, fail its disk at each write, kill the built program while clocks drain, start it on older builds' data, and fill it with strangers and with one clock's connections. slow/fullest.py, which is run by hand, makes every request with the most clocks and gaps that the quotas allow.

@@ -1,14 +1,18 @@
 // Who is calling, and what they asked for. Only this module can make a `Caller`, a `FromClerk` or a
 // `FromClock`, so other code can't put words in anyone's mouth.
+import codec
 import net
 import server/auth_throttle
 import server/config
+import server/slots
 import server/store
 import ./clocks { ClockName }
 import ./protocol { ClerkRequest, ClockRequest, SignIn }
 import ./refusal { Refusal }
 import ./state { database }
 import ./tokens { TokenHash }
+
+const connections_per_token = slots.Limit { name: "a clock's connections", max_per_key: 16 }
 
 // What a clock signed in with.
 pub data Credentials { clock: ClockName, token_hash: TokenHash }
@@ -39,6 +43,15 @@ pub fn sign_in(socket: net.Conn, frame: [u8], clerks: config.Tokens) -> Caller {
       Caller { identity: :clock(credentials) }
     }
   }
+}
+
+// Runs `serve`, and counts the connection against a clock's token until that ends, however it does.
+// Through a tunnel all callers have one address, so the listener can't keep one clock from taking
+// every place.
+pub fn Caller.with_place<E>(self, serve: fn() fails E) {
+  :clock(credentials) = @identity else return serve()
+  key = "{credentials.clock} {codec.hex(credentials.token_hash)}"
+  if slots.try_run(connections_per_token, key, serve) is none { fail Refusal.try_later }
 }
 
 // A request as it arrived, and who sent it.

@@ -1760,6 +1760,16 @@ test "a punch that several clocks deliver at once is paid once" {
   })
 }
 
+test "of several sign-ins at once, just those that fit get in" {
+  with_server(() => {
+    token = register("gate")
+    _ = sign_in_many(14, "first", "gate", token)
+    replies =
+      simulate(only: [], () => tasks.map_index(4, i => sign_in_clock("racer-{i}", "gate", token)))
+    expect replies.sorted() == [refused("try_later"), refused("try_later"), welcome, welcome]
+  })
+}
+
 test "a backlog sent on several connections at once reaches payroll once" {
   with_server(() => {
     token = add_clock("gate")

@@ -26,10 +26,15 @@ pub const options: listener.Options = listener.Options {
 
 pub fn handle_connection(edit connection: listener.Connection, clerks: config.Tokens) {
   first_frame = frames.receive(edit connection, max_sign_in_size)
-  caller = callers.sign_in(connection.socket, first_frame, clerks) catch refusal {
-    return connection.send(refusal_frame(refusal))
+  {
+    caller = callers.sign_in(connection.socket, first_frame, clerks)
+    caller.with_place(() => answer_requests(edit connection, caller))
+  } catch Refusal(refusal) {
+    connection.send(refusal_frame(refusal))
   }
+}
 
+fn answer_requests(edit connection: listener.Connection, caller: Caller) {
   connection.send(reply_frame(:welcome))
   loop {
     frame = frames.receive(edit connection, max_request_size)
