@@ -1744,6 +1744,35 @@ test "a fetch carries on from a stray only in the period that it was carried int
   })
 }
 
+// ## The ends of the calendar
+
+test "an upload, a confirmation or a close is malformed if its year in UTC isn't 0000 to 9999" {
+  with_server(() => {
+    _ = add_clock("gate")
+    at = each("9999-12-31T23:59:59-05:00", "0000-01-01T00:00:00+01:00", "+010000-01-01T00:00:00Z")
+    (connection, request) = each(
+      ("gate", upload_message([precise_punches()[0], punch(2, at)])),
+      ("gate", confirm_message(at, 0)),
+      ("clerk", close_message(at)),
+    )
+    expect send(connection, request).starts_with(`{"error":"malformed"`)
+    expect sign_in_clerk("clerk") == welcome
+    expect send("clerk", `{"type":"clocks"}`)
+      == `{"type":"clocks","clocks":[{"clock":"gate","last_number":0}]}`
+  })
+}
+
+test "the first and last instants of those years are accepted" {
+  with_server(() => {
+    _ = add_clock("gate")
+    (first, last) = ("0000-01-01T00:00:00Z", "9999-12-31T23:59:59.999999Z")
+    expect upload("gate", [punch(1, first), punch(2, last)]) == acknowledged([1, 2])
+    confirm_and_close("gate", first, 2)
+    expect fetch_page(first) == [from_clock("gate", punch(1, "0000-01-01T00:00:00.000Z"))]
+    expect labels(fetch_aside()) == ["gate 2 future_date"] and fetch_aside()[0].contains(last)
+  })
+}
+
 // ## Races and faults
 
 test "a punch that several clocks deliver at once is paid once" {
