@@ -149,6 +149,7 @@ pub State is saved_state.Stored {
       proved require if before.is_valid() { after.keeps_lists_of(before) }
       proved require after.keeps_records_of(before)
       proved require after.has_saved_or_disputed(message)
+      proved require after.adds_only_rfc_3339_times_to(before)
     }
   }
 }
@@ -406,5 +407,26 @@ spec fn State.has_saved_or_disputed(self, message: Message?) -> Bool {
   if message is some(:from_clock(sent)) and sent.request is :upload(upload) {
     @clocks.row(sent.caller.clock)?.conflict is not none
       or every punch in upload.punches { @holds(sent.caller.clock, punch) }
+  }
+}
+
+// Each time that a caller has given since `earlier` can be sent back as RFC 3339. An older build
+// may have saved others.
+spec fn State.adds_only_rfc_3339_times_to(self, earlier: State) -> Bool {
+  (every id: PunchId {
+    is_same_or_rfc_3339(earlier.punches.row(id)?.at, @punches.row(id)?.at)
+  })
+    and (every name: ClockName {
+      (was, clock) = (earlier.clocks.row(name), @clocks.row(name))
+      is_same_or_rfc_3339(was?.confirmed_through, clock?.confirmed_through)
+        and is_same_or_rfc_3339(was?.disputed?.at, clock?.disputed?.at)
+    })
+    and is_same_or_rfc_3339(earlier.closed_through, @closed_through)
+}
+
+// The year 0000 began 719,528 days before 1970, and the year 10000 begins 2,932,897 days after.
+spec fn is_same_or_rfc_3339(was: Moment?, time: Moment?) -> Bool {
+  if time != was and time is some(new) {
+    -719_528 * 86_400_000_000 <= new.micros() < 2_932_897 * 86_400_000_000
   }
 }
