@@ -41,7 +41,8 @@ None.
 - A carry goes by the punch's time, not by its reason: one that was kept aside for a `future_date` can be carried once that time has come.
 - Punches that were kept aside before clerks could settle them begin unsettled.
 - A punch that can't be read makes its whole batch `malformed`. The clock can't confirm its number until it sends a readable punch under it.
-- Closing at a cutoff that's already closed returns that period. The first period has no beginning.
+- A time outside the years 0000 to 9999 is `malformed` even in a resend of a punch, or a repeat of a `close`, that an older build saved. A stand-in for that punch would be a conflict, so the clock has to leave it out.
+- Closing at any other cutoff that's already closed returns that period. The first period has no beginning.
 - Fetching removes nothing, and punches are kept for good. Only a closed period can be fetched.
 - A message with an unknown field is malformed.
 - Sizes and quotas: a sign-in frame is 1 KiB at most, any other request 1 MiB, an upload 1,000 punches, and a `settle` or an `unsettle` 1,000 positions. A worker is 1 to 128 bytes, a reason for retiring or a note 1 to 200, and a clock's name 1 to 64 of a-z, 0-9 and `-`. A clock has numbers up to 10,000,000, and up to 1,000 gaps in them, counted from its uploads alone, once a whole one is in. There may be 10,000 clocks, counting retired ones.

@@ -31,6 +31,8 @@ client.py sends messages by hand. In another shell:
 
 A frame is a four-byte big-endian length, and then that many bytes of JSON. Each request gets one reply, in order. Requests and replies name their kind in `type`, and a refusal has `error` instead. Times are RFC 3339, kept to the microsecond. A field marked `?` may be left out.
 
+An `upload`, a `confirm` or a `close` is `malformed` if it has a time whose year in UTC is outside 0000 to 9999. Any such time that an older build saved is kept, and still comes back with a sign and a six-digit year, as in `-000001-12-31T23:00:00.000Z`, which isn't RFC 3339. It works in that form in a `fetch` or in `periods`.
+
 The first frame signs in, with `clerk {token}` or `clock {clock, token}`, and gets `welcome`.
 
 A clock, retired or not, may have 16 connections signed in with its current token. A further sign-in with that token gets `try_later`, and the server hangs up. A connection stops counting when it ends, which takes the five idle minutes if its link has silently dropped. Those under a replaced token don't count against the new one. Clerks have no such limit.
@@ -99,6 +101,7 @@ The proofs take the storage library's word for how its tables work. They don't s
 - No punch is in two periods, and one that's dismissed or unsettled is in none. Any other, carried or never kept aside, waits until a period closes whose cutoff reaches its time, and is then in that one.
 - No change alters which punches a closed period has, and the list of those kept aside only grows at its end.
 - No change loses or alters a record of who settled a punch or took that back, when and why.
+- No change saves a new punch, disputed punch, confirmed time or cutoff whose year in UTC is outside 0000 to 9999.
 - A number counts as received exactly when a punch is saved under it.
 
 **Of the functions that decide.** The code that passes a request to one of these, and makes a reply of its answer, is only tested, apart from what's said here of an acknowledgment:

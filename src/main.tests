@@ -731,9 +731,9 @@ test "the oddest times and names come back as they were sent" {
     _ = add_clock("gate")
     worker = "\"Zoë\"\n\\"
     batch = [
-      punch(1, "0000-01-01T00:00:00+01:00", worker),
+      punch(1, "0000-01-01T00:00:00-01:00", worker),
       punch(2, "1969-12-31T23:59:59.999999999Z"),
-      punch(3, "9999-12-31T23:59:59-01:00"),
+      punch(3, "9999-12-31T23:59:59+01:00"),
     ]
     for _ in 0..2 { expect upload("gate", batch) == acknowledged([1, 2, 3]) }
     confirm_and_close("gate", day(7), 3)
@@ -744,8 +744,8 @@ test "the oddest times and names come back as they were sent" {
     expect fetch_page(day(7), after: page[0]) == page[1..]
     expect fetch_page(day(7), after: page[1]).is_empty()
     expect labels(fetch_aside()) == ["gate 3 future_date"]
-    expect page[0].contains("-000001-12-31T23:00:00.000Z")
-    expect fetch_aside()[0].contains("+010000-01-01T00:59:59.000Z")
+    expect page[0].contains(`"0000-01-01T01:00:00.000Z"`)
+    expect fetch_aside()[0].contains(`"9999-12-31T22:59:59.000Z"`)
   })
 }
 
@@ -1749,7 +1749,12 @@ test "a fetch carries on from a stray only in the period that it was carried int
 test "an upload, a confirmation or a close is malformed if its year in UTC isn't 0000 to 9999" {
   with_server(() => {
     _ = add_clock("gate")
-    at = each("9999-12-31T23:59:59-05:00", "0000-01-01T00:00:00+01:00", "+010000-01-01T00:00:00Z")
+    at = each(
+      "9999-12-31T23:59:59-05:00",
+      "0000-01-01T00:00:00+01:00",
+      "+010000-01-01T00:00:00Z",
+      "0000-01-01T00:00:59.999999+00:01",
+    )
     (connection, request) = each(
       ("gate", upload_message([precise_punches()[0], punch(2, at)])),
       ("gate", confirm_message(at, 0)),

@@ -8,6 +8,14 @@ import ./state { PayrollKey, Period, PunchId }
 
 // ## Requests
 
+// A time that may be saved, and so has to come back as RFC 3339. Saved types keep a plain Moment,
+// and so do the requests that look one up, since an older build saved times in any year.
+pub type NewTime = Moment where has_four_digit_year(it), "must be in the years 0000 to 9999 in UTC"
+
+fn has_four_digit_year(time: Moment) -> Bool {
+  Moment.from_seconds(-62_167_219_200) <= time < Moment.from_seconds(253_402_300_800)
+}
+
 // The first message on a connection.
 pub type SignIn = clerk(ClerkSignIn) | clock(ClockSignIn)
 pub SignIn is Json { tag = :member("type") }
@@ -18,9 +26,12 @@ pub data ClockSignIn { clock: ClockName, token: Text }
 pub type ClockRequest = upload(Upload) | confirm(Confirmation) | status
 pub ClockRequest is Json { tag = :member("type") }
 
-pub type Batch = List<Punch> where it.size <= 1_000
+pub type NewPunch = Punch
+  where has_four_digit_year(it.at), "must be dated in the years 0000 to 9999 in UTC"
+
+pub type Batch = List<NewPunch> where it.size <= 1_000
 pub data Upload { punches: Batch }
-pub data Confirmation { through: Moment, last_number: LastNumber }
+pub data Confirmation { through: NewTime, last_number: LastNumber }
 
 pub type ClerkRequest =
   | register(NamedClock)
@@ -40,7 +51,7 @@ pub ClerkRequest is Json { tag = :member("type") }
 pub data NamedClock { clock: ClockName }
 pub data Retire { clock: ClockName, reason: Remark }
 pub data EndConflict { clock: ClockName, number: Number }
-pub data Close { cutoff: Moment }
+pub data Close { cutoff: NewTime }
 pub data ListPeriods { after: Moment? }
 
 // `after` is the last punch of the previous page. The store's own cursors aren't used, since a

@@ -20,7 +20,7 @@ fn saved_on(number: Int) -> SavedPunch {
 }
 
 fn asks_to_upload(caller: Credentials, punches: [Punch]) -> Message {
-  from_clock(caller, :upload(Upload { punches: copy punches }))
+  from_clock(caller, :upload(Upload { punches: punches.map(sent => protocol.NewPunch(sent)) }))
 }
 
 fn asks_to_confirm(caller: Credentials, through_day: Int, last_number: LastNumber = 1) -> Message {

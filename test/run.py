@@ -365,6 +365,58 @@ def old_settlements_are_taken_back():
         assert [p["worker"] for p in fetch_period(sam, february)] == ["cy"]
 
 
+def sign_in_anew(clerk, name):
+    token = clerk.expect("token", type="new_token", clock=name)["token"]
+    return Client(type="clock", clock=name, token=token)
+
+
+# How 0000-01-01T00:00:00+01:00 and 9999-12-31T23:59:59-05:00 come back, if they were saved.
+TOO_EARLY, TOO_LATE = "-000001-12-31T23:00:00.000Z", "+010000-01-01T04:59:59.000Z"
+
+
+def old_gap_lasts_until_the_confirmed_time():
+    """The archive is from a build that took any year, and kept no time with a cited number. The
+    gate uploaded a punch at TOO_EARLY and one in January, and confirmed through April 1. January
+    closed, and the gate cited 5 through April 2."""
+    unpack("old_gap.tar.gz")
+    with running_server("gap"):
+        clerk, january, february = new_clerk(), "2026-01-31T00:00:00Z", "2026-02-28T00:00:00Z"
+        first, second = fetch_period(clerk, january)
+        assert (first["number"], first["at"]) == (1, TOO_EARLY)
+        assert (second["number"], second["at"]) == (2, "2026-01-12T08:00:00.123456Z")
+        assert clerk.ask(type="fetch", cutoff=january, after=first)["punches"] == [second]
+
+        gate = sign_in_anew(clerk, "gate")
+        gate.expect("confirmed", type="confirm", through="2026-03-01T00:00:00Z", last_number=2)
+        holdouts = [{"clock": "gate", "reason": "missing"}]
+        assert clerk.ask(type="close", cutoff=february) == {"error": "held_up", "clocks": holdouts}
+        gate.expect("confirmed", type="confirm", through="2026-04-01T00:00:00Z", last_number=2)
+        clerk.expect("closed", type="close", cutoff=february)
+        assert list(fetch_period(clerk, february)) == []
+
+
+def old_times_in_any_year_still_work():
+    """The archive is from the same build. The gate uploaded punches at TOO_EARLY and TOO_LATE, and
+    confirmed through TOO_EARLY, where a period closed. It then uploaded a stray at TOO_EARLY, and
+    clashed over 1 with a punch at TOO_LATE."""
+    unpack("old_years.tar.gz")
+    with running_server("years"):
+        clerk = new_clerk()
+        [status] = clerk.expect("clocks", type="clocks")["clocks"]
+        assert (status["confirmed_through"], status["disputed"]["at"]) == (TOO_EARLY, TOO_LATE)
+        assert [p["at"] for p in fetch_period(clerk, TOO_EARLY)] == [TOO_EARLY]
+        aside = clerk.expect("punches", type="fetch_aside")["punches"]
+        assert [p["at"] for p in aside] == [TOO_LATE, TOO_EARLY]
+
+        assert settle(clerk, [1], "dismiss")["type"] == settle(clerk, [2])["type"] == "settled"
+        clerk.expect("status", type="retire", clock="gate", reason="its date is wrong")
+        assert clerk.expect("closed", type="close", cutoff=CUTOFF)["after"] == TOO_EARLY
+        assert [(p["number"], p["at"]) for p in fetch_period(clerk)] == [(3, TOO_EARLY)]
+        first, second = clerk.expect("periods", type="periods")["periods"]
+        assert first["cutoff"] == TOO_EARLY
+        assert clerk.expect("periods", type="periods", after=TOO_EARLY)["periods"] == [second]
+
+
 FEW_FILES = 400  # With this limit, the server has room for fewer connections than that.
 SIGN_IN_GRACE = 6  # A full listener may evict a stranger after five seconds.
 WRONG_SIGN_IN = frame({"type": "clerk", "token": "a-guess"})
@@ -445,6 +497,8 @@ if __name__ == "__main__":
     old_data_still_opens()
     old_twins_are_carried_once()
     old_settlements_are_taken_back()
+    old_gap_lasts_until_the_confirmed_time()
+    old_times_in_any_year_still_work()
     strangers_keep_nobody_out()
     only_those_signed_in_keep_their_places()
     one_clock_keeps_nobody_out()
