@@ -384,7 +384,7 @@ fn are_conflicts_its_own(before: State, after: State, message: Message?) -> Bool
     some(:upload(upload)) = before.request_by(name, message) else return false
     clashes = upload.punches.any(other => other.number == punch.number and other != punch)
       or (before.punches.get((name, punch.number)) is some(first) and not is_copy_of(first, punch))
-    clock?.conflict == punch.number and upload.punches.has(punch) and clashes
+    clock?.conflict == punch.number and upload.punches.any(sent => sent == punch) and clashes
   })
 }
 
