@@ -13,8 +13,8 @@ None.
 7. **Nobody speaks for someone else.** A clock delivers and confirms only its own punches, and only a clerk registers, retires, ends a conflict, settles, takes a settlement back, closes and fetches.
 8. **A carried punch is paid exactly once,** unless the carry is taken back first. It's in the first period that closes after the carry and reaches its time, despite repeated requests, two clerks at once and restarts. A dismissed or unsettled punch is in no period, nor is one whose settlement was taken back, unless it's then carried.
 9. **No record of a settlement is lost.** Who settled a punch or took that back, how, when and why is kept unaltered for good. A punch's second settlement is final.
-10. **Payroll never loses its place unawares.** A `fetch` never carries on from a punch that its period doesn't have.
-11. **A retry decides nothing anew.** Repeating a request that made a punch's first settlement never makes its second.
+10. **Payroll never reads on from the wrong place.** A `fetch` never carries on from a punch that its period doesn't have.
+11. **One request never makes both settlements.** Repeating a request that made a punch's first settlement never makes its second.
 12. **A known gap isn't forgotten.** A delayed confirmation for an earlier time never wipes out a gap that this build has learned of.
 
 ## Other rules
@@ -34,15 +34,15 @@ None.
 - A punch made exactly at a cutoff is in the period that ends there.
 - A punch that was kept aside goes into a period only if a clerk carries it. Until it's settled it holds no period up, and each period that closes counts it as `unsettled`.
 - A `settle` is all or nothing. Repeating a settled punch's action succeeds and keeps its record, even if the server's clock has since gone back to before the punch's time.
-- A `duplicate` can't be carried even if its first copy was dismissed. The clerk takes that dismissal back, and carries the first copy.
+- A `duplicate` can't be carried even if its first copy was dismissed. The clerk takes that dismissal back, and carries the first copy with `second: true`.
 - A first carry can be taken back until the period that has the punch closes, even if earlier ones have closed since. A first dismissal can be taken back at any time.
 - A carry whose period has closed is final. Payroll corrects a wrong one by hand, and the server has no record of that.
 - `unsettle` goes by the position alone. So a repeated one takes back a first settlement that was made in between.
 - A carry goes by the punch's time, not by its reason: one that was kept aside for a `future_date` can be carried once that time has come.
 - Punches that were kept aside before clerks could settle them begin unsettled.
 - A punch that can't be read makes its whole batch `malformed`. The clock can't confirm its number until it sends a readable punch under it.
-- A time outside the years 0000 to 9999 is `malformed` even in a resend of a punch, or a repeat of a `close`, that an older build saved. A stand-in for that punch would be a conflict, so the clock has to leave it out.
-- Closing at any other cutoff that's already closed returns that period. The first period has no beginning.
+- Closing at a cutoff that's already closed returns that period. The first period has no beginning.
+- A time outside the years 0000 to 9999 is `malformed` even in a repeat of a `close`, or a resend of a punch, that an older build saved. A stand-in for that punch would be a conflict, so the clock has to leave it out.
 - Fetching removes nothing, and punches are kept for good. Only a closed period can be fetched.
 - A message with an unknown field is malformed.
 - Sizes and quotas: a sign-in frame is 1 KiB at most, any other request 1 MiB, an upload 1,000 punches, and a `settle` or an `unsettle` 1,000 positions. A worker is 1 to 128 bytes, a reason for retiring or a note 1 to 200, and a clock's name 1 to 64 of a-z, 0-9 and `-`. A clock has numbers up to 10,000,000, and up to 1,000 gaps in them, counted from its uploads alone, once a whole one is in. There may be 10,000 clocks, counting retired ones.

@@ -65,7 +65,7 @@ If you make a clock: a punch that can't be read, such as one with an empty badge
 - A `fetch` of a closed period gets `unknown_punch` unless that period has a punch with `after`'s clock, number and instant, to the microsecond. Its other fields aren't compared.
 - A clock holds a period up because it's `unconfirmed`, has a number `missing`, or has a `conflict`: it gave one number to two punches.
 - A number is missing if it hasn't arrived, and the clock has uploaded a higher one, or has cited it or a higher one. `first_missing` is the lowest, and `last_number` is the highest uploaded. A refused confirmation never moves the confirmed time.
-- A confirmation that's accepted, or refused as `missing`, can always raise the cited number. It lowers it only if its `through` is at or after that of every such confirmation from that clock so far. So a delayed one wipes out no gap, and a clock puts a garbled number right by confirming that time or a later one. The confirmed time stands for all those that an older build received.
+- A confirmation that's accepted, or refused as `missing`, can always raise the cited number. It lowers it only if its `through` is at or after that of every such confirmation from that clock so far. The confirmed time stands for all those that an older build received. So a delayed confirmation for an earlier time wipes out no gap, and a clock puts a garbled number right by confirming through the present.
 - The server can't tell which of two confirmations with the same `through` is newer, so the later to arrive counts, even if it was delayed and cites less. If you make a clock, give each new confirmation a later time.
 - Any upload that's refused as `conflict` saves no punch, and leaves its clock with a conflict. Until a clerk ends that, the clock can't confirm, and every upload is refused with the number that began it. `disputed {number, worker, kind, at}` is the refused punch that began it, or the later in the batch of two new ones. A conflict that an older build saved has no `disputed`.
 - `end_conflict` ends the clock's conflict if it has that number, even on a retired clock, and otherwise changes nothing. It neither saves nor confirms any punch, so note `disputed` first.
