@@ -89,8 +89,15 @@ fn add_clock(clock: Str) -> Text {
 
 fn status(connection: Str) -> Text { send(connection, `{"type":"status"}`) }
 
-// The simulated date is later than every day of this month.
-fn day(number: Int) -> Text { "2020-01-{number.zero_pad(2)}T00:00:00.000Z" }
+// Midnight in UTC on a day of 2026. The simulated date is later than all of these.
+fn jan(day: Int) -> Text { midnight(1, day) }
+fn feb(day: Int) -> Text { midnight(2, day) }
+fn mar(day: Int) -> Text { midnight(3, day) }
+fn apr(day: Int) -> Text { midnight(4, day) }
+
+fn midnight(month: Int, day: Int) -> Text {
+  "2026-{month.zero_pad(2)}-{day.zero_pad(2)}T00:00:00.000Z"
+}
 
 fn punch(number: Int, at: Str, worker: Str = "ann") -> Text {
   json.object()
@@ -100,6 +107,13 @@ fn punch(number: Int, at: Str, worker: Str = "ann") -> Text {
     .put("at", at)
     .finish()
 }
+
+// Three punches in January, and one in each of the next two months.
+fn by_ann(number: Int) -> Text { punch(number, "2026-01-12T08:00:00.000Z", "ann") }
+fn by_bo(number: Int) -> Text { punch(number, "2026-01-13T08:00:00.000Z", "bo") }
+fn by_cy(number: Int) -> Text { punch(number, "2026-01-14T08:00:00.000Z", "cy") }
+fn february_punch(number: Int) -> Text { punch(number, "2026-02-10T08:00:00.000Z", "cy") }
+fn march_punch(number: Int) -> Text { punch(number, "2026-03-10T08:00:00.000Z", "di") }
 
 fn upload_message(punches: [Text]) -> Text {
   `{"type":"upload","punches":[` + punches.join(",") + "]}"
@@ -278,13 +292,13 @@ test "a clock can't make a clerk's requests, nor a clerk a clock's" {
       ("gate", `{"type":"retire","clock":"gate","reason":"tired"}`),
       ("gate", end_conflict_message("gate", 1)),
       ("gate", `{"type":"clocks"}`),
-      ("gate", close_message(day(7))),
+      ("gate", close_message(jan(7))),
       ("gate", `{"type":"periods"}`),
-      ("gate", `{"type":"fetch","cutoff":"2020-01-07T00:00:00Z"}`),
+      ("gate", `{"type":"fetch","cutoff":"2026-01-07T00:00:00Z"}`),
       ("gate", `{"type":"fetch_aside"}`),
       ("gate", settle_message([1], "dismiss")),
-      ("clerk", upload_message([punch(1, day(1))])),
-      ("clerk", confirm_message(day(7), 0)),
+      ("clerk", upload_message([punch(1, jan(1))])),
+      ("clerk", confirm_message(jan(7), 0)),
       ("clerk", `{"type":"status"}`),
     )
     expect send(connection, request).starts_with(`{"error":"malformed"`)
@@ -296,14 +310,14 @@ test "a stranger or a clock gets the same replies, whatever another clock has do
     _ = add_clock("gate")
     if each(false, true) {
       _ = add_clock("yard")
-      expect upload("yard", [punch(1, day(2), "bo"), punch(3, "9999-01-01T00:00:00Z")])
+      expect upload("yard", [punch(1, jan(2), "bo"), punch(3, "9999-01-01T00:00:00Z")])
         == acknowledged([1, 3])
-      expect upload("yard", [punch(1, day(3), "bo")]) == `{"error":"conflict","number":1}`
+      expect upload("yard", [punch(1, jan(3), "bo")]) == `{"error":"conflict","number":1}`
     }
 
     expect sign_in_clock("stranger", "yard", "a-guess") == refused("bad_token")
-    expect upload("gate", [punch(1, day(1))]) == acknowledged([1])
-    expect confirm("gate", day(7), 3) == `{"error":"missing","number":2}`
+    expect upload("gate", [punch(1, jan(1))]) == acknowledged([1])
+    expect confirm("gate", jan(7), 3) == `{"error":"missing","number":2}`
     expect status("gate") == `{"type":"status","clock":"gate","last_number":1,"first_missing":2}`
   })
 }
@@ -312,7 +326,7 @@ test "a token that has been replaced can't upload or confirm on a connection tha
   with_server(() => {
     _ = add_clock("gate")
     expect has_type(send("clerk", about_clock("new_token", "gate")), "token")
-    request = each(upload_message([punch(1, day(1))]), confirm_message(day(7), 0))
+    request = each(upload_message([punch(1, jan(1))]), confirm_message(jan(7), 0))
     expect send("gate", request) == refused("bad_token")
     expect send("clerk", `{"type":"clocks"}`)
       == `{"type":"clocks","clocks":[{"clock":"gate","last_number":0}]}`
@@ -388,7 +402,7 @@ fn end_connection(name: Str, ending: Ending) {
     }
     :hangs_up_before_a_reply => {
       set_disk_fault(:slow(100ms))
-      request = frame(upload_message([punch(1, day(1))]))
+      request = frame(upload_message([punch(1, jan(1))]))
       _ = write_bytes(name, request, 1ms)
       close(name)
       set_disk_fault(:ok)
@@ -455,12 +469,12 @@ test "punches are acknowledged in any order, and again when they're resent" {
   with_server(() => {
     token = add_clock("gate")
     expect upload("gate", []) == acknowledged([])
-    expect upload("gate", [punch(4, day(4)), punch(1, day(1))]) == acknowledged([4, 1])
+    expect upload("gate", [punch(4, jan(4)), punch(1, jan(1))]) == acknowledged([4, 1])
 
     restart_after_power_loss()
     expect sign_in_clock("gate", "gate", token) == welcome
     expect status("gate") == `{"type":"status","clock":"gate","last_number":4,"first_missing":2}`
-    expect upload("gate", [1, 2, 3, 3].map(n => punch(n, day(n)))) == acknowledged([1, 2, 3, 3])
+    expect upload("gate", [1, 2, 3, 3].map(n => punch(n, jan(n)))) == acknowledged([1, 2, 3, 3])
     expect status("gate") == `{"type":"status","clock":"gate","last_number":4}`
   })
 }
@@ -468,11 +482,11 @@ test "punches are acknowledged in any order, and again when they're resent" {
 test "a batch that gives a number to a different punch isn't acknowledged, or saved" {
   with_server(() => {
     _ = add_clock("gate")
-    expect upload("gate", [punch(1, day(1))]) == acknowledged([1])
+    expect upload("gate", [punch(1, jan(1))]) == acknowledged([1])
 
     different =
-      each(punch(1, day(2)), punch(1, day(1), "bo"), punch(1, day(1)).replace("start", "stop"))
-    expect upload("gate", [punch(2, day(2)), different]) == `{"error":"conflict","number":1}`
+      each(punch(1, jan(2)), punch(1, jan(1), "bo"), punch(1, jan(1)).replace("start", "stop"))
+    expect upload("gate", [punch(2, jan(2)), different]) == `{"error":"conflict","number":1}`
     expect status("gate").contains(`"last_number":1`)
   })
 }
@@ -480,10 +494,10 @@ test "a batch that gives a number to a different punch isn't acknowledged, or sa
 test "a batch that disagrees with itself isn't acknowledged, or saved" {
   with_server(() => {
     _ = add_clock("gate")
-    expect upload("gate", [punch(1, day(1)), punch(1, day(2))]) == `{"error":"conflict","number":1}`
+    expect upload("gate", [punch(1, jan(1)), punch(1, jan(2))]) == `{"error":"conflict","number":1}`
     expect status("gate")
       == `{"type":"status","clock":"gate","last_number":0,"conflict":1,"disputed":`
-        + punch(1, day(2))
+        + punch(1, jan(2))
         + "}"
   })
 }
@@ -491,12 +505,12 @@ test "a batch that disagrees with itself isn't acknowledged, or saved" {
 test "the quota of gaps is about what a whole batch leaves, whatever its order" {
   with_server(() => {
     _ = add_clock("gate")
-    evens = List.filled_by(1_000, i => punch(2 * i + 2, day(1)))
+    evens = List.filled_by(1_000, i => punch(2 * i + 2, jan(1)))
     expect has_type(upload("gate", evens), "acknowledged")
-    expect upload("gate", [punch(2_002, day(1))]) == refused("too_many_gaps")
+    expect upload("gate", [punch(2_002, jan(1))]) == refused("too_many_gaps")
 
     numbers = each([2_001, 2_002], [2_002, 2_001], [2_002, 1])
-    expect upload("gate", numbers.map(n => punch(n, day(1)))) == acknowledged(numbers)
+    expect upload("gate", numbers.map(n => punch(n, jan(1)))) == acknowledged(numbers)
   })
 }
 
@@ -504,11 +518,11 @@ test "a punch that's out of range is malformed" {
   with_server(() => {
     _ = add_clock("gate")
     bad = each(
-      punch(0, day(1)),
-      punch(10_000_001, day(1)),
-      punch(1, day(32)),
-      punch(1, day(1), ""),
-      punch(1, day(1), "x".repeat(129)),
+      punch(0, jan(1)),
+      punch(10_000_001, jan(1)),
+      punch(1, jan(32)),
+      punch(1, jan(1), ""),
+      punch(1, jan(1), "x".repeat(129)),
     )
     expect upload("gate", [bad]).starts_with(`{"error":"malformed"`)
   })
@@ -518,11 +532,11 @@ test "a punch that can't be saved isn't acknowledged" {
   with_server(() => {
     _ = add_clock("gate")
     set_disk_fault(:full)
-    expect upload("gate", [punch(1, day(1))]) == refused("try_later")
+    expect upload("gate", [punch(1, jan(1))]) == refused("try_later")
 
     set_disk_fault(:ok)
     wait(1m)
-    expect upload("gate", [punch(1, day(1))]) == acknowledged([1])
+    expect upload("gate", [punch(1, jan(1))]) == acknowledged([1])
   })
 }
 
@@ -531,7 +545,7 @@ test "a resend isn't acknowledged while the first copy is still on its way to th
     token = add_clock("gate")
     expect sign_in_clock("gate-again", "gate", token) == welcome
     set_disk_fault(:slow(3s))
-    message = frame(upload_message([punch(1, day(1))]))
+    message = frame(upload_message([punch(1, jan(1))]))
     expect write_bytes("gate", message, 500ms).bytes().is_empty()
     expect write_bytes("gate-again", message, 500ms).bytes().is_empty()
 
@@ -544,17 +558,17 @@ test "a resend isn't acknowledged while the first copy is still on its way to th
 test "a confirmation needs every number, and has to cite the last" {
   with_server(() => {
     _ = add_clock("gate")
-    expect has_type(confirm("gate", day(1), 0), "confirmed")
-    expect upload("gate", [punch(1, day(2)), punch(3, day(4))]) == acknowledged([1, 3])
-    expect confirm("gate", day(5), 3) == `{"error":"missing","number":2}`
-    expect confirm("gate", day(5), 1) == `{"error":"not_last","number":3}`
+    expect has_type(confirm("gate", jan(1), 0), "confirmed")
+    expect upload("gate", [punch(1, jan(2)), punch(3, jan(4))]) == acknowledged([1, 3])
+    expect confirm("gate", jan(5), 3) == `{"error":"missing","number":2}`
+    expect confirm("gate", jan(5), 1) == `{"error":"not_last","number":3}`
 
-    expect upload("gate", [punch(2, day(3))]) == acknowledged([2])
-    expect confirm("gate", day(5), 4) == `{"error":"missing","number":4}`
-    expect status("gate").contains(day(1))
-    expect confirm("gate", day(5), 3)
-      == `{"type":"confirmed","through":"2020-01-05T00:00:00.000Z","last_number":3}`
-    expect status("gate").contains(day(5))
+    expect upload("gate", [punch(2, jan(3))]) == acknowledged([2])
+    expect confirm("gate", jan(5), 4) == `{"error":"missing","number":4}`
+    expect status("gate").contains(jan(1))
+    expect confirm("gate", jan(5), 3)
+      == `{"type":"confirmed","through":"2026-01-05T00:00:00.000Z","last_number":3}`
+    expect status("gate").contains(jan(5))
   })
 }
 
@@ -562,10 +576,10 @@ test "an earlier confirmation doesn't take back a later one" {
   with_server(() => {
     _ = add_clock("gate")
     for number in [5, 5, 2] {
-      expect has_type(confirm("gate", day(number), 0), "confirmed")
+      expect has_type(confirm("gate", jan(number), 0), "confirmed")
     }
 
-    expect status("gate").contains(day(5))
+    expect status("gate").contains(jan(5))
   })
 }
 
@@ -584,15 +598,15 @@ test "a clock can't confirm the future, and is told the server's time" {
 test "a period closes only when every clock has confirmed, and a refusal names the rest" {
   with_server(() => {
     for clock in ["dock", "gate", "yard"] { _ = add_clock(clock) }
-    expect has_type(confirm("dock", day(8), 0), "confirmed")
-    expect has_type(confirm("gate", "2020-01-06T23:59:59.999999Z", 0), "confirmed")
-    expect upload("yard", [punch(1, day(9))]) == acknowledged([1])  // A later punch proves nothing.
-    expect close_period(day(7)) == held_up([("gate", "unconfirmed"), ("yard", "unconfirmed")])
+    expect has_type(confirm("dock", jan(8), 0), "confirmed")
+    expect has_type(confirm("gate", "2026-01-06T23:59:59.999999Z", 0), "confirmed")
+    expect upload("yard", [punch(1, jan(9))]) == acknowledged([1])  // A later punch proves nothing.
+    expect close_period(jan(7)) == held_up([("gate", "unconfirmed"), ("yard", "unconfirmed")])
 
-    expect has_type(confirm("gate", day(7), 0), "confirmed")
-    expect close_period(day(7)) == held_up([("yard", "unconfirmed")])
-    expect has_type(confirm("yard", day(7), 1), "confirmed")
-    expect has_type(close_period(day(7)), "closed")
+    expect has_type(confirm("gate", jan(7), 0), "confirmed")
+    expect close_period(jan(7)) == held_up([("yard", "unconfirmed")])
+    expect has_type(confirm("yard", jan(7), 1), "confirmed")
+    expect has_type(close_period(jan(7)), "closed")
   })
 }
 
@@ -601,40 +615,40 @@ test "a clock that stays silent holds a period up for good" {
     _ = register("gate")
     move_clock(24h * 3_650)
     restart_after_power_loss()
-    expect close_period(day(7)) == held_up([("gate", "unconfirmed")])
+    expect close_period(jan(7)) == held_up([("gate", "unconfirmed")])
   })
 }
 
 test "a number that goes missing after a confirmation holds a period up" {
   with_server(() => {
     _ = add_clock("gate")
-    expect has_type(confirm("gate", day(7), 0), "confirmed")
-    expect upload("gate", [punch(2, day(8))]) == acknowledged([2])
-    expect close_period(day(7)) == held_up([("gate", "missing")])
-    expect upload("gate", [punch(1, day(6))]) == acknowledged([1])
-    expect has_type(close_period(day(7)), "closed")
+    expect has_type(confirm("gate", jan(7), 0), "confirmed")
+    expect upload("gate", [punch(2, jan(8))]) == acknowledged([2])
+    expect close_period(jan(7)) == held_up([("gate", "missing")])
+    expect upload("gate", [punch(1, jan(6))]) == acknowledged([1])
+    expect has_type(close_period(jan(7)), "closed")
   })
 }
 
 test "periods close in order, never in the future, and only once" {
   with_server(() => {
     expect close_period("{Clock.now() + 1m}").starts_with(`{"error":"future"`)
-    first = close_period(day(7))
+    first = close_period(jan(7))
     expect first.starts_with(
-      `{"type":"closed","cutoff":"2020-01-07T00:00:00.000Z","closed_by":"pat",`
+      `{"type":"closed","cutoff":"2026-01-07T00:00:00.000Z","closed_by":"pat",`
     )
-    expect json.parse(close_period(day(14))).at("after").text() == day(7)
+    expect json.parse(close_period(jan(14))).at("after").text() == jan(7)
 
     _ = register("gate")
     restart_after_power_loss()
-    expect close_period(day(7)) == first
-    expect close_period(day(10))
-      == `{"error":"already_closed","closed_through":"2020-01-14T00:00:00.000Z"}`
+    expect close_period(jan(7)) == first
+    expect close_period(jan(10))
+      == `{"error":"already_closed","closed_through":"2026-01-14T00:00:00.000Z"}`
 
     all = send("clerk", `{"type":"periods"}`)
     expect json.parse(all).at("periods").items().map(it => it.at("cutoff").text())
-      == [day(7), day(14)]
-    expect send("clerk", `{"type":"periods","after":"2020-01-14T00:00:00Z"}`)
+      == [jan(7), jan(14)]
+    expect send("clerk", `{"type":"periods","after":"2026-01-14T00:00:00Z"}`)
       == `{"type":"periods","periods":[]}`
   })
 }
@@ -642,22 +656,22 @@ test "periods close in order, never in the future, and only once" {
 test "a clock that was reset holds a period up, even if its numbers happen to add up" {
   with_server(() => {
     token = add_clock("gate")
-    expect upload("gate", [punch(1, day(1))]) == acknowledged([1])
-    expect has_type(confirm("gate", day(7), 1), "confirmed")
+    expect upload("gate", [punch(1, jan(1))]) == acknowledged([1])
+    expect has_type(confirm("gate", jan(7), 1), "confirmed")
 
     conflict = `{"error":"conflict","number":1}`
-    expect upload("gate", [punch(1, day(6))]) == conflict
+    expect upload("gate", [punch(1, jan(6))]) == conflict
     restart_after_power_loss()
     expect sign_in_clock("gate", "gate", token) == welcome
-    expect confirm("gate", day(8), 1) == conflict
-    expect upload("gate", [punch(2, day(9))]) == conflict
+    expect confirm("gate", jan(8), 1) == conflict
+    expect upload("gate", [punch(2, jan(9))]) == conflict
     expect status("gate").contains(`"conflict":1`)
-    expect close_period(day(7)) == held_up([("gate", "conflict")])
+    expect close_period(jan(7)) == held_up([("gate", "conflict")])
 
     // If it was only a garbled resend, the clerk can put things right.
     expect has_type(end_conflict("gate", 1), "status")
-    expect upload("gate", [punch(1, day(1)), punch(2, day(9))]) == acknowledged([1, 2])
-    expect has_type(close_period(day(7)), "closed")
+    expect upload("gate", [punch(1, jan(1)), punch(2, jan(9))]) == acknowledged([1, 2])
+    expect has_type(close_period(jan(7)), "closed")
   })
 }
 
@@ -667,46 +681,46 @@ test "a period has the punches after the last cutoff, up to and including its ow
   with_server(() => {
     _ = add_clock("gate")
     times: List<Text> = [
-      day(14),
-      "2020-01-07T00:00:00.000001Z",
-      "2020-01-06T19:00:00-05:00",
-      day(1),
-      day(15),
+      jan(14),
+      "2026-01-07T00:00:00.000001Z",
+      "2026-01-06T19:00:00-05:00",
+      jan(1),
+      jan(15),
     ]
     expect has_type(upload("gate", List.filled_by(5, i => punch(i + 1, times[i]))), "acknowledged")
-    expect send("clerk", `{"type":"fetch","cutoff":"2020-01-07T00:00:00Z"}`)
+    expect send("clerk", `{"type":"fetch","cutoff":"2026-01-07T00:00:00Z"}`)
       == refused("unknown_period")
 
-    confirm_and_close("gate", day(7), 5)
-    confirm_and_close("gate", day(14), 5)
-    first = fetch_page(day(7))
+    confirm_and_close("gate", jan(7), 5)
+    confirm_and_close("gate", jan(14), 5)
+    first = fetch_page(jan(7))
     expect first[0]
-      == `{"clock":"gate","number":4,"worker":"ann","kind":"start","at":"2020-01-01T00:00:00.000Z"}`
+      == `{"clock":"gate","number":4,"worker":"ann","kind":"start","at":"2026-01-01T00:00:00.000Z"}`
     expect labels(first) == ["gate 4", "gate 3"]
-    expect labels(fetch_page(day(14))) == ["gate 2", "gate 1"]
+    expect labels(fetch_page(jan(14))) == ["gate 2", "gate 1"]
 
     // A place in another period doesn't let that period's punches in.
-    expect fetch_after(day(14), first[0]) == refused("unknown_punch")
-    expect fetch_after(day(7), fetch_page(day(14))[0]) == refused("unknown_punch")
+    expect fetch_after(jan(14), first[0]) == refused("unknown_punch")
+    expect fetch_after(jan(7), fetch_page(jan(14))[0]) == refused("unknown_punch")
   })
 }
 
 test "a stray is kept aside once, and its period stays as it was" {
   with_server(() => {
     token = add_clock("gate")
-    expect upload("gate", [punch(1, day(1))]) == acknowledged([1])
-    confirm_and_close("gate", day(7), 1)
-    as_closed = fetch_page(day(7))
+    expect upload("gate", [punch(1, jan(1))]) == acknowledged([1])
+    confirm_and_close("gate", jan(7), 1)
+    as_closed = fetch_page(jan(7))
 
     for _ in 0..2 {
-      expect upload("gate", [punch(1, day(1)), punch(3, day(7)), punch(2, day(2))])
+      expect upload("gate", [punch(1, jan(1)), punch(3, jan(7)), punch(2, jan(2))])
         == acknowledged([1, 3, 2])
       restart_after_power_loss()
       expect sign_in_clock("gate", "gate", token) == welcome
     }
 
-    confirm_and_close("gate", day(14), 3)
-    expect fetch_page(day(7)) == as_closed and fetch_page(day(14)).is_empty()
+    confirm_and_close("gate", jan(14), 3)
+    expect fetch_page(jan(7)) == as_closed and fetch_page(jan(14)).is_empty()
     expect labels(fetch_aside()) == ["gate 3 closed_period", "gate 2 closed_period"]
     expect labels(fetch_aside(after: 1)) == ["gate 2 closed_period"]
     expect fetch_aside(after: 2).is_empty()
@@ -736,13 +750,13 @@ test "the oddest times and names come back as they were sent" {
       punch(3, "9999-12-31T23:59:59+01:00"),
     ]
     for _ in 0..2 { expect upload("gate", batch) == acknowledged([1, 2, 3]) }
-    confirm_and_close("gate", day(7), 3)
+    confirm_and_close("gate", jan(7), 3)
 
-    page = fetch_page(day(7))
+    page = fetch_page(jan(7))
     expect labels(page) == ["gate 1", "gate 2"]
     expect json.parse(page[0]).at("worker").text() == worker
-    expect fetch_page(day(7), after: page[0]) == page[1..]
-    expect fetch_page(day(7), after: page[1]).is_empty()
+    expect fetch_page(jan(7), after: page[0]) == page[1..]
+    expect fetch_page(jan(7), after: page[1]).is_empty()
     expect labels(fetch_aside()) == ["gate 3 future_date"]
     expect page[0].contains(`"0000-01-01T01:00:00.000Z"`)
     expect fetch_aside()[0].contains(`"9999-12-31T22:59:59.000Z"`)
@@ -754,24 +768,24 @@ test "pages neither skip nor repeat punches that were made at the same moment" {
     var expected = List<Text>()
     for clock in ["gate", "gate-2"] {
       _ = add_clock(clock)
-      batch = List.filled_by(501, i => punch(i + 1, day(1), "worker at {clock}"))
+      batch = List.filled_by(501, i => punch(i + 1, jan(1), "worker at {clock}"))
       expect has_type(upload(clock, batch), "acknowledged")
-      expect has_type(confirm(clock, day(7), 501), "confirmed")
+      expect has_type(confirm(clock, jan(7), 501), "confirmed")
       expected.append(List.filled_by(501, i => "{clock} {i + 1}"))
     }
 
-    expect has_type(close_period(day(7)), "closed")
-    first = fetch_page(day(7))
+    expect has_type(close_period(jan(7)), "closed")
+    first = fetch_page(jan(7))
     expect first.size == 1_000
-    expect labels(first + fetch_page(day(7), after: first[999])) == expected
+    expect labels(first + fetch_page(jan(7), after: first[999])) == expected
   })
 }
 
 test "pages neither skip nor repeat punches that were kept aside, while more arrive" {
   with_server(() => {
     _ = add_clock("gate")
-    confirm_and_close("gate", day(7), 0)
-    strays = List.filled_by(1_002, i => punch(i + 1, day(7 - i % 7)))
+    confirm_and_close("gate", jan(7), 0)
+    strays = List.filled_by(1_002, i => punch(i + 1, jan(7 - i % 7)))
     for batch in strays[..1_001].chunks(600) {
       expect has_type(upload("gate", batch), "acknowledged")
     }
@@ -806,7 +820,7 @@ test "from any punch, a fetch gives just the rest of its period" (backlog: TinyB
     }
 
     for name in names {
-      expect has_type(confirm(name, day(1), keys.count(key => key.1 == name)), "confirmed")
+      expect has_type(confirm(name, jan(1), keys.count(key => key.1 == name)), "confirmed")
     }
 
     for (first, cutoff) in [(-2, -1), (0, 0), (1, 2)] {
@@ -834,13 +848,13 @@ fn near_1970(micros: Int) -> Text {
 test "a retired clock holds nothing up, and is named by the periods that went without its word" {
   with_server(() => {
     for clock in ["gate", "yard"] { _ = add_clock(clock) }
-    expect upload("gate", [punch(2, day(1))]) == acknowledged([2])
-    expect has_type(confirm("yard", day(7), 0), "confirmed")
-    expect close_period(day(7)) == held_up([("gate", "missing")])
+    expect upload("gate", [punch(2, jan(1))]) == acknowledged([2])
+    expect has_type(confirm("yard", jan(7), 0), "confirmed")
+    expect close_period(jan(7)) == held_up([("gate", "missing")])
 
     for clock in ["gate", "yard"] { expect retire(clock).contains(`"retired":{"by":"pat",`) }
-    expect close_period(day(7)).ends_with(`"closed_without":["gate"]}`)
-    expect labels(fetch_page(day(7))) == ["gate 2"]
+    expect close_period(jan(7)).ends_with(`"closed_without":["gate"]}`)
+    expect labels(fetch_page(jan(7))) == ["gate 2"]
 
     wait(2s)
     expect close_period("{Clock.now() - 1s}").ends_with(`"closed_without":["gate","yard"]}`)
@@ -851,13 +865,13 @@ test "a retired clock holds nothing up, and is named by the periods that went wi
 test "a retired clock that turns up can't confirm, and its new punches are kept aside" {
   with_server(() => {
     _ = add_clock("gate")
-    expect upload("gate", [punch(1, day(1))]) == acknowledged([1])
+    expect upload("gate", [punch(1, jan(1))]) == acknowledged([1])
     _ = retire("gate")
-    expect upload("gate", [punch(1, day(1)), punch(2, day(2))]) == acknowledged([1, 2])
-    expect confirm("gate", day(7), 2) == refused("retired")
+    expect upload("gate", [punch(1, jan(1)), punch(2, jan(2))]) == acknowledged([1, 2])
+    expect confirm("gate", jan(7), 2) == refused("retired")
 
-    expect has_type(close_period(day(7)), "closed")
-    expect labels(fetch_page(day(7))) == ["gate 1"]
+    expect has_type(close_period(jan(7)), "closed")
+    expect labels(fetch_page(jan(7))) == ["gate 1"]
     expect labels(fetch_aside()) == ["gate 2 retired_clock"]
   })
 }
@@ -876,14 +890,6 @@ test "retiring needs a reason, is final, and doesn't free the name" {
 
 // ## Duplicates
 
-// Three punches in January 2026, and the times to confirm and to close that month.
-fn by_ann(number: Int) -> Text { punch(number, "2026-01-12T08:00:00.000Z", "ann") }
-fn by_bo(number: Int) -> Text { punch(number, "2026-01-13T08:00:00.000Z", "bo") }
-fn by_cy(number: Int) -> Text { punch(number, "2026-01-14T08:00:00.000Z", "cy") }
-
-const february = "2026-02-01T00:00:00.000Z"
-const january = "2026-01-31T00:00:00.000Z"
-
 fn positions_of(punches: [Text]) -> List<Int> {
   punches.map(text => json.parse(text).at("aside").at("position").int())
 }
@@ -901,9 +907,9 @@ test "a punch that's resent under a new clock name is paid once" {
         == acknowledged([1, 2])
     }
 
-    expect has_type(confirm("gate-2", february, 2), "confirmed")
-    expect has_type(close_period(january), "closed")
-    expect labels(fetch_page(january)) == ["gate 1", "gate-2 2"]
+    expect has_type(confirm("gate-2", feb(1), 2), "confirmed")
+    expect has_type(close_period(jan(31)), "closed")
+    expect labels(fetch_page(jan(31))) == ["gate 1", "gate-2 2"]
     expect labels(fetch_aside()) == ["gate-2 1 duplicate"] and aside_positions() == [1]
   })
 }
@@ -912,9 +918,9 @@ test "a punch is a duplicate of another clock's, wherever that is, and not of it
   with_server(() => {
     _ = add_clock("gate")
     expect upload("gate", [by_ann(1), by_ann(2)]) == acknowledged([1, 2])
-    expect has_type(confirm("gate", february, 2), "confirmed")
-    expect has_type(close_period(january), "closed")
-    as_closed = fetch_page(january)
+    expect has_type(confirm("gate", feb(1), 2), "confirmed")
+    expect has_type(close_period(jan(31)), "closed")
+    as_closed = fetch_page(jan(31))
     expect labels(as_closed) == ["gate 1", "gate 2"]
 
     expect upload("gate", [by_bo(3)]) == acknowledged([3])
@@ -922,7 +928,7 @@ test "a punch is a duplicate of another clock's, wherever that is, and not of it
     expect upload("yard", [by_bo(1), by_ann(2)]) == acknowledged([1, 2])
     expect labels(fetch_aside()) == ["gate 3 closed_period", "yard 1 duplicate", "yard 2 duplicate"]
     expect aside_positions() == [1, 2, 3]
-    expect fetch_page(january) == as_closed
+    expect fetch_page(jan(31)) == as_closed
   })
 }
 
@@ -935,7 +941,7 @@ test "payroll gets each punch from the first clock to deliver it" (deliveries: D
   set_time_limit(120s)
   names: List<Text> = ["a", "a-", "a0"]
   workers: List<Text> = ["ann", "ann\0", "Ann"]
-  times = [day(1), "2020-01-01T00:00:00.000001Z", "2999-01-01T00:00:00Z"]
+  times = [jan(1), "2026-01-01T00:00:00.000001Z", "2999-01-01T00:00:00Z"]
   with_server(() => {
     for name in names { _ = add_clock(name) }
     var paid = List<Text>(), aside = List<Text>()
@@ -958,8 +964,8 @@ test "payroll gets each punch from the first clock to deliver it" (deliveries: D
     }
 
     for name in names { _ = retire(name) }
-    expect has_type(close_period(day(7)), "closed")
-    expect labels(fetch_page(day(7))).sorted() == paid.sorted()
+    expect has_type(close_period(jan(7)), "closed")
+    expect labels(fetch_page(jan(7))).sorted() == paid.sorted()
     expect labels(fetch_aside()) == aside
   })
 }
@@ -982,21 +988,21 @@ test "a conflict lasts until a clerk ends it, though the clock resends the first
     restart_after_power_loss()
     expect sign_in_clock("gate", "gate", token) == welcome
     expect upload("gate", [by_ann(1)]) == conflict_over(1)
-    expect confirm("gate", february, 1) == conflict_over(1)
+    expect confirm("gate", feb(1), 1) == conflict_over(1)
 
     in_conflict =
       `{"type":"status","clock":"gate","last_number":1,"conflict":1,"disputed":` + by_bo(1) + "}"
     expect status("gate") == in_conflict
-    expect close_period(january) == held_up([("gate", "conflict")])
+    expect close_period(jan(31)) == held_up([("gate", "conflict")])
     expect end_conflict("gate", 2) == in_conflict
     for _ in 0..2 {
       expect end_conflict("gate", 1) == `{"type":"status","clock":"gate","last_number":1}`
     }
 
-    expect close_period(january) == held_up([("gate", "unconfirmed")])
-    expect has_type(confirm("gate", february, 1), "confirmed")
-    expect has_type(close_period(january), "closed")
-    expect fetch_page(january) == [by_ann(1).replace("\{", `{"clock":"gate",`)]
+    expect close_period(jan(31)) == held_up([("gate", "unconfirmed")])
+    expect has_type(confirm("gate", feb(1), 1), "confirmed")
+    expect has_type(close_period(jan(31)), "closed")
+    expect fetch_page(jan(31)) == [by_ann(1).replace("\{", `{"clock":"gate",`)]
     expect fetch_aside().is_empty()
   })
 }
@@ -1004,9 +1010,9 @@ test "a conflict lasts until a clerk ends it, though the clock resends the first
 test "a clash between two new punches in a batch holds a period up" {
   with_server(() => {
     _ = add_clock("gate")
-    expect has_type(confirm("gate", february, 0), "confirmed")
+    expect has_type(confirm("gate", feb(1), 0), "confirmed")
     expect upload("gate", [by_ann(1), by_bo(1)]) == conflict_over(1)
-    expect close_period(january) == held_up([("gate", "conflict")])
+    expect close_period(jan(31)) == held_up([("gate", "conflict")])
     expect status("gate").contains(`"last_number":0,`)
     expect status("gate").ends_with(`"conflict":1,"disputed":` + by_bo(1) + "}")
   })
@@ -1040,49 +1046,47 @@ fn missing(number: Int) -> Text {
 test "a number that a refused confirmation cited holds a period up until it arrives" {
   with_server(() => {
     token = add_clock("gate")
-    expect has_type(confirm("gate", february, 0), "confirmed")
-    expect confirm("gate", february, 2) == missing(1)
+    expect has_type(confirm("gate", feb(1), 0), "confirmed")
+    expect confirm("gate", feb(1), 2) == missing(1)
     restart_after_power_loss()
     expect sign_in_clock("gate", "gate", token) == welcome
-    expect close_period(january) == held_up([("gate", "missing")])
+    expect close_period(jan(31)) == held_up([("gate", "missing")])
     expect status("gate").contains(`"last_number":0,"first_missing":1,`)
 
     expect upload("gate", [by_ann(1)]) == acknowledged([1])
     expect status("gate").contains(`"last_number":1,"first_missing":2,`)
-    expect close_period(january) == held_up([("gate", "missing")])
+    expect close_period(jan(31)) == held_up([("gate", "missing")])
 
     expect upload("gate", [by_bo(2)]) == acknowledged([2])
-    expect has_type(close_period(january), "closed")
-    expect labels(fetch_page(january)) == ["gate 1", "gate 2"]
+    expect has_type(close_period(jan(31)), "closed")
+    expect labels(fetch_page(jan(31))) == ["gate 1", "gate 2"]
   })
 }
 
 test "a garbled number holds a period up only until the clock confirms that time again" {
   with_server(() => {
     _ = add_clock("gate")
-    expect has_type(confirm("gate", february, 0), "confirmed")
-    expect confirm("gate", february, 9_000_000) == missing(1)
+    expect has_type(confirm("gate", feb(1), 0), "confirmed")
+    expect confirm("gate", feb(1), 9_000_000) == missing(1)
     expect confirm("gate", "2999-01-01T00:00:00Z", 0).starts_with(`{"error":"future"`)
-    expect close_period(january) == held_up([("gate", "missing")])
+    expect close_period(jan(31)) == held_up([("gate", "missing")])
 
-    expect has_type(confirm("gate", february, 0), "confirmed")
+    expect has_type(confirm("gate", feb(1), 0), "confirmed")
     expect not status("gate").contains("first_missing")
-    expect has_type(close_period(january), "closed")
-    expect fetch_page(january).is_empty()
+    expect has_type(close_period(jan(31)), "closed")
+    expect fetch_page(jan(31)).is_empty()
   })
 }
-
-fn in_2026(month_and_day: Str) -> Text { "2026-{month_and_day}T00:00:00.000Z" }
 
 test "a delayed confirmation for an earlier time leaves a gap as it is, even after a restart" {
   with_server(() => {
     token = add_clock("gate")
-    expect has_type(confirm("gate", in_2026("04-01"), 0), "confirmed")
-    expect confirm("gate", in_2026("04-03"), 5) == missing(1)
+    expect has_type(confirm("gate", apr(1), 0), "confirmed")
+    expect confirm("gate", apr(3), 5) == missing(1)
     restart_after_power_loss()
     expect sign_in_clock("gate", "gate", token) == welcome
 
-    for through in [in_2026("01-01"), in_2026("04-02")] {
+    for through in [jan(1), apr(2)] {
       expect confirm("gate", through, 0)
         == json.object()
           .put("type", "confirmed")
@@ -1093,48 +1097,40 @@ test "a delayed confirmation for an earlier time leaves a gap as it is, even aft
 
     expect status("gate")
       .ends_with(`"first_missing":1,"confirmed_through":"2026-04-02T00:00:00.000Z"}`)
-    expect close_period(january) == held_up([("gate", "missing")])
+    expect close_period(jan(31)) == held_up([("gate", "missing")])
 
-    expect has_type(confirm("gate", in_2026("04-03"), 0), "confirmed")
+    expect has_type(confirm("gate", apr(3), 0), "confirmed")
     expect not status("gate").contains("first_missing")
-    expect has_type(close_period(january), "closed") and fetch_page(january).is_empty()
+    expect has_type(close_period(jan(31)), "closed") and fetch_page(jan(31)).is_empty()
   })
 }
 
 test "a confirmation for an earlier time can raise the cited number, but not lower it" {
   with_server(() => {
     _ = add_clock("gate")
-    expect has_type(confirm("gate", in_2026("04-01"), 0), "confirmed")
-    expect confirm("gate", in_2026("03-01"), 3) == missing(1)
-    expect confirm("gate", in_2026("03-02"), 1) == missing(1)
-    expect upload("gate", precise_punches()[..1]) == acknowledged([1])
+    expect has_type(confirm("gate", apr(1), 0), "confirmed")
+    expect confirm("gate", mar(1), 3) == missing(1)
+    expect confirm("gate", mar(2), 1) == missing(1)
+    expect upload("gate", [by_ann(1)]) == acknowledged([1])
     expect status("gate").contains(`"first_missing":2,`)
-    expect close_period(january) == held_up([("gate", "missing")])
+    expect close_period(jan(31)) == held_up([("gate", "missing")])
 
-    expect upload("gate", precise_punches()[1..]) == acknowledged([2, 3])
-    expect has_type(close_period(january), "closed")
-    expect labels(fetch_page(january)) == ["gate 1", "gate 2"]
+    expect upload("gate", [by_bo(2), february_punch(3)]) == acknowledged([2, 3])
+    expect has_type(close_period(jan(31)), "closed")
+    expect labels(fetch_page(jan(31))) == ["gate 1", "gate 2"]
   })
 }
 
 test "a number that's only cited doesn't count toward the quota of gaps" {
   with_server(() => {
     _ = add_clock("gate")
-    expect confirm("gate", february, 10_000_000) == missing(1)
-    evens = List.filled_by(1_000, i => punch(2 * i + 2, day(1)))
+    expect confirm("gate", feb(1), 10_000_000) == missing(1)
+    evens = List.filled_by(1_000, i => punch(2 * i + 2, jan(1)))
     expect has_type(upload("gate", evens), "acknowledged")
   })
 }
 
 // ## Settling
-
-// More times in 2026. `january` is that month's cutoff.
-const end_of_february = "2026-02-28T00:00:00.000Z"
-const end_of_march = "2026-03-31T00:00:00.000Z"
-const april = "2026-04-01T00:00:00.000Z"
-
-fn in_february(number: Int) -> Text { punch(number, "2026-02-10T08:00:00.000Z", "cy") }
-fn in_march(number: Int) -> Text { punch(number, "2026-03-10T08:00:00.000Z", "di") }
 
 fn settle_message(positions: [Int], action: Str, note: Str = "late") -> Text {
   json.object()
@@ -1194,8 +1190,8 @@ fn close_and_count(cutoff: Str) -> Int? {
 fn after_january(scenario: fn(Str)) {
   with_server(() => {
     token = add_clock("gate")
-    expect has_type(confirm("gate", april, 0), "confirmed")
-    expect has_type(close_period(january), "closed")
+    expect has_type(confirm("gate", apr(1), 0), "confirmed")
+    expect has_type(close_period(jan(31)), "closed")
     scenario(token)
   })
 }
@@ -1219,8 +1215,8 @@ test "a dismissal records who, when and why, for good, and pays nothing" {
     expect upload("gate", [by_bo(2)]) == acknowledged([2])
     expect settle([3, 2], "dismiss", "again") == settled([fetch_aside()[2], dismissed])
     expect settlements(fetch_aside()) == ["", "dismiss pat late", "dismiss pat again"]
-    expect has_type(close_period(end_of_february), "closed")
-    expect fetch_page(january).is_empty() and fetch_page(end_of_february).is_empty()
+    expect has_type(close_period(feb(28)), "closed")
+    expect fetch_page(jan(31)).is_empty() and fetch_page(feb(28)).is_empty()
   })
 }
 
@@ -1259,7 +1255,7 @@ test "a request to settle that's out of range, or from a clock, is malformed" {
 test "the unsettled list leaves out what's settled, and goes on from any position" {
   after_january(_ => {
     expect has_type(
-      upload("gate", List.filled_by(5, i => punch(i + 1, day(5 - i)))),
+      upload("gate", List.filled_by(5, i => punch(i + 1, jan(5 - i)))),
       "acknowledged",
     )
     expect has_type(settle([4, 2], "dismiss"), "settled")
@@ -1276,11 +1272,11 @@ test "a period keeps the count of punches, of any date, that were unsettled when
     expect upload("gate", [by_ann(1), by_bo(2), punch(3, "2999-01-01T00:00:00Z")])
       == acknowledged([1, 2, 3])
     expect has_type(settle([2], "dismiss"), "settled")
-    expect close_and_count(end_of_february) == 2
+    expect close_and_count(feb(28)) == 2
     expect has_type(settle([1, 2, 3], "dismiss"), "settled")
     restart_after_power_loss()
-    expect close_and_count(end_of_february) == 2
-    expect close_period(end_of_march).ends_with(`"closed_without":[]}`)
+    expect close_and_count(feb(28)) == 2
+    expect close_period(mar(31)).ends_with(`"closed_without":[]}`)
 
     periods = json.parse(send("clerk", `{"type":"periods"}`))
     expect periods.at("periods").items().map(it => it.at("unsettled").as_int()) == [none, 2, none]
@@ -1291,22 +1287,22 @@ test "a period keeps the count of punches, of any date, that were unsettled when
 
 test "a carried stray is in the next period, with its own time, and a dismissed one is in none" {
   after_january(_ => {
-    expect upload("gate", [by_ann(1), by_bo(2), in_february(3)]) == acknowledged([1, 2, 3])
+    expect upload("gate", [by_ann(1), by_bo(2), february_punch(3)]) == acknowledged([1, 2, 3])
     expect settle([2], "carry") == settled(fetch_aside()[1..])
     expect settlements(fetch_aside()) == ["", "carry pat late"]
     expect has_type(settle([1], "dismiss"), "settled")
     restart_after_power_loss()
 
-    expect close_and_count(end_of_february) is none
-    page = fetch_page(end_of_february)
+    expect close_and_count(feb(28)) is none
+    page = fetch_page(feb(28))
     expect labels(page) == ["gate 2 closed_period", "gate 3"]
     expect json.parse(page[0]).at("at").text() == "2026-01-13T08:00:00.000Z"
-    expect page[1] == in_february(3).replace("\{", `{"clock":"gate",`)
-    expect fetch_page(end_of_february, after: page[0]) == page[1..]
+    expect page[1] == february_punch(3).replace("\{", `{"clock":"gate",`)
+    expect fetch_page(feb(28), after: page[0]) == page[1..]
 
-    expect close_and_count(end_of_march) is none
-    expect fetch_page(january).is_empty() and fetch_page(end_of_march).is_empty()
-    expect settlements(fetch_aside()) == ["dismiss pat late", "carry pat late {end_of_february}"]
+    expect close_and_count(mar(31)) is none
+    expect fetch_page(jan(31)).is_empty() and fetch_page(mar(31)).is_empty()
+    expect settlements(fetch_aside()) == ["dismiss pat late", "carry pat late {feb(28)}"]
     expect fetch_aside()[1] == page[0] and fetch_unsettled().is_empty()
   })
 }
@@ -1314,13 +1310,13 @@ test "a carried stray is in the next period, with its own time, and a dismissed 
 test "a carry changes no period that has closed" {
   after_january(_ => {
     expect upload("gate", [by_ann(1), by_bo(2)]) == acknowledged([1, 2])
-    expect close_and_count(end_of_february) == 2
+    expect close_and_count(feb(28)) == 2
     expect has_type(settle([1], "carry"), "settled")
     expect settlements(fetch_aside()) == ["carry pat late", ""]
-    expect fetch_page(end_of_february).is_empty()
-    expect close_and_count(end_of_february) == 2
-    expect close_and_count(end_of_march) == 1
-    expect labels(fetch_page(end_of_march)) == ["gate 1 closed_period"]
+    expect fetch_page(feb(28)).is_empty()
+    expect close_and_count(feb(28)) == 2
+    expect close_and_count(mar(31)) == 1
+    expect labels(fetch_page(mar(31))) == ["gate 1 closed_period"]
   })
 }
 
@@ -1336,12 +1332,12 @@ test "settling is all or nothing, and a punch that's carried again is paid once"
     expect settlements(fetch_aside()) == ["carry pat late", "carry pat again"]
     expect upload("gate", [by_ann(1), by_bo(2)]) == acknowledged([1, 2])
 
-    expect close_and_count(end_of_february) is none
-    page = fetch_page(end_of_february)
+    expect close_and_count(feb(28)) is none
+    page = fetch_page(feb(28))
     expect labels(page) == ["gate 1 closed_period", "gate 2 closed_period"]
     expect settle([1], "carry") == settled(page[..1])
-    expect settlements(page[..1]) == ["carry pat late {end_of_february}"]
-    expect close_and_count(end_of_march) is none and fetch_page(end_of_march).is_empty()
+    expect settlements(page[..1]) == ["carry pat late {feb(28)}"]
+    expect close_and_count(mar(31)) is none and fetch_page(mar(31)).is_empty()
   })
 }
 
@@ -1350,33 +1346,33 @@ test "a duplicate can be dismissed, but not carried" {
     expect upload("gate", [by_ann(1)]) == acknowledged([1])
     _ = add_clock("yard")
     expect upload("yard", [by_ann(1)]) == acknowledged([1])
-    expect has_type(confirm("yard", april, 1), "confirmed")
+    expect has_type(confirm("yard", apr(1), 1), "confirmed")
     expect labels(fetch_aside()) == ["gate 1 closed_period", "yard 1 duplicate"]
     expect settle([1, 2], "carry") == refused_at("duplicate", 2)
     expect settle([2], "carry") == refused_at("duplicate", 2)
     expect has_type(settle([1], "carry"), "settled") and has_type(settle([2], "dismiss"), "settled")
     expect settle([2], "carry") == refused_at("already_settled", 2)
-    expect close_and_count(end_of_february) is none
-    expect labels(fetch_page(end_of_february)) == ["gate 1 closed_period"]
+    expect close_and_count(feb(28)) is none
+    expect labels(fetch_page(feb(28))) == ["gate 1 closed_period"]
   })
 }
 
 test "a retired clock's punch is carried into a period that reaches its time" {
   after_january(_ => {
     _ = retire("gate")
-    expect upload("gate", [in_february(1), in_march(2), punch(3, "2999-01-01T00:00:00Z")])
+    expect upload("gate", [february_punch(1), march_punch(2), punch(3, "2999-01-01T00:00:00Z")])
       == acknowledged([1, 2, 3])
     expect labels(fetch_aside()) == [1, 2, 3].map(n => "gate {n} retired_clock")
     expect settle([1, 2, 3], "carry") == refused_at("future_date", 3)
     expect has_type(settle([1, 2], "carry"), "settled")
 
-    expect close_and_count(end_of_february) == 1
-    expect labels(fetch_page(end_of_february)) == ["gate 1 retired_clock"]
-    expect settlements(fetch_aside()) == ["carry pat late {end_of_february}", "carry pat late", ""]
+    expect close_and_count(feb(28)) == 1
+    expect labels(fetch_page(feb(28))) == ["gate 1 retired_clock"]
+    expect settlements(fetch_aside()) == ["carry pat late {feb(28)}", "carry pat late", ""]
     expect has_type(settle([3], "dismiss"), "settled")
-    expect close_and_count(end_of_march) is none
-    expect labels(fetch_page(end_of_march)) == ["gate 2 retired_clock"]
-    expect settlements(fetch_page(end_of_march)) == ["carry pat late {end_of_march}"]
+    expect close_and_count(mar(31)) is none
+    expect labels(fetch_page(mar(31))) == ["gate 2 retired_clock"]
+    expect settlements(fetch_page(mar(31))) == ["carry pat late {mar(31)}"]
   })
 }
 
@@ -1404,7 +1400,8 @@ test "pages of unsettled punches can be carried, and come back in pages" {
   set_time_limit(120s)
   after_january(_ => {
     first_at = time.parse("2026-01-12T08:00:00Z") else panic("it's a time")
-    backlog = List.filled_by(2_500, i => punch(i + 1, "{first_at + 1s * i}")) + [in_february(2_501)]
+    backlog =
+      List.filled_by(2_500, i => punch(i + 1, "{first_at + 1s * i}")) + [february_punch(2_501)]
     for batch in backlog.chunks(1_000) { expect has_type(upload("gate", batch), "acknowledged") }
     for positions in [run_of(1, 1_000), run_of(1_001, 1_200)] {
       expect has_type(settle(positions, "dismiss"), "settled")
@@ -1419,12 +1416,12 @@ test "pages of unsettled punches can be carried, and come back in pages" {
       expect has_type(settle(positions, "carry"), "settled")
     }
 
-    expect close_and_count(end_of_february) is none
-    first = fetch_page(end_of_february)
+    expect close_and_count(feb(28)) is none
+    first = fetch_page(feb(28))
     expect numbers_of(first) == run_of(1_201, 2_200)
-    second = fetch_page(end_of_february, after: first[999])
+    second = fetch_page(feb(28), after: first[999])
     expect numbers_of(second) == run_of(2_201, 2_501)
-    expect fetch_page(end_of_february, after: second[300]).is_empty()
+    expect fetch_page(feb(28), after: second[300]).is_empty()
   })
 }
 
@@ -1507,7 +1504,7 @@ fn take_backs(punches: [Text]) -> List<Text> {
 // February.
 fn with_two_strays(scenario: fn(Str)) {
   after_january(token => {
-    expect upload("gate", [by_ann(1), by_bo(2), in_february(3)]) == acknowledged([1, 2, 3])
+    expect upload("gate", [by_ann(1), by_bo(2), february_punch(3)]) == acknowledged([1, 2, 3])
     scenario(token)
   })
 }
@@ -1531,11 +1528,11 @@ test "a dismissal that's taken back stays on record, and its punch can be carrie
     expect take_backs(listed) == ["pat slip dismiss pat late"]
 
     expect has_type(settle_second([1], "carry", "owed"), "settled")
-    expect close_and_count(end_of_february) is none
-    page = fetch_page(end_of_february)
+    expect close_and_count(feb(28)) is none
+    page = fetch_page(feb(28))
     expect numbers_of(page) == [1, 3] and page[0].ends_with(record)
-    expect settlements(page) == ["carry pat owed {end_of_february}", ""]
-    expect fetch_page(end_of_february, after: page[0]) == page[1..]
+    expect settlements(page) == ["carry pat owed {feb(28)}", ""]
+    expect fetch_page(feb(28), after: page[0]) == page[1..]
   })
 }
 
@@ -1547,8 +1544,8 @@ test "a carry that's taken back pays nothing, and repeating that keeps the first
     expect upload("gate", [by_bo(2)]) == acknowledged([2])
     if each(false, true) { restart_after_power_loss() }
 
-    expect close_and_count(end_of_february) == 1
-    expect numbers_of(fetch_page(end_of_february)) == [1, 3]
+    expect close_and_count(feb(28)) == 1
+    expect numbers_of(fetch_page(feb(28))) == [1, 3]
     expect reply == unsettled_reply(fetch_unsettled())
     expect take_backs(fetch_aside()) == ["", "pat slip carry pat late"]
   })
@@ -1584,14 +1581,14 @@ test "a second settlement is final, and taking back is all or nothing" {
 test "a carry is final once its period has closed" {
   with_two_strays(_ => {
     expect has_type(settle([1], "carry"), "settled") and has_type(settle([2], "dismiss"), "settled")
-    expect close_and_count(end_of_february) is none
-    (as_closed, listed) = (fetch_page(end_of_february), fetch_aside())
+    expect close_and_count(feb(28)) is none
+    (as_closed, listed) = (fetch_page(feb(28)), fetch_aside())
     expect unsettle([2, 1, 9]) == refused_at("final", 1)
 
     expect settle([1], "carry") == settled(listed[..1])
-    expect close_and_count(end_of_march) is none
+    expect close_and_count(mar(31)) is none
     expect unsettle([1]) == refused_at("final", 1)
-    expect fetch_page(end_of_february) == as_closed and fetch_page(end_of_march).is_empty()
+    expect fetch_page(feb(28)) == as_closed and fetch_page(mar(31)).is_empty()
     expect fetch_aside() == listed
   })
 }
@@ -1599,13 +1596,13 @@ test "a carry is final once its period has closed" {
 test "a carry can be taken back after a close whose cutoff didn't reach its punch" {
   after_january(_ => {
     _ = retire("gate")
-    expect upload("gate", [punch(1, end_of_february), punch(2, "2026-02-28T00:00:00.000001Z")])
+    expect upload("gate", [punch(1, feb(28)), punch(2, "2026-02-28T00:00:00.000001Z")])
       == acknowledged([1, 2])
     expect has_type(settle([1, 2], "carry"), "settled")
-    expect close_and_count(end_of_february) is none
+    expect close_and_count(feb(28)) is none
     expect unsettle([2, 1]) == refused_at("final", 1)
     expect has_type(unsettle([2]), "unsettled")
-    expect close_and_count(end_of_march) == 1 and fetch_page(end_of_march).is_empty()
+    expect close_and_count(mar(31)) == 1 and fetch_page(mar(31)).is_empty()
   })
 }
 
@@ -1613,19 +1610,19 @@ test "a duplicate still can't be carried, but its first copy can once that's uns
   with_two_strays(_ => {
     _ = add_clock("yard")
     expect upload("yard", [by_ann(1)]) == acknowledged([1])
-    expect has_type(confirm("yard", april, 1), "confirmed")
+    expect has_type(confirm("yard", apr(1), 1), "confirmed")
     expect labels(fetch_aside(after: 2)) == ["yard 1 duplicate"]
     expect has_type(settle([1, 2, 3], "dismiss"), "settled")
-    expect close_and_count(end_of_february) is none
+    expect close_and_count(feb(28)) is none
 
     expect has_type(unsettle([3, 1]), "unsettled")
     expect settle([3], "carry") == refused_at("stale", 3)
     expect settle_second([3], "carry") == refused_at("duplicate", 3)
     expect has_type(settle_second([1], "carry"), "settled")
-    expect close_and_count(end_of_march) == 1
-    expect labels(fetch_page(end_of_march)) == ["gate 1 closed_period"]
-    expect close_and_count(end_of_february) is none
-    expect labels(fetch_page(end_of_february)) == ["gate 3"]
+    expect close_and_count(mar(31)) == 1
+    expect labels(fetch_page(mar(31))) == ["gate 1 closed_period"]
+    expect close_and_count(feb(28)) is none
+    expect labels(fetch_page(feb(28))) == ["gate 3"]
   })
 }
 
@@ -1667,7 +1664,7 @@ test "a settle that's repeated after another clerk took it back is refused" {
 
 test "a second settlement has to be asked for, and `second` is ignored once a punch is settled" {
   after_january(_ => {
-    expect upload("gate", precise_punches()[..2]) == acknowledged([1, 2])
+    expect upload("gate", [by_ann(1), by_bo(2)]) == acknowledged([1, 2])
     expect has_type(settle([1], "dismiss"), "settled")
     expect sign_in_clerk("sam", other_clerk_token) == welcome
     expect has_type(send("sam", unsettle_message([1])), "unsettled")
@@ -1680,21 +1677,14 @@ test "a second settlement has to be asked for, and `second` is ignored once a pu
     expect settle_second([1], "carry") == reply and settle([1], "carry") == reply
     expect settle([1], "dismiss") == refused_at("already_settled", 1)
     expect unsettle([1]) == refused_at("final", 1)
-    expect close_and_count(end_of_february) == 1
-    expect labels(fetch_page(end_of_february)) == ["gate 1 closed_period"]
+    expect close_and_count(feb(28)) == 1
+    expect labels(fetch_page(feb(28))) == ["gate 1 closed_period"]
   })
 }
 
 // ## Where a fetch carries on from
 
-// The gate's punches 1 to 3. The first two are in January, and the last is in February.
-fn precise_punches() -> List<Text> {
-  [
-    punch(1, "2026-01-12T08:00:00.123456Z", "ann"),
-    punch(2, "2026-01-13T08:00:00.123456Z", "bo"),
-    punch(3, "2026-02-10T08:00:00.123456Z", "cy"),
-  ]
-}
+fn with_microseconds(sent: Text) -> Text { sent.replace(".000Z", ".123456Z") }
 
 // A punch as `fetch` gives it, without any `aside`.
 fn from_clock(clock: Str, sent: Str) -> Text {
@@ -1704,41 +1694,43 @@ fn from_clock(clock: Str, sent: Str) -> Text {
 test "a fetch carries on only from a punch of its period, by its clock, number and instant" {
   with_server(() => {
     _ = add_clock("gate")
-    expect upload("gate", precise_punches()) == acknowledged([1, 2, 3])
-    expect has_type(confirm("gate", april, 3), "confirmed")
-    for cutoff in [january, end_of_february] { expect has_type(close_period(cutoff), "closed") }
+    sent = [by_ann(1), by_bo(2), february_punch(3)].map(with_microseconds)
+    expect upload("gate", sent) == acknowledged([1, 2, 3])
+    expect has_type(confirm("gate", apr(1), 3), "confirmed")
+    for cutoff in [jan(31), feb(28)] { expect has_type(close_period(cutoff), "closed") }
 
-    [a, b, c] = precise_punches().map(it => from_clock("gate", it)) else panic("there are three")
+    [a, b, c] = sent.map(it => from_clock("gate", it)) else panic("there are three")
     for after in [a, a.replace("08:00:00.123456Z", "09:00:00.123456+01:00")] {
-      expect fetch_page(january, after) == [b]
+      expect fetch_page(jan(31), after) == [b]
     }
 
-    expect fetch_page(january, after: a.replace("ann", "di").replace("start", "stop")) == [b]
-    expect fetch_page(january, after: b).is_empty()
+    expect fetch_page(jan(31), after: a.replace("ann", "di").replace("start", "stop")) == [b]
+    expect fetch_page(jan(31), after: b).is_empty()
     for after in [
       a.replace(".123456Z", ".123Z"),
       c,
       a.replace(`"number":1`, `"number":2`),
       a.replace("gate", "yard"),
     ] {
-      expect fetch_after(january, after) == refused("unknown_punch")
+      expect fetch_after(jan(31), after) == refused("unknown_punch")
     }
 
-    expect fetch_after(end_of_march, a) == refused("unknown_period")
+    expect fetch_after(mar(31), a) == refused("unknown_period")
   })
 }
 
 test "a fetch carries on from a stray only in the period that it was carried into" {
   after_january(_ => {
-    expect upload("gate", precise_punches()) == acknowledged([1, 2, 3])
+    sent = [by_ann(1), by_bo(2), february_punch(3)].map(with_microseconds)
+    expect upload("gate", sent) == acknowledged([1, 2, 3])
     expect has_type(settle([1], "carry"), "settled")
-    expect has_type(close_period(end_of_february), "closed")
+    expect has_type(close_period(feb(28)), "closed")
 
-    [a, b, c] = precise_punches().map(it => from_clock("gate", it)) else panic("there are three")
-    page = fetch_page(end_of_february)
+    [a, b, c] = sent.map(it => from_clock("gate", it)) else panic("there are three")
+    page = fetch_page(feb(28))
     expect labels(page) == ["gate 1 closed_period", "gate 3"]
-    for after in [page[0], a] { expect fetch_page(end_of_february, after) == [c] }
-    for (cutoff, after) in [(end_of_february, b), (january, a), (january, b)] {
+    for after in [page[0], a] { expect fetch_page(feb(28), after) == [c] }
+    for (cutoff, after) in [(feb(28), b), (jan(31), a), (jan(31), b)] {
       expect fetch_after(cutoff, after) == refused("unknown_punch")
     }
   })
@@ -1756,7 +1748,7 @@ test "an upload, a confirmation or a close is malformed if its year in UTC isn't
       "0000-01-01T00:00:59.999999+00:01",
     )
     (connection, request) = each(
-      ("gate", upload_message([precise_punches()[0], punch(2, at)])),
+      ("gate", upload_message([by_ann(1), punch(2, at)])),
       ("gate", confirm_message(at, 0)),
       ("clerk", close_message(at)),
     )
@@ -1787,9 +1779,9 @@ test "a punch that several clocks deliver at once is paid once" {
     replies = simulate(only: [], () => tasks.map(names, name => upload(name, [by_ann(1)])))
     expect replies.all(reply => reply == acknowledged([1]))
 
-    for name in names { expect has_type(confirm(name, february, 1), "confirmed") }
-    expect has_type(close_period(january), "closed")
-    expect fetch_page(january).size == 1
+    for name in names { expect has_type(confirm(name, feb(1), 1), "confirmed") }
+    expect has_type(close_period(jan(31)), "closed")
+    expect fetch_page(jan(31)).size == 1
     expect labels(fetch_aside()).map(label => label.ends_with(" duplicate")) == [true, true]
   })
 }
@@ -1809,35 +1801,35 @@ test "a backlog sent on several connections at once reaches payroll once" {
     token = add_clock("gate")
     for i in 0..3 { expect sign_in_clock("gate-{i}", "gate", token) == welcome }
     replies = simulate(only: [], () => tasks.map_index(3, i => {
-      upload("gate-{i}", [punch(i + 1, day(i + 1)), punch(i + 2, day(i + 2))])
+      upload("gate-{i}", [punch(i + 1, jan(i + 1)), punch(i + 2, jan(i + 2))])
     }))
 
     expect replies == [acknowledged([1, 2]), acknowledged([2, 3]), acknowledged([3, 4])]
-    confirm_and_close("gate", day(7), 4)
-    expect labels(fetch_page(day(7))) == ["gate 1", "gate 2", "gate 3", "gate 4"]
+    confirm_and_close("gate", jan(7), 4)
+    expect labels(fetch_page(jan(7))) == ["gate 1", "gate 2", "gate 3", "gate 4"]
   })
 }
 
 test "a punch that races a close is in the period from the first fetch, or else kept aside" {
   with_server(() => {
     _ = add_clock("gate")
-    expect has_type(confirm("gate", day(7), 0), "confirmed")
+    expect has_type(confirm("gate", jan(7), 0), "confirmed")
     (_, as_closed) = simulate(
       only: [],
       () => tasks.all(
         () => {
-          expect upload("gate", [punch(1, day(1))]) == acknowledged([1])
+          expect upload("gate", [punch(1, jan(1))]) == acknowledged([1])
         },
         () => {
-          fetch = `{"type":"fetch","cutoff":"2020-01-07T00:00:00Z"}`
+          fetch = `{"type":"fetch","cutoff":"2026-01-07T00:00:00Z"}`
           messages_in(
-            write_bytes("clerk", frame(close_message(day(7))) + frame(fetch), 10s).bytes()
+            write_bytes("clerk", frame(close_message(jan(7))) + frame(fetch), 10s).bytes()
           )
         },
       ),
     )
 
-    found = (labels(fetch_page(day(7))), labels(fetch_aside()))
+    found = (labels(fetch_page(jan(7))), labels(fetch_aside()))
     expect found == (["gate 1"], []) or found == ([], ["gate 1 closed_period"])
     expect as_closed[1].contains("gate") == (found.0.size == 1)
   })
@@ -1846,17 +1838,17 @@ test "a punch that races a close is in the period from the first fetch, or else 
 test "of two clerks who close at once, each gets a period that doesn't overlap the other's" {
   with_server(() => {
     _ = add_clock("gate")
-    expect upload("gate", [punch(1, day(1)), punch(2, day(8))]) == acknowledged([1, 2])
-    expect has_type(confirm("gate", day(14), 2), "confirmed")
+    expect upload("gate", [punch(1, jan(1)), punch(2, jan(8))]) == acknowledged([1, 2])
+    expect has_type(confirm("gate", jan(14), 2), "confirmed")
     for number in [7, 14] { expect sign_in_clerk("clerk-{number}") == welcome }
     replies =
-      simulate(only: [], () => tasks.map([7, 14], n => send("clerk-{n}", close_message(day(n)))))
+      simulate(only: [], () => tasks.map([7, 14], n => send("clerk-{n}", close_message(jan(n)))))
 
     if has_type(replies[0], "closed") {
-      expect labels(fetch_page(day(7))) == ["gate 1"] and labels(fetch_page(day(14))) == ["gate 2"]
+      expect labels(fetch_page(jan(7))) == ["gate 1"] and labels(fetch_page(jan(14))) == ["gate 2"]
     } else {
       expect replies[0].starts_with(`{"error":"already_closed"`)
-      expect labels(fetch_page(day(14))) == ["gate 1", "gate 2"]
+      expect labels(fetch_page(jan(14))) == ["gate 1", "gate 2"]
     }
   })
 }
@@ -1867,8 +1859,8 @@ test "a confirmation that races a retirement counts, or else the period names it
     (gate_reply, yard_reply, retire_reply) = simulate(
       only: [],
       () => tasks.all(
-        () => confirm("gate", day(7), 0),
-        () => confirm("yard", day(7), 0),
+        () => confirm("gate", jan(7), 0),
+        () => confirm("yard", jan(7), 0),
         () => retire("gate"),
       ),
     )
@@ -1877,7 +1869,7 @@ test "a confirmation that races a retirement counts, or else the period names it
     expect counted or gate_reply == refused("retired")
     expect has_type(yard_reply, "confirmed") and has_type(retire_reply, "status")
     expect retire_reply.contains("confirmed_through") == counted
-    expect close_period(day(7))
+    expect close_period(jan(7))
       .ends_with(if counted { `"closed_without":[]}` } else { `"closed_without":["gate"]}` })
   })
 }
@@ -1888,11 +1880,11 @@ test "a gap holds a period up, whether an earlier confirmation arrives before it
     expect sign_in_clock("delayed", "gate", token) == welcome
     (latest, earlier) = simulate(
       only: [],
-      () => tasks.all(() => confirm("gate", april, 5), () => confirm("delayed", february, 0)),
+      () => tasks.all(() => confirm("gate", apr(1), 5), () => confirm("delayed", feb(1), 0)),
     )
 
     expect latest == missing(1) and has_type(earlier, "confirmed")
-    expect close_period(january) == held_up([("gate", "missing")])
+    expect close_period(jan(31)) == held_up([("gate", "missing")])
   })
 }
 
@@ -1941,8 +1933,8 @@ test "of two clerks who settle a punch at once, the first decides, and it's paid
         settled(aside.reversed())
       }
 
-    expect close_and_count(end_of_february) is none
-    expect numbers_of(fetch_page(end_of_february)) == if is_carried { [1, 2] } else { [] }
+    expect close_and_count(feb(28)) is none
+    expect numbers_of(fetch_page(feb(28))) == if is_carried { [1, 2] } else { [] }
   })
 }
 
@@ -1954,13 +1946,13 @@ test "a carry that races a close is in that period from the first fetch, or else
       only: [],
       () => tasks.all(
         () => send("sam", settle_message([1], "carry")),
-        () => (close_and_count(end_of_february), fetch_page(end_of_february)),
+        () => (close_and_count(feb(28)), fetch_page(feb(28))),
       ),
     )
 
-    expect has_type(reply, "settled") and close_and_count(end_of_march) is none
-    expect fetch_page(end_of_february) == as_closed
-    expect (unsettled, numbers_of(as_closed), numbers_of(fetch_page(end_of_march)))
+    expect has_type(reply, "settled") and close_and_count(mar(31)) is none
+    expect fetch_page(feb(28)) == as_closed
+    expect (unsettled, numbers_of(as_closed), numbers_of(fetch_page(mar(31))))
       == if as_closed.is_empty() { (some(1), [], [1]) } else { (none, [1], []) }
   })
 }
@@ -2015,11 +2007,11 @@ test "a carry that's taken back during a close is in no period, or else is final
       only: [],
       () => tasks.all(
         () => send("sam", unsettle_message([1])),
-        () => (close_and_count(end_of_february), fetch_page(end_of_february)),
+        () => (close_and_count(feb(28)), fetch_page(feb(28))),
       ),
     )
 
-    expect fetch_page(end_of_february) == as_closed
+    expect fetch_page(feb(28)) == as_closed
     if has_type(reply, "unsettled") {
       expect unsettled == 1 and numbers_of(as_closed) == [2, 3]
     } else {
@@ -2045,8 +2037,8 @@ test "a repeated unsettle gets no reply while the first is still on its way to t
 test "whatever fails, a clock that erases only what's acknowledged loses and doubles nothing" {
   with_server(() => {
     token = add_clock("gate")
-    confirm_and_close("gate", day(1), 0)
-    backlog = [punch(1, day(1)), punch(2, day(2))]
+    confirm_and_close("gate", jan(1), 0)
+    backlog = [punch(1, jan(1)), punch(2, jan(2))]
     reply = simulate(() => upload("gate", backlog))
 
     restart_after_power_loss()
@@ -2055,8 +2047,8 @@ test "whatever fails, a clock that erases only what's acknowledged loses and dou
     restart_after_power_loss()
     expect sign_in_clock("gate", "gate", token) == welcome
 
-    confirm_and_close("gate", day(7), 2)
-    expect fetch_page(day(1)).is_empty() and labels(fetch_page(day(7))) == ["gate 2"]
+    confirm_and_close("gate", jan(7), 2)
+    expect fetch_page(jan(1)).is_empty() and labels(fetch_page(jan(7))) == ["gate 2"]
     expect labels(fetch_aside()) == ["gate 1 closed_period"]
   })
 }
@@ -2071,8 +2063,8 @@ test "whatever fails, a punch that's resent under a new name is paid once" {
     expect was_saved or reply != acknowledged([1])
     _ = add_clock("gate-2")
     expect upload("gate-2", [by_ann(1)]) == acknowledged([1])
-    confirm_and_close("gate-2", january, 1)
-    expect (labels(fetch_page(january)), labels(fetch_aside()))
+    confirm_and_close("gate-2", jan(31), 1)
+    expect (labels(fetch_page(jan(31))), labels(fetch_aside()))
       == if was_saved { (["gate 1"], ["gate-2 1 duplicate"]) } else { (["gate-2 1"], []) }
   })
 }
@@ -2080,16 +2072,16 @@ test "whatever fails, a punch that's resent under a new name is paid once" {
 test "whatever fails, a conflict or a gap that the clock was told of holds a period up" {
   with_server(() => {
     _ = add_clock("gate")
-    expect has_type(confirm("gate", february, 0), "confirmed")
+    expect has_type(confirm("gate", feb(1), 0), "confirmed")
     (request, reason) = each(
       (upload_message([by_ann(1), by_bo(1)]), "conflict"),
-      (confirm_message(february, 1), "missing"),
+      (confirm_message(feb(1), 1), "missing"),
     )
     reply = simulate(() => send("gate", request))
 
     restart_after_power_loss()
     if reply == json.object().put("error", reason).put("number", 1).finish() {
-      expect close_period(january) == held_up([("gate", reason)])
+      expect close_period(jan(31)) == held_up([("gate", reason)])
     }
 
     expect send("clerk", `{"type":"clocks"}`).contains(`"last_number":0,`)
@@ -2099,15 +2091,15 @@ test "whatever fails, a conflict or a gap that the clock was told of holds a per
 test "whatever fails, a period that the clerk saw close stays closed" {
   with_server(() => {
     token = add_clock("gate")
-    expect upload("gate", [punch(1, day(1))]) == acknowledged([1])
-    expect has_type(confirm("gate", day(7), 1), "confirmed")
-    reply = simulate(() => close_period(day(7)))
+    expect upload("gate", [punch(1, jan(1))]) == acknowledged([1])
+    expect has_type(confirm("gate", jan(7), 1), "confirmed")
+    reply = simulate(() => close_period(jan(7)))
 
     restart_after_power_loss()
-    if not has_type(reply, "closed") { expect has_type(close_period(day(7)), "closed") }
+    if not has_type(reply, "closed") { expect has_type(close_period(jan(7)), "closed") }
     expect sign_in_clock("gate", "gate", token) == welcome
-    expect upload("gate", [punch(2, day(2))]) == acknowledged([2])
-    expect labels(fetch_page(day(7))) == ["gate 1"]
+    expect upload("gate", [punch(2, jan(2))]) == acknowledged([2])
+    expect labels(fetch_page(jan(7))) == ["gate 1"]
     expect labels(fetch_aside()) == ["gate 2 closed_period"]
   })
 }
@@ -2122,11 +2114,11 @@ test "whatever fails, a carry is saved whole or not at all, and repeating it pay
     was_saved = settlements(saved) != ["", ""]
     if has_type(reply, "settled") { expect reply == settled(saved) }
     expect has_type(settle([1, 2], "carry", "again"), "settled")
-    for cutoff in [end_of_february, end_of_march] { expect close_and_count(cutoff) is none }
+    for cutoff in [feb(28), mar(31)] { expect close_and_count(cutoff) is none }
 
-    record = "carry pat {if was_saved { "late" } else { "again" }} {end_of_february}"
-    expect settlements(fetch_page(end_of_february)) == [record, record]
-    expect fetch_page(january).is_empty() and fetch_page(end_of_march).is_empty()
+    record = "carry pat {if was_saved { "late" } else { "again" }} {feb(28)}"
+    expect settlements(fetch_page(feb(28))) == [record, record]
+    expect fetch_page(jan(31)).is_empty() and fetch_page(mar(31)).is_empty()
   })
 }
 
@@ -2143,7 +2135,7 @@ test "whatever fails, a carry is taken back with its record, or not at all" {
 
     record = "pat {if was_saved { "slip" } else { "again" }} carry pat late"
     expect take_backs(fetch_unsettled()) == [record, record]
-    expect close_and_count(end_of_february) == 2 and numbers_of(fetch_page(end_of_february)) == [3]
+    expect close_and_count(feb(28)) == 2 and numbers_of(fetch_page(feb(28))) == [3]
   })
 }
 
@@ -2220,7 +2212,7 @@ fn Model.send(edit self, site: Site, number: Int, on_day: Int) {
 }
 
 fn Model.send_batch(edit self, site: Site, batch: [(Int, Int)]) {
-  reply = upload(site.name, batch.map(((number, on_day)) => punch(number, day(on_day))))
+  reply = upload(site.name, batch.map(((number, on_day)) => punch(number, jan(on_day))))
   others_days = @clocks[1 - Int(site)].days.values()  // Punches here differ only by their days.
   edit clock = @clocks[Int(site)]
   clash = batch.first_where(((number, on_day)) => (clock.days.get(number) else on_day) != on_day)
@@ -2259,7 +2251,7 @@ fn conflict_over(number: Int) -> Text {
 
 fn Model.confirm(edit self, site: Site, through_day: Int, last_number: Int) {
   edit clock = @clocks[Int(site)]
-  reply = confirm(site.name, day(through_day), last_number)
+  reply = confirm(site.name, jan(through_day), last_number)
   if clock.is_retired {
     expect reply == refused("retired")
   } else if clock.disputed is some((number, _)) {
@@ -2300,7 +2292,7 @@ fn Model.close(edit self, cutoff_day: Int) {
     if clock.is_retired { without.push(site.name) } else { holdouts.push((site.name, reason)) }
   }
 
-  reply = close_period(day(cutoff_day))
+  reply = close_period(jan(cutoff_day))
   if @periods.has(cutoff_day) {
     expect has_type(reply, "closed")
   } else if cutoff_day < @closed_day {
@@ -2375,11 +2367,11 @@ fn ModelAside.take_back(self) -> Text {
 
 fn ModelAside.settlement(self) -> Text {
   action = @action else return ""
-  if @period_day is some(cutoff) { "{action} pat late {day(cutoff)}" } else { "{action} pat late" }
+  if @period_day is some(cutoff) { "{action} pat late {jan(cutoff)}" } else { "{action} pat late" }
 }
 
 fn Model.check_what_payroll_gets(self) {
-  for cutoff_day, expected in @periods { expect labels(fetch_page(day(cutoff_day))) == expected }
+  for cutoff_day, expected in @periods { expect labels(fetch_page(jan(cutoff_day))) == expected }
   listed = fetch_aside()
   expect labels(listed) == @aside.map(kept => kept.label)
   expect settlements(listed) == @aside.map(kept => kept.settlement())
@@ -2397,10 +2389,10 @@ fn Model.check_clocks(self) {
   for i, clock in @clocks {
     expect listed[i].at("last_number").int() == clock.last_number()
     expect listed[i].at("first_missing").as_int() == clock.first_missing(clock.last_known())
-    expect (listed[i].at("confirmed_through").as_text() else day(0)) == day(clock.confirmed_day)
+    expect (listed[i].at("confirmed_through").as_text() else jan(0)) == jan(clock.confirmed_day)
     expect listed[i].at("conflict").as_int() == clock.disputed?.0
     expect listed[i].at("disputed").at("number").as_int() == clock.disputed?.0
-    expect listed[i].at("disputed").at("at").as_text() == clock.disputed.map(it => day(it.1))
+    expect listed[i].at("disputed").at("at").as_text() == clock.disputed.map(it => jan(it.1))
     expect (listed[i].at("retired").at("by").as_text() is not none) == clock.is_retired
   }
 }
