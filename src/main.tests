@@ -10,19 +10,16 @@ with scenarios
 
 // ## Helpers
 
-const clerk_token = "a-long-token-for-the-clerk"
-const other_clerk_token = "a-long-token-for-another-clerk"
+const pat_token = "a-long-token-for-the-clerk"
+const sam_token = "a-long-token-for-another-clerk"
 const welcome = `{"type":"welcome"}`
 
-// Starts the server, and signs a clerk in on the connection named "clerk".
+// Starts an empty server whose clerks are Pat and Sam, and signs Pat in on the connection named
+// "clerk".
 fn with_server(scenario: fn()) {
   scenarios.run(
     main,
-    settings: [
-      "--listen",
-      "127.0.0.1:8090",
-      "CLERK_TOKENS=pat:{clerk_token},sam:{other_clerk_token}",
-    ],
+    settings: ["--listen", "127.0.0.1:8090", "CLERK_TOKENS=pat:{pat_token},sam:{sam_token}"],
     () => {
       expect sign_in_clerk("clerk") == welcome
       scenario()
@@ -49,7 +46,23 @@ fn send(connection: Str, message: Str) -> Text {
   messages_in(write_bytes(connection, frame(message), 10s).bytes()).join("\n")
 }
 
-fn refused(reason: Str) -> Text { json.object().put("error", reason).finish() }
+// The whole refusal, with the punch's number or position if it gives one.
+fn refused(reason: Str, number: Int? = none, position: Int? = none) -> Text {
+  var refusal = json.object().put("error", reason)
+  if number is some(given) { refusal = refusal.put("number", given) }
+  if position is some(given) { refusal = refusal.put("position", given) }
+  refusal.finish()
+}
+
+// This ignores whatever else the refusal says.
+fn is_refused(reply: Str, reason: Str) -> Bool {
+  reply.starts_with(`{"error":` + json.quote(reason))
+}
+
+// The reply of that type which lists these punches.
+fn punch_list(kind: Str, punches: [Text]) -> Text {
+  `{"type":` + json.quote(kind) + `,"punches":[` + punches.join(",") + "]}"
+}
 
 // Drops the named connection, so that the next write opens a new one.
 fn hang_up(connection: Str) {
@@ -57,10 +70,14 @@ fn hang_up(connection: Str) {
   close(connection)
 }
 
+fn clerk_sign_in_message(token: Str) -> Text {
+  json.object().put("type", "clerk").put("token", token).finish()
+}
+
 // Signs in on a new connection of that name.
-fn sign_in_clerk(connection: Str, token: Str = clerk_token) -> Text {
+fn sign_in_clerk(connection: Str, token: Str = pat_token) -> Text {
   hang_up(connection)
-  send(connection, json.object().put("type", "clerk").put("token", token).finish())
+  send(connection, clerk_sign_in_message(token))
 }
 
 fn about_clock(kind: Str, clock: Str) -> Text {
@@ -72,12 +89,13 @@ fn register(clock: Str) -> Text {
   json.parse(send("clerk", about_clock("register", clock))).at("token").text()
 }
 
+fn clock_sign_in_message(clock: Str, token: Str) -> Text {
+  json.object().put("type", "clock").put("clock", clock).put("token", token).finish()
+}
+
 fn sign_in_clock(connection: Str, clock: Str, token: Str) -> Text {
   hang_up(connection)
-  send(
-    connection,
-    json.object().put("type", "clock").put("clock", clock).put("token", token).finish(),
-  )
+  send(connection, clock_sign_in_message(clock, token))
 }
 
 // Registers a clock, signs it in on a connection with its own name, and returns its token.
@@ -255,7 +273,7 @@ test "a stranger can't act as a clerk" {
     expect messages_in(reply.bytes()) == [refused("bad_token")]
     expect reply.is_closed()
 
-    expect send("stranger", about_clock("register", "gate")).starts_with(`{"error":"malformed"`)
+    expect is_refused(send("stranger", about_clock("register", "gate")), "malformed")
     expect register("gate").size == 32
   })
 }
@@ -277,9 +295,8 @@ test "a token signs in only its own clock" {
     (gate_token, _) = (register("gate"), register("yard"))
     expect sign_in_clock("a", "yard", gate_token) == refused("bad_token")
     expect sign_in_clock("b", "nowhere", gate_token) == refused("bad_token")
-    expect sign_in_clock("c", "gate", clerk_token) == refused("bad_token")
-    expect send("d", json.object().put("type", "clerk").put("token", gate_token).finish())
-      == refused("bad_token")
+    expect sign_in_clock("c", "gate", pat_token) == refused("bad_token")
+    expect send("d", clerk_sign_in_message(gate_token)) == refused("bad_token")
   })
 }
 
@@ -301,7 +318,7 @@ test "a clock can't make a clerk's requests, nor a clerk a clock's" {
       ("clerk", confirm_message(jan(7), 0)),
       ("clerk", `{"type":"status"}`),
     )
-    expect send(connection, request).starts_with(`{"error":"malformed"`)
+    expect is_refused(send(connection, request), "malformed")
   })
 }
 
@@ -312,12 +329,12 @@ test "a stranger or a clock gets the same replies, whatever another clock has do
       _ = add_clock("yard")
       expect upload("yard", [punch(1, jan(2), "bo"), punch(3, "9999-01-01T00:00:00Z")])
         == acknowledged([1, 3])
-      expect upload("yard", [punch(1, jan(3), "bo")]) == `{"error":"conflict","number":1}`
+      expect upload("yard", [punch(1, jan(3), "bo")]) == refused("conflict", number: 1)
     }
 
     expect sign_in_clock("stranger", "yard", "a-guess") == refused("bad_token")
     expect upload("gate", [punch(1, jan(1))]) == acknowledged([1])
-    expect confirm("gate", jan(7), 3) == `{"error":"missing","number":2}`
+    expect confirm("gate", jan(7), 3) == refused("missing", number: 2)
     expect status("gate") == `{"type":"status","clock":"gate","last_number":1,"first_missing":2}`
   })
 }
@@ -357,7 +374,7 @@ fn sign_in_many(count: Size, prefix: Str, clock: Str, token: Str) -> List<Text> 
 
 fn expect_no_place(clock: Str, token: Str) {
   hang_up("extra")
-  sign_in = json.object().put("type", "clock").put("clock", clock).put("token", token).finish()
+  sign_in = clock_sign_in_message(clock, token)
   reply = write_bytes("extra", frame(sign_in) + frame(`{"type":"status"}`), 1s)
   expect messages_in(reply.bytes()) == [refused("try_later")]
   expect reply.is_closed()
@@ -380,7 +397,7 @@ test "a clock may have 16 connections with its current token, and a clerk any nu
     for name in open { expect has_type(status(name), "status") }
 
     close(open[0])
-    expect send(open[1], "[]").starts_with(`{"error":"malformed"`)
+    expect is_refused(send(open[1], "[]"), "malformed")
     _ = sign_in_many(2, "again", "gate", token)
     expect_no_place("gate", token)
 
@@ -486,7 +503,7 @@ test "a batch that gives a number to a different punch isn't acknowledged, or sa
 
     different =
       each(punch(1, jan(2)), punch(1, jan(1), "bo"), punch(1, jan(1)).replace("start", "stop"))
-    expect upload("gate", [punch(2, jan(2)), different]) == `{"error":"conflict","number":1}`
+    expect upload("gate", [punch(2, jan(2)), different]) == refused("conflict", number: 1)
     expect status("gate").contains(`"last_number":1`)
   })
 }
@@ -494,7 +511,7 @@ test "a batch that gives a number to a different punch isn't acknowledged, or sa
 test "a batch that disagrees with itself isn't acknowledged, or saved" {
   with_server(() => {
     _ = add_clock("gate")
-    expect upload("gate", [punch(1, jan(1)), punch(1, jan(2))]) == `{"error":"conflict","number":1}`
+    expect upload("gate", [punch(1, jan(1)), punch(1, jan(2))]) == refused("conflict", number: 1)
     expect status("gate")
       == `{"type":"status","clock":"gate","last_number":0,"conflict":1,"disputed":`
         + punch(1, jan(2))
@@ -524,7 +541,7 @@ test "a punch that's out of range is malformed" {
       punch(1, jan(1), ""),
       punch(1, jan(1), "x".repeat(129)),
     )
-    expect upload("gate", [bad]).starts_with(`{"error":"malformed"`)
+    expect is_refused(upload("gate", [bad]), "malformed")
   })
 }
 
@@ -560,11 +577,11 @@ test "a confirmation needs every number, and has to cite the last" {
     _ = add_clock("gate")
     expect has_type(confirm("gate", jan(1), 0), "confirmed")
     expect upload("gate", [punch(1, jan(2)), punch(3, jan(4))]) == acknowledged([1, 3])
-    expect confirm("gate", jan(5), 3) == `{"error":"missing","number":2}`
-    expect confirm("gate", jan(5), 1) == `{"error":"not_last","number":3}`
+    expect confirm("gate", jan(5), 3) == refused("missing", number: 2)
+    expect confirm("gate", jan(5), 1) == refused("not_last", number: 3)
 
     expect upload("gate", [punch(2, jan(3))]) == acknowledged([2])
-    expect confirm("gate", jan(5), 4) == `{"error":"missing","number":4}`
+    expect confirm("gate", jan(5), 4) == refused("missing", number: 4)
     expect status("gate").contains(jan(1))
     expect confirm("gate", jan(5), 3)
       == `{"type":"confirmed","through":"2026-01-05T00:00:00.000Z","last_number":3}`
@@ -632,7 +649,7 @@ test "a number that goes missing after a confirmation holds a period up" {
 
 test "periods close in order, never in the future, and only once" {
   with_server(() => {
-    expect close_period("{Clock.now() + 1m}").starts_with(`{"error":"future"`)
+    expect is_refused(close_period("{Clock.now() + 1m}"), "future")
     first = close_period(jan(7))
     expect first.starts_with(
       `{"type":"closed","cutoff":"2026-01-07T00:00:00.000Z","closed_by":"pat",`
@@ -659,7 +676,7 @@ test "a clock that was reset holds a period up, even if its numbers happen to ad
     expect upload("gate", [punch(1, jan(1))]) == acknowledged([1])
     expect has_type(confirm("gate", jan(7), 1), "confirmed")
 
-    conflict = `{"error":"conflict","number":1}`
+    conflict = refused("conflict", number: 1)
     expect upload("gate", [punch(1, jan(6))]) == conflict
     restart_after_power_loss()
     expect sign_in_clock("gate", "gate", token) == welcome
@@ -884,7 +901,7 @@ test "retiring needs a reason, is final, and doesn't free the name" {
     expect retire("gate", "another reason") == first
     expect send("clerk", about_clock("register", "gate")) == refused("name_taken")
     expect retire("yard") == refused("unknown_clock")
-    expect retire("gate", " ").starts_with(`{"error":"malformed"`)
+    expect is_refused(retire("gate", " "), "malformed")
   })
 }
 
@@ -984,11 +1001,11 @@ test "a conflict lasts until a clerk ends it, though the clock resends the first
   with_server(() => {
     token = add_clock("gate")
     expect upload("gate", [by_ann(1)]) == acknowledged([1])
-    expect upload("gate", [by_bo(1)]) == conflict_over(1)
+    expect upload("gate", [by_bo(1)]) == refused("conflict", number: 1)
     restart_after_power_loss()
     expect sign_in_clock("gate", "gate", token) == welcome
-    expect upload("gate", [by_ann(1)]) == conflict_over(1)
-    expect confirm("gate", feb(1), 1) == conflict_over(1)
+    expect upload("gate", [by_ann(1)]) == refused("conflict", number: 1)
+    expect confirm("gate", feb(1), 1) == refused("conflict", number: 1)
 
     in_conflict =
       `{"type":"status","clock":"gate","last_number":1,"conflict":1,"disputed":` + by_bo(1) + "}"
@@ -1002,7 +1019,7 @@ test "a conflict lasts until a clerk ends it, though the clock resends the first
     expect close_period(jan(31)) == held_up([("gate", "unconfirmed")])
     expect has_type(confirm("gate", feb(1), 1), "confirmed")
     expect has_type(close_period(jan(31)), "closed")
-    expect fetch_page(jan(31)) == [by_ann(1).replace("\{", `{"clock":"gate",`)]
+    expect fetch_page(jan(31)) == [as_fetched("gate", by_ann(1))]
     expect fetch_aside().is_empty()
   })
 }
@@ -1011,7 +1028,7 @@ test "a clash between two new punches in a batch holds a period up" {
   with_server(() => {
     _ = add_clock("gate")
     expect has_type(confirm("gate", feb(1), 0), "confirmed")
-    expect upload("gate", [by_ann(1), by_bo(1)]) == conflict_over(1)
+    expect upload("gate", [by_ann(1), by_bo(1)]) == refused("conflict", number: 1)
     expect close_period(jan(31)) == held_up([("gate", "conflict")])
     expect status("gate").contains(`"last_number":0,`)
     expect status("gate").ends_with(`"conflict":1,"disputed":` + by_bo(1) + "}")
@@ -1022,32 +1039,31 @@ test "a conflict keeps its number, even on a retired clock, and a later clash be
   with_server(() => {
     _ = add_clock("gate")
     expect upload("gate", [by_ann(1), by_bo(2)]) == acknowledged([1, 2])
-    for number in [1, 2] { expect upload("gate", [by_cy(number)]) == conflict_over(1) }
+    for number in [1, 2] {
+      expect upload("gate", [by_cy(number)]) == refused("conflict", number: 1)
+    }
+
     expect status("gate").ends_with(`"conflict":1,"disputed":` + by_cy(1) + "}")
 
     _ = retire("gate")
-    expect upload("gate", [by_cy(3)]) == conflict_over(1)
+    expect upload("gate", [by_cy(3)]) == refused("conflict", number: 1)
     expect has_type(end_conflict("gate", 1), "status")
     expect upload("gate", [by_cy(3)]) == acknowledged([3])
     expect labels(fetch_aside()) == ["gate 3 retired_clock"]
-    expect upload("gate", [by_cy(2)]) == conflict_over(2)
+    expect upload("gate", [by_cy(2)]) == refused("conflict", number: 2)
 
     expect end_conflict("nowhere", 1) == refused("unknown_clock")
-    expect send("gate", end_conflict_message("gate", 2)).starts_with(`{"error":"malformed"`)
+    expect is_refused(send("gate", end_conflict_message("gate", 2)), "malformed")
   })
 }
 
 // ## Numbers that were only cited
 
-fn missing(number: Int) -> Text {
-  json.object().put("error", "missing").put("number", number).finish()
-}
-
 test "a number that a refused confirmation cited holds a period up until it arrives" {
   with_server(() => {
     token = add_clock("gate")
     expect has_type(confirm("gate", feb(1), 0), "confirmed")
-    expect confirm("gate", feb(1), 2) == missing(1)
+    expect confirm("gate", feb(1), 2) == refused("missing", number: 1)
     restart_after_power_loss()
     expect sign_in_clock("gate", "gate", token) == welcome
     expect close_period(jan(31)) == held_up([("gate", "missing")])
@@ -1067,8 +1083,8 @@ test "a garbled number holds a period up only until the clock confirms that time
   with_server(() => {
     _ = add_clock("gate")
     expect has_type(confirm("gate", feb(1), 0), "confirmed")
-    expect confirm("gate", feb(1), 9_000_000) == missing(1)
-    expect confirm("gate", "2999-01-01T00:00:00Z", 0).starts_with(`{"error":"future"`)
+    expect confirm("gate", feb(1), 9_000_000) == refused("missing", number: 1)
+    expect is_refused(confirm("gate", "2999-01-01T00:00:00Z", 0), "future")
     expect close_period(jan(31)) == held_up([("gate", "missing")])
 
     expect has_type(confirm("gate", feb(1), 0), "confirmed")
@@ -1082,7 +1098,7 @@ test "a delayed confirmation for an earlier time leaves a gap as it is, even aft
   with_server(() => {
     token = add_clock("gate")
     expect has_type(confirm("gate", apr(1), 0), "confirmed")
-    expect confirm("gate", apr(3), 5) == missing(1)
+    expect confirm("gate", apr(3), 5) == refused("missing", number: 1)
     restart_after_power_loss()
     expect sign_in_clock("gate", "gate", token) == welcome
 
@@ -1109,8 +1125,8 @@ test "a confirmation for an earlier time can raise the cited number, but not low
   with_server(() => {
     _ = add_clock("gate")
     expect has_type(confirm("gate", apr(1), 0), "confirmed")
-    expect confirm("gate", mar(1), 3) == missing(1)
-    expect confirm("gate", mar(2), 1) == missing(1)
+    expect confirm("gate", mar(1), 3) == refused("missing", number: 1)
+    expect confirm("gate", mar(2), 1) == refused("missing", number: 1)
     expect upload("gate", [by_ann(1)]) == acknowledged([1])
     expect status("gate").contains(`"first_missing":2,`)
     expect close_period(jan(31)) == held_up([("gate", "missing")])
@@ -1124,7 +1140,7 @@ test "a confirmation for an earlier time can raise the cited number, but not low
 test "a number that's only cited doesn't count toward the quota of gaps" {
   with_server(() => {
     _ = add_clock("gate")
-    expect confirm("gate", feb(1), 10_000_000) == missing(1)
+    expect confirm("gate", feb(1), 10_000_000) == refused("missing", number: 1)
     evens = List.filled_by(1_000, i => punch(2 * i + 2, jan(1)))
     expect has_type(upload("gate", evens), "acknowledged")
   })
@@ -1151,12 +1167,6 @@ fn with_second(request: Str, second: Str) -> Text {
 
 fn settle_second(positions: [Int], action: Str, note: Str = "late") -> Text {
   send("clerk", with_second(settle_message(positions, action, note), "true"))
-}
-
-fn settled(punches: [Text]) -> Text { `{"type":"settled","punches":[` + punches.join(",") + "]}" }
-
-fn refused_at(reason: Str, position: Int) -> Text {
-  json.object().put("error", reason).put("position", position).finish()
 }
 
 // Shortens each punch's settlement, as in "dismiss pat late". It's empty if there's none.
@@ -1203,7 +1213,7 @@ test "a dismissal records who, when and why, for good, and pays nothing" {
     asked_at = Clock.now()
     reply = settle([2], "dismiss")
     dismissed = fetch_aside()[1]
-    expect reply == settled([dismissed])
+    expect reply == punch_list("settled", [dismissed])
 
     at = json.parse(dismissed).at("aside").at("settled").at("at").text()
     expect time.parse(at) is some(moment) and asked_at <= moment <= Clock.now()
@@ -1213,7 +1223,8 @@ test "a dismissal records who, when and why, for good, and pays nothing" {
     restart_after_power_loss()
     expect sign_in_clock("gate", "gate", token) == welcome
     expect upload("gate", [by_bo(2)]) == acknowledged([2])
-    expect settle([3, 2], "dismiss", "again") == settled([fetch_aside()[2], dismissed])
+    expect settle([3, 2], "dismiss", "again")
+      == punch_list("settled", [fetch_aside()[2], dismissed])
     expect settlements(fetch_aside()) == ["", "dismiss pat late", "dismiss pat again"]
     expect has_type(close_period(feb(28)), "closed")
     expect fetch_page(jan(31)).is_empty() and fetch_page(feb(28)).is_empty()
@@ -1224,7 +1235,7 @@ test "a request with a position past the end of the list settles nothing" {
   after_january(_ => {
     expect upload("gate", [by_ann(1)]) == acknowledged([1])
     position = each(2, Int.max_value())
-    expect settle([1, position, 3], "dismiss") == refused_at("unknown_position", position)
+    expect settle([1, position, 3], "dismiss") == refused("unknown_position", position: position)
     expect settlements(fetch_aside()) == [""]
   })
 }
@@ -1246,7 +1257,7 @@ test "a request to settle that's out of range, or from a clock, is malformed" {
       ("clerk", with_second(settle_message([1], action), "null")),
       ("gate", settle_message([1], action)),
     )
-    expect send(connection, request).starts_with(`{"error":"malformed"`)
+    expect is_refused(send(connection, request), "malformed")
     expect sign_in_clerk("clerk") == welcome
     expect settlements(fetch_aside()) == [""]
   })
@@ -1288,7 +1299,7 @@ test "a period keeps the count of punches, of any date, that were unsettled when
 test "a carried stray is in the next period, with its own time, and a dismissed one is in none" {
   after_january(_ => {
     expect upload("gate", [by_ann(1), by_bo(2), february_punch(3)]) == acknowledged([1, 2, 3])
-    expect settle([2], "carry") == settled(fetch_aside()[1..])
+    expect settle([2], "carry") == punch_list("settled", fetch_aside()[1..])
     expect settlements(fetch_aside()) == ["", "carry pat late"]
     expect has_type(settle([1], "dismiss"), "settled")
     restart_after_power_loss()
@@ -1297,7 +1308,7 @@ test "a carried stray is in the next period, with its own time, and a dismissed 
     page = fetch_page(feb(28))
     expect labels(page) == ["gate 2 closed_period", "gate 3"]
     expect json.parse(page[0]).at("at").text() == "2026-01-13T08:00:00.000Z"
-    expect page[1] == february_punch(3).replace("\{", `{"clock":"gate",`)
+    expect page[1] == as_fetched("gate", february_punch(3))
     expect fetch_page(feb(28), after: page[0]) == page[1..]
 
     expect close_and_count(mar(31)) is none
@@ -1325,17 +1336,17 @@ test "settling is all or nothing, and a punch that's carried again is paid once"
     expect upload("gate", [by_ann(1), by_bo(2)]) == acknowledged([1, 2])
     expect has_type(settle([1], "carry"), "settled")
     first = fetch_aside()[0]
-    expect settle([2, 1, 9], "dismiss") == refused_at("already_settled", 1)
-    expect settle([2, 9], "carry") == refused_at("unknown_position", 9)
+    expect settle([2, 1, 9], "dismiss") == refused("already_settled", position: 1)
+    expect settle([2, 9], "carry") == refused("unknown_position", position: 9)
     expect positions_of(fetch_unsettled()) == [2]
-    expect settle([2, 1], "carry", "again") == settled([fetch_aside()[1], first])
+    expect settle([2, 1], "carry", "again") == punch_list("settled", [fetch_aside()[1], first])
     expect settlements(fetch_aside()) == ["carry pat late", "carry pat again"]
     expect upload("gate", [by_ann(1), by_bo(2)]) == acknowledged([1, 2])
 
     expect close_and_count(feb(28)) is none
     page = fetch_page(feb(28))
     expect labels(page) == ["gate 1 closed_period", "gate 2 closed_period"]
-    expect settle([1], "carry") == settled(page[..1])
+    expect settle([1], "carry") == punch_list("settled", page[..1])
     expect settlements(page[..1]) == ["carry pat late {feb(28)}"]
     expect close_and_count(mar(31)) is none and fetch_page(mar(31)).is_empty()
   })
@@ -1348,10 +1359,10 @@ test "a duplicate can be dismissed, but not carried" {
     expect upload("yard", [by_ann(1)]) == acknowledged([1])
     expect has_type(confirm("yard", apr(1), 1), "confirmed")
     expect labels(fetch_aside()) == ["gate 1 closed_period", "yard 1 duplicate"]
-    expect settle([1, 2], "carry") == refused_at("duplicate", 2)
-    expect settle([2], "carry") == refused_at("duplicate", 2)
+    expect settle([1, 2], "carry") == refused("duplicate", position: 2)
+    expect settle([2], "carry") == refused("duplicate", position: 2)
     expect has_type(settle([1], "carry"), "settled") and has_type(settle([2], "dismiss"), "settled")
-    expect settle([2], "carry") == refused_at("already_settled", 2)
+    expect settle([2], "carry") == refused("already_settled", position: 2)
     expect close_and_count(feb(28)) is none
     expect labels(fetch_page(feb(28))) == ["gate 1 closed_period"]
   })
@@ -1363,7 +1374,7 @@ test "a retired clock's punch is carried into a period that reaches its time" {
     expect upload("gate", [february_punch(1), march_punch(2), punch(3, "2999-01-01T00:00:00Z")])
       == acknowledged([1, 2, 3])
     expect labels(fetch_aside()) == [1, 2, 3].map(n => "gate {n} retired_clock")
-    expect settle([1, 2, 3], "carry") == refused_at("future_date", 3)
+    expect settle([1, 2, 3], "carry") == refused("future_date", position: 3)
     expect has_type(settle([1, 2], "carry"), "settled")
 
     expect close_and_count(feb(28)) == 1
@@ -1381,9 +1392,9 @@ test "a punch from the future is carried once its time has come, even into the f
     for clock in ["gate", "yard"] { _ = add_clock(clock) }
     at = "{Clock.now() + 25h}"
     for clock in ["gate", "yard"] { expect upload(clock, [punch(1, at)]) == acknowledged([1]) }
-    expect settle([2, 1], "carry") == refused_at("duplicate", 2)
+    expect settle([2, 1], "carry") == refused("duplicate", position: 2)
     move_clock(24h)
-    expect settle([1, 2], "carry") == refused_at("future_date", 1)
+    expect settle([1, 2], "carry") == refused("future_date", position: 1)
     move_clock(2h)
     reply = settle([1], "carry")
     move_clock(-2h)
@@ -1485,10 +1496,6 @@ fn unsettle(positions: [Int], note: Str = "slip") -> Text {
   send("clerk", unsettle_message(positions, note))
 }
 
-fn unsettled_reply(punches: [Text]) -> Text {
-  `{"type":"unsettled","punches":[` + punches.join(",") + "]}"
-}
-
 // Shortens each punch's `taken_back`, as in "sam slip dismiss pat late", or "" if it has none.
 fn take_backs(punches: [Text]) -> List<Text> {
   punches.map(text => {
@@ -1520,7 +1527,7 @@ test "a dismissal that's taken back stays on record, and its punch can be carrie
 
     restart_after_power_loss()
     listed = fetch_unsettled()
-    expect reply == unsettled_reply(listed)
+    expect reply == punch_list("unsettled", listed)
     at = json.parse(listed[0]).at("aside").at("taken_back").at("at").text()
     expect time.parse(at) is some(moment) and asked_at <= moment <= Clock.now()
     record = `,"taken_back":{"by":"pat","at":"` + at + `","note":"slip","was":` + dismissal + "}}}"
@@ -1546,7 +1553,7 @@ test "a carry that's taken back pays nothing, and repeating that keeps the first
 
     expect close_and_count(feb(28)) == 1
     expect numbers_of(fetch_page(feb(28))) == [1, 3]
-    expect reply == unsettled_reply(fetch_unsettled())
+    expect reply == punch_list("unsettled", fetch_unsettled())
     expect take_backs(fetch_aside()) == ["", "pat slip carry pat late"]
   })
 }
@@ -1554,7 +1561,7 @@ test "a carry that's taken back pays nothing, and repeating that keeps the first
 test "a second settlement is final, and taking back is all or nothing" {
   with_two_strays(_ => {
     expect has_type(settle([1], "dismiss"), "settled")
-    expect unsettle([2, 1]) == unsettled_reply(fetch_aside().reversed())
+    expect unsettle([2, 1]) == punch_list("unsettled", fetch_aside().reversed())
     expect take_backs(fetch_aside()) == ["pat slip dismiss pat late", ""]
 
     wait(1s)
@@ -1565,16 +1572,16 @@ test "a second settlement is final, and taking back is all or nothing" {
     expect first.at("aside").at("settled").at("at").text()
       > first.at("aside").at("taken_back").at("was").at("at").text()
 
-    expect unsettle([2, 1, 9]) == refused_at("final", 1)
+    expect unsettle([2, 1, 9]) == refused("final", position: 1)
     for position in [3, 9, Int.max_value()] {
-      expect unsettle([2, position, 1]) == refused_at("unknown_position", position)
+      expect unsettle([2, position, 1]) == refused("unknown_position", position: position)
     }
 
     expect fetch_aside() == listed
     expect settlements(listed) == ["dismiss pat late", "dismiss pat late"]
     expect take_backs(listed) == ["pat slip dismiss pat late", ""]
-    expect settle([1], "carry") == refused_at("already_settled", 1)
-    expect unsettle([2]) == unsettled_reply(fetch_unsettled())
+    expect settle([1], "carry") == refused("already_settled", position: 1)
+    expect unsettle([2]) == punch_list("unsettled", fetch_unsettled())
   })
 }
 
@@ -1583,11 +1590,11 @@ test "a carry is final once its period has closed" {
     expect has_type(settle([1], "carry"), "settled") and has_type(settle([2], "dismiss"), "settled")
     expect close_and_count(feb(28)) is none
     (as_closed, listed) = (fetch_page(feb(28)), fetch_aside())
-    expect unsettle([2, 1, 9]) == refused_at("final", 1)
+    expect unsettle([2, 1, 9]) == refused("final", position: 1)
 
-    expect settle([1], "carry") == settled(listed[..1])
+    expect settle([1], "carry") == punch_list("settled", listed[..1])
     expect close_and_count(mar(31)) is none
-    expect unsettle([1]) == refused_at("final", 1)
+    expect unsettle([1]) == refused("final", position: 1)
     expect fetch_page(feb(28)) == as_closed and fetch_page(mar(31)).is_empty()
     expect fetch_aside() == listed
   })
@@ -1600,7 +1607,7 @@ test "a carry can be taken back after a close whose cutoff didn't reach its punc
       == acknowledged([1, 2])
     expect has_type(settle([1, 2], "carry"), "settled")
     expect close_and_count(feb(28)) is none
-    expect unsettle([2, 1]) == refused_at("final", 1)
+    expect unsettle([2, 1]) == refused("final", position: 1)
     expect has_type(unsettle([2]), "unsettled")
     expect close_and_count(mar(31)) == 1 and fetch_page(mar(31)).is_empty()
   })
@@ -1616,8 +1623,8 @@ test "a duplicate still can't be carried, but its first copy can once that's uns
     expect close_and_count(feb(28)) is none
 
     expect has_type(unsettle([3, 1]), "unsettled")
-    expect settle([3], "carry") == refused_at("stale", 3)
-    expect settle_second([3], "carry") == refused_at("duplicate", 3)
+    expect settle([3], "carry") == refused("stale", position: 3)
+    expect settle_second([3], "carry") == refused("duplicate", position: 3)
     expect has_type(settle_second([1], "carry"), "settled")
     expect close_and_count(mar(31)) == 1
     expect labels(fetch_page(mar(31))) == ["gate 1 closed_period"]
@@ -1640,7 +1647,7 @@ test "a request to unsettle that's out of range, or from a clock, is malformed" 
       ("clerk", `{"type":"unsettle","positions":[1]}`),
       ("gate", unsettle_message([1])),
     )
-    expect send(connection, request).starts_with(`{"error":"malformed"`)
+    expect is_refused(send(connection, request), "malformed")
     expect sign_in_clerk("clerk") == welcome
     expect settlements(fetch_aside()) == ["dismiss pat late", ""]
   })
@@ -1650,12 +1657,12 @@ test "a settle that's repeated after another clerk took it back is refused" {
   with_two_strays(_ => {
     action = each("dismiss", "carry")
     expect has_type(settle([1], action), "settled")
-    expect sign_in_clerk("sam", other_clerk_token) == welcome
+    expect sign_in_clerk("sam", sam_token) == welcome
     expect has_type(send("sam", unsettle_message([1])), "unsettled")
 
     restart_after_power_loss()
     for positions in [run_of(1, 1), [2, 1]] {
-      expect settle(positions, action) == refused_at("stale", 1)
+      expect settle(positions, action) == refused("stale", position: 1)
     }
 
     expect positions_of(fetch_unsettled()) == [1, 2]
@@ -1666,17 +1673,17 @@ test "a second settlement has to be asked for, and `second` is ignored once a pu
   after_january(_ => {
     expect upload("gate", [by_ann(1), by_bo(2)]) == acknowledged([1, 2])
     expect has_type(settle([1], "dismiss"), "settled")
-    expect sign_in_clerk("sam", other_clerk_token) == welcome
+    expect sign_in_clerk("sam", sam_token) == welcome
     expect has_type(send("sam", unsettle_message([1])), "unsettled")
-    expect settle_second([1, 2], "carry") == refused_at("stale", 2)
+    expect settle_second([1, 2], "carry") == refused("stale", position: 2)
     expect positions_of(fetch_unsettled()) == [1, 2]
 
     reply = send("sam", with_second(settle_message([1], "carry"), "true"))
-    expect reply == settled(fetch_aside()[..1])
+    expect reply == punch_list("settled", fetch_aside()[..1])
     expect settlements(fetch_aside()) == ["carry sam late", ""]
     expect settle_second([1], "carry") == reply and settle([1], "carry") == reply
-    expect settle([1], "dismiss") == refused_at("already_settled", 1)
-    expect unsettle([1]) == refused_at("final", 1)
+    expect settle([1], "dismiss") == refused("already_settled", position: 1)
+    expect unsettle([1]) == refused("final", position: 1)
     expect close_and_count(feb(28)) == 1
     expect labels(fetch_page(feb(28))) == ["gate 1 closed_period"]
   })
@@ -1687,7 +1694,7 @@ test "a second settlement has to be asked for, and `second` is ignored once a pu
 fn with_microseconds(sent: Text) -> Text { sent.replace(".000Z", ".123456Z") }
 
 // A punch as `fetch` gives it, without any `aside`.
-fn from_clock(clock: Str, sent: Str) -> Text {
+fn as_fetched(clock: Str, sent: Str) -> Text {
   `{"clock":` + json.quote(clock) + "," + sent.trim_prefix("\{")
 }
 
@@ -1699,7 +1706,7 @@ test "a fetch carries on only from a punch of its period, by its clock, number a
     expect has_type(confirm("gate", apr(1), 3), "confirmed")
     for cutoff in [jan(31), feb(28)] { expect has_type(close_period(cutoff), "closed") }
 
-    [a, b, c] = sent.map(it => from_clock("gate", it)) else panic("there are three")
+    [a, b, c] = sent.map(it => as_fetched("gate", it)) else panic("there are three")
     for after in [a, a.replace("08:00:00.123456Z", "09:00:00.123456+01:00")] {
       expect fetch_page(jan(31), after) == [b]
     }
@@ -1726,7 +1733,7 @@ test "a fetch carries on from a stray only in the period that it was carried int
     expect has_type(settle([1], "carry"), "settled")
     expect has_type(close_period(feb(28)), "closed")
 
-    [a, b, c] = sent.map(it => from_clock("gate", it)) else panic("there are three")
+    [a, b, c] = sent.map(it => as_fetched("gate", it)) else panic("there are three")
     page = fetch_page(feb(28))
     expect labels(page) == ["gate 1 closed_period", "gate 3"]
     for after in [page[0], a] { expect fetch_page(feb(28), after) == [c] }
@@ -1752,7 +1759,7 @@ test "an upload, a confirmation or a close is malformed if its year in UTC isn't
       ("gate", confirm_message(at, 0)),
       ("clerk", close_message(at)),
     )
-    expect send(connection, request).starts_with(`{"error":"malformed"`)
+    expect is_refused(send(connection, request), "malformed")
     expect sign_in_clerk("clerk") == welcome
     expect send("clerk", `{"type":"clocks"}`)
       == `{"type":"clocks","clocks":[{"clock":"gate","last_number":0}]}`
@@ -1765,7 +1772,7 @@ test "the first and last instants of those years are accepted" {
     (first, last) = ("0000-01-01T00:00:00Z", "9999-12-31T23:59:59.999999Z")
     expect upload("gate", [punch(1, first), punch(2, last)]) == acknowledged([1, 2])
     confirm_and_close("gate", first, 2)
-    expect fetch_page(first) == [from_clock("gate", punch(1, "0000-01-01T00:00:00.000Z"))]
+    expect fetch_page(first) == [as_fetched("gate", punch(1, "0000-01-01T00:00:00.000Z"))]
     expect labels(fetch_aside()) == ["gate 2 future_date"] and fetch_aside()[0].contains(last)
   })
 }
@@ -1847,7 +1854,7 @@ test "of two clerks who close at once, each gets a period that doesn't overlap t
     if has_type(replies[0], "closed") {
       expect labels(fetch_page(jan(7))) == ["gate 1"] and labels(fetch_page(jan(14))) == ["gate 2"]
     } else {
-      expect replies[0].starts_with(`{"error":"already_closed"`)
+      expect is_refused(replies[0], "already_closed")
       expect labels(fetch_page(jan(14))) == ["gate 1", "gate 2"]
     }
   })
@@ -1883,7 +1890,7 @@ test "a gap holds a period up, whether an earlier confirmation arrives before it
       () => tasks.all(() => confirm("gate", apr(1), 5), () => confirm("delayed", feb(1), 0)),
     )
 
-    expect latest == missing(1) and has_type(earlier, "confirmed")
+    expect latest == refused("missing", number: 1) and has_type(earlier, "confirmed")
     expect close_period(jan(31)) == held_up([("gate", "missing")])
   })
 }
@@ -1892,17 +1899,17 @@ test "a clash that races the end of a conflict gets the old number, or begins a 
   with_server(() => {
     _ = add_clock("gate")
     expect upload("gate", [by_ann(1), by_bo(2)]) == acknowledged([1, 2])
-    expect upload("gate", [by_cy(1)]) == conflict_over(1)
+    expect upload("gate", [by_cy(1)]) == refused("conflict", number: 1)
     (reply, ended) = simulate(
       only: [],
       () => tasks.all(() => upload("gate", [by_cy(2)]), () => end_conflict("gate", 1)),
     )
 
     expect ended == `{"type":"status","clock":"gate","last_number":2}`
-    if reply == conflict_over(1) {
+    if reply == refused("conflict", number: 1) {
       expect status("gate") == ended
     } else {
-      expect reply == conflict_over(2)
+      expect reply == refused("conflict", number: 2)
       expect status("gate").ends_with(`"conflict":2,"disputed":` + by_cy(2) + "}")
     }
   })
@@ -1911,7 +1918,7 @@ test "a clash that races the end of a conflict gets the old number, or begins a 
 test "of two clerks who settle a punch at once, the first decides, and it's paid once at most" {
   after_january(_ => {
     expect upload("gate", [by_ann(1), by_bo(2)]) == acknowledged([1, 2])
-    expect sign_in_clerk("sam", other_clerk_token) == welcome
+    expect sign_in_clerk("sam", sam_token) == welcome
     action = each("carry", "dismiss")
     (to_pat, to_sam) = simulate(
       only: [],
@@ -1925,12 +1932,18 @@ test "of two clerks who settle a punch at once, the first decides, and it's paid
     pat_won = settlements(aside) == ["carry pat late", "carry pat late"]
     expect pat_won or settlements(aside) == ["{action} sam mine", "{action} sam mine"]
     is_carried = pat_won or action == "carry"
-    expect to_pat == if is_carried { settled(aside) } else { refused_at("already_settled", 1) }
+    expect to_pat
+      == if is_carried {
+        punch_list("settled", aside)
+      } else {
+        refused("already_settled", position: 1)
+      }
+
     expect to_sam
       == if pat_won and action == "dismiss" {
-        refused_at("already_settled", 2)
+        refused("already_settled", position: 2)
       } else {
-        settled(aside.reversed())
+        punch_list("settled", aside.reversed())
       }
 
     expect close_and_count(feb(28)) is none
@@ -1941,7 +1954,7 @@ test "of two clerks who settle a punch at once, the first decides, and it's paid
 test "a carry that races a close is in that period from the first fetch, or else in the next" {
   after_january(_ => {
     expect upload("gate", [by_ann(1)]) == acknowledged([1])
-    expect sign_in_clerk("sam", other_clerk_token) == welcome
+    expect sign_in_clerk("sam", sam_token) == welcome
     (reply, (unsettled, as_closed)) = simulate(
       only: [],
       () => tasks.all(
@@ -1960,7 +1973,7 @@ test "a carry that races a close is in that period from the first fetch, or else
 test "a repeated settle gets no reply while the first is still on its way to the disk" {
   after_january(_ => {
     expect upload("gate", [by_ann(1)]) == acknowledged([1])
-    expect sign_in_clerk("sam", other_clerk_token) == welcome
+    expect sign_in_clerk("sam", sam_token) == welcome
     set_disk_fault(:slow(3s))
     message = frame(settle_message([1], "carry"))
     for clerk in ["clerk", "sam"] { expect write_bytes(clerk, message, 500ms).bytes().is_empty() }
@@ -1971,14 +1984,14 @@ test "a repeated settle gets no reply while the first is still on its way to the
 test "of two clerks who take a settlement back at once, the first is on record" {
   with_two_strays(_ => {
     expect has_type(settle([1, 2], "carry"), "settled")
-    expect sign_in_clerk("sam", other_clerk_token) == welcome
+    expect sign_in_clerk("sam", sam_token) == welcome
     replies = simulate(
       only: [],
       () => tasks.all(() => unsettle([1, 2]), () => send("sam", unsettle_message([2, 1], "mine"))),
     )
 
     listed = fetch_unsettled()
-    expect replies == (unsettled_reply(listed), unsettled_reply(listed.reversed()))
+    expect replies == (punch_list("unsettled", listed), punch_list("unsettled", listed.reversed()))
     expect take_backs(listed) == ["pat slip carry pat late", "pat slip carry pat late"]
       or take_backs(listed) == ["sam mine carry pat late", "sam mine carry pat late"]
   })
@@ -1987,14 +2000,14 @@ test "of two clerks who take a settlement back at once, the first is on record" 
 test "a settle that's repeated while another clerk takes it back leaves the punch unsettled" {
   with_two_strays(_ => {
     first = settle([1], "dismiss")
-    expect sign_in_clerk("sam", other_clerk_token) == welcome
+    expect sign_in_clerk("sam", sam_token) == welcome
     (to_pat, to_sam) = simulate(
       only: [],
       () => tasks.all(() => settle([1], "dismiss"), () => send("sam", unsettle_message([1]))),
     )
 
-    expect to_pat == first or to_pat == refused_at("stale", 1)
-    expect to_sam == unsettled_reply(fetch_aside()[..1])
+    expect to_pat == first or to_pat == refused("stale", position: 1)
+    expect to_sam == punch_list("unsettled", fetch_aside()[..1])
     expect positions_of(fetch_unsettled()) == [1, 2]
   })
 }
@@ -2002,7 +2015,7 @@ test "a settle that's repeated while another clerk takes it back leaves the punc
 test "a carry that's taken back during a close is in no period, or else is final" {
   with_two_strays(_ => {
     expect has_type(settle([1, 2], "carry"), "settled")
-    expect sign_in_clerk("sam", other_clerk_token) == welcome
+    expect sign_in_clerk("sam", sam_token) == welcome
     (reply, (unsettled, as_closed)) = simulate(
       only: [],
       () => tasks.all(
@@ -2015,7 +2028,7 @@ test "a carry that's taken back during a close is in no period, or else is final
     if has_type(reply, "unsettled") {
       expect unsettled == 1 and numbers_of(as_closed) == [2, 3]
     } else {
-      expect reply == refused_at("final", 1)
+      expect reply == refused("final", position: 1)
       expect unsettled is none and numbers_of(as_closed) == [1, 2, 3]
     }
   })
@@ -2024,7 +2037,7 @@ test "a carry that's taken back during a close is in no period, or else is final
 test "a repeated unsettle gets no reply while the first is still on its way to the disk" {
   with_two_strays(_ => {
     expect has_type(settle([1], "carry"), "settled")
-    expect sign_in_clerk("sam", other_clerk_token) == welcome
+    expect sign_in_clerk("sam", sam_token) == welcome
     set_disk_fault(:slow(3s))
     message = frame(unsettle_message([1]))
     for clerk in ["clerk", "sam"] { expect write_bytes(clerk, message, 500ms).bytes().is_empty() }
@@ -2080,7 +2093,7 @@ test "whatever fails, a conflict or a gap that the clock was told of holds a per
     reply = simulate(() => send("gate", request))
 
     restart_after_power_loss()
-    if reply == json.object().put("error", reason).put("number", 1).finish() {
+    if reply == refused(reason, number: 1) {
       expect close_period(jan(31)) == held_up([("gate", reason)])
     }
 
@@ -2112,7 +2125,7 @@ test "whatever fails, a carry is saved whole or not at all, and repeating it pay
     restart_after_power_loss()
     saved = fetch_aside()
     was_saved = settlements(saved) != ["", ""]
-    if has_type(reply, "settled") { expect reply == settled(saved) }
+    if has_type(reply, "settled") { expect reply == punch_list("settled", saved) }
     expect has_type(settle([1, 2], "carry", "again"), "settled")
     for cutoff in [feb(28), mar(31)] { expect close_and_count(cutoff) is none }
 
@@ -2130,7 +2143,7 @@ test "whatever fails, a carry is taken back with its record, or not at all" {
 
     restart_after_power_loss()
     was_saved = fetch_aside() != carried
-    if has_type(reply, "unsettled") { expect reply == unsettled_reply(fetch_unsettled()) }
+    if has_type(reply, "unsettled") { expect reply == punch_list("unsettled", fetch_unsettled()) }
     expect has_type(unsettle([1, 2], "again"), "unsettled")
 
     record = "pat {if was_saved { "slip" } else { "again" }} carry pat late"
@@ -2146,6 +2159,8 @@ type Few = Int where 1 <= it <= 4  // With so few numbers and days, steps often 
 
 type FewPunches = List<(Few, Few)> where it.size <= 3  // each one's number and day
 
+type Action = dismiss | carry
+
 type Step =
   | send(site: Site, number: Few, day: Few)
   | send_batch(site: Site, FewPunches)
@@ -2156,8 +2171,8 @@ type Step =
   | catch_up(day: Few)
   | close(day: Few)
   | retire(site: Site)
-  | settle(is_carry: Bool, first: Few, second: Few, is_second: Bool)
-  | unsettle(first: Few, second: Few)
+  | settle(Action, position: Few, other_position: Few, is_second: Bool)
+  | unsettle(position: Few, other_position: Few)
   | lose_power
 
 type Steps = List<Step> where it.size <= 20
@@ -2224,7 +2239,7 @@ fn Model.send_batch(edit self, site: Site, batch: [(Int, Int)]) {
   }
 
   if clock.disputed is some((number, _)) {
-    expect reply == conflict_over(number)
+    expect reply == refused("conflict", number: number)
     return
   }
 
@@ -2245,22 +2260,18 @@ fn Model.send_batch(edit self, site: Site, batch: [(Int, Int)]) {
   }
 }
 
-fn conflict_over(number: Int) -> Text {
-  json.object().put("error", "conflict").put("number", number).finish()
-}
-
 fn Model.confirm(edit self, site: Site, through_day: Int, last_number: Int) {
   edit clock = @clocks[Int(site)]
   reply = confirm(site.name, jan(through_day), last_number)
   if clock.is_retired {
     expect reply == refused("retired")
   } else if clock.disputed is some((number, _)) {
-    expect reply == conflict_over(number)
+    expect reply == refused("conflict", number: number)
   } else if clock.first_missing(last_number) is some(number) {
-    expect reply == missing(number)
+    expect reply == refused("missing", number: number)
     clock.hear(through_day, last_number)
   } else if last_number < clock.last_number() {
-    expect reply.starts_with(`{"error":"not_last"`)
+    expect is_refused(reply, "not_last")
   } else {
     expect has_type(reply, "confirmed")
     clock.hear(through_day, last_number)
@@ -2296,7 +2307,7 @@ fn Model.close(edit self, cutoff_day: Int) {
   if @periods.has(cutoff_day) {
     expect has_type(reply, "closed")
   } else if cutoff_day < @closed_day {
-    expect reply.starts_with(`{"error":"already_closed"`)
+    expect is_refused(reply, "already_closed")
   } else if not holdouts.is_empty() {
     expect reply == held_up(holdouts)
   } else {
@@ -2325,12 +2336,12 @@ fn Model.settle(edit self, action: Str, positions: [Int], is_second: Bool) {
       some(_) => continue
     }
 
-    expect reply == refused_at(refusal, position)
+    expect reply == refused(refusal, position: position)
     return
   }
 
   listed = fetch_aside()
-  expect reply == settled(positions.map(position => listed[position - 1]))
+  expect reply == punch_list("settled", positions.map(position => listed[position - 1]))
   for position in positions {
     edit kept = @aside[position - 1]
     if kept.action is none and action == "carry" { @unpaid.push((kept.day, kept.label)) }
@@ -2348,12 +2359,12 @@ fn Model.unsettle(edit self, positions: [Int]) {
       some(_) => continue
     }
 
-    expect reply == refused_at(refusal, position)
+    expect reply == refused(refusal, position: position)
     return
   }
 
   listed = fetch_aside()
-  expect reply == unsettled_reply(positions.map(position => listed[position - 1]))
+  expect reply == punch_list("unsettled", positions.map(position => listed[position - 1]))
   for position in positions {
     edit kept = @aside[position - 1]
     if kept.action is not none { kept.action_taken_back = kept.action.take() }
@@ -2471,12 +2482,16 @@ test "the server agrees with the model once punches are kept aside" (steps: Step
 
 test "the server agrees with the model once punches are settled" (steps: Steps) {
   set_time_limit(120s)
-  settling: List<Step> = [:settle(true, 1, 2, false), :settle(false, 3, 4, false), :unsettle(3, 3)]
+  settling: List<Step> = [
+    :settle(:carry, 1, 2, false),
+    :settle(:dismiss, 3, 4, false),
+    :unsettle(3, 3),
+  ]
   compare_with_model(keep_four_aside + settling + steps)
 }
 
-fn one_or_two(first: Int, second: Int) -> List<Int> {
-  if first == second { [first] } else { [first, second] }
+fn one_or_two(position: Int, other: Int) -> List<Int> {
+  if position == other { [position] } else { [position, other] }
 }
 
 fn compare_with_model(steps: [Step]) {
@@ -2495,11 +2510,10 @@ fn compare_with_model(steps: [Step]) {
           expect has_type(retire(site.name), "status")
           model.clocks[Int(site)].is_retired = true
         }
-        :settle(is_carry, first, second, is_second) => {
-          action = if is_carry { "carry" } else { "dismiss" }
-          model.settle(action, one_or_two(first, second), is_second)
+        :settle(action, position, other, is_second) => {
+          model.settle(action.name, one_or_two(position, other), is_second)
         }
-        :unsettle(first, second) => model.unsettle(one_or_two(first, second))
+        :unsettle(position, other) => model.unsettle(one_or_two(position, other))
         :lose_power => {
           restart_after_power_loss()
           for i, site in Site.all {
