@@ -2,13 +2,15 @@
 import json
 import tasks
 import server/scenarios { move_clock, wait, write_bytes }
-import /src/main { frame, messages_in, restart_after_power_loss, send, sign_in_clerk, with_server }
+import /src/main {
+  frame, messages_in, restart_after_power_loss, sam_token, send, sign_in_clerk, with_server,
+}
 import ./helpers/replies { acknowledged, has_type, held_up, is_refused, labels, refused, welcome }
 import ./helpers/requests {
   about_clock, close_and_count, close_message, close_period, confirm, fetch_aside, fetch_page,
-  register, retire, settle, sign_in_clock, upload,
+  register, retire, retire_message, settle, sign_in_clock, upload,
 }
-import ./helpers/samples { by_ann, by_bo, feb, jan, mar, punch }
+import ./helpers/samples { apr, by_ann, by_bo, feb, jan, mar, punch }
 import ./helpers/setups { add_clock, after_january }
 
 with scenarios
@@ -118,6 +120,37 @@ test "retiring needs a reason, is final, and doesn't free the name" {
     expect send("clerk", about_clock("register", "gate")) == refused("name_taken")
     expect retire("yard") == refused("unknown_clock")
     expect is_refused(retire("gate", " "), "malformed")
+  })
+}
+
+// Each period that's listed after this time, as JSON.
+fn periods_after(time: Str) -> List<Text> {
+  reply = send("clerk", json.object().put("type", "periods").put("after", time).finish())
+  expect has_type(reply, "periods")
+  json.parse(reply).at("periods").items().map(period => period.json())
+}
+
+test "a second clerk who closes or retires gets the first one's record" {
+  with_server(() => {
+    _ = add_clock("gate")
+    expect has_type(confirm("gate", apr(1), 0), "confirmed")
+    expect sign_in_clerk("sam", sam_token) == welcome
+    january = send("sam", close_message(jan(31)))
+    expect json.parse(january).at("closed_by").text() == "sam"
+    _ = register("yard")
+    expect close_period("2026-01-31T01:00:00+01:00") == january
+
+    retired = send("sam", retire_message("yard", "stolen"))
+    expect retired.contains(`"retired":{"by":"sam",`) and retire("yard", "lost") == retired
+    february = close_period(feb(28))
+    expect json.parse(february).at("closed_by").text() == "pat"
+    expect february.ends_with(`"closed_without":["yard"]}`)
+
+    // The list goes on from any time, and not just from a cutoff.
+    both = [january, february].map(reply => reply.replace(`"type":"closed",`, ""))
+    expect periods_after(jan(15)) == both
+    expect periods_after(feb(10)) == both[1..]
+    expect periods_after(mar(31)).is_empty()
   })
 }
 

@@ -4,7 +4,9 @@ import tasks
 import server/scenarios
 import /src/main { restart_after_power_loss, with_server }
 import ./helpers/replies { acknowledged, has_type, held_up, is_refused, labels, refused, welcome }
-import ./helpers/requests { close_period, confirm, fetch_page, sign_in_clock, status, upload }
+import ./helpers/requests {
+  close_period, confirm, fetch_page, retire, sign_in_clock, status, upload,
+}
 import ./helpers/samples { apr, by_ann, by_bo, feb, february_punch, jan, mar, punch }
 import ./helpers/setups { add_clock }
 
@@ -45,6 +47,21 @@ test "a clock can't confirm the future, and is told the server's time" {
     expect reply.at("error").text() == "future"
     expect not status("gate").contains("confirmed_through")
     expect has_type(confirm("gate", reply.at("now").text(), 0), "confirmed")
+  })
+}
+
+test "a confirmation is refused first as retired, then for a conflict, and then for the future" {
+  with_server(() => {
+    _ = add_clock("gate")
+    far_ahead = "2999-01-01T00:00:00Z"
+    expect upload("gate", [by_ann(1)]) == acknowledged([1])
+    expect is_refused(confirm("gate", far_ahead, 5), "future")
+    expect status("gate") == `{"type":"status","clock":"gate","last_number":1}`
+
+    expect upload("gate", [by_bo(1)]) == refused("conflict", number: 1)
+    expect confirm("gate", far_ahead, 5) == refused("conflict", number: 1)
+    expect has_type(retire("gate"), "status")
+    expect confirm("gate", far_ahead, 5) == refused("retired")
   })
 }
 

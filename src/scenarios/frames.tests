@@ -1,8 +1,12 @@
-// Frames, and how a connection ends.
+// Frames, malformed requests and how a connection ends.
 import server/scenarios { checkpoint, send_sigterm, write_bytes }
-import /src/main { frame, messages_in, sign_in_clerk, with_server }
-import ./helpers/replies { refused, welcome }
-import ./helpers/requests { about_clock, register }
+import /src/main { frame, messages_in, send, sign_in_clerk, with_server }
+import ./helpers/replies { acknowledged, is_refused, refused, welcome }
+import ./helpers/requests {
+  about_clock, clock_sign_in_message, end_conflict_message, register, upload, upload_message,
+}
+import ./helpers/samples { by_ann, by_bo }
+import ./helpers/setups { add_clock }
 
 with scenarios
 
@@ -39,6 +43,36 @@ test "a malformed request closes the connection, and the requests after it aren'
 
     expect sign_in_clerk("clerk") == welcome
     expect register("gate").size == 32
+  })
+}
+
+test "a request with an extra field or a value out of range, or a second sign-in, is malformed" {
+  with_server(() => {
+    token = add_clock("gate")
+    (connection, request) = each(
+      ("gate", upload_message([by_ann(1), by_bo(2).replace("}", `,"site":"north"}`)])),
+      ("gate", upload_message([by_ann(1), by_bo(2).replace("bo", "é".repeat(65))])),
+      ("gate", clock_sign_in_message("gate", token)),
+      ("clerk", about_clock("register", "n".repeat(65))),
+      ("clerk", end_conflict_message("gate", 0)),
+      ("clerk", `{"type":"fetch_aside","after":-1}`),
+    )
+    reply = write_bytes(connection, frame(request), 1s)
+    [message] = messages_in(reply.bytes()) else panic("there should be one reply")
+    expect is_refused(message, "malformed") and reply.is_closed()
+
+    expect sign_in_clerk("clerk") == welcome
+    expect send("clerk", `{"type":"clocks"}`)
+      == `{"type":"clocks","clocks":[{"clock":"gate","last_number":0}]}`
+  })
+}
+
+test "a worker may have 128 bytes, and a sign-in 1,024" {
+  with_server(() => {
+    sign_in = clock_sign_in_message("gate", register("gate")).pad_end(1_024)
+    expect sign_in.size == 1_024 and send("gate", sign_in) == welcome
+    expect upload("gate", [by_ann(1), by_bo(2).replace("bo", "é".repeat(64))])
+      == acknowledged([1, 2])
   })
 }
 

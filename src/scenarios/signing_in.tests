@@ -5,12 +5,15 @@ import /src/main {
   clerk_sign_in_message, frame, hang_up, messages_in, pat_token, restart_after_power_loss, send,
   sign_in_clerk, with_server,
 }
-import ./helpers/replies { acknowledged, has_type, is_refused, refused, welcome }
+import ./helpers/replies {
+  acknowledged, has_type, is_refused, labels, positions_of, refused, welcome,
+}
 import ./helpers/requests {
   about_clock, clock_sign_in_message, close_message, confirm, confirm_message, end_conflict_message,
-  new_token, register, retire, settle_message, sign_in_clock, status, upload, upload_message,
+  fetch_aside, new_token, register, retire, settle_message, sign_in_clock, status, upload,
+  upload_message,
 }
-import ./helpers/samples { Few, jan, punch, Site }
+import ./helpers/samples { apr, by_ann, by_bo, Few, jan, punch, Site }
 import ./helpers/setups { add_clock }
 
 with scenarios
@@ -111,6 +114,22 @@ test "a new token ends the old one, even on a connection that's open" {
     expect sign_in_clock("gate", "gate", old_token) == refused("bad_token")
     expect sign_in_clock("gate", "gate", replacement) == welcome
     expect send("clerk", about_clock("new_token", "yard")) == refused("unknown_clock")
+  })
+}
+
+test "a retired clock that's given a new token can upload only with that one" {
+  with_server(() => {
+    _ = add_clock("gate")
+    expect has_type(retire("gate"), "status")
+    token = new_token("gate")
+    reply = write_bytes("gate", frame(upload_message([by_ann(1)])), 1s)
+    expect messages_in(reply.bytes()) == [refused("bad_token")] and reply.is_closed()
+
+    expect sign_in_clock("gate", "gate", token) == welcome
+    expect upload("gate", [by_bo(2)]) == acknowledged([2])
+    expect confirm("gate", apr(1), 2) == refused("retired")
+    expect status("gate").contains(`"first_missing":1,`)
+    expect labels(fetch_aside()) == ["gate 2 retired_clock"] and positions_of(fetch_aside()) == [1]
   })
 }
 

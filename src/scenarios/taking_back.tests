@@ -3,7 +3,7 @@ import json
 import tasks
 import time
 import server/scenarios { set_disk_fault, wait, write_bytes }
-import /src/main { frame, restart_after_power_loss, sam_token, send, sign_in_clerk }
+import /src/main { frame, restart_after_power_loss, sam_token, send, sign_in_clerk, with_server }
 import ./helpers/replies {
   acknowledged, has_type, is_refused, labels, numbers_of, positions_of, punch_list, refused,
   settlements, take_backs, welcome,
@@ -189,6 +189,23 @@ test "a second settlement has to be asked for, and `second` is ignored once a pu
     expect unsettle([1]) == refused("final", position: 1)
     expect close_and_count(feb(28)) == 1
     expect labels(fetch_page(feb(28))) == ["gate 1 closed_period"]
+  })
+}
+
+test "a carry is refused first as already settled, then as stale, and then for its date" {
+  with_server(() => {
+    _ = add_clock("gate")
+    expect upload("gate", [punch(1, "2999-01-01T00:00:00Z")]) == acknowledged([1])
+    expect positions_of(fetch_aside()) == [1]
+    expect settle_second([1], "carry") == refused("stale", position: 1)
+    expect settle([1], "carry") == refused("future_date", position: 1)
+    expect has_type(settle([1], "dismiss"), "settled")
+    expect settle([1], "carry") == refused("already_settled", position: 1)
+
+    expect has_type(unsettle([1]), "unsettled")
+    expect settle([1], "carry") == refused("stale", position: 1)
+    expect settle_second([1], "carry") == refused("future_date", position: 1)
+    expect has_type(settle_second([1], "dismiss"), "settled")
   })
 }
 

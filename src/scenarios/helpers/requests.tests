@@ -50,11 +50,12 @@ pub fn new_token(clock: Str) -> Text {
   json.parse(send("clerk", about_clock("new_token", clock))).at("token").text()
 }
 
+pub fn retire_message(clock: Str, reason: Str) -> Text {
+  json.object().put("type", "retire").put("clock", clock).put("reason", reason).finish()
+}
+
 pub fn retire(clock: Str, reason: Str = "crushed by a truck") -> Text {
-  send(
-    "clerk",
-    json.object().put("type", "retire").put("clock", clock).put("reason", reason).finish(),
-  )
+  send("clerk", retire_message(clock, reason))
 }
 
 pub fn end_conflict_message(clock: Str, number: Int) -> Text {
