@@ -11,8 +11,9 @@ from pathlib import Path
 
 sys.dont_write_bytecode = True
 sys.path.insert(0, str(Path(__file__).parent.parent / "test"))
-from run import (
-    CUTOFF, Client, fetch_period, new_clerk, punch, register, running_server, settle, unsettle,
+from harness import (
+    CUTOFF, NEXT_CUTOFF, add_clock, fetch_aside, fetch_period, new_token, punch, running_server,
+    settle, sign_in_clerk, sign_in_clock, unsettle,
 )
 
 NAMES = [f"{i:064}" for i in range(10_000)]
@@ -23,13 +24,13 @@ def evens(name):
     return [punch(2 * i, worker=str(int(name))) for i in range(1, 1_001)]
 
 
-def add_clock(name):
-    clock = Client(type="clock", clock=name, token=register(new_clerk(), name))
+def add_clock_with_gaps(name):
+    clock = add_clock(sign_in_clerk(), name)
     clock.expect("acknowledged", type="upload", punches=evens(name))
 
 
 def retire(name):
-    new_clerk().expect("status", type="retire", clock=name, reason="\x01" * 200)
+    sign_in_clerk().expect("status", type="retire", clock=name, reason="\x01" * 200)
 
 
 def for_each_clock(action):
@@ -38,14 +39,14 @@ def for_each_clock(action):
 
 
 with tempfile.TemporaryDirectory() as data, running_server(data) as server:
-    for_each_clock(add_clock)
-    clerk, first = new_clerk(), NAMES[0]
+    for_each_clock(add_clock_with_gaps)
+    clerk, first = sign_in_clerk(), NAMES[0]
     assert clerk.ask(type="register", clock="one-more") == {"error": "too_many_clocks"}
     holdouts = [{"clock": name, "reason": "missing"} for name in NAMES]
     assert clerk.ask(type="close", cutoff=CUTOFF) == {"error": "held_up", "clocks": holdouts}
 
-    token = clerk.expect("token", type="new_token", clock=first)["token"]
-    clock = Client(type="clock", clock=first, token=token)
+    token = new_token(clerk, first)
+    clock = sign_in_clock(first, token)
     clock.expect("acknowledged", type="upload", punches=evens(first))
     assert clock.expect("status", type="status")["first_missing"] == 1
     assert clock.ask(type="confirm", through=CUTOFF, last_number=2_000)["error"] == "missing"
@@ -55,7 +56,7 @@ with tempfile.TemporaryDirectory() as data, running_server(data) as server:
     for_each_clock(retire)
     server.kill()
     server.start()
-    clerk = new_clerk()
+    clerk = sign_in_clerk()
     assert [c["clock"] for c in clerk.expect("clocks", type="clocks")["clocks"]] == NAMES
     assert clerk.expect("closed", type="close", cutoff=CUTOFF)["closed_without"] == NAMES
     assert len(clerk.expect("periods", type="periods")["periods"]) == 1
@@ -65,12 +66,11 @@ with tempfile.TemporaryDirectory() as data, running_server(data) as server:
     expected = [{"clock": n, **each} for n in NAMES for each in evens(n) if each["at"] == earliest]
     assert list(islice(fetch_period(clerk), len(expected))) == expected
 
-    clock = Client(type="clock", clock=first, token=token)
+    clock = sign_in_clock(first, token)
     clock.expect("acknowledged", type="upload", punches=[punch(1)])
-    assert [p["number"] for p in clerk.expect("punches", type="fetch_aside")["punches"]] == [1]
+    assert [p["number"] for p in fetch_aside(clerk)] == [1]
     assert settle(clerk, [1], "dismiss")["type"] == "settled"
     assert unsettle(clerk, [1])["type"] == "unsettled"
     assert settle(clerk, [1], second=True)["type"] == "settled"
-    later = "2020-03-01T00:00:00Z"
-    assert "unsettled" not in clerk.expect("closed", type="close", cutoff=later)
-    assert [p["number"] for p in fetch_period(clerk, later)] == [1]
+    assert "unsettled" not in clerk.expect("closed", type="close", cutoff=NEXT_CUTOFF)
+    assert [p["number"] for p in fetch_period(clerk, NEXT_CUTOFF)] == [1]

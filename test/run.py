@@ -1,114 +1,16 @@
 #!/usr/bin/env python3
-"""Runs the built server, for what a simulation can't show: real sockets, a real kill, and the
-largest sizes that the limits allow. PROGRAM is the server's path, and PORT is a free port.
-PUNCHES, a multiple of 1,000, is how many punches each clock drains."""
-import json
-import os
-import resource
-import socket
-import struct
-import subprocess
+"""Runs the built server through kills, at its largest sizes, on older data and when it's full."""
 import tarfile
 import time
 from concurrent.futures import ThreadPoolExecutor
-from contextlib import ExitStack, contextmanager
+from contextlib import ExitStack
 from pathlib import Path
 
-PORT = int(os.environ["PORT"])
-PUNCHES = int(os.environ.get("PUNCHES", 5_000))
-CLERK_NAME = "p" * 255  # the longest, since each retired clock's status has it
-CLERK_TOKEN = os.urandom(16).hex()
-SAM_TOKEN = os.urandom(16).hex()  # a second clerk's
-CUTOFF = "2020-02-01T00:00:00Z"
-
-
-class Server:
-    def __init__(self, data, max_files):
-        self.data, self.max_files = data, max_files
-        self.start()
-
-    def limit_files(self):
-        resource.setrlimit(resource.RLIMIT_NOFILE, (self.max_files, self.max_files))
-
-    def start(self):
-        self.process = subprocess.Popen(
-            [os.environ["PROGRAM"], "--listen", f"127.0.0.1:{PORT}", "--data", self.data],
-            env={**os.environ, "CLERK_TOKENS": f"{CLERK_NAME}:{CLERK_TOKEN},sam:{SAM_TOKEN}"},
-            stdout=subprocess.PIPE,
-            preexec_fn=self.limit_files if self.max_files else None,
-        )
-        assert self.process.stdout.readline().startswith(b"listening on"), "it didn't start"
-
-    def kill(self):
-        self.process.kill()
-        self.process.wait()
-
-
-@contextmanager
-def running_server(data, max_files=None):
-    server, began = Server(data, max_files), time.monotonic()
-    try:
-        yield server
-        server.process.terminate()
-        assert server.process.wait(30) == 0, "it didn't stop cleanly"
-    finally:
-        server.kill()
-    print(f"{data}: {time.monotonic() - began:.1f} s")
-
-
-def frame(message, pad_to=0):
-    body = json.dumps(message).encode().ljust(pad_to)
-    return struct.pack(">I", len(body)) + body
-
-
-class Client:
-    def __init__(self, **sign_in):
-        self.socket = socket.create_connection(("127.0.0.1", PORT), timeout=120)
-        self.replies = self.socket.makefile("rb")
-        self.expect("welcome", **sign_in)
-
-    def read(self, size):
-        contents = self.replies.read(size)
-        if len(contents) < size:
-            raise ConnectionError("the server hung up")
-        return contents
-
-    def ask(self, pad_to=0, **request):
-        self.socket.sendall(frame(request, pad_to))
-        return json.loads(self.read(*struct.unpack(">I", self.read(4))))
-
-    def expect(self, reply_type, **request):
-        reply = self.ask(**request)
-        assert reply.get("type") == reply_type, reply
-        return reply
-
-
-def new_clerk():
-    return Client(type="clerk", token=CLERK_TOKEN)
-
-
-def register(clerk, name):
-    return clerk.expect("token", type="register", clock=name)["token"]
-
-
-def punch(number, worker="ann"):
-    at = f"2020-01-{1 + number % 31:02}T08:{number % 60:02}:00.000Z"
-    return {"number": number, "worker": worker, "kind": "start", "at": at}
-
-
-def settle(clerk, positions, action="carry", note="late", **rest):
-    return clerk.ask(type="settle", positions=list(positions), action=action, note=note, **rest)
-
-
-def unsettle(clerk, positions, note="slip"):
-    return clerk.ask(type="unsettle", positions=list(positions), note=note)
-
-
-def fetch_period(clerk, cutoff=CUTOFF):
-    after = None
-    while page := clerk.expect("punches", type="fetch", cutoff=cutoff, after=after)["punches"]:
-        yield from page
-        after = page[-1]
+from harness import (
+    CUTOFF, NEXT_CUTOFF, PUNCHES, SAM_TOKEN, add_clock, connect, fetch_aside, fetch_period, frame,
+    new_token, punch, read_reply, register, running_server, settle, sign_in_clerk, sign_in_clock,
+    unsettle,
+)
 
 
 def drain(name, token):
@@ -116,7 +18,7 @@ def drain(name, token):
     backlog, deadline = range(1, PUNCHES + 1), time.monotonic() + 600
     while time.monotonic() < deadline:
         try:
-            clock = Client(type="clock", clock=name, token=token)
+            clock = sign_in_clock(name, token)
             while batch := list(backlog[:1_000]):
                 punches = [punch(number, worker=name) for number in batch]
                 reply = clock.expect("acknowledged", type="upload", punches=punches)
@@ -130,22 +32,23 @@ def drain(name, token):
 
 def clocks_drain_through_kills():
     with running_server("kills") as server:
-        clerk = new_clerk()
+        clerk = sign_in_clerk()
         tokens = {f"site-{i}": register(clerk, f"site-{i}") for i in range(20)}
+        total = len(tokens) * PUNCHES
         with ThreadPoolExecutor(len(tokens)) as pool:
             drains = [pool.submit(drain, name, token) for name, token in tokens.items()]
             for quarter in [1, 2, 3]:
-                clerk = new_clerk()
+                clerk = sign_in_clerk()
                 while not all(each.done() for each in drains):
                     clocks = clerk.expect("clocks", type="clocks")["clocks"]
-                    if sum(c["last_number"] for c in clocks) >= quarter * 5 * PUNCHES:
+                    if sum(c["last_number"] for c in clocks) >= total * quarter / 4:
                         break
                 server.kill()
                 server.start()
             for each in drains:
                 each.result()
 
-        clerk = new_clerk()
+        clerk = sign_in_clerk()
         clerk.expect("closed", type="close", cutoff=CUTOFF)
         unpaid = {name: set(range(1, PUNCHES + 1)) for name in tokens}
         for fetched in fetch_period(clerk):
@@ -153,13 +56,13 @@ def clocks_drain_through_kills():
             unpaid[name].remove(number)  # This fails on a repeat.
             assert fetched == {"clock": name, **punch(number, worker=name)}
         assert not any(unpaid.values())
-        assert clerk.expect("punches", type="fetch_aside")["punches"] == []
+        assert fetch_aside(clerk) == []
 
 
 def largest_uploads():
     with running_server("uploads"):
-        clerk, name = new_clerk(), "n" * 64
-        clock = Client(type="clock", clock=name, token=register(clerk, name))
+        clerk, name = sign_in_clerk(), "n" * 64
+        clock = add_clock(clerk, name)
 
         # A full frame, with the most punches, the longest escapes and the most gaps.
         batch = [punch(10_000 * i, "\x01" * 128) for i in range(1, 1_001)]
@@ -174,34 +77,34 @@ def largest_uploads():
 
 def largest_duplicates():
     with running_server("duplicates"):
-        clerk = new_clerk()
-        gate = Client(type="clock", clock="gate", token=register(clerk, "gate"))
-        yard = Client(type="clock", clock="yard", token=register(clerk, "yard"))
+        clerk = sign_in_clerk()
+        gate = add_clock(clerk, "gate")
+        yard = add_clock(clerk, "yard")
 
         # The search for another clock's punch has to get past any number of a clock's own.
         alike = [{**punch(1, "\x01" * 128), "number": n} for n in range(1, 10 * PUNCHES + 1)]
         for first in range(0, len(alike), 1_000):
             gate.expect("acknowledged", type="upload", punches=alike[first : first + 1_000])
-        assert clerk.expect("punches", type="fetch_aside")["punches"] == []
+        assert fetch_aside(clerk) == []
 
         clashing = alike[:999] + [punch(999)]
         assert yard.ask(type="upload", punches=clashing) == {"error": "conflict", "number": 999}
         clerk.expect("status", type="end_conflict", clock="yard", number=999)
         yard.expect("acknowledged", type="upload", punches=alike[:1_000], pad_to=1 << 20)
-        aside = clerk.expect("punches", type="fetch_aside")["punches"]
+        aside = fetch_aside(clerk)
         assert [p["aside"]["reason"] for p in aside] == ["duplicate"] * 1_000
 
 
 def largest_settlements():
     with running_server("settlements") as server:
-        clerk, names = new_clerk(), ["g" * 64, "y" * 64]
+        clerk, names = sign_in_clerk(), ["g" * 64, "y" * 64]
         clerk.expect("closed", type="close", cutoff=CUTOFF)
 
         # The search for a copy that's paid has to get past the clock's own, and all that aren't.
         numbers = range(1, PUNCHES + 1)
         alike = [{**punch(1, "\x01" * 128), "number": n} for n in numbers]
         for name in names:
-            clock = Client(type="clock", clock=name, token=register(clerk, name))
+            clock = add_clock(clerk, name)
             for first in range(0, PUNCHES, 1_000):
                 clock.expect("acknowledged", type="upload", punches=alike[first : first + 1_000])
             clerk.expect("status", type="retire", clock=name, reason="it repeats itself")
@@ -211,13 +114,13 @@ def largest_settlements():
         assert refusal == {"error": "duplicate", "position": PUNCHES + 1}
         for action in ["carry", "dismiss"]:
             for _ in range(PUNCHES // 1_000):
-                page = clerk.expect("punches", type="fetch_aside", unsettled=True)["punches"]
+                page = fetch_aside(clerk, unsettled=True)
                 reply = settle(clerk, [p["aside"]["position"] for p in page], action, note)
                 assert len(reply["punches"]) == 1_000
 
         server.kill()
         server.start()
-        clerk, cutoff = new_clerk(), "2020-03-01T00:00:00.000Z"
+        clerk, cutoff = sign_in_clerk(), NEXT_CUTOFF
         assert "unsettled" not in clerk.expect("closed", type="close", cutoff=cutoff)
         paid = ((p["number"], p["aside"]["settled"]) for p in fetch_period(clerk, cutoff))
         assert [n for n, s in paid if (s["note"], s["period"]) == (note, cutoff)] == list(numbers)
@@ -227,9 +130,9 @@ def largest_settlements():
 def largest_take_backs():
     """Each punch ends with three records, all as long as they can be."""
     with running_server("take-backs") as server:
-        clerk, name, note = new_clerk(), "n" * 64, "\x01" * 200
+        clerk, name, note = sign_in_clerk(), "n" * 64, "\x01" * 200
         clerk.expect("closed", type="close", cutoff=CUTOFF)
-        clock = Client(type="clock", clock=name, token=register(clerk, name))
+        clock = add_clock(clerk, name)
         positions = range(1, 1_001)
         alike = [{**punch(1, "\x01" * 128), "number": n} for n in positions]
         clock.expect("acknowledged", type="upload", punches=alike)
@@ -242,15 +145,15 @@ def largest_take_backs():
 
         server.kill()
         server.start()
-        clerk, cutoff = new_clerk(), "2020-03-01T00:00:00Z"
-        assert clerk.expect("punches", type="fetch_aside", unsettled=True)["punches"] == unsettled
+        clerk, cutoff = sign_in_clerk(), NEXT_CUTOFF
+        assert fetch_aside(clerk, unsettled=True) == unsettled
         assert settle(clerk, positions, note=note) == {"error": "stale", "position": 1}
         assert settle(clerk, positions, note=note, second=True)["type"] == "settled"
         assert unsettle(clerk, positions, note) == {"error": "final", "position": 1}
         clerk.expect("closed", type="close", cutoff=cutoff)
         paid = list(fetch_period(clerk, cutoff))
         assert [p["aside"]["taken_back"] for p in paid] == records
-        assert clerk.expect("punches", type="fetch_aside")["punches"] == paid
+        assert fetch_aside(clerk) == paid
 
 
 def most_clocks():
@@ -258,7 +161,7 @@ def most_clocks():
 
     def for_each_clock(action):
         def work(first):
-            clerk = new_clerk()
+            clerk = sign_in_clerk()
             for name in names[first::50]:
                 action(clerk, name)
 
@@ -270,14 +173,14 @@ def most_clocks():
     disputed = {**punch(last, "\x01" * 128), "at": at}
 
     def add_clock_in_conflict(clerk, name):
-        clock = Client(type="clock", clock=name, token=register(clerk, name))
+        clock = add_clock(clerk, name)
         clock.expect("confirmed", type="confirm", through=at, last_number=0)
         clock.expect("acknowledged", type="upload", punches=[punch(last, worker=name)])
         assert clock.ask(type="upload", punches=[disputed])["error"] == "conflict"
 
     with running_server("clocks"):
         for_each_clock(add_clock_in_conflict)
-        clerk = new_clerk()
+        clerk = sign_in_clerk()
         assert clerk.ask(type="register", clock="one-more") == {"error": "too_many_clocks"}
         assert [c["clock"] for c in clerk.ask(type="close", cutoff=CUTOFF)["clocks"]] == names
 
@@ -303,14 +206,14 @@ def old_data_still_opens():
     had uploaded punches 1 and 2 and then clashed over 1, and its yard had uploaded punch 1 too."""
     unpack("old_data.tar.gz")
     with running_server("old"):
-        clerk = new_clerk()
+        clerk = sign_in_clerk()
         gate = {"clock": "gate", "last_number": 2}
         assert clerk.expect("clocks", type="clocks")["clocks"][0] == {**gate, "conflict": 1}
         assert clerk.ask(type="end_conflict", clock="gate", number=1) == {"type": "status", **gate}
 
-        dock = Client(type="clock", clock="dock", token=register(clerk, "dock"))
+        dock = add_clock(clerk, "dock")
         dock.expect("acknowledged", type="upload", punches=[punch(2)])
-        [kept] = clerk.expect("punches", type="fetch_aside")["punches"]
+        [kept] = fetch_aside(clerk)
         assert (kept["clock"], kept["aside"]["reason"]) == ("dock", "duplicate")
 
         for name in ["dock", "gate", "yard"]:
@@ -325,8 +228,8 @@ def old_twins_are_carried_once():
     punch by ann. Then the yard uploaded that and one by bo, and the gate uploaded bo's too."""
     unpack("old_twins.tar.gz")
     with running_server("twins"):
-        clerk = new_clerk()
-        unsettled = clerk.expect("punches", type="fetch_aside", unsettled=True)["punches"]
+        clerk = sign_in_clerk()
+        unsettled = fetch_aside(clerk, unsettled=True)
         assert [(p["clock"], p["worker"], p["aside"]) for p in unsettled] == [
             ("yard", "ann", {"position": 1, "reason": "closed_period"}),
             ("yard", "bo", {"position": 2, "reason": "closed_period"}),
@@ -352,7 +255,7 @@ def old_settlements_are_taken_back():
     bo's."""
     unpack("old_settlements.tar.gz")
     with running_server("settled"):
-        sam = Client(type="clerk", token=SAM_TOKEN)
+        sam = sign_in_clerk(SAM_TOKEN)
         records = [p["aside"]["taken_back"] for p in unsettle(sam, [1, 2])["punches"]]
         assert [(record["by"], record["note"]) for record in records] == [("sam", "slip")] * 2
         assert [record["was"] for record in records] == [
@@ -365,11 +268,6 @@ def old_settlements_are_taken_back():
         assert [p["worker"] for p in fetch_period(sam, february)] == ["cy"]
 
 
-def sign_in_anew(clerk, name):
-    token = clerk.expect("token", type="new_token", clock=name)["token"]
-    return Client(type="clock", clock=name, token=token)
-
-
 # How 0000-01-01T00:00:00+01:00 and 9999-12-31T23:59:59-05:00 come back, if they were saved.
 TOO_EARLY, TOO_LATE = "-000001-12-31T23:00:00.000Z", "+010000-01-01T04:59:59.000Z"
 
@@ -380,13 +278,13 @@ def old_gap_lasts_until_the_confirmed_time():
     closed, and the gate cited 5 through April 2."""
     unpack("old_gap.tar.gz")
     with running_server("gap"):
-        clerk, january, february = new_clerk(), "2026-01-31T00:00:00Z", "2026-02-28T00:00:00Z"
+        clerk, january, february = sign_in_clerk(), "2026-01-31T00:00:00Z", "2026-02-28T00:00:00Z"
         first, second = fetch_period(clerk, january)
         assert (first["number"], first["at"]) == (1, TOO_EARLY)
         assert (second["number"], second["at"]) == (2, "2026-01-12T08:00:00.123456Z")
         assert clerk.ask(type="fetch", cutoff=january, after=first)["punches"] == [second]
 
-        gate = sign_in_anew(clerk, "gate")
+        gate = sign_in_clock("gate", new_token(clerk, "gate"))
         gate.expect("confirmed", type="confirm", through="2026-03-01T00:00:00Z", last_number=2)
         holdouts = [{"clock": "gate", "reason": "missing"}]
         assert clerk.ask(type="close", cutoff=february) == {"error": "held_up", "clocks": holdouts}
@@ -401,11 +299,11 @@ def old_times_in_any_year_still_work():
     clashed over 1 with a punch at TOO_LATE."""
     unpack("old_years.tar.gz")
     with running_server("years"):
-        clerk = new_clerk()
+        clerk = sign_in_clerk()
         [status] = clerk.expect("clocks", type="clocks")["clocks"]
         assert (status["confirmed_through"], status["disputed"]["at"]) == (TOO_EARLY, TOO_LATE)
         assert [p["at"] for p in fetch_period(clerk, TOO_EARLY)] == [TOO_EARLY]
-        aside = clerk.expect("punches", type="fetch_aside")["punches"]
+        aside = fetch_aside(clerk)
         assert [p["at"] for p in aside] == [TOO_LATE, TOO_EARLY]
 
         assert settle(clerk, [1], "dismiss")["type"] == settle(clerk, [2])["type"] == "settled"
@@ -424,14 +322,14 @@ WRONG_SIGN_IN = frame({"type": "clerk", "token": "a-guess"})
 
 def strangers_keep_nobody_out():
     with running_server("strangers", FEW_FILES):
-        clerk = new_clerk()
+        clerk = sign_in_clerk()
         token = register(clerk, "gate")
         with ExitStack() as strangers:
             for _ in range(FEW_FILES):
-                stranger = strangers.enter_context(socket.create_connection(("127.0.0.1", PORT)))
+                stranger = strangers.enter_context(connect())
                 stranger.sendall(WRONG_SIGN_IN[:4])
             time.sleep(SIGN_IN_GRACE)
-            Client(type="clock", clock="gate", token=token).expect("status", type="status")
+            sign_in_clock("gate", token).expect("status", type="status")
             clerk.expect("clocks", type="clocks")
 
 
@@ -453,14 +351,14 @@ def only_those_signed_in_keep_their_places():
     with running_server("places", FEW_FILES), ExitStack() as stack:
         strangers = {}
         for opening in openings:
-            strangers[opening] = stack.enter_context(socket.create_connection(("127.0.0.1", PORT)))
+            strangers[opening] = stack.enter_context(connect())
             strangers[opening].sendall(opening)
         time.sleep(SIGN_IN_GRACE)
 
         clerks = []
         try:
             while len(clerks) < FEW_FILES:
-                clerks.append(new_clerk())
+                clerks.append(sign_in_clerk())
         except AssertionError as refusal:
             assert refusal.args == ({"error": "try_later"},)
 
@@ -474,16 +372,16 @@ def only_those_signed_in_keep_their_places():
 def one_clock_keeps_nobody_out():
     """Every caller has the same local address, as it would through a tunnel."""
     with running_server("greedy", FEW_FILES), ExitStack() as stack:
-        sign_in = {"type": "clock", "clock": "gate", "token": register(new_clerk(), "gate")}
+        sign_in = {"type": "clock", "clock": "gate", "token": register(sign_in_clerk(), "gate")}
         replies = []
         for _ in range(FEW_FILES):
-            connection = stack.enter_context(socket.create_connection(("127.0.0.1", PORT), 120))
+            connection = stack.enter_context(connect())
             connection.sendall(frame(sign_in))
             with connection.makefile("rb") as reply:
-                replies.append(json.loads(reply.read(*struct.unpack(">I", reply.read(4)))))
+                replies.append(read_reply(reply))
 
-        clerk = new_clerk()
-        Client(type="clock", clock="yard", token=register(clerk, "yard"))
+        clerk = sign_in_clerk()
+        add_clock(clerk, "yard")
         assert replies == [{"type": "welcome"}] * 16 + [{"error": "try_later"}] * (FEW_FILES - 16)
 
 
