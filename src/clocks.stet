@@ -60,32 +60,36 @@ pub fn TimeClock.end_conflict(edit self, number: Number) {
   }
 }
 
+// `missing` has the lowest number that hasn't arrived. That refusal is a result and not a failure,
+// because the clock's record of it has to be saved.
+pub type ConfirmOutcome = confirmed | missing(Number)
+
 // Records the clock's word that it has sent every punch up to and including `through`, and that its
 // last punch has this number. If a number up to that one is missing, it records only that the clock
-// has cited it and for what time, and returns the lowest that's missing.
+// has cited it and for what time.
 pub fn TimeClock.confirm(
   edit self,
   through: Moment,
   last_number: LastNumber,
   now: Moment,
-) -> Number? {
+) -> ConfirmOutcome {
   spec is_heard = old @retired is none and old @conflict is none and through <= now
   spec is_whole = (old @received).has_all_through(last_number)
 
   // A confirmation counts exactly when it's about the past, cites the last number, and leaves none
   // missing.
-  claim (succeeds and result is none)
+  claim (succeeds and result is :confirmed)
     == (is_heard and is_whole and last_number == old @received.highest)
-  claim (succeeds and result is not none) == (is_heard and not is_whole)
+  claim (succeeds and result is :missing(_)) == (is_heard and not is_whole)
   claim @confirmed_through
-    == if succeeds and result is none {
+    == if succeeds and result is :confirmed {
       some(max(old @confirmed_through else through, through))
     } else {
       old @confirmed_through
     }
 
   claim @missing_through
-    == if succeeds and result is not none {
+    == if succeeds and result is :missing(_) {
       some(max(old @missing_through else through, through))
     } else {
       old @missing_through
@@ -101,7 +105,7 @@ pub fn TimeClock.confirm(
   if @received.first_missing(last_number) is some(number) {
     @cite(through, last_number)
     @missing_through = max(@missing_through else through, through)
-    return number
+    return :missing(number)
   }
 
   // A clock that has forgotten its own punches can't vouch for them.
@@ -109,7 +113,7 @@ pub fn TimeClock.confirm(
   if last_number < highest { fail Refusal.not_last(PunchNumber { number: highest }) }
   @cite(through, last_number)
   if not @has_confirmed(through) { @confirmed_through = through }
-  none
+  :confirmed
 }
 
 // A confirmation for an earlier time may have been delayed, and know nothing of the latest punches.

@@ -35,16 +35,16 @@ pub fn confirm_out_of_order(
   latest: Confirmation,
   delayed: [Confirmation],
   now: Moment,
-) -> Number? {
+) -> ConfirmOutcome {
   require every word in delayed { word.through < latest.through }
-  claim if succeeds and result is not none {
+  claim if succeeds and result is :missing(_) {
     every cutoff: Moment { not clock.has_delivered_through(cutoff) }
   }
 
-  missing = clock.confirm(latest.through, latest.last_number, now)
+  outcome = clock.confirm(latest.through, latest.last_number, now)
   for word in delayed {
     _ = clock.confirm(word.through, word.last_number, now) catch _ { continue }
   }
 
-  missing
+  outcome
 }

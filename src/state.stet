@@ -13,7 +13,7 @@ part retry_proof
 import server/saved_state
 import server/store
 import ./callers { Cause, Credentials, Message }
-import ./clocks { ClockName, Remark, Retirement, TimeClock }
+import ./clocks { ClockName, ConfirmOutcome, Remark, Retirement, TimeClock }
 import ./numbers { LastNumber, max_number, Number, Received }
 import ./protocol {
   ClockRequest, ClockStatus, Confirmation, FetchedPunch, Position, Settle, Unsettle,
@@ -98,10 +98,6 @@ pub const database = saved_state.Database<State>.new()
 
 // ## Clocks
 
-// How a clock's upload or confirmation ended. These two refusals are results and not failures,
-// because the clock's record of them has to be saved.
-pub type Outcome = saved | conflict(Number) | missing(Number)
-
 // The caller has the current token of the clock that it names.
 spec fn State.admits(self, caller: Credentials) -> Bool {
   @clocks.row(caller.clock) is some(clock) and clock.token_hash == caller.token_hash
@@ -164,7 +160,7 @@ pub fn State.confirm(
   through: Moment,
   last_number: LastNumber,
   now: Moment,
-) -> Outcome {
+) -> ConfirmOutcome {
   // A clock that tells of a punch that hasn't arrived holds up every period, whatever it had
   // confirmed before. A change that fails saves nothing, so this one mustn't.
   claim if (old self).admits(caller)
@@ -185,7 +181,7 @@ pub fn State.confirm(
   }
 
   var clock = @clock_of(caller)
-  missing = clock.confirm(through, last_number, now)
+  outcome = clock.confirm(through, last_number, now)
   @clocks.put(caller.clock, clock)
-  if missing is some(number) { :missing(number) } else { :saved }
+  outcome
 }

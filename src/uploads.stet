@@ -86,9 +86,13 @@ spec fn skipped_runs_after(received: Received, batch: [Punch]) -> Int {
   })
 }
 
+// `conflict` has the number that began the clock's conflict. That refusal is a result and not a
+// failure, because the clock's record of it has to be saved.
+pub type UploadOutcome = saved | conflict(Number)
+
 // Saves those of the punches that are new, or none of them if the clock has a conflict. If it
 // fails, the change has to be discarded.
-pub fn State.upload(edit self, caller: Credentials, batch: [Punch], now: Moment) -> Outcome {
+pub fn State.upload(edit self, caller: Credentials, batch: [Punch], now: Moment) -> UploadOutcome {
   claim if succeeds and result is :saved {
     every punch in batch { @holds(caller.clock, punch) }
   }
@@ -125,7 +129,6 @@ pub fn State.upload(edit self, caller: Credentials, batch: [Punch], now: Moment)
   claim if succeeds {
     @clocks.row(caller.clock) is some(sender) and match result {
       :saved => sender.conflict is none
-      :missing(_) => false
       :conflict(number) => {
         earlier = (old @clocks).row(caller.clock)?.conflict
         identical(@punches, old @punches)
