@@ -4,15 +4,13 @@ import ./numbers { LastNumber, Number, Received }
 import ./punches { Punch }
 import ./refusal { PunchNumber, Refusal, ServerTime }
 import ./tokens { TokenHash }
+import ./remarks { Remark }
 
 pub type ClockName = Text where is_name(it), "must be 1 to 64 of a-z, 0-9 and -"
 
 fn is_name(text: Str) -> Bool {
   1 <= text.size <= 64 and text.bytes.all(c => c is 'a'..='z' | '0'..='9' | '-')
 }
-
-pub type Remark = Text
-  where not it.is_blank() and it.size <= 200, "must be 1 to 200 bytes, and not blank"
 
 pub data Retirement { by: Text, at: Moment, reason: Remark }
 

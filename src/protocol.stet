@@ -1,9 +1,10 @@
 // The messages inside the frames. Each is a JSON object, whose "type" names its case here.
 import json { Json }
-import ./clocks { ClockName, Remark, Retirement, TimeClock }
+import ./clocks { ClockName, Retirement, TimeClock }
 import ./numbers { LastNumber, Number }
 import ./punches { Action, Aside, AsideReason, Kind, Punch, SavedPunch, TakeBack, Worker }
 import ./refusal { Malformed, Refusal }
+import ./remarks { Remark }
 import ./state { PayrollKey, Period, PunchId }
 
 // ## Requests

@@ -1,6 +1,6 @@
 // A punch, as a clock sends it and as it's saved.
-import ./clocks { Remark }
 import ./numbers { Number }
+import ./remarks { Remark }
 
 // A clock may run this fast. A day also covers one that's set to the wrong time zone.
 const max_lead = 24h

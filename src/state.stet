@@ -13,13 +13,14 @@ part retry_proof
 import server/saved_state
 import server/store
 import ./callers { Cause, Credentials, Message }
-import ./clocks { ClockName, ConfirmOutcome, Remark, Retirement, TimeClock }
+import ./clocks { ClockName, ConfirmOutcome, Retirement, TimeClock }
 import ./numbers { LastNumber, max_number, Number, Received }
 import ./protocol {
   ClockRequest, ClockStatus, Confirmation, FetchedPunch, Position, Settle, Unsettle,
 }
 import ./punches { Action, Aside, Event, Punch, SavedPunch, Settlement, TakeBack, Worker }
 import ./refusal { AsidePosition, Holdout, Holdouts, LastCutoff, PunchNumber, Refusal, ServerTime }
+import ./remarks { Remark }
 import ./tokens { TokenHash }
 
 const max_clocks = 10_000
