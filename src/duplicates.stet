@@ -2,6 +2,20 @@
 // acknowledgment is registered again under a new name.
 part of state
 
+// What a punch records, whichever clock sends it and under whatever number. The last part is the
+// kind's name.
+pub type Event = (Moment, Worker, Text)
+
+pub fn SavedPunch.event(self) -> Event { (@at, @worker, @kind.name) }
+
+// The parts of its `Event`, and then whether it's payable.
+pub type EventKey = (Moment, Worker, Text, Bool)
+
+fn event_key(punch: SavedPunch, is_payable: Bool) -> EventKey {
+  (at, worker, kind) = punch.event()
+  (at, worker, kind, is_payable)
+}
+
 // A punch with the same worker, kind and instant is saved from a clock of another name.
 spec fn State.has_twin(self, name: ClockName, punch: SavedPunch) -> Bool {
   any id: PunchId {

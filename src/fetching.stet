@@ -103,17 +103,6 @@ fn check_payroll_page(page: [PunchRow], period: Period, cutoff: Moment, after: P
   }
 }
 
-// Whether the punch is in this period, which closed at `cutoff`.
-fn Period.pays(self, cutoff: Moment, punch: SavedPunch) -> Bool {
-  is_placed = if punch.back_pay_after() is some(start) {
-    @after == start and start < cutoff
-  } else {
-    punch.at <= cutoff and not (@after is some(start) and punch.at <= start)
-  }
-
-  is_placed and punch.is_payable()
-}
-
 // The next punches that were kept aside, in order of arrival.
 pub fn State.aside_punches(self, after_position: Size, limit: Size) -> List<PunchRow> {
   claim every i, (id, punch) in result {

@@ -2,10 +2,10 @@
 import json { Json }
 import ./clocks { ClockName, Retirement, TimeClock }
 import ./numbers { LastNumber, Number }
-import ./punches { Action, Aside, AsideReason, Kind, Punch, SavedPunch, TakeBack, Worker }
+import ./punches { Action, Aside, AsideReason, Kind, Punch, TakeBack, Worker }
 import ./refusal { Malformed, Refusal }
 import ./remarks { Remark }
-import ./state { PayrollKey, Period, PunchId }
+import ./state { PayrollKey, Period, PunchId, SavedPunch }
 
 // ## Requests
 

@@ -1,4 +1,4 @@
-// A punch, as a clock sends it and as it's saved.
+// A punch as a clock sends it, and the records of one that's kept aside.
 import ./numbers { Number }
 import ./remarks { Remark }
 
@@ -12,9 +12,6 @@ pub type Worker = Text where 1 <= it.size <= 128
 pub type Kind = start | stop
 
 pub data Punch { number: Number, worker: Worker, kind: Kind, at: Moment }
-
-// The clock and the number are in the row's key.
-pub data SavedPunch { worker: Worker, kind: Kind, at: Moment, aside: Aside? }
 
 // A punch that's kept aside is in no period unless it's carried. Positions count from 1, in the
 // order of arrival.
@@ -34,8 +31,7 @@ pub data Settlement {
   at: Moment,
   note: Remark,
 
-  // The last cutoff at the time. A carried punch's period follows from this, so closing a period
-  // rewrites no punches, however many it gets.
+  // The last cutoff at the time. A carried punch's period follows from this (placement.stet).
   closed_through: Moment?,
 }
 
@@ -43,29 +39,6 @@ pub type Action = carry | dismiss
 
 // Who took back a punch's first settlement, when and why, and that settlement as it stood.
 pub data TakeBack { by: Text, at: Moment, note: Remark, was: Settlement }
-
-pub fn SavedPunch.settlement(self) -> read Settlement? { @aside?.settled }
-
-// Whether the punch is in a period, or waits for one.
-pub fn SavedPunch.is_payable(self) -> Bool { @aside is none or @settlement()?.action == :carry }
-
-// If the period of its own time had closed before the punch was carried, it's back pay, and goes in
-// the period that begins after this cutoff.
-pub fn SavedPunch.back_pay_after(self) -> Moment? {
-  settlement = try @settlement()
-  cutoff = try settlement.closed_through
-  if settlement.action is :carry and @at <= cutoff { cutoff } else { none }
-}
-
-// What a punch records, whichever clock sends it and under whatever number. The last part is the
-// kind's name.
-pub type Event = (Moment, Worker, Text)
-
-pub fn SavedPunch.event(self) -> Event { (@at, @worker, @kind.name) }
-
-pub fn SavedPunch.matches(self, punch: Punch) -> Bool {
-  @worker == punch.worker and @kind == punch.kind and @at == punch.at
-}
 
 // Why a new punch has to be kept aside for the clerk, if it does. One that's dated years ahead
 // would otherwise wait unseen for its period.

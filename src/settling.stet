@@ -241,16 +241,3 @@ fn State.kept_aside_at(self, position: Position) -> (PunchId, SavedPunch, Aside)
   [(id, punch)] = @aside_punches(position - 1, 1) else panic("the list reaches this position")
   (id, punch, punch.aside else panic("it came from the list"))
 }
-
-// The cutoff of the period that the punch was carried into, once that has closed.
-pub fn State.carried_into(self, punch: SavedPunch) -> Moment? {
-  claim if @has_periods_end_to_end() and punch.aside is not none {
-    every cutoff: Moment {
-      (result == cutoff) == (@periods.row(cutoff) is some(period) and period.has(cutoff, punch))
-    }
-  }
-
-  settlement = try punch.settlement()
-  if settlement.action is not :carry { return none }
-  @periods.all().after(settlement.closed_through).from(punch.at).limit(1).keys().first()
-}

@@ -4,6 +4,7 @@ part validity
 part uploads
 part duplicates
 part periods
+part placement
 part settling
 part fetching
 part paging_proof
@@ -18,7 +19,7 @@ import ./numbers { LastNumber, max_number, Number, Received }
 import ./protocol {
   ClockRequest, ClockStatus, Confirmation, FetchedPunch, Position, Settle, Unsettle,
 }
-import ./punches { Action, Aside, Event, Punch, SavedPunch, Settlement, TakeBack, Worker }
+import ./punches { Action, Aside, Kind, Punch, Settlement, TakeBack, Worker }
 import ./refusal { AsidePosition, Holdout, Holdouts, LastCutoff, PunchNumber, Refusal, ServerTime }
 import ./remarks { Remark }
 import ./tokens { TokenHash }
@@ -27,46 +28,13 @@ const max_clocks = 10_000
 
 pub type PunchId = (ClockName, Number)
 
-// A punch's place in the order that payroll reads.
-pub type PayrollKey = (Moment, ClockName, Number)
+// The clock and the number are in the row's key.
+pub data SavedPunch { worker: Worker, kind: Kind, at: Moment, aside: Aside? }
 
-// The cutoff that its period begins after, and then the parts of its `PayrollKey`.
-pub type BackPayKey = (Moment, Moment, ClockName, Number)
+pub fn SavedPunch.settlement(self) -> read Settlement? { @aside?.settled }
 
-// The parts of its `Event`, and then whether it's payable.
-pub type EventKey = (Moment, Worker, Text, Bool)
-
-fn event_key(punch: SavedPunch, is_payable: Bool) -> EventKey {
-  (at, worker, kind) = punch.event()
-  (at, worker, kind, is_payable)
-}
-
-pub data PunchIndexes {
-  payroll: store.Index<PayrollKey>,
-  back_pay: store.Index<BackPayKey>,
-  unsettled: store.Index<Int>,  // by position
-  settled: store.Index<Int>,    // by position
-  event: store.Index<EventKey>,
-}
-
-// No punch is in both `payroll` and `back_pay`, so payroll gets it just once.
-pub PunchIndexes is store.Indexes<PunchId, SavedPunch> {
-  fn add_keys(edit self, id: PunchId, punch: SavedPunch) {
-    @event.add(event_key(punch, punch.is_payable()))
-    if punch.aside is some(aside) {
-      if aside.settled is none {
-        @unsettled.add_unique(aside.position)
-      } else {
-        @settled.add_unique(aside.position)
-      }
-    }
-
-    if punch.back_pay_after() is some(cutoff) {
-      @back_pay.add((cutoff, punch.at, id.0, id.1))
-    } else if punch.is_payable() {
-      @payroll.add((punch.at, id.0, id.1))
-    }
-  }
+pub fn SavedPunch.matches(self, punch: Punch) -> Bool {
+  @worker == punch.worker and @kind == punch.kind and @at == punch.at
 }
 
 // A closed period, which is saved under its cutoff. It runs from just after the previous cutoff, or
