@@ -1,5 +1,8 @@
 // Finds a punch that another clock has already delivered, as when a device that missed an
 // acknowledgment is registered again under a new name.
+//
+// Punches with the same event are *like* each other. A like punch from another clock is a *copy*,
+// and a punch is a *duplicate* if a copy was already saved when it arrived.
 part of state
 
 // What a punch records, whichever clock sends it and under whatever number. The last part is the
@@ -17,7 +20,7 @@ fn event_key(punch: SavedPunch, is_payable: Bool) -> EventKey {
 }
 
 // A punch with the same worker, kind and instant is saved from a clock of another name.
-spec fn State.has_twin(self, name: ClockName, punch: SavedPunch) -> Bool {
+spec fn State.has_other_copy(self, name: ClockName, punch: SavedPunch) -> Bool {
   any id: PunchId {
     id.0 != name
       and @punches.row(id) is some(other)
@@ -29,19 +32,19 @@ spec fn State.has_twin(self, name: ClockName, punch: SavedPunch) -> Bool {
 
 fn State.is_duplicate(self, name: ClockName, punch: SavedPunch) -> Bool {
   // A proof doesn't know which rows an index on disk gives, so the converse is only tested.
-  claim if result { @has_twin(name, punch) }
+  claim if result { @has_other_copy(name, punch) }
 
   // One lookup is enough for nearly every punch. Any that aren't payable come first.
   alike = @punches.all_by(it => it.event).under(punch.event())
   [(id, first)] = alike.limit(1).to_list() else return false
   (id.0 != name and first.event() == punch.event())
-    or @finds_twin(name, punch, is_payable: true)
-    or (not first.is_payable() and @finds_twin(name, punch, is_payable: false))
+    or @finds_other_copy(name, punch, is_payable: true)
+    or (not first.is_payable() and @finds_other_copy(name, punch, is_payable: false))
 }
 
 // Looks among the punches that are payable, or among those that aren't.
-fn State.finds_twin(self, name: ClockName, punch: SavedPunch, is_payable: Bool) -> Bool {
-  claim if result { @has_twin(name, punch) }
+fn State.finds_other_copy(self, name: ClockName, punch: SavedPunch, is_payable: Bool) -> Bool {
+  claim if result { @has_other_copy(name, punch) }
 
   // The clock may have millions of like punches of its own, but the index keeps those together.
   key = event_key(punch, is_payable)

@@ -67,7 +67,7 @@ fn payroll_page(
   limit: Size,
 ) -> List<PunchRow> {
   back_pay = back_pay_page(punches, period, after, limit)
-  back_pay + timely_page(punches, period, cutoff, after, limit - back_pay.size)
+  back_pay + regular_pay_page(punches, period, cutoff, after, limit - back_pay.size)
 }
 
 fn back_pay_page(
@@ -82,7 +82,7 @@ fn back_pay_page(
   in_period.after(cursor).limit(limit).to_list()
 }
 
-fn timely_page(
+fn regular_pay_page(
   punches: store.Table<PunchId, SavedPunch, any store.Place<SavedPunch>, PunchIndexes>,
   period: Period,
   cutoff: Moment,

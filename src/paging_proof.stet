@@ -65,9 +65,9 @@ fn page_in_memory(
   }
 
   back_pay = back_pay_in_memory(punches, period, after, limit)
-  timely = timely_in_memory(punches, period, cutoff, after, limit - back_pay.size)
+  regular_pay = regular_pay_in_memory(punches, period, cutoff, after, limit - back_pay.size)
   page = payroll_page(punches, period, cutoff, after, limit)
-  prove page == back_pay + timely
+  prove page == back_pay + regular_pay
   check_payroll_page(page, period, cutoff, after)
   page
 }
@@ -102,14 +102,14 @@ fn back_pay_in_memory(
   page
 }
 
-fn timely_in_memory(
+fn regular_pay_in_memory(
   punches: PunchesInMemory,
   period: Period,
   cutoff: Moment,
   after: PayrollKey?,
   limit: Size,
 ) -> List<PunchRow> {
-  claim result == timely_page(punches, period, cutoff, after, limit)
+  claim result == regular_pay_page(punches, period, cutoff, after, limit)
   claim result.size <= limit
   claim if store_orders_keys() and limit > 0 {
     every id: PunchId {
@@ -124,7 +124,7 @@ fn timely_in_memory(
     }
   }
 
-  page = timely_page(punches, period, cutoff, after, limit)
+  page = regular_pay_page(punches, period, cutoff, after, limit)
 
   // The store words a walk's bounds in its own terms, and these steps translate them.
   prove if limit > 0 {

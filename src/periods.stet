@@ -39,7 +39,7 @@ pub fn State.close(edit self, cutoff: Moment, clerk: Str, now: Moment) -> Period
     after: @closed_through,
     closed_by: clerk,
     closed_at: now,
-    closed_without: @written_off(cutoff),
+    closed_without: @absent_clocks(cutoff),
     unsettled: @punches.all_by(it => it.unsettled).count(),
   }
 
@@ -64,7 +64,9 @@ fn State.holdouts(self, cutoff: Moment) -> List<Holdout> {
   found
 }
 
-fn State.written_off(self, cutoff: Moment) -> List<ClockName> {
+// The clocks for `closed_without`. Only a retired one can be absent, since any other would have
+// held the period up.
+fn State.absent_clocks(self, cutoff: Moment) -> List<ClockName> {
   claim if every name: ClockName { not @is_held_up_by(name, cutoff) } {
     result == @clocks.entries()
       .filter(row => is_absent(row.1, @closed_through, cutoff))

@@ -78,7 +78,7 @@ fn State.settle_one(
   claim if succeeds { @has_settled([position], settlement.action, [result]) }
   claim @only_settles(old self, [position], settlement, is_second)
 
-  // It's refused for just the first reason that applies. That a twin is always found isn't proved.
+  // It's refused for just the first reason that applies. That a copy is always found isn't proved.
   claim if position > old @aside_count {
     fails Refusal(:unknown_position(refusal)) and refusal.position == position
   }
@@ -96,7 +96,7 @@ fn State.settle_one(
         } else if fails Refusal(:duplicate(refusal)) {
           refusal.position == position
             and is_new_carry
-            and (aside.reason is :duplicate or (old self).has_twin(id.0, punch))
+            and (aside.reason is :duplicate or (old self).has_other_copy(id.0, punch))
         } else if is_new_carry and punch.at > settlement.at {
           aside.reason is not :duplicate
             and fails Refusal(:future_date(refusal))
@@ -122,8 +122,8 @@ fn State.settle_one(
   if is_second != (aside.taken_back is not none) { fail Refusal.stale(refused) }
 
   if settlement.action is :carry {
-    // A build that didn't look for duplicates may have saved a twin without marking either.
-    if aside.reason is :duplicate or @finds_twin(id.0, punch, is_payable: true) {
+    // A build that didn't look for duplicates may have saved two copies without marking either.
+    if aside.reason is :duplicate or @finds_other_copy(id.0, punch, is_payable: true) {
       fail Refusal.duplicate(refused)
     }
 

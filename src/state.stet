@@ -44,8 +44,8 @@ pub data Period {
   closed_by: Text,
   closed_at: Moment,
 
-  // The clocks that would have held the period up if they hadn't been retired, apart from those
-  // that were retired before it began.
+  // The absent clocks: those that would have held the period up if they hadn't been retired, apart
+  // from any that were retired before it began.
   closed_without: List<ClockName>,
 
   // How many punches were unsettled when it closed. It's 0 if these weren't counted yet.

@@ -462,7 +462,7 @@ test "a duplicate can't be carried, nor a punch from the future" {
 }
 
 // A build that didn't look for duplicates kept these aside as strays, at 1 and on.
-fn state_with_unmarked_twins(ids: [PunchId], on_day: Int) -> State {
+fn state_with_unmarked_copies(ids: [PunchId], on_day: Int) -> State {
   var state = sample_state()
   for id in ids {
     state.aside_count += 1
@@ -476,11 +476,11 @@ fn state_with_unmarked_twins(ids: [PunchId], on_day: Int) -> State {
 test "no change can carry a punch that another clock's copy pays" {
   rule = "no punch is carried that another clock's copy pays"
   name: ClockName = each("dock", "yard")  // These sort on both sides of the gate.
-  expect state_with_unmarked_twins([(name, 1)], 1)
+  expect state_with_unmarked_copies([(name, 1)], 1)
       .broken_by(asks_to_settle([1], :carry), state => force_carry(edit state, (name, 1)))
     == rule
 
-  before = state_with_unmarked_twins([("gate", 2), ("gate", 3), (name, 1)], 2)
+  before = state_with_unmarked_copies([("gate", 2), ("gate", 3), (name, 1)], 2)
   for (second, broken) in [(("gate", 3), ""), ((name, 1), rule)] {
     expect before.broken_by(asks_to_settle([1, 2, 3], :carry), state => {
       force_carry(edit state, ("gate", 2))
@@ -495,7 +495,7 @@ type Copies = List<(Choice, Action?)> where it.size <= 8  // each one's clock, a
 test "of copies that an older build kept aside, only one clock's are carried" (copies: Copies) {
   names: List<ClockName> = ["a", "a-", "a0"]
   ids: List<PunchId> = List.filled_by(copies.size, i => (names[copies[i].0], i + 1))
-  var state = state_with_unmarked_twins(ids, 2), payer: Int? = none
+  var state = state_with_unmarked_copies(ids, 2), payer: Int? = none
   for i, (clock, asked) in copies {
     action = asked else continue
     request = request_to(action, [i + 1])
@@ -511,7 +511,7 @@ test "of copies that an older build kept aside, only one clock's are carried" (c
 test "a new punch is a duplicate of another clock's copy, whichever copies are payable" {
   (own, other) = (each(false, true), each(false, true))
   name: ClockName = each("dock", "yard")
-  var state = state_with_unmarked_twins([("gate", 2), (name, 1)], 8)
+  var state = state_with_unmarked_copies([("gate", 2), (name, 1)], 8)
   if own { force_carry(edit state, ("gate", 2)) }
   if other { force_carry(edit state, (name, 1)) }
   expect state.is_duplicate("gate", saved_on(8))
@@ -522,7 +522,7 @@ test "a new punch is a duplicate of another clock's copy, whichever copies are p
 }
 
 test "a punch can't be carried while another clock's copy waits for its period" {
-  var state = state_with_unmarked_twins([("yard", 1)], 8)
+  var state = state_with_unmarked_copies([("yard", 1)], 8)
   state.punches.put(("gate", 2), saved_on(8))
   expect state.settle(request_to(:carry, [1]), "pat", now) fails :duplicate(_)
 }
@@ -594,8 +594,8 @@ test "a punch is settled only by a request that's for that one of its settlement
     == "only a clerk settles a punch, and only one that's unsettled"
 }
 
-test "once a carry is taken back, an unmarked twin can be carried in its place, but not both" {
-  var state = state_with_unmarked_twins([("gate", 2), ("yard", 1)], 2)
+test "once a carry is taken back, an unmarked copy can be carried in its place, but not both" {
+  var state = state_with_unmarked_copies([("gate", 2), ("yard", 1)], 2)
   _ = state.settle(request_to(:carry, [1]), "pat", now)
   _ = state.unsettle(Unsettle { positions: [1], note: "slip" }, "pat", now)
   expect state.settle(request_to(:carry, [2]), "pat", now).map(row => row.0) == [("yard", 1)]
@@ -625,7 +625,7 @@ test "a connection has enough memory to hear of every clock that holds a period 
 
 test "a connection has enough memory to close a period once those clocks are retired" {
   before = fullest_state(retirement)
-  without = tasks.isolated(limits: talk.options.limits, () => before.written_off(day(7)))
+  without = tasks.isolated(limits: talk.options.limits, () => before.absent_clocks(day(7)))
   expect without.size == max_clocks
 
   var after = copy before

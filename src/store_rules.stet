@@ -211,11 +211,11 @@ fn has_vouched_for(clock: TimeClock, cutoff: Moment) -> Bool {
 fn names_absent_clocks(after: State) -> Bool {
   cutoff = after.closed_through else return false
   period = after.periods.get(cutoff) else return false
-  period.closed_without == after.absent_clocks(period.after, cutoff)
+  period.closed_without == after.expected_absent_clocks(period.after, cutoff)
 }
 
 // Every clock that hasn't vouched for a period, apart from those retired before it began.
-fn State.absent_clocks(self, after: Moment?, cutoff: Moment) -> List<ClockName> {
+fn State.expected_absent_clocks(self, after: Moment?, cutoff: Moment) -> List<ClockName> {
   claim result == @clocks.entries().filter(row => is_absent(row.1, after, cutoff)).map(row => row.0)
 
   @clocks.all().keys().filter(name => is_absent(@registered_clock(name), after, cutoff))
@@ -311,7 +311,7 @@ fn are_closes_by_clerk(before: State, after: State, message: Message?, now: Mome
 }
 
 // The rules don't use `SavedPunch.matches`, since the upload decides by that.
-fn is_copy_of(saved: SavedPunch, punch: Punch) -> Bool {
+fn is_as_sent(saved: SavedPunch, punch: Punch) -> Bool {
   punch == Punch { number: punch.number, worker: saved.worker, kind: saved.kind, at: saved.at }
 }
 
@@ -320,7 +320,7 @@ fn are_punches_as_sent(before: State, after: State, message: Message?) -> Bool {
     if old_row is not none { return true }
     row is some(saved)
       and before.request_by(id.0, message) is some(:upload(upload))
-      and upload.punches.any(punch => punch.number == id.1 and is_copy_of(saved, punch))
+      and upload.punches.any(punch => punch.number == id.1 and is_as_sent(saved, punch))
   })
 }
 
@@ -383,7 +383,7 @@ fn are_conflicts_its_own(before: State, after: State, message: Message?) -> Bool
     punch = clock?.disputed else return false
     some(:upload(upload)) = before.request_by(name, message) else return false
     clashes = upload.punches.any(other => other.number == punch.number and other != punch)
-      or (before.punches.get((name, punch.number)) is some(first) and not is_copy_of(first, punch))
+      or (before.punches.get((name, punch.number)) is some(first) and not is_as_sent(first, punch))
     clock?.conflict == punch.number and upload.punches.any(sent => sent == punch) and clashes
   })
 }

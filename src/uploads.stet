@@ -24,14 +24,14 @@ spec fn State.only_adds_to(self, earlier: State) -> Bool {
 
 // No punch that's new since `earlier`, and came in time for its period, has been kept from it,
 // unless another clock has delivered it.
-spec fn State.has_filed_timely_punches_since(self, earlier: State, now: Moment) -> Bool {
+spec fn State.keeps_none_aside_needlessly_since(self, earlier: State, now: Moment) -> Bool {
   every id: PunchId {
     if earlier.punches.row(id) is none
         and @punches.row(id) is some(added)
         and added.aside is not none {
       added.at > now
         or (earlier.closed_through is some(cutoff) and added.at <= cutoff)
-        or @has_twin(id.0, added)
+        or @has_other_copy(id.0, added)
     }
   }
 }
@@ -109,7 +109,7 @@ pub fn State.upload(edit self, caller: Credentials, batch: [Punch], now: Moment)
   claim @only_adds_to(old self)
   claim @adds_nothing_but(old self, caller.clock, batch)
   claim if (old @clocks).row(caller.clock) is some(sender) and sender.retired is none {
-    @has_filed_timely_punches_since(old self, now)
+    @keeps_none_aside_needlessly_since(old self, now)
   }
 
   // Every conflict is noticed and recorded, and nothing is saved until a clerk ends it.
@@ -158,7 +158,7 @@ pub fn State.upload(edit self, caller: Credentials, batch: [Punch], now: Moment)
   for done, punch in batch {
     invariant every earlier in batch[..done] { @holds(caller.clock, earlier) }
     invariant every other in batch { not @disputes(caller.clock, other) }
-    invariant if clock.retired is none { @has_filed_timely_punches_since(old self, now) }
+    invariant if clock.retired is none { @keeps_none_aside_needlessly_since(old self, now) }
     invariant if (old self).is_valid() {
       @has_numbered_aside() and @keeps_lists_of(old self) and @aside_count >= old @aside_count
     }
@@ -214,7 +214,7 @@ fn first_clash_within(batch: [Punch]) -> Punch? {
 fn State.save_punch(edit self, name: ClockName, punch: Punch, is_retired: Bool, now: Moment) {
   proved require not @disputes(name, punch)
   claim @holds(name, punch)
-  claim if not is_retired { @has_filed_timely_punches_since(old self, now) }
+  claim if not is_retired { @keeps_none_aside_needlessly_since(old self, now) }
   claim @only_adds_to(old self)
   claim @punches.differs_only_at(old @punches, (name, punch.number))
   claim if (old self).has_numbered_aside() { @has_numbered_aside() }

@@ -139,7 +139,7 @@ test "a punch that can't be saved isn't acknowledged" {
   })
 }
 
-test "a resend isn't acknowledged while the first copy is still on its way to the disk" {
+test "a resend isn't acknowledged while the first upload is still on its way to the disk" {
   with_server(() => {
     token = add_clock("gate")
     expect sign_in_clock("gate-again", "gate", token) == welcome
