@@ -11,7 +11,8 @@ pub type Event = (Moment, Worker, Text)
 
 pub fn SavedPunch.event(self) -> Event { (@at, @worker, @kind.name) }
 
-// The parts of its `Event`, and then whether it's payable.
+// The parts of its `Event`, and then whether it's payable. So the index has like punches in two
+// groups, each in order of clock, and a carry can search just the payable one.
 pub type EventKey = (Moment, Worker, Text, Bool)
 
 fn event_key(punch: SavedPunch, is_payable: Bool) -> EventKey {
@@ -34,11 +35,15 @@ fn State.is_duplicate(self, name: ClockName, punch: SavedPunch) -> Bool {
   // A proof doesn't know which rows an index on disk gives, so the converse is only tested.
   claim if result { @has_other_copy(name, punch) }
 
-  // One lookup is enough for nearly every punch. Any that aren't payable come first.
+  // One lookup is enough for nearly every punch, since it finds no like punch or else a copy. The
+  // events are compared again for the proof.
   alike = @punches.all_by(it => it.event).under(punch.event())
   [(id, first)] = alike.limit(1).to_list() else return false
-  (id.0 != name and first.event() == punch.event())
-    or @finds_other_copy(name, punch, is_payable: true)
+  if id.0 != name and first.event() == punch.event() { return true }
+
+  // The first was the clock's own, so a copy may still be in either group. Those that aren't
+  // payable come first, so there are none of them if that one is payable.
+  @finds_other_copy(name, punch, is_payable: true)
     or (not first.is_payable() and @finds_other_copy(name, punch, is_payable: false))
 }
 
@@ -46,7 +51,8 @@ fn State.is_duplicate(self, name: ClockName, punch: SavedPunch) -> Bool {
 fn State.finds_other_copy(self, name: ClockName, punch: SavedPunch, is_payable: Bool) -> Bool {
   claim if result { @has_other_copy(name, punch) }
 
-  // The clock may have millions of like punches of its own, but the index keeps those together.
+  // The clock may have millions of like punches of its own, but the index keeps those together. So
+  // if there's a copy, one is first in the group or comes straight after them.
   key = event_key(punch, is_payable)
   [first] = @punches.all_with_key(it => it.event, key).limit(1).to_list() else return false
   next = @punches.all_with_key(it => it.event, key).after(name).limit(1).to_list()

@@ -119,6 +119,8 @@ pub fn State.aside_punches(self, after_position: Size, limit: Size) -> List<Punc
     }
   }
 
+  // No index has all the positions, since a second key for each punch that's kept aside would slow
+  // uploads. Each is in just one of these two.
   last = after_position + limit
   unsettled = @punches.all_by(it => it.unsettled).after(after_position).through(last).to_list()
   settled = @punches.all_by(it => it.settled).after(after_position).through(last).to_list()

@@ -161,13 +161,17 @@ fn is_same_punch(was: SavedPunch, punch: SavedPunch) -> Bool {
   was == SavedPunch { ..punch, aside: as_it_was }
 }
 
-// A punch goes toward a period only if all those like it came from its own clock.
+// A punch goes toward a period only if all those like it came from its own clock. That's so if none
+// are left once the clock's own are subtracted. Counting needn't read the punches, of which there
+// may be millions, and it can't share a mistake with the search in `is_duplicate`.
 fn are_duplicates_aside(before: State, after: State) -> Bool {
   after.punches.all_changes(before.punches, (id, _, row) => {
     punch = row else return true
     if punch.aside is not none { return true }
     alike = before.punches.all_by(it => it.event).under(punch.event()).count()
     if alike == 0 { return true }
+
+    // The index has the clock's own in two groups, and the payable ones are usually all of them.
     rest = alike - before.count_own(id.0, event_key(punch, is_payable: true))
     rest == 0 or rest == before.count_own(id.0, event_key(punch, is_payable: false))
   })
@@ -384,6 +388,8 @@ fn are_conflicts_its_own(before: State, after: State, message: Message?) -> Bool
     some(:upload(upload)) = before.request_by(name, message) else return false
     clashes = upload.punches.any(other => other.number == punch.number and other != punch)
       or (before.punches.get((name, punch.number)) is some(first) and not is_as_sent(first, punch))
+
+    // `has` would convert the punch to a `NewPunch` first, with a guard on its year that can panic.
     clock?.conflict == punch.number and upload.punches.any(sent => sent == punch) and clashes
   })
 }
