@@ -1,5 +1,9 @@
 // The saved data, and the changes to its clocks. The parts have the rest.
 part store_rules
+part rules/period_rules
+part rules/clock_rules
+part rules/punch_rules
+part rules/settlement_rules
 part validity
 part uploads
 part duplicates
