@@ -7,8 +7,6 @@ pub State is saved_state.Stored {
   fn rules(before: State, after: State, edit tx: saved_state.Tx) {
     // Most rules say who may make an edit. A change that names no message may make none.
     message = after.cause.since(before.cause)
-
-    // These are inline, so that each rule is proved for the change that it follows.
     check_period_rules(before, after, message, edit tx)
     check_clock_rules(before, after, message, edit tx)
     check_punch_rules(before, after, message, edit tx)

@@ -1,12 +1,7 @@
 // The store's rules for a clock: its registration, its confirmations and its conflicts.
 part of state
 
-inline fn check_clock_rules(
-  before: State,
-  after: State,
-  message: Message?,
-  edit tx: saved_state.Tx,
-) {
+fn check_clock_rules(before: State, after: State, message: Message?, edit tx: saved_state.Tx) {
   kept_clocks = tx.keeps_rule("a clock is never forgotten", are_clocks_kept(before, after))
   proved require kept_clocks
 

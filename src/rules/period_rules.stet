@@ -1,12 +1,7 @@
 // The store's rules for closing a period. That no punch is added to one is in punch_rules.stet.
 part of state
 
-inline fn check_period_rules(
-  before: State,
-  after: State,
-  message: Message?,
-  edit tx: saved_state.Tx,
-) {
+fn check_period_rules(before: State, after: State, message: Message?, edit tx: saved_state.Tx) {
   kept_sequence = tx.keeps_rule(
     "a period begins where the last ended, and never changes",
     do_periods_follow_on(before, after),

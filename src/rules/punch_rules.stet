@@ -1,12 +1,7 @@
 // The store's rules for saving a punch. Its records of settling are in settlement_rules.stet.
 part of state
 
-inline fn check_punch_rules(
-  before: State,
-  after: State,
-  message: Message?,
-  edit tx: saved_state.Tx,
-) {
+fn check_punch_rules(before: State, after: State, message: Message?, edit tx: saved_state.Tx) {
   kept_fixed =
     tx.keeps_rule("a punch is never changed or removed", are_punches_fixed(before, after))
   proved require kept_fixed

@@ -1,12 +1,7 @@
 // The store's rules for settling a punch, and for taking that back.
 part of state
 
-inline fn check_settlement_rules(
-  before: State,
-  after: State,
-  message: Message?,
-  edit tx: saved_state.Tx,
-) {
+fn check_settlement_rules(before: State, after: State, message: Message?, edit tx: saved_state.Tx) {
   kept_settlements = tx.keeps_rule(
     "only a clerk settles a punch, and only one that's unsettled",
     are_settlements_by_clerk(before, after, message, tx.now),
