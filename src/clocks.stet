@@ -3,8 +3,8 @@ import server/store
 import ./numbers { LastNumber, Number, Received }
 import ./punches { Punch }
 import ./refusal { PunchNumber, Refusal, ServerTime }
-import ./tokens { TokenHash }
 import ./remarks { Remark }
+import ./tokens { TokenHash }
 
 pub type ClockName = Text where is_name(it), "must be 1 to 64 of a-z, 0-9 and -"
 
